@@ -1,0 +1,51 @@
+// hallflow PLAN
+//
+// Moves crowds across an airport floor, and reports where they jam and who misses a gate.
+import cli
+import io
+import system
+import ./plan { Plan }
+import ./plan_file
+
+// Moves crowds across an airport floor, and reports where they jam and who misses a gate.
+data Options { plan: cli.File }
+
+Options is cli.Cli { plan as "PLAN" }
+
+// The ways that the command can fail. Each one holds the message for the user.
+type Failure = bad_input(Text) | write_failed(Text)
+
+fn read_plan(file: cli.File) -> Plan {
+  text = io.read_text(file.path()) catch e { fail Failure.bad_input("{e}") }
+  plan_file.parse(text) catch e { fail Failure.bad_input("line {e.line}: {e.message}") }
+}
+
+fn print(text: Str) {
+  io.with_stdout(add => add(text)) catch e {
+    fail Failure.write_failed("the output is incomplete: {e}")
+  }
+}
+
+fn run(options: Options) {
+  hall = read_plan(options.plan)
+  passengers = hall.connections.sum(each => each.passengers)
+  print("{passengers} passengers on a floor of {hall.floor.width} by {hall.floor.height} m\n")
+}
+
+// Prints the message on standard error, with any control characters escaped.
+fn complain(message: Str) { io.print_error("hallflow: {system.unquoted_line(message)}") }
+
+fn main() -> u8 {
+  options = cli.read<Options>("hallflow") catch e { return cli.report(e) }
+  run(options) catch failure {
+    (exit_code, message) = match failure {
+      :bad_input(message) => (u8(2), message)
+      :write_failed(message) => (u8(3), message)
+    }
+
+    complain(message)
+    return exit_code
+  }
+
+  0
+}

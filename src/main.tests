@@ -1,0 +1,29 @@
+// These tests run the real main on a simulated machine.
+import server/scenarios { CommandResult, run_command }
+
+const corridor = """
+  gate B1 at A closes 10:05
+  wave UA12 at a from 10:00 to 10:01 B1=20
+  floor
+  a......A
+  """
+
+// Runs a test's commands on a machine that has this text in the file "plan".
+fn with_plan(text: Str, scene: fn()) {
+  scenarios.run(main, autostart: false, files: [("plan", text)], scene)
+}
+
+test "a plan is read" with scenarios {
+  with_plan(corridor, () => {
+    expect run_command("plan") == CommandResult { stdout: "20 passengers on a floor of 8 by 1 m\n" }
+  })
+}
+
+test "a plan that's missing or wrong exits with 2" with scenarios {
+  with_plan(corridor.replace("B1=", "B2="), () => {
+    expect run_command("x")
+      == CommandResult { exit_code: 2, stderr: "hallflow: \"x\": no such file or folder\n" }
+    expect run_command("plan")
+      == CommandResult { exit_code: 2, stderr: "hallflow: line 2: there's no gate named B2\n" }
+  })
+}

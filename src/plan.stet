@@ -1,0 +1,26 @@
+// What a planner supplies: a floor, and the gates, arrival waves and doors on it.
+import ./clock { Tick }
+import ./floor { Cell, Floor }
+
+// The upper limit keeps every count of fractions of a person far from overflow.
+pub type Passengers = Int where 1 <= it <= 1_000_000
+
+// All the cells that are drawn with one character.
+pub data Place { mark: Char, cells: List<Cell> }
+
+// Each `place`, `wave` and `gate` is a position in the Plan's list of those.
+pub data Gate { name: Text, place: Size, closes: Tick }
+pub data Wave { name: Text, place: Size, from: Tick, until: Tick } where from <= until
+pub data Door { name: Text, place: Size }
+
+// The passengers of one wave who are bound for one gate.
+pub data Connection { wave: Size, gate: Size, passengers: Passengers }
+
+pub data Plan {
+  floor: Floor,
+  places: List<Place> = [],
+  gates: List<Gate> = [],
+  waves: List<Wave> = [],
+  connections: List<Connection> = [],
+  doors: List<Door> = [],  // Only the shut ones, whose cells are wall.
+}
