@@ -1,0 +1,97 @@
+import random
+
+fn drawn(rows: [Str]) -> Floor {
+  var grid = Floor(rows[0].size, rows.size)
+  for y, row in rows {
+    for x, symbol in row.bytes {
+      if symbol == '.' { grid.open_cell(Cell { x, y }) }
+    }
+  }
+
+  grid
+}
+
+fn plain_step(straight: Int, diagonal: Int) -> Int {
+  lean = straight - diagonal
+  if lean <= 0 { return straight + 256 }
+  if lean > 181 { return diagonal + 362 }
+  straight + ((4 * (256 * 256 - lean * lean)).isqrt() + 1) / 2
+}
+
+// The plain version: tries every step from every cell, until none is shorter.
+fn plain_field(grid: Floor, gate: [Cell]) -> Map<(Int, Int), Int> {
+  var known = Map<(Int, Int), Int>(), has_changed = true
+  for cell in gate { known[(cell.x, cell.y)] = 0 }
+  while has_changed {
+    has_changed = false
+    for y in 0..grid.height {
+      for x in 0..grid.width {
+        if not grid.is_open(x, y) { continue }
+        for (dx, dy) in [(1, 0), (-1, 0), (0, 1), (0, -1)] {
+          straight = known.get((x + dx, y + dy)) else continue
+          for side in [-1, 1] {
+            diagonal = known.get((x + dx + side * dy, y + dy + side * dx)) else straight
+            distance = plain_step(straight, diagonal)
+            if known.get((x, y)) is some(best) and best <= distance { continue }
+            known[(x, y)] = distance
+            has_changed = true
+          }
+        }
+      }
+    }
+  }
+
+  known
+}
+
+type Side = Int where 1 <= it <= 24
+type WallPercent = Int where 0 <= it <= 45
+
+test "the sweeps agree with the plain version" (
+  width: Side,
+  height: Side,
+  walls: WallPercent,
+  seed: u64,
+) {
+  var rng = random.new(seed), grid = Floor(width, height)
+  gate = List.filled_by(1 + rng.below(3), _ => Cell { x: rng.below(width), y: rng.below(height) })
+  for y in 0..height {
+    for x in 0..width {
+      if rng.below(100) >= walls or gate.has(Cell { x, y }) { grid.open_cell(Cell { x, y }) }
+    }
+  }
+
+  field = Field(grid, gate)
+  expected = plain_field(grid, gate)
+  for y in -1..=height {
+    for x in -1..=width {
+      expect field.get(x, y).map(d => Int(d)) == expected.get((x, y))
+    }
+  }
+}
+
+// A step treats the curved front as straight, so it errs on the long side. That's worst a knight's
+// move from the gate, where it gives 2.324 m for 2.236 m.
+test "in an open hall, no distance is off the straight line by 4% or by half a meter" {
+  row = ".".repeat(61)
+  field = Field(drawn(List.filled(61, row[..])), [Cell { x: 20, y: 35 }])
+  for y in 0..61 {
+    for x in 0..61 {
+      straight = F64((x - 20).pow(2) + (y - 35).pow(2)).sqrt() * 256.0
+      found = F64(field.get(x, y) else panic("the hall has no walls"))
+      expect (found - straight).abs() <= min(straight * 0.04, 128.0)
+    }
+  }
+}
+
+test "a path goes around a wall, and cuts each corner by a diagonal" {
+  field = Field(drawn(["....", "###.", "...."]), [Cell { x: 0, y: 0 }])
+  expect field.get(3, 0) == 3 * 256
+  expect field.get(0, 1) is none
+  expect field.get(0, 2) == 4 * 256 + 2 * 362
+}
+
+test "no path slips between two walls that meet at a corner" {
+  field = Field(drawn(["..#", ".#.", "#.."]), [Cell { x: 0, y: 0 }])
+  expect field.get(2, 1) is none and field.get(1, 2) is none and field.get(2, 2) is none
+}
