@@ -6,6 +6,7 @@ import io
 import system
 import ./plan { Plan }
 import ./plan_file
+import ./route { Route }
 
 // Moves crowds across an airport floor, and reports where they jam and who misses a gate.
 data Options { plan: cli.File }
@@ -13,11 +14,18 @@ data Options { plan: cli.File }
 Options is cli.Cli { plan as "PLAN" }
 
 // The ways that the command can fail. Each one holds the message for the user.
-type Failure = bad_input(Text) | write_failed(Text)
+type Failure = unreachable(Text) | bad_input(Text) | write_failed(Text)
 
 fn read_plan(file: cli.File) -> Plan {
   text = io.read_text(file.path()) catch e { fail Failure.bad_input("{e}") }
   plan_file.parse(text) catch e { fail Failure.bad_input("line {e.line}: {e.message}") }
+}
+
+fn check_access(hall: Plan, routes: [Route]) {
+  for message in route.unused_and_unreachable(hall, routes) { complain("warning: {message}") }
+  messages = route.stranded(hall, routes)
+  for message in messages { complain(message) }
+  if not messages.is_empty() { fail Failure.unreachable("the run was not started") }
 }
 
 fn print(text: Str) {
@@ -28,6 +36,8 @@ fn print(text: Str) {
 
 fn run(options: Options) {
   hall = read_plan(options.plan)
+  routes = route.to_each_gate(hall)
+  check_access(hall, routes)
   passengers = hall.connections.sum(each => each.passengers)
   print("{passengers} passengers on a floor of {hall.floor.width} by {hall.floor.height} m\n")
 }
@@ -39,6 +49,7 @@ fn main() -> u8 {
   options = cli.read<Options>("hallflow") catch e { return cli.report(e) }
   run(options) catch failure {
     (exit_code, message) = match failure {
+      :unreachable(message) => (u8(1), message)
       :bad_input(message) => (u8(2), message)
       :write_failed(message) => (u8(3), message)
     }

@@ -27,3 +27,25 @@ test "a plan that's missing or wrong exits with 2" with scenarios {
       == CommandResult { exit_code: 2, stderr: "hallflow: line 2: there's no gate named B2\n" }
   })
 }
+
+test "an unreachable gate is reported, and nothing is run" with scenarios {
+  with_plan(corridor.replace(".A", "#A"), () => {
+    expect run_command("plan") == CommandResult {
+      exit_code: 1,
+      stderr: """
+        hallflow: gate B1 can't be reached by wave UA12, which enters at column 1, row 1
+        hallflow: the run was not started
+
+        """,
+    }
+  })
+}
+
+test "an unreachable gate that nobody needs is only a warning" with scenarios {
+  with_plan("gate B2 at B closes 10:05\n{corridor}#B", () => {
+    result = run_command("plan")
+    expect result.exit_code == 0
+    expect result.stderr
+      == "hallflow: warning: gate B2 can't be reached by any wave, but nobody needs it\n"
+  })
+}
