@@ -14,6 +14,7 @@ pub type Walk = meters(Int) | cut_off(Cell)
 pub type Headings = [i16; lanes]
 
 pub data Route {
+  exits: List<Cell>,              // The gate's own cells.
   walks: List<Walk>,              // One for each wave.
   headings: [List<Headings>; 2],  // By axis, and then by tile.
 }
@@ -24,9 +25,11 @@ pub fn to_each_gate(hall: Plan) -> List<Route> {
 }
 
 fn Route.new(hall: Plan, gate: Gate) -> Route {
-  field = Field(hall.floor, hall.places[gate.place].cells)
+  exits = hall.places[gate.place].cells
+  field = Field(hall.floor, exits)
   tiling = Tiling(hall.floor)
   Route {
+    exits,
     walks: hall.waves.map(wave => walk_from(hall.places[wave.place].cells, field)),
     headings: [
       tiling.fill((x, y) => heading(field, x, y, :across)),
