@@ -1,0 +1,130 @@
+// Runs a plan a tick at a time, from its first wave until the last gate that's needed closes.
+import ./clock { Tick }
+import ./crowd { Crowd, Dithers }
+import ./floor { Cell }
+import ./plan { Plan, Wave }
+import ./route { Route }
+import ./tally { Tally }
+import ./tiles { Axis }
+import ./walking { Dither, intake, whole }
+
+// A place where waves come in, and the connections that use it.
+type Entrance { cells: List<Cell>, connections: List<Size> }
+
+pub type Simulation {
+  hall: read Plan,
+  routes: [Route],
+  entrances: List<Entrance>,
+  pub readonly start: Tick,
+  pub readonly end: Tick,
+  pub readonly now: Tick,
+  pub readonly crowd: Crowd,
+  pub readonly tallies: List<Tally>,  // One for each connection.
+}
+
+pub fn Simulation.new(hall: Plan, routes: [Route]) -> Simulation {
+  var entrances = hall.places.map(place => Entrance { cells: place.cells, connections: [] })
+  for index, each in hall.connections {
+    entrances[hall.waves[each.wave].place].connections.push(index)
+  }
+
+  entrances.retain(entrance => not entrance.connections.is_empty())
+
+  tallies = hall.connections.map(each => Tally(each.passengers, hall.gates[each.gate].closes))
+  start = hall.waves.map(wave => wave.from).min() else panic("a plan has a wave")
+  last_closing = tallies.map(each => each.closes).max() else panic("a wave has passengers")
+  end = max(start, last_closing)
+  Simulation { hall, routes, entrances, start, end, now: start, crowd: Crowd(hall.floor), tallies }
+}
+
+pub fn Simulation.is_over(self) -> Bool { @now >= @end }
+
+// Lets people in, and then moves everyone across and down.
+pub fn Simulation.step(edit self) {
+  require not @is_over()
+
+  @now += 1
+  for index in 0..@entrances.size { @admit(index) }
+
+  elapsed = @now - @start
+  across = Dithers { step: dither(elapsed, root_2), share: dither(elapsed, root_3) }
+  down = Dithers { step: dither(elapsed, root_5), share: dither(elapsed, root_7) }
+  for (axis, dithers) in [(Axis.across, across), (Axis.down, down)] {
+    @crowd.sweep(@routes, axis, dithers, (index, amount) => @tallies[index].arrive(amount, @now))
+  }
+
+  // The crowd counts its cells afresh after each sweep, so this doesn't depend on the tallies.
+  if @crowd.walking != @tallies.sum(each => each.walking) {
+    panic("the floor and the tallies differ")
+  }
+}
+
+// The fractional parts of square roots, in 32 bits. The multiples of each cover 0 to 1 evenly, and
+// don't keep step with those of another.
+const root_2 = 0x6a09_e667
+const root_3 = 0xbb67_ae85
+const root_5 = 0x3c6e_f372
+const root_7 = 0xa54f_f53a
+const root_11 = 0x510e_527f
+
+fn dither(elapsed: Tick, root: u32) -> Dither { u16(u32.wrap(elapsed * root) >> 18) }
+
+// A wave's passengers reach their entrance at an even pace. Returns how many have by now.
+fn landed(booked: Size, wave: Wave, now: Tick) -> Int {
+  claim 0 <= result <= booked
+  claim if now <= wave.from { result == 0 } else if now >= wave.until { result == booked }
+
+  if now <= wave.from { return 0 }
+  if now >= wave.until { return booked }
+  booked * (now - wave.from) / (wave.until - wave.from)
+}
+
+// How many of a connection have landed but not yet entered.
+fn Simulation.queuing(self, index: Size) -> Size {
+  counts = @tallies[index]
+  wave = @hall.waves[@hall.connections[index].wave]
+  landed(counts.booked, wave, @now) - (counts.booked - counts.waiting)
+}
+
+// Spreads an entrance's queue over its cells, as far as they have room.
+fn Simulation.admit(edit self, entrance_index: Size) {
+  Entrance { cells, connections } = @entrances[entrance_index]
+  var queue_size = connections.sum(index => @queuing(index))
+  if queue_size == 0 { return }
+
+  var queues = connections.map(index => @queuing(index))
+  for cells_done, cell in cells {
+    room = Int(intake(@crowd.fill_at(cell)))
+    amount = min(room, queue_size.ceil_div(cells.size - cells_done))
+    if amount == 0 { continue }
+    for at, share in shares_of(amount, queues, dither(@now - @start, root_11)) {
+      if share == 0 { continue }
+      index = connections[at]
+      @tallies[index].enter(share)
+      @crowd.add(cell, index, @hall.connections[index].gate, u16(share))
+      queues[at] -= share
+    }
+
+    queue_size -= amount
+  }
+}
+
+// Divides `amount` among queues in proportion to their sizes.
+fn shares_of(amount: Size, queues: [Size], rounding: Dither) -> List<Int> {
+  require 0 < amount <= queues.sum()
+  claim result.size == queues.size and result.sum() == amount
+
+  total = queues.sum()
+  var shares = List<Int>(), carry = Int(i128(total) * i128(rounding) / whole)
+  spec first_carry = carry
+  for at, queue in queues {
+    invariant 0 <= carry < total and shares.size == at
+    invariant shares.sum() * total + carry == first_carry + amount * queues[..at].sum()
+
+    due = amount * queue + carry
+    shares.push(due / total)
+    carry = due % total
+  }
+
+  shares
+}

@@ -1,0 +1,148 @@
+import random
+import ./plan_file
+import ./walking { capacity }
+
+// Runs a plan to its end, and expects the spec's rules to hold in every cell after every tick.
+fn tallies_of(text: Str) -> List<Tally> {
+  hall = plan_file.parse(text)
+  routes = route.to_each_gate(hall)
+  var run = Simulation(hall, routes)
+  while not run.is_over() {
+    run.step()
+    var on_floor = 0
+    for y in 0..hall.floor.height {
+      for x in 0..hall.floor.width {
+        if not hall.floor.is_open(x, y) { continue }
+        fill = run.crowd.fill_at(Cell { x, y })
+        if fill > capacity { panic("({x}, {y}) holds {fill}") }
+        on_floor += fill
+      }
+    }
+
+    elsewhere = run.tallies.sum(each => each.waiting + each.on_time + each.late)
+    expect on_floor + elsewhere == 1000 * hall.connections.sum(each => each.passengers)
+  }
+
+  run.tallies
+}
+
+// The tick by which a wave that lands all at once at 0:00 has gone from `a` to `A`.
+fn ticks_to_cross(passengers: Int, rows: [Text]) -> Int {
+  header = "gate G at A closes 0:10\nwave W at a from 0:00 to 0:00 G={passengers}\nfloor\n"
+  tallies_of(header + rows.join("\n"))[0].all_in else panic("some never arrived")
+}
+
+fn repeated(row: Str, count: Size) -> List<Text> { List.filled_by(count, _ => "{row}") }
+
+test "one person walks a cell in each tick, and 80 meters in a minute" {
+  expect ticks_to_cross(1, ["a{".".repeat(79)}A"]) == 80
+  expect ticks_to_cross(1, ["A"] + repeated(".", 79) + ["a"]) == 80
+}
+
+test "a diagonal walk takes as long as its straight line, within 5%" {
+  gap = ".".repeat(60)
+  ticks = ticks_to_cross(1, ["a{gap}"] + repeated(".{gap}", 59) + ["{gap}A"])
+  expect 81 <= ticks <= 89  // The line is 84.9 m.
+}
+
+test "a gap passes one person a tick for each meter of its width" {
+  (hall, wall) = ("a.........A", "a....#....A")
+  narrow = ticks_to_cross(300, repeated(wall, 3) + [hall] + repeated(wall, 3))
+  wide = ticks_to_cross(300, repeated(wall, 2) + repeated(hall, 3) + repeated(wall, 2))
+  expect 300 <= narrow <= 320
+  expect 100 <= wide <= 125
+}
+
+test "two streams get past each other in a corridor of one cell" {
+  tallies = tallies_of("""
+    gate east at b closes 0:06
+    gate west at a closes 0:06
+    wave one at a from 0:00 to 0:00 east=200
+    wave two at b from 0:00 to 0:00 west=200
+    floor
+    a..........b
+    """)
+  expect tallies.map(each => each.missed()) == [0, 0]
+}
+
+test "four streams get through a packed crossing" {
+  width = each(1, 2, 5)
+  (arm, side) = (".".repeat(width), "#".repeat(6))
+  rows = ["{side}{"n".repeat(width)}"]
+    + repeated(side + arm, 5)
+    + repeated("w.....{arm}.....e", width)
+    + repeated(side + arm, 5)
+    + ["{side}{"s".repeat(width)}"]
+  var text = ""
+  for (from, to) in [("n", "s"), ("s", "n"), ("e", "w"), ("w", "e")] {
+    text.add("gate {to} at {to} closes 0:10\n")
+    text.add("wave {from} at {from} from 0:00 to 0:00 {to}={100 * width}\n")
+  }
+
+  expect tallies_of("{text}floor\n{rows.join("\n")}").map(each => each.missed()) == [0, 0, 0, 0]
+}
+
+test "of two waves for one gate, only the late one misses it" {
+  [early, late, other] = tallies_of("""
+    gate near at A closes 0:03
+    gate far at B closes 0:06
+    wave early at a from 0:00 to 0:01 near=10
+    wave late at a from 0:02 to 0:04 near=16 far=5
+    floor
+    a.........A...B
+    """)
+    else panic("there are three connections")
+  expect early.on_time == 10_000
+
+  // Those who land in the first 71 of the wave's 160 ticks have time for the 10 cells.
+  expect (late.on_time, late.late) == (7100, 8900)
+
+  // They pass through the near gate's cell without leaving by it.
+  expect other.on_time == 5000 and other.all_in == 4 * 80 - 15 + 13
+}
+
+test "a wave that lands after its gate has closed is left waiting" {
+  tallies = tallies_of("gate G at A closes 9:00\nwave W at a from 9:30 to 9:40 G=5\nfloor\na.A")
+  expect tallies[0].waiting == 5000 and tallies[0].missed() == 5000
+}
+
+test "a wave may enter at its own gate" {
+  tallies = tallies_of("gate G at A closes 0:02\nwave W at A from 0:00 to 0:01 G=50\nfloor\n.A.")
+  expect tallies[0].on_time == 50_000
+}
+
+type Side = Int where 2 <= it <= 12
+
+test "on any floor, those who can reach their gate do, and the others never do" (
+  width: Side,
+  height: Side,
+  seed: u64,
+) {
+  set_time_limit(120s)
+  var rng = random.new(seed)
+  var cells = List.filled_by(width * height, _ => if rng.below(4) == 0 { '#' } else { '.' })
+  for at, mark in ['a', 'b', 'c', 'd'] { cells[at] = mark }
+  rng.shuffle(edit cells)
+  var text = ""
+  for mark in ["a", "b", "c", "d"] {
+    text.add(
+      "gate {mark} at {mark} closes 0:12\nwave {mark} at {mark} from 0:00 to 0:0{rng.below(2)}"
+    )
+    for gate in ["a", "b", "c", "d"] { text.add(" {gate}={1 + rng.below(30)}") }
+    text.add("\n")
+  }
+
+  text.add("floor")
+  for at, symbol in cells {
+    text.add(if at % width == 0 { "\n{symbol}" } else { "{symbol}" })
+  }
+
+  trace(text)
+  hall = plan_file.parse(text)
+  routes = route.to_each_gate(hall)
+  can_reach = hall.connections.map(each => routes[each.gate].walks[each.wave] is :meters(_))
+  for index, counts in tallies_of(text) {
+    if can_reach.all(can => can) { expect counts.missed() == 0 }
+    if not can_reach[index] { expect counts.on_time + counts.late == 0 }
+  }
+}
