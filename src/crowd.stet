@@ -4,7 +4,8 @@
 // tile only stores the connections that have people in it, and a sweep only visits tiles with
 // people.
 import ./floor { Cell, Floor }
-import ./route { Headings, Route }
+import ./route { Route }
+import ./steering { Headings }
 import ./tiles { Axis, Block, Tiling, ahead, behind, lanes, zeros }
 import ./walking {
   Dither, capacity, opposite, pass_rate, passage, passed_so_far, portion, pressure, urge,

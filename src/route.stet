@@ -3,15 +3,10 @@ import parallel
 import ./distance { Field, meter }
 import ./floor { Cell }
 import ./plan { Connection, Gate, Plan }
-import ./tiles { Axis, Tiling, lanes }
-import ./walking { whole }
+import ./steering { Headings }
 
 // The walk from a place to a gate: from its farthest cell, or else a cell that has no way there.
 pub type Walk = meters(Int) | cut_off(Cell)
-
-// For each cell of a tile, the part of the direction to the gate that lies along one axis. It runs
-// from `-whole`, which is straight back, to `whole`, which is straight forward.
-pub type Headings = [i16; lanes]
 
 pub data Route {
   exits: List<Cell>,              // The gate's own cells.
@@ -27,36 +22,11 @@ pub fn to_each_gate(hall: Plan) -> List<Route> {
 fn Route.new(hall: Plan, gate: Gate) -> Route {
   exits = hall.places[gate.place].cells
   field = Field(hall.floor, exits)
-  tiling = Tiling(hall.floor)
   Route {
     exits,
     walks: hall.waves.map(wave => walk_from(hall.places[wave.place].cells, field)),
-    headings: [
-      tiling.fill((x, y) => heading(field, x, y, :across)),
-      tiling.fill((x, y) => heading(field, x, y, :down)),
-    ],
+    headings: steering.headings(hall.floor, field),
   }
-}
-
-// People walk straight down the field's slope. At the gate, and off the field, the heading is 0.
-fn heading(field: Field, x: Int, y: Int, axis: Axis) -> i16 {
-  here = field.get(x, y) else return 0
-  across = descent(here, field.get(x - 1, y), field.get(x + 1, y))
-  down = descent(here, field.get(x, y - 1), field.get(x, y + 1))
-  along = if axis is :across { across } else { down }
-  if along == 0 { return 0 }
-  part = F64(along * whole) / F64(across * across + down * down).sqrt()
-  i16(part.to_int() else panic("a part of a unit direction is finite"))
-}
-
-// How much nearer the nearer of two neighbors is, which is negative if that's the one behind.
-fn descent(here: u32, back: u32?, forward: u32?) -> Int {
-  claim if result > 0 { forward is some(there) and there < here }
-  claim if result < 0 { back is some(there) and there < here }
-
-  back_gain = Int(here.saturating_sub(back else here))
-  forward_gain = Int(here.saturating_sub(forward else here))
-  if forward_gain >= back_gain { forward_gain } else { -back_gain }
 }
 
 // People may enter by any of an entrance's cells, so all of them need a way to the gate.

@@ -30,26 +30,3 @@ test "a wave is stranded if just one cell of its entrance is walled off" {
 }
 
 test "one open cell of a gate is enough" { expect stranded_on("A#aAb") == [] }
-
-fn headings_on(grid: Str, x: Size, y: Size) -> (Int, Int) {
-  hall = plan_file.parse(two_waves + grid)
-  (tile, lane) = Tiling(hall.floor).locate(Cell { x, y })
-  headings = to_each_gate(hall)[0].headings
-  (Int(headings[0][tile][lane]), Int(headings[1][tile][lane]))
-}
-
-test "headings point at the gate, and have unit length" {
-  grid = "a....\n.....\n..A..\n.....\n....b"
-  expect headings_on(grid, 0, 2) == (16384, 0)
-  expect headings_on(grid, 2, 4) == (0, -16384)
-  expect headings_on(grid, 4, 0) == (-11585, 11585)
-  expect headings_on(grid, 2, 2) == (0, 0)
-}
-
-test "a heading leads around a wall, even if that's away from the gate" {
-  expect headings_on("ab.\n##.\nA..", 0, 0) == (16384, 0)
-}
-
-test "halfway between two equal ways, people take one and don't stand still" {
-  expect headings_on(".ab..\n.###.\n..A..", 2, 0) == (16384, 0)
-}

@@ -53,6 +53,17 @@ test "a gap passes one person a tick for each meter of its width" {
   expect 100 <= wide <= 125
 }
 
+test "a crowd uses the width of a corridor at a corner" {
+  rows = repeated("a...............", 6) + repeated("##########......", 10) + ["##########AAAAAA"]
+  expect ticks_to_cross(600, rows) <= 200  // In single file they would take 600.
+}
+
+test "swinging wide at two corners costs a lone walker under a tenth of the shortest walk" {
+  (hall, wall) = (".".repeat(40), "{"#".repeat(30)}..........")
+  rows = repeated(hall, 9) + ["a{hall[1..]}", wall, "A{hall[1..]}"] + repeated(hall, 9)
+  expect 61 <= ticks_to_cross(1, rows) <= 67  // The shortest is 60.8 m.
+}
+
 test "two streams get past each other in a corridor of one cell" {
   tallies = tallies_of("""
     gate east at b closes 0:06

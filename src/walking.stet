@@ -27,8 +27,8 @@ pub inline fn portion(amount: u16, share: u16, dither: Dither) -> u16 {
   high + if scaled *% share > 0xffff - dither * 4 { 1 } else { 0 }
 }
 
-// The share of people who step aside into a neighbor because it's less crowded. Without this, a
-// crowd would take every corner in single file, however wide the corridor.
+// The share of people who step aside into a neighbor because it's less crowded. This is what
+// spreads a queue sideways.
 pub inline fn pressure(here: u16, there: u16) -> u16 {
   claim result <= whole / 2
 
