@@ -4,8 +4,10 @@
 import cli
 import io
 import system
+import ./outcome
 import ./plan { Plan }
 import ./plan_file
+import ./report
 import ./route { Route }
 
 // Moves crowds across an airport floor, and reports where they jam and who misses a gate.
@@ -38,8 +40,7 @@ fn run(options: Options) {
   hall = read_plan(options.plan)
   routes = route.to_each_gate(hall)
   check_access(hall, routes)
-  passengers = hall.connections.sum(each => each.passengers)
-  print("{passengers} passengers on a floor of {hall.floor.width} by {hall.floor.height} m\n")
+  print(report.text(hall, routes, outcome.of(hall, routes)))
 }
 
 // Prints the message on standard error, with any control characters escaped.

@@ -13,9 +13,19 @@ fn with_plan(text: Str, scene: fn()) {
   scenarios.run(main, autostart: false, files: [("plan", text)], scene)
 }
 
-test "a plan is read" with scenarios {
-  with_plan(corridor, () => {
-    expect run_command("plan") == CommandResult { stdout: "20 passengers on a floor of 8 by 1 m\n" }
+// The corridor passes 80 people a minute, and the walk takes the first 6 ticks of the 160.
+test "the report says who misses their gate" with scenarios {
+  with_plan(corridor.replace("10:05", "10:02").replace("=20", "=200"), () => {
+    expect run_command("plan") == CommandResult {
+      stdout: """
+        From 10:00 to 10:02, 46.0 of 200 passengers miss their gate.
+        At the end, 40.000 are waiting to enter, 6.000 are walking and 154.000 are at a gate.
+
+        Wave  Gate  Walk  Closes  All in by  Passengers  Missed
+        UA12  B1     7 m  10:02   -                 200    46.0
+
+        """,
+    }
   })
 }
 

@@ -26,7 +26,7 @@ a......A
 END
 
 expect_exit 0 "$PROGRAM" plan
-expect_text out '20 passengers'
+expect_text out '0 of 20 passengers miss'
 
 expect_exit 2 "$PROGRAM" missing
 expect_text err 'no such file or folder'
