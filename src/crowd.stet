@@ -55,6 +55,13 @@ pub fn Crowd.fill_at(self, cell: Cell) -> u16 {
   @fills[tile][lane]
 }
 
+// How many people are in each cell of a tile.
+pub inline fn Crowd.people_in(self, tile: Size) -> Block {
+  var people = zeros
+  for k in 0..lanes { people[k] = @fills[tile][k] -% @walls[tile][k] }
+  people
+}
+
 // Puts some of a connection's passengers in a cell.
 pub fn Crowd.add(edit self, cell: Cell, connection: Size, gate: Size, amount: u16) {
   require amount + @fill_at(cell) <= capacity

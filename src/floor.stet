@@ -9,6 +9,11 @@ pub data Cell { x: Size, y: Size }
 // People count columns and rows from 1.
 pub fn Cell.label(self) -> Text { "column {@x + 1}, row {@y + 1}" }
 
+// Left, right, above and below.
+pub fn neighbors(x: Int, y: Int) -> [(Int, Int); 4] {
+  [(x - 1, y), (x + 1, y), (x, y - 1), (x, y + 1)]
+}
+
 pub type Floor { pub readonly width: Size, pub readonly height: Size, open: List<Bool> }
 
 // Returns a floor that's all wall.

@@ -24,8 +24,29 @@ test "the report says who misses their gate" with scenarios {
         Wave  Gate  Walk  Closes  All in by  Passengers  Missed
         UA12  B1     7 m  10:02   -                 200    46.0
 
+        There are no jams.
+
         """,
     }
+  })
+}
+
+const funnel = """
+  gate B1 at A closes 10:05
+  wave UA12 at a from 10:00 to 10:01 B1=200
+  floor
+  a...####
+  a......A
+  a...####
+  """
+
+// The whole room fills, worst at its way out, and 200 people take 2.5 minutes to leave it.
+test "the report says where people jam" with scenarios {
+  with_plan(funnel, () => {
+    expect run_command("plan").stdout.contains("""
+      Jam at           From   Until   Area  Peak per m²  Person-minutes
+      column 4, row 2  10:00  10:03  12 m²          4.4            89.7
+      """)
   })
 }
 

@@ -1,13 +1,16 @@
 // Writes the results for a terminal.
 import unicode
 import ./clock { Tick, ticks_per_minute }
+import ./crowding { Jam }
 import ./outcome { Outcome }
 import ./plan { Plan }
 import ./route { Route }
 import ./walking { person }
 
+const most_jams_listed = 10
+
 pub fn text(hall: Plan, routes: [Route], result: Outcome) -> Text {
-  [summary(hall, result), connections(hall, routes, result)].join("\n")
+  [summary(hall, result), connections(hall, routes, result), jams(result.jams)].join("\n")
 }
 
 // Rounds to a tenth of a person, but never shows a few as none.
@@ -53,6 +56,33 @@ fn connections(hall: Plan, routes: [Route], result: Outcome) -> Text {
   }
 
   unicode.format_table(rows, [:left, :left, :right, :left, :left, :right, :right])
+}
+
+fn person_minutes(load: Size) -> Text { people(load.ceil_div(ticks_per_minute)) }
+
+fn jams(all_jams: [Jam]) -> Text {
+  if all_jams.is_empty() { return "There are no jams.\n" }
+  var rows: List<List<Text>> = [
+    ["Jam at", "From", "Until", "Area", "Peak per m²", "Person-minutes"],
+  ]
+  for jam in all_jams.first_items(most_jams_listed) {
+    rows.push([
+      jam.center.label(),
+      clock.text(jam.from),
+      minute_by(jam.until),
+      "{jam.area} m²",
+      people(jam.peak),
+      person_minutes(jam.load),
+    ])
+  }
+
+  listed = unicode.format_table(rows, [:left, :left, :left, :right, :right, :right])
+  unlisted = all_jams.size - most_jams_listed
+  if unlisted > 0 {
+    "{listed}and {unlisted.with_noun("smaller jam", "smaller jams")}\n"
+  } else {
+    listed
+  }
 }
 
 expect [0, 1, 99, 100, 149, 150, 12_960].map(n => people(n))

@@ -4,7 +4,7 @@
 // nearly single file however wide the corridor, and the maps would show jams that aren't real. So
 // people follow a blurred copy of the field, whose paths stay side by side through a bend.
 import ./distance { Field, meter }
-import ./floor { Cell, Floor }
+import ./floor { Cell, Floor, neighbors }
 import ./tiles { Tiling, lanes }
 import ./walking { whole }
 
@@ -84,8 +84,6 @@ inline fn Slopes.new(field: Field, x: Int, y: Int, level: fn(Int, Int) -> F64) -
     down: Drops { back: drops[2], forward: drops[3] },
   }
 }
-
-fn neighbors(x: Int, y: Int) -> [(Int, Int); 4] { [(x - 1, y), (x + 1, y), (x, y - 1), (x, y + 1)] }
 
 fn Slopes.steepest(self) -> Direction? {
   (across, down) = (@across.descent(), @down.descent())
