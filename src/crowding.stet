@@ -11,6 +11,12 @@ const jammed = 2 * person
 // An amount of people for each cell.
 pub type Densities { tiling: Tiling, blocks: List<Block> }
 
+// Where everyone is now.
+pub fn Densities.of(walkers: Crowd) -> Densities {
+  tiling = walkers.tiling
+  Densities { tiling, blocks: List.filled_by(tiling.count, tile => walkers.people_in(tile)) }
+}
+
 pub fn Densities.at(self, cell: Cell) -> u16 {
   (tile, lane) = @tiling.locate(cell)
   @blocks[tile][lane]

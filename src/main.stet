@@ -1,19 +1,25 @@
-// hallflow PLAN
+// hallflow PLAN [OPTIONS]
 //
 // Moves crowds across an airport floor, and reports where they jam and who misses a gate.
 import cli
 import io
 import system
+import ./clock { Tick }
 import ./outcome
 import ./plan { Plan }
 import ./plan_file
 import ./report
 import ./route { Route }
+import ./text_map { Columns }
 
 // Moves crowds across an airport floor, and reports where they jam and who misses a gate.
-data Options { plan: cli.File }
+data Options {
+  plan: cli.File,
+  at: List<Text>,          // also map the crowd at this time
+  columns: Columns = 100,  // shrink the printed maps to this width
+}
 
-Options is cli.Cli { plan as "PLAN" }
+Options is cli.Cli { plan as "PLAN", at as "--at HH:MM" }
 
 // The ways that the command can fail. Each one holds the message for the user.
 type Failure = unreachable(Text) | bad_input(Text) | write_failed(Text)
@@ -21,6 +27,15 @@ type Failure = unreachable(Text) | bad_input(Text) | write_failed(Text)
 fn read_plan(file: cli.File) -> Plan {
   text = io.read_text(file.path()) catch e { fail Failure.bad_input("{e}") }
   plan_file.parse(text) catch e { fail Failure.bad_input("line {e.line}: {e.message}") }
+}
+
+fn snapshot_time(hall: Plan, word: Str) -> Tick {
+  time = clock.parse(word) else fail Failure.bad_input("--at {word} isn't a time such as 09:30")
+  (start, end) = hall.period()
+  if start <= time <= end { return time }
+  fail Failure.bad_input(
+    "--at {word} is outside the run, which is from {clock.text(start)} to {clock.text(end)}"
+  )
 }
 
 fn check_access(hall: Plan, routes: [Route]) {
@@ -38,9 +53,11 @@ fn print(text: Str) {
 
 fn run(options: Options) {
   hall = read_plan(options.plan)
+  snapshot_times = options.at.map(word => snapshot_time(hall, word))
   routes = route.to_each_gate(hall)
   check_access(hall, routes)
-  print(report.text(hall, routes, outcome.of(hall, routes)))
+  result = outcome.of(hall, routes, snapshot_times)
+  print(report.text(hall, routes, result, options.columns))
 }
 
 // Prints the message on standard error, with any control characters escaped.

@@ -26,6 +26,10 @@ test "the report says who misses their gate" with scenarios {
 
         There are no jams.
 
+        Peak crowding
+        a░░░░░░A
+        People per m², at least:  · 0.1  ░ 1  ▒ 2  ▓ 3  █ 4
+
         """,
     }
   })
@@ -47,6 +51,35 @@ test "the report says where people jam" with scenarios {
       Jam at           From   Until   Area  Peak per m²  Person-minutes
       column 4, row 2  10:00  10:03  12 m²          4.4            89.7
       """)
+  })
+}
+
+test "--at maps the crowd at each time, in order" with scenarios {
+  with_plan(corridor, () => {
+    lines =
+      run_command("plan --at 10:05 --at 10:01 --at 10:00").stdout.lines().map(line => "{line}")
+    expect lines.filter(line => line.starts_with("Crowding") or line.starts_with("a")) == [
+      "a······A",  // The peak.
+      "Crowding at 10:00",
+      "a      A",
+      "Crowding at 10:01",
+      "a······A",
+      "Crowding at 10:05",
+      "a      A",
+    ]
+  })
+}
+
+test "a bad option exits with 2" with scenarios {
+  with_plan(corridor, () => {
+    expect run_command("plan --at 10:06") == CommandResult {
+      exit_code: 2,
+      stderr: "hallflow: --at 10:06 is outside the run, which is from 10:00 to 10:05\n",
+    }
+
+    expect run_command("plan --at noon").stderr
+      == "hallflow: --at noon isn't a time such as 09:30\n"
+    expect run_command("plan --columns 0").exit_code == 2
   })
 }
 

@@ -11,12 +11,16 @@ pub data Outcome {
   end: Tick,
   tallies: List<Tally>,
   peaks: Densities,
+  snapshots: List<(Tick, Densities)>,
   jams: List<Jam>,  // The worst comes first.
 }
 
-pub fn of(hall: Plan, routes: [Route]) -> Outcome {
+pub fn of(hall: Plan, routes: [Route], snapshot_times: [Tick]) -> Outcome {
   var run = Simulation(hall, routes), history = History(run.crowd.tiling)
-  while not run.is_over() {
+  var snapshots = List<(Tick, Densities)>()
+  loop {
+    if snapshot_times.has(run.now) { snapshots.push((run.now, Densities.of(run.crowd))) }
+    if run.is_over() { break }
     run.step()
     history.record(run.crowd, run.now)
   }
@@ -26,6 +30,7 @@ pub fn of(hall: Plan, routes: [Route]) -> Outcome {
     end: run.end,
     tallies: run.tallies,
     peaks: history.peaks,
+    snapshots,
     jams: history.jams(hall.floor),
   }
 }

@@ -24,3 +24,13 @@ pub data Plan {
   connections: List<Connection> = [],
   doors: List<Door> = [],  // Only the shut ones, whose cells are wall.
 }
+
+// A run lasts from the first wave until the last gate that any passenger needs has closed.
+pub fn Plan.period(self) -> (Tick, Tick) {
+  claim every each in @connections { @gates[each.gate].closes <= result.1 }
+
+  start = @waves.map(wave => wave.from).min() else panic("a plan has a wave")
+  var end = start
+  for each in @connections { end = max(end, @gates[each.gate].closes) }
+  (start, end)
+}

@@ -5,12 +5,24 @@ import ./crowding { Jam }
 import ./outcome { Outcome }
 import ./plan { Plan }
 import ./route { Route }
+import ./text_map { Columns }
 import ./walking { person }
 
 const most_jams_listed = 10
 
-pub fn text(hall: Plan, routes: [Route], result: Outcome) -> Text {
-  [summary(hall, result), connections(hall, routes, result), jams(result.jams)].join("\n")
+pub fn text(hall: Plan, routes: [Route], result: Outcome, columns: Columns) -> Text {
+  var sections: List<Text> = [
+    summary(hall, result),
+    connections(hall, routes, result),
+    jams(result.jams),
+    text_map.draw("Peak crowding", hall, result.peaks, columns),
+  ]
+
+  for (time, densities) in result.snapshots {
+    sections.push(text_map.draw("Crowding at {clock.text(time)}", hall, densities, columns))
+  }
+
+  sections.join("\n")
 }
 
 // Rounds to a tenth of a person, but never shows a few as none.

@@ -1,4 +1,4 @@
-// Runs a plan a tick at a time, from its first wave until the last gate that's needed closes.
+// Runs a plan a tick at a time.
 import ./clock { Tick }
 import ./crowd { Crowd, Dithers }
 import ./floor { Cell }
@@ -31,9 +31,7 @@ pub fn Simulation.new(hall: Plan, routes: [Route]) -> Simulation {
   entrances.retain(entrance => not entrance.connections.is_empty())
 
   tallies = hall.connections.map(each => Tally(each.passengers, hall.gates[each.gate].closes))
-  start = hall.waves.map(wave => wave.from).min() else panic("a plan has a wave")
-  last_closing = tallies.map(each => each.closes).max() else panic("a wave has passengers")
-  end = max(start, last_closing)
+  (start, end) = hall.period()
   Simulation { hall, routes, entrances, start, end, now: start, crowd: Crowd(hall.floor), tallies }
 }
 
