@@ -5,21 +5,22 @@ import cli
 import io
 import system
 import ./clock { Tick }
-import ./outcome
 import ./plan { Plan }
 import ./plan_file
 import ./report
 import ./route { Route }
+import ./study
 import ./text_map { Columns }
 
 // Moves crowds across an airport floor, and reports where they jam and who misses a gate.
 data Options {
   plan: cli.File,
+  open: List<Text>,        // open this door before the run
   at: List<Text>,          // also map the crowd at this time
   columns: Columns = 100,  // shrink the printed maps to this width
 }
 
-Options is cli.Cli { plan as "PLAN", at as "--at HH:MM" }
+Options is cli.Cli { plan as "PLAN", open as "--open DOOR", at as "--at HH:MM" }
 
 // The ways that the command can fail. Each one holds the message for the user.
 type Failure = unreachable(Text) | bad_input(Text) | write_failed(Text)
@@ -27,6 +28,14 @@ type Failure = unreachable(Text) | bad_input(Text) | write_failed(Text)
 fn read_plan(file: cli.File) -> Plan {
   text = io.read_text(file.path()) catch e { fail Failure.bad_input("{e}") }
   plan_file.parse(text) catch e { fail Failure.bad_input("line {e.line}: {e.message}") }
+}
+
+fn open_doors(edit hall: Plan, names: [Text]) {
+  for name in Set.of(names) {
+    door = hall.doors.find_where(each => each.name == name)
+      else fail Failure.bad_input("the plan has no door named {name}")
+    hall.open_door(door)
+  }
 }
 
 fn snapshot_time(hall: Plan, word: Str) -> Tick {
@@ -41,8 +50,13 @@ fn snapshot_time(hall: Plan, word: Str) -> Tick {
 fn check_access(hall: Plan, routes: [Route]) {
   for message in route.unused_and_unreachable(hall, routes) { complain("warning: {message}") }
   messages = route.stranded(hall, routes)
+  if messages.is_empty() { return }
   for message in messages { complain(message) }
-  if not messages.is_empty() { fail Failure.unreachable("the run was not started") }
+  for name in study.doors_that_connect(hall) {
+    complain("--open {name} would let everyone through")
+  }
+
+  fail Failure.unreachable("the run was not started")
 }
 
 fn print(text: Str) {
@@ -52,12 +66,13 @@ fn print(text: Str) {
 }
 
 fn run(options: Options) {
-  hall = read_plan(options.plan)
+  var hall = read_plan(options.plan)
+  open_doors(edit hall, options.open)
   snapshot_times = options.at.map(word => snapshot_time(hall, word))
   routes = route.to_each_gate(hall)
   check_access(hall, routes)
-  result = outcome.of(hall, routes, snapshot_times)
-  print(report.text(hall, routes, result, options.columns))
+  findings = study.of(hall, routes, snapshot_times)
+  print(report.text(hall, routes, findings, options.columns))
 }
 
 // Prints the message on standard error, with any control characters escaped.

@@ -79,6 +79,7 @@ test "a bad option exits with 2" with scenarios {
 
     expect run_command("plan --at noon").stderr
       == "hallflow: --at noon isn't a time such as 09:30\n"
+    expect run_command("plan --open side").stderr == "hallflow: the plan has no door named side\n"
     expect run_command("plan --columns 0").exit_code == 2
   })
 }
@@ -111,5 +112,58 @@ test "an unreachable gate that nobody needs is only a warning" with scenarios {
     expect result.exit_code == 0
     expect result.stderr
       == "hallflow: warning: gate B2 can't be reached by any wave, but nobody needs it\n"
+  })
+}
+
+// The long way takes 41 of the wave's 80 ticks, and the side door 4. The closet leads nowhere.
+const detour = """
+  gate B1 at A closes 10:01
+  wave UA12 at a from 10:00 to 10:01 B1=40
+  door closet at 1
+  door side at 2
+  floor
+  a...................
+  2####1#############.
+  .#.......##########.
+  .##################.
+  A...................
+  """
+
+test "each door is tried alone, and gives what a run with it open gives" with scenarios {
+  with_plan(detour, () => {
+    planned = run_command("plan").stdout
+    expect planned.contains("""
+      Door opened   Missed  Change  Person-minutes in jams
+      (as planned)    20.0                               0
+      closet          20.0    <0.1                       0
+      side             1.5   -18.5                       0
+      """)
+
+    opened = run_command("plan --open side --open side").stdout
+    expect opened == run_command("plan --open side").stdout
+    expect opened.starts_with("From 10:00 to 10:01, 1.5 of 40 passengers miss their gate.")
+    expect not opened.contains("door side open")
+    expect map_after(planned, "with door side open\n") == map_after(opened, "Peak crowding\n")
+  })
+}
+
+fn map_after(output: Str, title: Str) -> Text {
+  rest = output.cut_text(title).1 else panic("there's no such map")
+  rest.cut_text("People per").0
+}
+
+test "if a door would connect an unreachable gate, the report names it" with scenarios {
+  with_plan(detour.replace("A..", "A.#"), () => {
+    expect run_command("plan") == CommandResult {
+      exit_code: 1,
+      stderr: """
+        hallflow: gate B1 can't be reached by wave UA12, which enters at column 1, row 1
+        hallflow: --open side would let everyone through
+        hallflow: the run was not started
+
+        """,
+    }
+
+    expect run_command("plan --open side").exit_code == 0
   })
 }

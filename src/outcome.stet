@@ -36,3 +36,5 @@ pub fn of(hall: Plan, routes: [Route], snapshot_times: [Tick]) -> Outcome {
 }
 
 pub fn Outcome.missed(self) -> Size { @tallies.sum(each => each.missed()) }
+
+pub fn Outcome.jam_load(self) -> Size { @jams.sum(jam => jam.load) }

@@ -34,3 +34,9 @@ pub fn Plan.period(self) -> (Tick, Tick) {
   for each in @connections { end = max(end, @gates[each.gate].closes) }
   (start, end)
 }
+
+// Turns a shut door into ordinary floor.
+pub fn Plan.open_door(edit self, door: Size) {
+  for cell in @places[@doors[door].place].cells { @floor.open_cell(cell) }
+  _ = @doors.remove(door)
+}

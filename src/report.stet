@@ -5,21 +5,29 @@ import ./crowding { Jam }
 import ./outcome { Outcome }
 import ./plan { Plan }
 import ./route { Route }
+import ./study { Study }
 import ./text_map { Columns }
 import ./walking { person }
 
 const most_jams_listed = 10
 
-pub fn text(hall: Plan, routes: [Route], result: Outcome, columns: Columns) -> Text {
+pub fn text(hall: Plan, routes: [Route], findings: Study, columns: Columns) -> Text {
+  result = findings.base
   var sections: List<Text> = [
     summary(hall, result),
     connections(hall, routes, result),
     jams(result.jams),
-    text_map.draw("Peak crowding", hall, result.peaks, columns),
   ]
 
+  if not findings.trials.is_empty() { sections.push(doors(findings)) }
+  sections.push(text_map.draw("Peak crowding", hall, result.peaks, columns))
   for (time, densities) in result.snapshots {
     sections.push(text_map.draw("Crowding at {clock.text(time)}", hall, densities, columns))
+  }
+
+  for trial in findings.trials {
+    title = "Peak crowding with door {trial.door_name} open"
+    sections.push(text_map.draw(title, trial.hall, trial.result.peaks, columns))
   }
 
   sections.join("\n")
@@ -96,6 +104,34 @@ fn jams(all_jams: [Jam]) -> Text {
     listed
   }
 }
+
+fn change(before: Size, after: Size) -> Text {
+  if after == before { return "0" }
+  size = people((after - before).abs())
+  if size.starts_with("<") { size } else if after > before { "+{size}" } else { "-{size}" }
+}
+
+fn doors(findings: Study) -> Text {
+  base = findings.base
+  var rows: List<List<Text>> = [
+    ["Door opened", "Missed", "Change", "Person-minutes in jams"],
+    ["(as planned)", people(base.missed()), "", person_minutes(base.jam_load())],
+  ]
+
+  for trial in findings.trials {
+    missed = trial.result.missed()
+    rows.push([
+      trial.door_name,
+      people(missed),
+      change(base.missed(), missed),
+      person_minutes(trial.result.jam_load()),
+    ])
+  }
+
+  unicode.format_table(rows, [:left, :right, :right, :right])
+}
+
+expect [2000, 2001, 500, 3500].map(n => change(2000, n)) == ["0", "<0.1", "-1.5", "+1.5"]
 
 expect [0, 1, 99, 100, 149, 150, 12_960].map(n => people(n))
   == ["0", "<0.1", "<0.1", "0.1", "0.1", "0.2", "13.0"]
