@@ -19,7 +19,7 @@ fn Model.wants(
   push = (2 * (@total(from) - @total(to))).clamp(0, 8192)
   List.filled_by(@hall.connections.size, index => {
     heading = @routes[@hall.connections[index].gate].headings[Int(axis)][tile][lane]
-    share = (sign * Int(heading) + push).clamp(0, 16384)
+    share = (sign * 256 * Int(heading) + push).clamp(0, 16384)
     (@people[from][index] * share + if sign > 0 { dither } else { 16383 - dither }) / 16384
   })
 }
@@ -95,7 +95,7 @@ table Density | percent_occupied: Int | most_of_each: Int {
   packed      | 100                   | 5000
 }
 
-type Side = Int where 1 <= it <= 20
+type Side = Int where 1 <= it <= 34  // Up to five rows of tiles, so that the inboxes are reused.
 type WallPercent = Int where 0 <= it <= 30
 
 test "the vector sweep agrees with the plain version in every cell" (
@@ -109,7 +109,7 @@ test "the vector sweep agrees with the plain version in every cell" (
   var rng = random.new(seed)
   hall = random_hall(edit rng, width, height, walls)
   routes = route.to_each_gate(hall)
-  var crowd = Crowd(hall.floor), model = Model { hall, routes, people: Map() }
+  var crowd = Crowd(hall.floor, routes), model = Model { hall, routes, people: Map() }
   for y in 0..height {
     for x in 0..width {
       if not hall.floor.is_open(x, y) { continue }
@@ -129,7 +129,8 @@ test "the vector sweep agrees with the plain version in every cell" (
     axis = Axis.all[sweep % 2]
     dithers = Dithers { step: u16(rng.below(16384)), share: u16(rng.below(16384)) }
     var arrived = List.filled(5, 0)
-    crowd.sweep(routes, axis, dithers, (connection, amount) => { arrived[connection] += amount })
+    crowd.sweep(axis, dithers)
+    for each in crowd.arrivals { arrived[each.connection] += each.amount }
     expect arrived == model.sweep(axis, dithers)
     unaccounted -= arrived.sum()
     expect crowd.walking == unaccounted

@@ -43,23 +43,26 @@ pub fn History.new(tiling: Tiling) -> History {
 }
 
 pub simd fn History.record(edit self, walkers: Crowd, now: Tick) {
-  for tile in walkers.busy {
-    people = walkers.people_in(tile)
-    edit peaks = @peaks.blocks[tile]
-    var fullest: u16 = 0
-    for k in 0..lanes {
-      peaks[k] = max(peaks[k], people[k])
-      fullest = max(fullest, people[k])
-    }
+  for row in walkers.busy {
+    for tile in row { @record_tile(tile, walkers.people_in(tile), now) }
+  }
+}
 
-    if fullest < jammed { continue }
-    edit block = @jam_blocks[tile]
-    for k in 0..lanes {
-      is_jammed = people[k] >= jammed
-      block.load[k] += if is_jammed { u32(people[k]) } else { 0 }
-      block.from[k] = if is_jammed { min(block.from[k], u32(now)) } else { block.from[k] }
-      block.until[k] = if is_jammed { u32(now) } else { block.until[k] }
-    }
+inline fn History.record_tile(edit self, tile: Size, people: Block, now: Tick) {
+  edit peaks = @peaks.blocks[tile]
+  var fullest: u16 = 0
+  for k in 0..lanes {
+    peaks[k] = max(peaks[k], people[k])
+    fullest = max(fullest, people[k])
+  }
+
+  if fullest < jammed { return }
+  edit block = @jam_blocks[tile]
+  for k in 0..lanes {
+    is_jammed = people[k] >= jammed
+    block.load[k] += if is_jammed { u32(people[k]) } else { 0 }
+    block.from[k] = if is_jammed { min(block.from[k], u32(now)) } else { block.from[k] }
+    block.until[k] = if is_jammed { u32(now) } else { block.until[k] }
   }
 }
 

@@ -9,7 +9,7 @@ fn open_floor() -> Floor {
 
 // Records a crowd that has these amounts in row 1, by column.
 fn History.see(edit self, now: Tick, amounts: [(Size, u16)]) {
-  var walkers = Crowd(open_floor())
+  var walkers = Crowd(open_floor(), [])
   for (x, amount) in amounts { walkers.add(Cell { x, y: 1 }, 0, 0, amount) }
   @record(walkers, now)
 }

@@ -13,7 +13,6 @@ type Entrance { cells: List<Cell>, connections: List<Size> }
 
 pub type Simulation {
   hall: read Plan,
-  routes: [Route],
   entrances: List<Entrance>,
   pub readonly start: Tick,
   pub readonly end: Tick,
@@ -32,7 +31,7 @@ pub fn Simulation.new(hall: Plan, routes: [Route]) -> Simulation {
 
   tallies = hall.connections.map(each => Tally(each.passengers, hall.gates[each.gate].closes))
   (start, end) = hall.period()
-  Simulation { hall, routes, entrances, start, end, now: start, crowd: Crowd(hall.floor), tallies }
+  Simulation { hall, entrances, start, end, now: start, crowd: Crowd(hall.floor, routes), tallies }
 }
 
 pub fn Simulation.is_over(self) -> Bool { @now >= @end }
@@ -48,7 +47,8 @@ pub fn Simulation.step(edit self) {
   across = Dithers { step: dither(elapsed, root_2), share: dither(elapsed, root_3) }
   down = Dithers { step: dither(elapsed, root_5), share: dither(elapsed, root_7) }
   for (axis, dithers) in [(Axis.across, across), (Axis.down, down)] {
-    @crowd.sweep(@routes, axis, dithers, (index, amount) => @tallies[index].arrive(amount, @now))
+    @crowd.sweep(axis, dithers)
+    for each in @crowd.arrivals { @tallies[each.connection].arrive(each.amount, @now) }
   }
 
   // The crowd counts its cells afresh after each sweep, so this doesn't depend on the tallies.

@@ -6,7 +6,6 @@
 import ./distance { Field, meter }
 import ./floor { Cell, Floor, neighbors }
 import ./tiles { Tiling, lanes }
-import ./walking { whole }
 
 // This blurs over about 10 m, so corridors up to that wide keep most of their capacity at a corner.
 const blur_passes = 256
@@ -15,15 +14,17 @@ const blur_passes = 256
 // takes them at least this many meters nearer the gate, and elsewhere they take the shortest path.
 const least_progress = 0.25
 
+pub const straight = 64
+
 // For each cell of a tile, the part of its direction that lies along one axis. It runs from
-// `-whole`, which is straight back, to `whole`, which is straight forward.
-pub type Headings = [i16; lanes]
+// `-straight`, which is straight back, to `straight`, which is straight forward.
+pub type Headings = [i8; lanes]
 
 // Returns a list of tiles for each axis. At the gate, and where there's no way to it, both are 0.
 pub fn headings(grid: Floor, field: Field) -> [List<Headings>; 2] {
   blurred = Blurred(grid, field)
   tiling = Tiling(grid)
-  var across = List.filled(tiling.count, [i16(0); lanes]), down = copy across
+  var across = List.filled(tiling.count, [i8(0); lanes]), down = copy across
   for y in 0..grid.height {
     for x in 0..grid.width {
       if not is_on_the_way(field, x, y) { continue }
@@ -47,8 +48,11 @@ fn meters(field: Field, x: Int, y: Int) -> F64 {
   F64(field.get(x, y) else panic("the cell has a way to the gate")) / F64(meter)
 }
 
-fn heading(part: F64) -> i16 {
-  i16((part * F64(whole)).round().to_int(-whole, whole) else panic("a direction has unit length"))
+fn heading(part: F64) -> i8 {
+  i8(
+    (part * F64(straight)).round().to_int(-straight, straight)
+      else panic("a direction has unit length")
+  )
 }
 
 type Direction { across: F64, down: F64 }

@@ -17,18 +17,18 @@ fn heading_on(rows: [Str], x: Size, y: Size) -> (Int, Int) {
 
 test "headings point at the gate, and have unit length" {
   rows = [".....", ".....", "..A..", ".....", "....."]
-  expect heading_on(rows, 0, 2) == (16384, 0)
-  expect heading_on(rows, 2, 4) == (0, -16384)
-  expect heading_on(rows, 4, 0) == (-11585, 11585)
+  expect heading_on(rows, 0, 2) == (64, 0)
+  expect heading_on(rows, 2, 4) == (0, -64)
+  expect heading_on(rows, 4, 0) == (-45, 45)
   expect heading_on(rows, 2, 2) == (0, 0)
 }
 
 test "a heading leads around a wall, even if that's away from the gate" {
-  expect heading_on(["...", "##.", "A.."], 0, 0) == (16384, 0)
+  expect heading_on(["...", "##.", "A.."], 0, 0) == (64, 0)
 }
 
 test "halfway between two equal ways, people take one and don't stand still" {
-  expect heading_on([".....", ".###.", "..A.."], 2, 0) == (16384, 0)
+  expect heading_on([".....", ".###.", "..A.."], 2, 0) == (64, 0)
 }
 
 type Side = Int where 1 <= it <= 30
@@ -60,7 +60,7 @@ test "every heading leads nearer the gate, and none leads into a wall" (
       beside = field.get(x + dx.sign(), y) else panic("({x}, {y}) heads across into a wall")
       below = field.get(x, y + dy.sign()) else panic("({x}, {y}) heads up or down into a wall")
       gain = dx.abs() * (Int(here) - Int(beside)) + dy.abs() * (Int(here) - Int(below))
-      expect gain >= 63 * 16384  // A quarter of a meter is 64, less a little for rounding.
+      expect gain >= 60 * 64  // A quarter of a meter is 64, less up to 4 for rounding.
     }
   }
 }

@@ -10,7 +10,7 @@ fn drawn(columns: Columns) -> Text {
     .......##..
     ##.........
     """)
-  var walkers = Crowd(hall.floor)
+  var walkers = Crowd(hall.floor, [])
   for x, amount in [99, 100, 999, 1000, 2000, 3000, 5000] {
     walkers.add(Cell { x, y: 1 }, 0, 0, u16(amount))
   }

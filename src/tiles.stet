@@ -11,17 +11,20 @@ pub const zeros: Block = [0; lanes]
 // Forward is to the right or down.
 pub type Axis = across | down
 
-pub type Tiling { columns: Size, pub readonly count: Size }
+pub type Tiling { columns: Size, pub readonly rows: Size, pub readonly count: Size }
 
 pub fn Tiling.new(grid: Floor) -> Tiling {
   columns = grid.width.ceil_div(side) + 2
-  Tiling { columns, count: columns * (grid.height.ceil_div(side) + 2) }
+  rows = grid.height.ceil_div(side) + 2
+  Tiling { columns, rows, count: columns * rows }
 }
 
 // Returns a cell's tile and its lane there.
 pub fn Tiling.locate(self, cell: Cell) -> (Size, Size) {
   ((cell.y / side + 1) * @columns + cell.x / side + 1, cell.y % side * side + cell.x % side)
 }
+
+pub fn Tiling.row_of(self, tile: Size) -> Size { tile / @columns }
 
 // How far it is to the next tile forward, in a list of tiles.
 pub fn Tiling.stride(self, axis: Axis) -> Size {

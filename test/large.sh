@@ -1,0 +1,15 @@
+#!/bin/sh
+# Runs a bank of flights through a large terminal, with the built program's vector code.
+set -eu
+
+python3 "$(dirname "$0")/terminal.py" 400 200 12 16 2 > plan
+"$PROGRAM" plan > planned
+grep -q '^At the end, 0.000 are waiting to enter, 0.000 are walking and 2024.000 are at a gate' planned
+
+# The same plan gives the same report, and a door's trial gives the map of a run with it open.
+"$PROGRAM" plan | cmp - planned
+"$PROGRAM" plan --open D1 > opened
+sed -n '/^Peak crowding with door D1 open/,/^People per/p' planned | tail -n +2 > trial_map
+sed -n '/^Peak crowding, /,/^People per/p' opened | tail -n +2 > opened_map
+test -s trial_map
+cmp trial_map opened_map
