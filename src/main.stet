@@ -5,6 +5,7 @@ import cli
 import io
 import system
 import ./clock { Tick }
+import ./picture
 import ./plan { Plan }
 import ./plan_file
 import ./report
@@ -17,16 +18,19 @@ data Options {
   plan: cli.File,
   open: List<Text>,        // open this door before the run
   at: List<Text>,          // also map the crowd at this time
+  svg: cli.File?,          // also draw the maps, at full size, in this file
   columns: Columns = 100,  // shrink the printed maps to this width
 }
 
-Options is cli.Cli { plan as "PLAN", open as "--open DOOR", at as "--at HH:MM" }
+Options is cli.Cli {
+  plan as "PLAN", open as "--open DOOR", at as "--at HH:MM", svg as "--svg FILE"
+}
 
 // The ways that the command can fail. Each one holds the message for the user.
 type Failure = unreachable(Text) | bad_input(Text) | write_failed(Text)
 
-fn read_plan(file: cli.File) -> Plan {
-  text = io.read_text(file.path()) catch e { fail Failure.bad_input("{e}") }
+fn read_plan(file: Path) -> Plan {
+  text = io.read_text(file) catch e { fail Failure.bad_input("{e}") }
   plan_file.parse(text) catch e { fail Failure.bad_input("line {e.line}: {e.message}") }
 }
 
@@ -59,6 +63,20 @@ fn check_access(hall: Plan, routes: [Route]) {
   fail Failure.unreachable("the run was not started")
 }
 
+// A slip in the arguments mustn't replace the plan with its own picture.
+fn check_picture_file(options: Options) {
+  file = options.svg else return
+  is_plan = io.is_same_file(file.path(), options.plan.path()) catch e {
+    fail Failure.bad_input("{e}")
+  }
+
+  if is_plan { fail Failure.bad_input("--svg names the plan itself") }
+}
+
+fn save_picture(file: Path, svg: Str) {
+  io.save(file, svg) catch e { fail Failure.write_failed("the picture wasn't saved: {e}") }
+}
+
 fn print(text: Str) {
   io.with_stdout(add => add(text)) catch e {
     fail Failure.write_failed("the output is incomplete: {e}")
@@ -66,13 +84,15 @@ fn print(text: Str) {
 }
 
 fn run(options: Options) {
-  var hall = read_plan(options.plan)
+  var hall = read_plan(options.plan.path())
+  check_picture_file(options)
   open_doors(edit hall, options.open)
   snapshot_times = options.at.map(word => snapshot_time(hall, word))
   routes = route.to_each_gate(hall)
   check_access(hall, routes)
   findings = study.of(hall, routes, snapshot_times)
   print(report.text(hall, routes, findings, options.columns))
+  if options.svg is some(file) { save_picture(file.path(), picture.svg(findings.maps(hall))) }
 }
 
 // Prints the message on standard error, with any control characters escaped.

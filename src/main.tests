@@ -1,5 +1,5 @@
 // These tests run the real main on a simulated machine.
-import server/scenarios { CommandResult, run_command }
+import server/scenarios { CommandResult, read_file, run_command }
 
 const corridor = """
   gate B1 at A closes 10:05
@@ -165,5 +165,34 @@ test "if a door would connect an unreachable gate, the report names it" with sce
     }
 
     expect run_command("plan --open side").exit_code == 0
+  })
+}
+
+test "--svg draws each map, with names and marks escaped" with scenarios {
+  with_plan(detour.replace("closet", "<b>&").replace("a.", "&.").replace("at a", "at &"), () => {
+    expect run_command("plan --svg maps.svg") == run_command("plan")
+    svg = read_file("maps.svg") else panic("the picture is missing")
+    expect svg.count("<g ") == 3
+    expect svg.contains("door &lt;b&gt;&amp; open") and svg.contains(">&amp;</text>")
+  })
+}
+
+// People are counted at the end of a tick, when they've left the entrance or gone through the gate.
+test "the picture shades the cells that people use, and leaves the walls" with scenarios {
+  with_plan("{corridor}#..", () => {
+    _ = run_command("plan --svg maps.svg")
+    svg = read_file("maps.svg") else panic("the picture is missing")
+    expect svg.contains("fill='#ffffff' d='M0 0H1v1H0zM7 0H8v1H7zM9 0H11v1H9z'")
+    expect svg.contains("fill='#bcd9ec' d='M1 0H7v1H1z'")
+  })
+}
+
+test "the picture never replaces the plan, and one that can't be saved exits with 3"
+    with scenarios {
+  with_plan(corridor, () => {
+    expect run_command("plan --svg ./plan")
+      == CommandResult { exit_code: 2, stderr: "hallflow: --svg names the plan itself\n" }
+    expect read_file("plan") == corridor
+    expect run_command("plan --svg missing/maps.svg").exit_code == 3
   })
 }

@@ -20,14 +20,8 @@ pub fn text(hall: Plan, routes: [Route], findings: Study, columns: Columns) -> T
   ]
 
   if not findings.trials.is_empty() { sections.push(doors(findings)) }
-  sections.push(text_map.draw("Peak crowding", hall, result.peaks, columns))
-  for (time, densities) in result.snapshots {
-    sections.push(text_map.draw("Crowding at {clock.text(time)}", hall, densities, columns))
-  }
-
-  for trial in findings.trials {
-    title = "Peak crowding with door {trial.door_name} open"
-    sections.push(text_map.draw(title, trial.hall, trial.result.peaks, columns))
+  for map in findings.maps(hall) {
+    sections.push(text_map.draw(map.title, map.hall, map.densities, columns))
   }
 
   sections.join("\n")

@@ -1,6 +1,7 @@
 // Runs a plan as it stands, and again with each of its shut doors opened in turn.
 import parallel
 import ./clock { Tick }
+import ./crowding { Densities }
 import ./outcome { Outcome }
 import ./plan { Plan }
 import ./route { Route }
@@ -15,6 +16,25 @@ pub fn of(hall: Plan, routes: [Route], snapshot_times: [Tick]) -> Study {
   )
 
   Study { base, trials }
+}
+
+pub data CrowdingMap { title: Text, hall: read Plan, densities: read Densities }
+
+// The maps to show: the peak, each snapshot, and then the peak with each door open.
+pub fn Study.maps(self, hall: Plan) -> List<CrowdingMap> {
+  var maps: List<CrowdingMap> = [
+    CrowdingMap { title: "Peak crowding", hall, densities: @base.peaks },
+  ]
+  for (time, densities) in @base.snapshots {
+    maps.push(CrowdingMap { title: "Crowding at {clock.text(time)}", hall, densities })
+  }
+
+  for trial in @trials {
+    title = "Peak crowding with door {trial.door_name} open"
+    maps.push(CrowdingMap { title, hall: trial.hall, densities: trial.result.peaks })
+  }
+
+  maps
 }
 
 fn opened(hall: Plan, door: Size) -> Plan {

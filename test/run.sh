@@ -28,6 +28,9 @@ END
 expect_exit 0 "$PROGRAM" plan
 expect_text out '0 of 20 passengers miss'
 
+expect_exit 0 "$PROGRAM" "$(dirname "$0")/../examples/morning.plan" --at 10:10 --svg maps.svg
+python3 -c 'import xml.dom.minidom as dom; dom.parse("maps.svg")'
+
 expect_exit 2 "$PROGRAM" missing
 expect_text err 'no such file or folder'
 
