@@ -8,7 +8,8 @@ import ./route { Route }
 import ./steering { Headings, straight }
 import ./tiles { Axis, Block, Tiling, ahead, behind, lanes, zeros }
 import ./walking {
-  Dither, capacity, opposite, pass_rate, passage, passed_so_far, portion, pressure, urge, whole,
+  Dither, capacity, giving_way, opposite, pass_rate, passage, passed_so_far, portion, pressure,
+  urge, whole,
 }
 
 // A sweep works on three rows of tiles at a time, each at a different stage.
@@ -154,22 +155,28 @@ inline fn Crowd.neighbor_fills(self, axis: Axis, tile: Size) -> BothWays {
   }
 }
 
-inline fn pressures(fill: Block, neighbors: BothWays) -> BothWays {
-  var out = BothWays {}
+// What the crowding in a tile does to the wishes of everyone there.
+type Jostle { forward: Block = zeros, back: Block = zeros, give_way: Block = zeros }
+
+inline fn Jostle.new(fill: Block, neighbors: BothWays) -> Jostle {
+  var out = Jostle {}
   for k in 0..lanes {
     out.forward[k] = pressure(fill[k], neighbors.forward[k])
     out.back[k] = pressure(fill[k], neighbors.back[k])
+    out.give_way[k] = giving_way(fill[k])
   }
 
   out
 }
 
-inline fn wants_of(people: Block, headings: Headings, push: BothWays, dither: Dither) -> BothWays {
+inline fn wants_of(people: Block, headings: Headings, jostle: Jostle, dither: Dither) -> BothWays {
   var out = BothWays {}, parts = [i16(0); lanes]
   for k in 0..lanes { parts[k] = i16(headings[k]) * (whole / straight) }
   for k in 0..lanes {
-    out.forward[k] = portion(people[k], urge(parts[k], push.forward[k]), dither)
-    out.back[k] = portion(people[k], urge(0 -% parts[k], push.back[k]), opposite(dither))
+    forward = urge(parts[k], jostle.forward[k], jostle.give_way[k])
+    back = urge(0 -% parts[k], jostle.back[k], jostle.give_way[k])
+    out.forward[k] = portion(people[k], forward, dither)
+    out.back[k] = portion(people[k], back, opposite(dither))
   }
 
   out
@@ -187,11 +194,11 @@ inline fn is_empty(people: Block) -> Bool {
 }
 
 inline fn Crowd.total_wants(self, axis: Axis, dither: Dither, tile: Size) -> BothWays {
-  push = pressures(@fills[tile], @neighbor_fills(axis, tile))
+  jostle = Jostle(@fills[tile], @neighbor_fills(axis, tile))
   headings = @headings[@headings_start(axis, tile)..]
   var total = BothWays {}
   for patch in @patches[tile] {
-    own = wants_of(patch.people, headings[patch.gate], push, dither)
+    own = wants_of(patch.people, headings[patch.gate], jostle, dither)
     add_to(edit total.forward, own.forward)
     add_to(edit total.back, own.back)
   }
@@ -225,7 +232,7 @@ inline fn Passages.next(edit self, wanting: Block, dither: Dither) -> Block {
 inline fn Crowd.move_tile(edit self, axis: Axis, dithers: Dithers, row: Size, tile: Size) {
   (next, previous) = (tile + @tiling.stride(axis), tile - @tiling.stride(axis))
   neighbors = @neighbor_fills(axis, tile)
-  push = pressures(@fills[tile], neighbors)
+  jostle = Jostle(@fills[tile], neighbors)
   wants = @wants[tile]
   var forward =
     Passages(wants.forward, ahead(axis, wants.back, @wants[next].back), neighbors.forward)
@@ -239,7 +246,7 @@ inline fn Crowd.move_tile(edit self, axis: Axis, dithers: Dithers, row: Size, ti
   spills_forward.make_room(@patches[tile].size)
   spills_back.make_room(@patches[tile].size)
   for edit patch in @patches[tile] {
-    own = wants_of(patch.people, headings[patch.gate], push, dithers.step)
+    own = wants_of(patch.people, headings[patch.gate], jostle, dithers.step)
     going_forward = forward.next(own.forward, dithers.share)
     going_back = back.next(own.back, dithers.share)
     (from_behind, from_ahead) = (behind(axis, going_forward, zeros), ahead(axis, going_back, zeros))

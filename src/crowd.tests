@@ -17,9 +17,10 @@ fn Model.wants(
 ) -> List<Int> {
   (tile, lane) = Tiling(@hall.floor).locate(Cell { x: from.0, y: from.1 })
   push = (2 * (@total(from) - @total(to))).clamp(0, 8192)
+  give_way = max(8 * (@total(from) - 4872), 0)
   List.filled_by(@hall.connections.size, index => {
     heading = @routes[@hall.connections[index].gate].headings[Int(axis)][tile][lane]
-    share = (sign * 256 * Int(heading) + push).clamp(0, 16384)
+    share = (sign * 256 * Int(heading) + push).clamp(give_way, 16384 - give_way)
     (@people[from][index] * share + if sign > 0 { dither } else { 16383 - dither }) / 16384
   })
 }

@@ -93,6 +93,29 @@ test "four streams get through a packed crossing" {
   expect tallies_of("{text}floor\n{rows.join("\n")}").map(each => each.missed()) == [0, 0, 0, 0]
 }
 
+// A random floor on which the streams once locked for good, each blocking the next around a pillar.
+test "streams that pass a pillar on opposite sides don't lock" {
+  set_time_limit(120s)
+  tallies = tallies_of("""
+    gate a at a closes 0:40
+    gate c at c closes 0:40
+    gate d at d closes 0:40
+    wave a at a from 0:00 to 0:00 c=245 d=322
+    wave b at b from 0:00 to 0:00 a=379
+    wave c at c from 0:00 to 0:00 c=377 a=382
+    wave d at d from 0:00 to 0:00 c=225
+    floor
+    #.#.......#...#..#..#a.#.##
+    ......#.#.#..##........#...
+    ....#.#.b...#.d..#..#..#...
+    ......#.#.#.#....#.#.......
+    #..#.......#.#.........##..
+    ...............#c.#.#######
+    #.#.........#.......#######
+    """)
+  expect tallies.all(each => each.missed() == 0)
+}
+
 test "of two waves for one gate, only the late one misses it" {
   [early, late, other] = tallies_of("""
     gate near at A closes 0:03

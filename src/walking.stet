@@ -35,14 +35,24 @@ pub inline fn pressure(here: u16, there: u16) -> u16 {
   min(here.saturating_sub(there), whole / 4) * 2
 }
 
+// The share of people in a packed cell who'll step either way to let others by. Without this, two
+// streams that pass a pillar on opposite sides can block each other's way out for good.
+pub inline fn giving_way(fill: u16) -> u16 {
+  claim result <= whole / 16
+  claim if fill <= capacity - 128 { result == 0 } else { result > 0 }
+
+  min(fill.saturating_sub(capacity - 128), 128) * 8
+}
+
 // The share of a group that wants to step into a neighbor. `heading` is the part of its direction
 // that points at that neighbor, and is negative if it points away.
-pub inline fn urge(heading: i16, push: u16) -> u16 {
-  claim if -whole <= heading <= whole and push <= whole / 2 {
-    result == (heading + push).clamp(0, whole)
+pub inline fn urge(heading: i16, push: u16, give_way: u16) -> u16 {
+  claim if -whole <= heading <= whole and push <= whole / 2 and give_way <= whole / 16 {
+    result == (heading + push).clamp(give_way, whole - give_way)
   }
 
-  u16(min(max(heading +% i16.wrap(push), 0), whole))
+  least = i16.wrap(give_way)
+  u16.wrap(min(max(heading +% i16.wrap(push), least), whole -% least))
 }
 
 // How many more a cell takes in from one side in a tick. It slows as the cell fills, so that a jam
@@ -55,7 +65,7 @@ pub inline fn intake(fill: u16) -> u16 {
 }
 
 // How many get through to a neighbor, of those who want to, while `oncoming` want to come the other
-// way. People who meet head on trade places, which takes no room, so two streams can't lock.
+// way. People who meet head on trade places, which takes no room.
 pub inline fn passage(wanting: u16, oncoming: u16, fill_there: u16) -> u16 {
   claim result <= wanting
   claim if wanting > 0 and (oncoming > 0 or fill_there <= capacity - 4) { result > 0 }
@@ -104,8 +114,12 @@ pub proof fn two_streams_share_one_passage(wants: [u16; 2], fills: [u16; 2]) {
 // Those of a group who want to step forward and those who want to step back are different people.
 pub proof fn nobody_steps_both_ways(amount: u16, heading: i16, fills: [u16; 3], dither: Dither) {
   require amount <= capacity, -whole <= heading <= whole
-  claim portion(amount, urge(heading, pressure(fills[1], fills[2])), dither)
-      + portion(amount, urge(-heading, pressure(fills[1], fills[0])), opposite(dither))
+  claim portion(amount, urge(heading, pressure(fills[1], fills[2]), giving_way(fills[1])), dither)
+      + portion(
+        amount,
+        urge(-heading, pressure(fills[1], fills[0]), giving_way(fills[1])),
+        opposite(dither),
+      )
     <= amount
 }
 
