@@ -111,12 +111,14 @@ fn Simulation.admit(edit self, entrance_index: Size) {
 fn shares_of(amount: Size, queues: [Size], rounding: Dither) -> List<Int> {
   require 0 < amount <= queues.sum()
   claim result.size == queues.size and result.sum() == amount
+  claim every at in 0..queues.size { 0 <= result[at] <= queues[at] }
 
   total = queues.sum()
   var shares = List<Int>(), carry = Int(i128(total) * i128(rounding) / whole)
   spec first_carry = carry
   for at, queue in queues {
     invariant 0 <= carry < total and shares.size == at
+    invariant every done in 0..at { 0 <= shares[done] <= queues[done] }
     invariant shares.sum() * total + carry == first_carry + amount * queues[..at].sum()
 
     due = amount * queue + carry
