@@ -14,3 +14,26 @@
 4. If my passengers can't reach their gate, I'm told before the run starts.
 5. A passenger makes a connection only by reaching their own gate by the time that it closes.
 6. What I'm told about opening a door is what I'd get by running the plan with that door open.
+
+## Other rules
+- A run lasts from the first wave until the last gate that anyone needs has closed. Whoever isn't at
+  their gate by then has missed it.
+- People whose gate has closed keep walking to it, and keep taking up room until they get there.
+- A gate takes its passengers off the floor as soon as they reach any of its cells, however early.
+  To everyone else it's ordinary floor.
+- A wave's passengers reach their entrance at an even pace. Each of its cells lets them in like a
+  one-meter gap. Those who are queuing there share the room in proportion to their numbers, so a
+  queue isn't strictly first come, first served, and nor is a jam.
+- A wave is cut off from a gate if any one cell of its entrance is. The report then names each door
+  that would, alone, connect everyone.
+- Opposing streams share a gap's flow and trade places, and people in a packed cell give way a
+  little, so that streams don't lock.
+- Each shut door is tried alone, on top of those that `--open` names.
+- "Walk" is the shortest way from the entrance's farthest cell. "All in by" is the minute by which
+  less than half a person was still to come, or `-` if the run ended first.
+- A jam is a patch of neighboring cells that were each jammed at some time. It's named by its worst
+  cell, counting columns and rows from 1, and the ten worst jams are listed.
+- Crowding is measured at the end of each tick of 0.75 s. A map that's shrunk shows the most crowded
+  cell of each square.
+- Tables round to a tenth of a person, and show a smaller amount or change as `<0.1`.
+- `--at` has to be within the run, and `--svg` may not name the plan.
