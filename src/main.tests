@@ -196,3 +196,19 @@ test "the picture never replaces the plan, and one that can't be saved exits wit
     expect run_command("plan --svg missing/maps.svg").exit_code == 3
   })
 }
+
+test "a gate that nobody needs doesn't lengthen the run, or get a warning if it's reachable"
+    with scenarios {
+  with_plan("gate B2 at A closes 23:00\n{corridor}", () => {
+    result = run_command("plan")
+    expect result.stderr == "" and result.stdout.starts_with("From 10:00 to 10:05,")
+  })
+}
+
+test "beyond ten jams, the rest are counted" with scenarios {
+  rooms = "a...####\na......A\na...####\n########\n".repeat(12)
+  with_plan(corridor.replace("=20", "=2400").replace("a......A", rooms), () => {
+    output = run_command("plan").stdout
+    expect output.count("\ncolumn ") == 10 and output.contains("\nand 2 smaller jams\n")
+  })
+}
