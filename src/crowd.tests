@@ -60,9 +60,10 @@ fn Model.sweep(edit self, axis: Axis, dithers: Dithers) -> List<Int> {
 }
 
 fn Crowd.people_at(self, cell: Cell, connection_count: Size) -> List<Int> {
-  (tile, lane) = @tiling.locate(cell)
+  (tile, lane) = @tiling().locate(cell)
   var people = List.filled(connection_count, 0)
-  for patch in @patches[tile] { people[patch.connection] += patch.people[lane] }
+  pile = @patches.piles[tile]
+  for slot, connection in pile.connections { people[connection] += pile.people[slot][lane] }
   people
 }
 
@@ -92,11 +93,12 @@ fn random_hall(edit rng: random.Rng, width: Size, height: Size, wall_percent: In
 table Density | percent_occupied: Int | most_of_each: Int {
   crumbs      | 5                     | 3
   scattered   | 5                     | 5000
+  thin        | 70                    | 30
   flowing     | 70                    | 400
   packed      | 100                   | 5000
 }
 
-type Side = Int where 1 <= it <= 34  // Up to five rows of tiles, so that the inboxes are reused.
+type Side = Int where 1 <= it <= 34  // Up to five columns of tiles, so that each hand is reused.
 type WallPercent = Int where 0 <= it <= 30
 
 test "the vector sweep agrees with the plain version in every cell" (
@@ -125,16 +127,17 @@ test "the vector sweep agrees with the plain version in every cell" (
     }
   }
 
-  var unaccounted = crowd.walking
+  var unaccounted = crowd.head_count()
   for sweep in 0..16 {
     axis = Axis.all[sweep % 2]
     dithers = Dithers { step: u16(rng.below(16384)), share: u16(rng.below(16384)) }
     var arrived = List.filled(5, 0)
     crowd.sweep(axis, dithers)
+    if rng.below(3) == 0 { crowd.tidy() }
     for each in crowd.arrivals { arrived[each.connection] += each.amount }
     expect arrived == model.sweep(axis, dithers)
     unaccounted -= arrived.sum()
-    expect crowd.walking == unaccounted
+    expect crowd.head_count() == unaccounted
     for (x, y), people in model.people {
       expect crowd.people_at(Cell { x, y }, 5) == people
       expect crowd.fill_at(Cell { x, y }) == people.sum()

@@ -2,7 +2,7 @@
 import ./clock { Tick }
 import ./crowd { Crowd }
 import ./floor { Cell, Floor }
-import ./tiles { Block, Tiling, lanes, zeros }
+import ./tiles { Block, Tiling, any_lane, lanes, zeros }
 import ./walking { person }
 
 // A cell with this many people is jammed: they move at under half their walking speed.
@@ -13,7 +13,7 @@ pub type Densities { tiling: Tiling, blocks: List<Block> }
 
 // Where everyone is now.
 pub fn Densities.of(walkers: Crowd) -> Densities {
-  tiling = walkers.tiling
+  tiling = walkers.tiling()
   Densities { tiling, blocks: List.filled_by(tiling.count, tile => walkers.people_in(tile)) }
 }
 
@@ -43,20 +43,13 @@ pub fn History.new(tiling: Tiling) -> History {
 }
 
 pub simd fn History.record(edit self, walkers: Crowd, now: Tick) {
-  for row in walkers.busy {
-    for tile in row { @record_tile(tile, walkers.people_in(tile), now) }
-  }
+  for tile in walkers.busy_tiles() { @record_tile(tile, walkers.people_in(tile), now) }
 }
 
 inline fn History.record_tile(edit self, tile: Size, people: Block, now: Tick) {
   edit peaks = @peaks.blocks[tile]
-  var fullest: u16 = 0
-  for k in 0..lanes {
-    peaks[k] = max(peaks[k], people[k])
-    fullest = max(fullest, people[k])
-  }
-
-  if fullest < jammed { return }
+  for k in 0..lanes { peaks[k] = max(peaks[k], people[k]) }
+  if not any_lane(k => people[k] >= jammed) { return }
   edit block = @jam_blocks[tile]
   for k in 0..lanes {
     is_jammed = people[k] >= jammed

@@ -1,3 +1,6 @@
+import ./plan { Gate, Place, Plan }
+import ./route
+
 fn open_floor() -> Floor {
   var grid = Floor(20, 3)
   for y in 0..3 {
@@ -9,7 +12,13 @@ fn open_floor() -> Floor {
 
 // Records a crowd that has these amounts in row 1, by column.
 fn History.see(edit self, now: Tick, amounts: [(Size, u16)]) {
-  var walkers = Crowd(open_floor(), [])
+  hall = Plan {
+    floor: open_floor(),
+    places: [Place { mark: 'A', cells: [Cell { x: 0, y: 0 }] }],
+    gates: [Gate { name: "", place: 0, closes: 0 }],
+  }
+
+  var walkers = Crowd(hall.floor, route.to_each_gate(hall))
   for (x, amount) in amounts { walkers.add(Cell { x, y: 1 }, 0, 0, amount) }
   @record(walkers, now)
 }

@@ -16,7 +16,7 @@ pub data Outcome {
 }
 
 pub fn of(hall: Plan, routes: [Route], snapshot_times: [Tick]) -> Outcome {
-  var run = Simulation(hall, routes), history = History(run.crowd.tiling)
+  var run = Simulation(hall, routes), history = History(run.crowd.tiling())
   var snapshots = List<(Tick, Densities)>()
   loop {
     if snapshot_times.has(run.now) { snapshots.push((run.now, Densities.of(run.crowd))) }

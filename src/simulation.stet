@@ -8,6 +8,9 @@ import ./tally { Tally }
 import ./tiles { Axis }
 import ./walking { Dither, intake, whole }
 
+// An empty patch costs as much to sweep as a full one, but it's often needed again soon.
+const ticks_between_tidying = 8
+
 // A place where waves come in, and the connections that use it.
 type Entrance { cells: List<Cell>, connections: List<Size> }
 
@@ -51,8 +54,10 @@ pub fn Simulation.step(edit self) {
     for each in @crowd.arrivals { @tallies[each.connection].arrive(each.amount, @now) }
   }
 
+  if elapsed % ticks_between_tidying == 0 { @crowd.tidy() }
+
   // The crowd counts its cells afresh after each sweep, so this doesn't depend on the tallies.
-  if @crowd.walking != @tallies.sum(each => each.walking) {
+  if @crowd.head_count() != @tallies.sum(each => each.walking) {
     panic("the floor and the tallies differ")
   }
 }

@@ -1,5 +1,6 @@
 import ./crowd { Crowd }
 import ./plan_file
+import ./route
 
 fn drawn(columns: Columns) -> Text {
   hall = plan_file.parse("""
@@ -10,7 +11,7 @@ fn drawn(columns: Columns) -> Text {
     .......##..
     ##.........
     """)
-  var walkers = Crowd(hall.floor, [])
+  var walkers = Crowd(hall.floor, route.to_each_gate(hall))
   for x, amount in [99, 100, 999, 1000, 2000, 3000, 5000] {
     walkers.add(Cell { x, y: 1 }, 0, 0, u16(amount))
   }
