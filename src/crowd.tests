@@ -1,5 +1,6 @@
 import random
-import ./plan { Connection, Gate, Place, Plan }
+import ./floor { Floor }
+import ./plan { Connection, Gate, Place }
 
 // The plain version: one number for each cell and connection, in ordinary integer arithmetic.
 type Model { hall: Plan, routes: List<Route>, people: Map<(Int, Int), List<Int>> }
@@ -63,7 +64,7 @@ fn Crowd.people_at(self, cell: Cell, connection_count: Size) -> List<Int> {
   (tile, lane) = @tiling().locate(cell)
   var people = List.filled(connection_count, 0)
   pile = @patches.piles[tile]
-  for slot, connection in pile.connections { people[connection] += pile.people[slot][lane] }
+  for slot in 1..pile.people.size { people[pile.connections[slot]] += pile.people[slot][lane] }
   people
 }
 
@@ -98,7 +99,7 @@ table Density | percent_occupied: Int | most_of_each: Int {
   packed      | 100                   | 5000
 }
 
-type Side = Int where 1 <= it <= 34  // Up to five columns of tiles, so that each hand is reused.
+type Side = Int where 1 <= it <= 34  // Up to five columns of tiles, and nine rows.
 type WallPercent = Int where 0 <= it <= 30
 
 test "the vector sweep agrees with the plain version in every cell" (
@@ -112,7 +113,7 @@ test "the vector sweep agrees with the plain version in every cell" (
   var rng = random.new(seed)
   hall = random_hall(edit rng, width, height, walls)
   routes = route.to_each_gate(hall)
-  var crowd = Crowd(hall.floor, routes), model = Model { hall, routes, people: Map() }
+  var crowd = Crowd(hall, routes), model = Model { hall, routes, people: Map() }
   for y in 0..height {
     for x in 0..width {
       if not hall.floor.is_open(x, y) { continue }
@@ -122,7 +123,7 @@ test "the vector sweep agrees with the plain version in every cell" (
         index = rng.below(5)
         amount = min(rng.between(0, density.most_of_each), 5000 - model.total((x, y)))
         model.people[(x, y)][index] += amount
-        crowd.add(Cell { x, y }, index, hall.connections[index].gate, u16(amount))
+        crowd.add(Cell { x, y }, index, u16(amount))
       }
     }
   }

@@ -1,4 +1,4 @@
-import ./plan { Gate, Place, Plan }
+import ./plan { Connection, Gate, Place, Plan }
 import ./route
 
 fn open_floor() -> Floor {
@@ -16,10 +16,11 @@ fn History.see(edit self, now: Tick, amounts: [(Size, u16)]) {
     floor: open_floor(),
     places: [Place { mark: 'A', cells: [Cell { x: 0, y: 0 }] }],
     gates: [Gate { name: "", place: 0, closes: 0 }],
+    connections: [Connection { wave: 0, gate: 0, passengers: 1 }],
   }
 
-  var walkers = Crowd(hall.floor, route.to_each_gate(hall))
-  for (x, amount) in amounts { walkers.add(Cell { x, y: 1 }, 0, 0, amount) }
+  var walkers = Crowd(hall, route.to_each_gate(hall))
+  for (x, amount) in amounts { walkers.add(Cell { x, y: 1 }, 0, amount) }
   @record(walkers, now)
 }
 

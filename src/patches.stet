@@ -1,82 +1,125 @@
 // A patch is one connection's passengers within one tile. Each is linked to the same connection's
 // patches in the four tiles around it, so that a sweep never has to search.
-import ./signs { Sign }
-import ./tiles { Axis, Block, Tiling, has_anyone, zeros }
+import ./signs { Signs }
+import ./steering { Headings, straight }
+import ./tiles { Axis, Block, Tiling, any_lane, has_anyone, lanes, zeros }
+import ./walking { whole }
 
-// A patch's neighbors along one axis, each as its slot plus 1, or 0 if there's none.
-pub data Links { leans: u32, previous: u32 = 0, next: u32 = 0 }
+// A patch's place along one axis: the position of its headings among its pile's courses, and its
+// neighbors' slots, which are 0 where it has none.
+pub data Links { course: u32 = 0, previous: u32 = 0, next: u32 = 0 }
 
-pub data Patch { gate: u32, exits: u32, links: [Links; 2] }
+// For each cell of a tile, the part of a direction that lies along one axis, out of `whole`.
+pub type Course = [i16; lanes]
 
-// The patches of one tile, in any order. A patch has the same slot in each list.
+inline fn course_of(headings: Headings) -> Course {
+  var course = [i16(0); lanes]
+  for k in 0..lanes { course[k] = i16(headings[k]) * (whole / straight) }
+  course
+}
+
+// What a sweep along one axis reads of a pile.
+pub data Side {
+  links: List<Links> = [],
+  courses: List<Course> = [],  // Most gates lie the same way from a tile, so there are few.
+}
+
+// The patches of one tile, in any order. A patch has the same slot in each list. Slot 0 belongs to
+// nobody, and is there so that a sweep can follow a missing link like any other.
 pub type Pile {
   pub people: List<Block> = [],
-  pub readonly patches: List<Patch> = [],
+  pub readonly sides: [Side; 2] = [Side {}, Side {}],
   pub readonly connections: List<u32> = [],
   pub readonly turns: List<u32> = [],  // The first few slots, in order of connection.
 }
 
-// Makes `turns` cover every slot. Few tiles ever need it, so it isn't kept up to date.
+const nobody = u32.max_value()
+
+// Adds an empty patch.
+inline fn Pile.push(edit self, connection: u32, links: [Links; 2]) {
+  // A list whose room is a power of two starts on a cache line, where vectors load much faster.
+  size = @people.size
+  if size == 0 or (size >= 8 and size.is_power_of_two()) { @make_room(max(size, 8)) }
+  @people.push(zeros)
+  @connections.push(connection)
+  for axis in 0..2 { @sides[axis].links.push(links[axis]) }
+}
+
+fn Pile.make_room(edit self, more: Size) {
+  @people.reserve_exact(more)
+  @connections.reserve_exact(more)
+  for edit side in @sides { side.links.reserve_exact(more) }
+}
+
+// Returns a connection's slot, or 0 if it has none.
+pub inline fn Pile.slot_of(self, connection: u32) -> Size { @connections.find(connection) else 0 }
+
+// Makes `turns` cover every patch. Few tiles ever need it, so it isn't kept up to date.
 pub fn Pile.line_up(edit self) {
-  for slot in @turns.size..@connections.size {
+  for slot in @turns.size + 1..@connections.size {
     at = @turns.partition_point(other => @connections[other] < @connections[slot])
     @turns.insert(at, u32(slot))
   }
 }
 
-pub data Address { tile: u32, slot: u32 }
+// A patch in a tile of its own gate, with a bit for each lane that's a cell of the gate.
+pub data AtGate { tile: u32, slot: u32, connection: u32, exits: u32 }
 
 pub type Patches {
   pub readonly tiling: Tiling,
   pub piles: List<Pile>,
   pub readonly busy: [List<u32>; 2] = [[], []],  // For each axis, the tiles with patches, by rank.
-  pub readonly at_gates: List<Address> = [],     // The patches that have exits.
-  pub readonly tallest: Size = 0,                // No pile has more patches than this.
+  pub readonly at_gates: List<AtGate> = [],
+
+  // The most slots that a pile has had, and the most courses on one side.
+  pub readonly tallest: Size = 1,
+  pub readonly most_courses: Size = 0,
 }
 
+// Tile 0 is all wall. A sweep starts from its slot 0, as if it were the tile before the first.
 pub fn Patches.new(take tiling: Tiling) -> Patches {
-  Patches { piles: List.filled(tiling.count, Pile {}), tiling }
-}
-
-pub inline fn Patches.find(self, tile: Size, connection: u32) -> Size? {
-  @piles[tile].connections.find(connection)
+  var piles = List.filled(tiling.count, Pile {})
+  piles[0].push(nobody, [Links {}; 2])
+  Patches { piles, tiling }
 }
 
 // Adds an empty patch, and returns its slot.
-pub simd fn Patches.create(edit self, tile: Size, connection: u32, gate: u32, sign: Sign) -> Size {
+pub simd fn Patches.create(
+  edit self,
+  tile: Size,
+  connection: u32,
+  gate: Size,
+  signs: Signs,
+) -> Size {
+  if @piles[tile].people.is_empty() { @open(tile) }
+  sign = signs.at(tile, gate)
   slot = @piles[tile].people.size
-  if slot == 0 { @mark_busy(tile) }
-  var patch = Patch {
-    gate,
-    exits: sign.exits,
-    links: [Links { leans: sign.leans[0] }, Links { leans: sign.leans[1] }],
-  }
-
+  var links = [Links {}; 2]
   for axis in Axis.all {
-    edit links = patch.links[Int(axis)]
-    if @find(@tiling.previous(axis, tile), connection) is some(at) { links.previous = u32(at + 1) }
-    if @find(@tiling.next(axis, tile), connection) is some(at) { links.next = u32(at + 1) }
+    own = course_of(signs.headings[sign.headings[Int(axis)]])
+    edit courses = @piles[tile].sides[Int(axis)].courses
+    course = courses.find_where(each => not any_lane(k => each[k] != own[k])) else courses.size
+    if course == courses.size { courses.push(own) }
+    @most_courses = max(@most_courses, courses.size)
+    links[Int(axis)] = Links {
+      course: u32(course),
+      previous: u32(@piles[@tiling.previous(axis, tile)].slot_of(connection)),
+      next: u32(@piles[@tiling.next(axis, tile)].slot_of(connection)),
+    }
   }
 
-  @relink(tile, patch, u32(slot + 1))
-  edit pile = @piles[tile]
-
-  // A list whose room is a power of two starts on a cache line, which vectors load much faster.
-  if slot == 0 {
-    pile.people.reserve_exact(4)
-  } else if slot >= 4 and slot.is_power_of_two() {
-    pile.people.reserve_exact(slot)
-  }
-
-  pile.people.push(zeros)
-  pile.patches.push(patch)
-  pile.connections.push(connection)
-  if patch.exits != 0 { @at_gates.push(Address { tile: u32(tile), slot: u32(slot) }) }
+  @piles[tile].push(connection, links)
   @tallest = max(@tallest, slot + 1)
+  @relink(tile, slot, to: slot)
+  if sign.exits != 0 {
+    @at_gates.push(AtGate { tile: u32(tile), slot: u32(slot), connection, exits: sign.exits })
+  }
+
   slot
 }
 
-fn Patches.mark_busy(edit self, tile: Size) {
+fn Patches.open(edit self, tile: Size) {
+  @piles[tile].push(nobody, [Links {}; 2])
   for axis in Axis.all {
     edit busy = @busy[Int(axis)]
     rank = @tiling.rank(axis, tile)
@@ -85,43 +128,40 @@ fn Patches.mark_busy(edit self, tile: Size) {
 }
 
 // Sets the links that lead to a patch from its neighbors.
-inline fn Patches.relink(edit self, tile: Size, patch: Patch, link: u32) {
+inline fn Patches.relink(edit self, tile: Size, slot: Size, to: Size) {
   for axis in Axis.all {
-    Links { previous, next, .. } = patch.links[Int(axis)]
+    Links { previous, next, .. } = @piles[tile].sides[Int(axis)].links[slot]
     if previous != 0 {
-      @piles[@tiling.previous(axis, tile)].patches[previous - 1].links[Int(axis)].next = link
+      @piles[@tiling.previous(axis, tile)].sides[Int(axis)].links[previous].next = u32(to)
     }
 
     if next != 0 {
-      @piles[@tiling.next(axis, tile)].patches[next - 1].links[Int(axis)].previous = link
+      @piles[@tiling.next(axis, tile)].sides[Int(axis)].links[next].previous = u32(to)
     }
   }
 }
 
 pub simd fn Patches.drop_empty(edit self) {
-  @at_gates.clear()
   for index in 0..@busy[0].size {
     tile = @busy[0][index]
-    for slot in reverse 0..@piles[tile].people.size {
+    for slot in reverse 1..@piles[tile].people.size {
       if not has_anyone(@piles[tile].people[slot]) { @remove(tile, slot) }
     }
 
-    for slot, patch in @piles[tile].patches {
-      if patch.exits != 0 { @at_gates.push(Address { tile, slot: u32(slot) }) }
-    }
-
-    if @piles[tile].people.is_empty() { @piles[tile] = Pile {} }
+    if @piles[tile].people.size == 1 { @piles[tile] = Pile {} }
   }
 
   for edit busy in @busy { busy.retain(tile => not @piles[tile].people.is_empty()) }
+  for edit each in @at_gates { each.slot = u32(@piles[each.tile].slot_of(each.connection)) }
+  @at_gates.retain(each => each.slot != 0)
 }
 
 inline fn Patches.remove(edit self, tile: Size, slot: Size) {
-  @relink(tile, @piles[tile].patches[slot], 0)
+  @relink(tile, slot, to: 0)
   edit pile = @piles[tile]
   pile.people.swap_remove(slot)
-  pile.patches.swap_remove(slot)
   pile.connections.swap_remove(slot)
+  for edit side in pile.sides { side.links.swap_remove(slot) }
   pile.turns.clear()
-  if slot < pile.patches.size { @relink(tile, @piles[tile].patches[slot], u32(slot + 1)) }
+  if slot < pile.people.size { @relink(tile, slot, to: slot) }
 }

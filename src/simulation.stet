@@ -9,7 +9,7 @@ import ./tiles { Axis }
 import ./walking { Dither, intake, whole }
 
 // An empty patch costs as much to sweep as a full one, but it's often needed again soon.
-const ticks_between_tidying = 8
+const ticks_between_tidying = 24
 
 // A place where waves come in, and the connections that use it.
 type Entrance { cells: List<Cell>, connections: List<Size> }
@@ -34,7 +34,7 @@ pub fn Simulation.new(hall: Plan, routes: [Route]) -> Simulation {
 
   tallies = hall.connections.map(each => Tally(each.passengers, hall.gates[each.gate].closes))
   (start, end) = hall.period()
-  Simulation { hall, entrances, start, end, now: start, crowd: Crowd(hall.floor, routes), tallies }
+  Simulation { hall, entrances, start, end, now: start, crowd: Crowd(hall, routes), tallies }
 }
 
 pub fn Simulation.is_over(self) -> Bool { @now >= @end }
@@ -104,7 +104,7 @@ fn Simulation.admit(edit self, entrance_index: Size) {
       if share == 0 { continue }
       index = connections[at]
       @tallies[index].enter(share)
-      @crowd.add(cell, index, @hall.connections[index].gate, u16(share))
+      @crowd.add(cell, index, u16(share))
       queues[at] -= share
     }
 

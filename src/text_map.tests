@@ -11,9 +11,9 @@ fn drawn(columns: Columns) -> Text {
     .......##..
     ##.........
     """)
-  var walkers = Crowd(hall.floor, route.to_each_gate(hall))
+  var walkers = Crowd(hall, route.to_each_gate(hall))
   for x, amount in [99, 100, 999, 1000, 2000, 3000, 5000] {
-    walkers.add(Cell { x, y: 1 }, 0, 0, u16(amount))
+    walkers.add(Cell { x, y: 1 }, 0, u16(amount))
   }
 
   draw("Title", hall, Densities.of(walkers), columns).trim_suffix("{legend}\n")

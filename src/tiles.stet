@@ -67,6 +67,12 @@ pub inline fn plus(some_people: Block, more: Block) -> Block {
   sum
 }
 
+pub inline fn minus(people: Block, leaving: Block) -> Block {
+  var rest = zeros
+  for k in 0..lanes { rest[k] = people[k] -% leaving[k] }
+  rest
+}
+
 // Gives each lane the value of the cell one step forward, which at the edge is in the next tile.
 pub inline fn ahead(axis: Axis, own: Block, next: Block) -> Block {
   match axis {

@@ -7,6 +7,9 @@
 pub const person = 1000
 pub const capacity = 5 * person
 
+// What a wall counts as holding. It's a bit of its own, so it can be masked off a cell's people.
+pub const wall: u16 = 1 << 15
+
 // The most that crosses between two cells in a tick, counting both directions.
 pub const max_flow = person
 
@@ -55,27 +58,6 @@ pub inline fn urge(heading: i16, push: u16, give_way: u16) -> u16 {
   u16.wrap(min(max(heading +% i16.wrap(push), least), whole -% least))
 }
 
-// The part of a heading that points one way, out of 65,536. The whole is stored as 65,535.
-pub inline fn lean(heading: i16) -> u16 { u16((Int(heading) * 4).clamp(0, 0xffff)) }
-
-// The heading that has these leans toward a neighbor and away from it.
-pub inline fn heading_of(toward: u16, away: u16) -> i16 {
-  i16(toward / 4 + toward % 2) - i16(away / 4 + away % 2)
-}
-
-// The most that a cell may hold for `quick_portion` to be right in both directions.
-pub inline fn quick_limit(dither: Dither) -> u16 {
-  min(4 * min(dither, opposite(dither)), capacity - 128)
-}
-
-// How many of a group want to step into a neighbor, in half the instructions that `urge` and
-// `portion` take. The dither makes up for a whole share being 1 short.
-pub inline fn quick_portion(amount: u16, toward: u16, away: u16, push: u16, dither: Dither) -> u16 {
-  share = toward.saturating_add((push <<% 2).saturating_sub(away))
-  high = u16((u32(amount) * u32(share)) >> 16)
-  high +% if amount *% share > 0xffff - dither * 4 { 1 } else { 0 }
-}
-
 // How many more a cell takes in from one side in a tick. It slows as the cell fills, so that a jam
 // spreads backward at a quarter of walking speed.
 pub inline fn intake(fill: u16) -> u16 {
@@ -96,13 +78,9 @@ pub inline fn passage(wanting: u16, oncoming: u16, fill_there: u16) -> u16 {
   traded + min(min(wanting - traded, max_flow - 2 * traded), intake(fill_there))
 }
 
-// Whether all who want to can pass, however many are coming the other way.
-pub inline fn is_clear(wanting: u16, fill_there: u16) -> Bool {
-  tested claim if result and wanting <= capacity and fill_there <= capacity {
-    passage(wanting, 0, fill_there) == wanting and wanting <= max_flow / 2
-  }
-
-  wanting *% 10 +% fill_there <= capacity
+// Whether up to `most` can all pass, however many are coming the other way.
+pub inline fn is_clear(most: u16, fill_there: u16) -> Bool {
+  (most <= max_flow / 2) & (fill_there <= capacity - 2 * max_flow)
 }
 
 // The share of those who want to pass that may, rounded up.
@@ -135,7 +113,9 @@ pub proof fn no_cell_overfills(fills: [u16; 3], forward: [u16; 3], backward: [u1
     <= capacity
 }
 
-pub proof fn nobody_enters_a_wall(wanting: u16) { claim passage(wanting, 0, capacity) == 0 }
+pub proof fn nobody_enters_a_wall(wanting: u16) {
+  claim passage(wanting, 0, capacity) == 0 and passage(wanting, 0, wall) == 0
+}
 
 pub proof fn two_streams_share_one_passage(wants: [u16; 2], fills: [u16; 2]) {
   claim passage(wants[0], wants[1], fills[1]) + passage(wants[1], wants[0], fills[0]) <= max_flow
@@ -166,16 +146,12 @@ pub proof fn shares_add_up(earlier: u16, own: u16, rate: u16, allowed: u16, dith
   }
 }
 
-// The sweep keeps headings as leans, and takes the quick way where no cell is over `quick_limit`.
-// Neither changes an answer.
-pub proof fn quick_is_exact(amount: u16, fill: u16, heading: i16, push: u16, dither: Dither) {
-  require amount <= fill <= quick_limit(dither), -whole <= heading <= whole, push <= whole / 2
-  claim quick_limit(opposite(dither)) == quick_limit(dither)
-  claim quick_portion(amount, lean(heading), lean(-heading), push, dither)
-    == portion(amount, urge(heading, push, giving_way(fill)), dither)
-}
-
-pub proof fn leans_keep_the_heading(heading: i16) {
-  require -whole <= heading <= whole
-  claim heading_of(lean(heading), lean(-heading)) == heading
+pub proof fn a_clear_passage_holds_nobody_back(
+  wanting: u16,
+  most: u16,
+  oncoming: u16,
+  fill_there: u16,
+) {
+  require wanting <= most, is_clear(most, fill_there)
+  claim passage(wanting, oncoming, fill_there) == wanting
 }
