@@ -14,7 +14,7 @@ pub type Densities { tiling: Tiling, blocks: List<Block> }
 // Where everyone is now.
 pub fn Densities.of(walkers: Crowd) -> Densities {
   tiling = walkers.tiling()
-  Densities { tiling, blocks: List.filled_by(tiling.count, tile => walkers.people_in(tile)) }
+  Densities { tiling, blocks: List.filled_by(tiling.count(), tile => walkers.people_in(tile)) }
 }
 
 pub fn Densities.at(self, cell: Cell) -> u16 {
@@ -37,8 +37,8 @@ pub type History { pub readonly peaks: Densities, jam_blocks: List<JamBlock> }
 
 pub fn History.new(tiling: Tiling) -> History {
   History {
-    peaks: Densities { tiling, blocks: List.filled(tiling.count, zeros) },
-    jam_blocks: List.filled(tiling.count, JamBlock {}),
+    peaks: Densities { tiling, blocks: List.filled(tiling.count(), zeros) },
+    jam_blocks: List.filled(tiling.count(), JamBlock {}),
   }
 }
 

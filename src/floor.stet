@@ -33,3 +33,12 @@ pub fn Floor.open_cell(edit self, cell: Cell) {
 pub fn Floor.is_open(self, x: Int, y: Int) -> Bool {
   0 <= x < @width and 0 <= y < @height and @open[y * @width + x]
 }
+
+// Whether any cell is open in a rectangle, which starts inside the grid and may run past it.
+pub fn Floor.has_open_cell(self, corner: Cell, across: Size, down: Size) -> Bool {
+  for y in corner.y..min(corner.y + down, @height) {
+    if @open[y * @width..][corner.x..min(corner.x + across, @width)].has(true) { return true }
+  }
+
+  false
+}

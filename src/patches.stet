@@ -78,7 +78,7 @@ pub type Patches {
 
 // Tile 0 is all wall. A sweep starts from its slot 0, as if it were the tile before the first.
 pub fn Patches.new(take tiling: Tiling) -> Patches {
-  var piles = List.filled(tiling.count, Pile {})
+  var piles = List.filled(tiling.count(), Pile {})
   piles[0].push(nobody, [Links {}; 2])
   Patches { piles, tiling }
 }

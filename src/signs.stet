@@ -16,10 +16,10 @@ pub type Signs {
 }
 
 pub fn Signs.new(tiling: Tiling, routes: [Route]) -> Signs {
-  var headings = List<Headings>(), by_tile = List.filled(tiling.count * routes.size, Sign {})
+  var headings = List<Headings>(), by_tile = List.filled(tiling.count() * routes.size, Sign {})
   var known = Map<Headings, u32>()
   for axis in Axis.all {
-    for tile in 0..tiling.count {
+    for tile in 0..tiling.count() {
       for gate, way in routes {
         own = way.headings[Int(axis)][tile]
         position = known.get_or_insert(own, u32(headings.size))

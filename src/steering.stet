@@ -24,7 +24,7 @@ pub type Headings = [i8; lanes]
 pub fn headings(grid: Floor, field: Field) -> [List<Headings>; 2] {
   blurred = Blurred(grid, field)
   tiling = Tiling(grid)
-  var across = List.filled(tiling.count, [i8(0); lanes]), down = copy across
+  var across = List.filled(tiling.count(), [i8(0); lanes]), down = copy across
   for y in 0..grid.height {
     for x in 0..grid.width {
       if not is_on_the_way(field, x, y) { continue }

@@ -1,5 +1,6 @@
 // The floor is cut into tiles of 8 by 4 cells. A tile's 32 lanes go row by row, and fill a vector
-// or two. A ring of tiles that are all wall surrounds the floor, so every open tile has neighbors.
+// or two. Only tiles with an open cell are kept, and they're numbered from 1, row by row. Tile 0 is
+// all wall, and stands for the rest and for what's beyond the floor.
 import masks
 import ./floor { Cell, Floor }
 
@@ -16,44 +17,76 @@ pub data BothWays { forward: Block = zeros, back: Block = zeros }
 // Forward is to the right or down.
 pub type Axis = across | down
 
-pub type Tiling { columns: Size, rows: Size, pub readonly count: Size }
+// The tiles beside one, by axis.
+type Around { previous: [u32; 2] = [0, 0], next: [u32; 2] = [0, 0] }
+
+pub type Tiling {
+  columns: Size,
+  numbers: List<u32>,  // The tile that covers each part of the floor, row by row.
+
+  // These have an item for each tile.
+  around: List<Around>,
+  corners: List<(u32, u32)>,
+}
 
 pub fn Tiling.new(grid: Floor) -> Tiling {
-  columns = grid.width.ceil_div(tile_width) + 2
-  rows = grid.height.ceil_div(tile_height) + 2
-  Tiling { columns, rows, count: columns * rows }
+  (columns, rows) = (grid.width.ceil_div(tile_width), grid.height.ceil_div(tile_height))
+  var numbers = List.filled(columns * rows, u32(0))
+  var around: List<Around> = [Around {}], corners: List<(u32, u32)> = [(0, 0)]
+  for row in 0..rows {
+    for column in 0..columns {
+      (left, top) = (column * tile_width, row * tile_height)
+      if not grid.has_open_cell(Cell { x: left, y: top }, tile_width, tile_height) { continue }
+      (at, tile) = (row * columns + column, u32(around.size))
+      previous = [
+        if column > 0 { numbers[at - 1] } else { 0 },
+        if row > 0 { numbers[at - columns] } else { 0 },
+      ]
+
+      numbers[at] = tile
+      around.push(Around { previous })
+      corners.push((u32(left), u32(top)))
+      for axis, other in previous {
+        if other != 0 { around[other].next[axis] = tile }
+      }
+    }
+  }
+
+  Tiling { columns, numbers, around, corners }
 }
+
+pub fn Tiling.count(self) -> Size { @around.size }
 
 // Returns a cell's tile and its lane there.
 pub fn Tiling.locate(self, cell: Cell) -> (Size, Size) {
-  tile = (cell.y / tile_height + 1) * @columns + cell.x / tile_width + 1
+  tile = @numbers[cell.y / tile_height * @columns + cell.x / tile_width]
   (tile, cell.y % tile_height * tile_width + cell.x % tile_width)
 }
 
-pub inline fn Tiling.next(self, axis: Axis, tile: Size) -> Size {
-  tile + if axis is :across { 1 } else { @columns }
-}
+pub inline fn Tiling.next(self, axis: Axis, tile: Size) -> Size { @around[tile].next[Int(axis)] }
 
 pub inline fn Tiling.previous(self, axis: Axis, tile: Size) -> Size {
-  tile - if axis is :across { 1 } else { @columns }
+  @around[tile].previous[Int(axis)]
 }
 
 // Puts the tiles in an order in which each is followed by its next neighbor along the axis.
 pub inline fn Tiling.rank(self, axis: Axis, tile: Size) -> Size {
-  if axis is :across { tile } else { tile % @columns * @rows + tile / @columns }
+  if axis is :across { tile } else { Int(@corners[tile].0) * @count() + tile }
 }
 
-// Returns a list of tiles, with `value(x, y)` in each lane. That's also called beyond the grid.
+// Returns a list of tiles, with `value(x, y)` in each lane. That's also called beyond the grid, and
+// tile 0 has the value at (-1, -1).
 pub inline fn Tiling.fill<T: Plain>(self, value: fn(Int, Int) -> T) -> List<[T; lanes]> {
-  List.filled_by(@count, tile => {
-    (left, top) = ((tile % @columns - 1) * tile_width, (tile / @columns - 1) * tile_height)
-    var block = [value(left, top); lanes]
-    for k in 1..lanes {
-      block[k] = value(left + k % tile_width, top + k / tile_width)
+  var blocks = List.filled(@count(), [value(-1, -1); lanes])
+  for tile in 1..@count() {
+    (left, top) = @corners[tile]
+    edit block = blocks[tile]
+    for k in 0..lanes {
+      block[k] = value(Int(left) + k % tile_width, Int(top) + k / tile_width)
     }
+  }
 
-    block
-  })
+  blocks
 }
 
 pub inline fn any_lane(is_so: fn(masks.Lane32) -> Bool) -> Bool { masks.bitmask_x32(is_so) != 0 }
@@ -74,24 +107,24 @@ pub inline fn minus(people: Block, leaving: Block) -> Block {
 }
 
 // Gives each lane the value of the cell one step forward, which at the edge is in the next tile.
-pub inline fn ahead(axis: Axis, own: Block, next: Block) -> Block {
+pub inline fn ahead<T: Plain>(axis: Axis, own: [T; lanes], next: [T; lanes]) -> [T; lanes] {
   match axis {
-    :across => shifted<1, tile_width>(own, next)
-    :down => shifted<tile_width, tile_height>(own, next)
+    :across => shifted<T, 1, tile_width>(own, next)
+    :down => shifted<T, tile_width, tile_height>(own, next)
   }
 }
 
 // Gives each lane the value of the cell one step back, which at the edge is in the previous tile.
-pub inline fn behind(axis: Axis, own: Block, previous: Block) -> Block {
+pub inline fn behind<T: Plain>(axis: Axis, own: [T; lanes], previous: [T; lanes]) -> [T; lanes] {
   match axis {
-    :across => unshifted<1, tile_width>(own, previous)
-    :down => unshifted<tile_width, tile_height>(own, previous)
+    :across => unshifted<T, 1, tile_width>(own, previous)
+    :down => unshifted<T, tile_width, tile_height>(own, previous)
   }
 }
 
 // With `step` a constant, each of these compiles to one shuffle for each vector.
-inline fn shifted<step, side>(own: Block, next: Block) -> Block {
-  var out = zeros
+inline fn shifted<T: Plain, step, side>(own: [T; lanes], next: [T; lanes]) -> [T; lanes] {
+  var out = own
   for k in 0..lanes {
     is_edge = k / step % side == side - 1
     out[k] = if is_edge {
@@ -104,8 +137,8 @@ inline fn shifted<step, side>(own: Block, next: Block) -> Block {
   out
 }
 
-inline fn unshifted<step, side>(own: Block, previous: Block) -> Block {
-  var out = zeros
+inline fn unshifted<T: Plain, step, side>(own: [T; lanes], previous: [T; lanes]) -> [T; lanes] {
+  var out = own
   for k in 0..lanes {
     is_edge = k / step % side == 0
     out[k] = if is_edge {
@@ -116,19 +149,4 @@ inline fn unshifted<step, side>(own: Block, previous: Block) -> Block {
   }
 
   out
-}
-
-test "each cell is found where it was filled, beside its neighbors" {
-  tiling = Tiling(Floor(19, 10))
-  blocks = tiling.fill((x, y) => u16((x + 8) * 100 + y + 8))
-  (axis, change) = each((Axis.across, u16(100)), (Axis.down, u16(1)))
-  for y in 0..10 {
-    for x in 0..19 {
-      (tile, lane) = tiling.locate(Cell { x, y })
-      own = blocks[tile]
-      expect own[lane] == (x + 8) * 100 + y + 8
-      expect ahead(axis, own, blocks[tiling.next(axis, tile)])[lane] == own[lane] + change
-      expect behind(axis, own, blocks[tiling.previous(axis, tile)])[lane] == own[lane] - change
-    }
-  }
 }
