@@ -4,6 +4,7 @@ import ./distance { Field, meter }
 import ./floor { Cell }
 import ./plan { Connection, Gate, Plan }
 import ./steering { Headings }
+import ./tiles { Tiling }
 
 // The walk from a place to a gate: from its farthest cell, or else a cell that has no way there.
 pub type Walk = meters(Int) | cut_off(Cell)
@@ -16,16 +17,17 @@ pub data Route {
 
 // Returns a route for each of the plan's gates.
 pub fn to_each_gate(hall: Plan) -> List<Route> {
-  parallel.map(hall.gates, gate => Route(hall, gate))
+  tiling = Tiling(hall.floor)
+  parallel.map(hall.gates, gate => Route(hall, tiling, gate))
 }
 
-fn Route.new(hall: Plan, gate: Gate) -> Route {
+fn Route.new(hall: Plan, tiling: Tiling, gate: Gate) -> Route {
   exits = hall.places[gate.place].cells
   field = Field(hall.floor, exits)
   Route {
     exits,
     walks: hall.waves.map(wave => walk_from(hall.places[wave.place].cells, field)),
-    headings: steering.headings(hall.floor, field),
+    headings: steering.headings(tiling, field),
   }
 }
 

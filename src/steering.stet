@@ -4,8 +4,7 @@
 // nearly single file however wide the corridor, and the maps would show jams that aren't real. So
 // people follow a blurred copy of the field, whose paths stay side by side through a bend.
 import ./distance { Field, meter }
-import ./floor { Cell, Floor, neighbors }
-import ./tiles { Tiling, lanes }
+import ./tiles { Axis, Tiling, ahead, any_lane, behind, lanes }
 
 // This blurs over about 10 m, so corridors up to that wide keep most of their capacity at a corner.
 const blur_passes = 256
@@ -20,122 +19,171 @@ pub const straight = 64
 // `-straight`, which is straight back, to `straight`, which is straight forward.
 pub type Headings = [i8; lanes]
 
-// Returns a list of tiles for each axis. At the gate, and where there's no way to it, both are 0.
-pub fn headings(grid: Floor, field: Field) -> [List<Headings>; 2] {
-  blurred = Blurred(grid, field)
-  tiling = Tiling(grid)
-  var across = List.filled(tiling.count(), [i8(0); lanes]), down = copy across
-  for y in 0..grid.height {
-    for x in 0..grid.width {
-      if not is_on_the_way(field, x, y) { continue }
-      direction = choose(
-        blurred: Slopes(field, x, y, (at_x, at_y) => blurred.get(at_x, at_y)),
-        exact: Slopes(field, x, y, (at_x, at_y) => meters(field, at_x, at_y)),
-      )
+// A field in meters, for each cell of a tile.
+type Levels = [F32; lanes]
 
-      (tile, lane) = tiling.locate(Cell { x, y })
-      across[tile][lane] = heading(direction.across)
-      down[tile][lane] = heading(direction.down)
+// A cell's distance to the gate, or `no_way`.
+type Distances = [u32; lanes]
+
+const no_way = u32.max_value()
+
+// Returns a list of tiles for each axis. At the gate, and where there's no way to it, both are 0.
+pub fn headings(tiling: Tiling, field: Field) -> [List<Headings>; 2] {
+  distances = tiling.fill((x, y) => field.get(x, y) else no_way)
+  steer(tiling, distances, blurred(tiling, distances))
+}
+
+// A number for the cells on each side of a tile's cells, along one axis.
+type Sides<T> { back: [T; lanes], forward: [T; lanes] }
+
+inline fn sides<T: Plain>(
+  tiling: Tiling,
+  blocks: [[T; lanes]],
+  axis: Axis,
+  tile: Size,
+) -> Sides<T> {
+  Sides {
+    back: behind(axis, blocks[tile], blocks[tiling.previous(axis, tile)]),
+    forward: ahead(axis, blocks[tile], blocks[tiling.next(axis, tile)]),
+  }
+}
+
+inline fn is_on_the_way(distance: u32) -> Bool { (distance != 0) & (distance != no_way) }
+
+inline fn meters(distance: u32) -> F64 { F64(distance) / F64(meter) }
+
+// Each pass makes a cell the mean of itself and its four neighbors, where a wall counts as the cell
+// itself again. So nothing leaks through a wall. Walls and the gate hold 0.
+simd fn blurred(tiling: Tiling, distances: [Distances]) -> List<Levels> {
+  var levels = List.filled(distances.size, [F32(0); lanes])
+  var own_weights = List.filled(distances.size, [u8(0); lanes])
+  for tile, own in distances {
+    (across, down) =
+      (sides(tiling, distances, :across, tile), sides(tiling, distances, :down, tile))
+    var weights = [u8(0); lanes], start = [F32(0); lanes]
+    for k in 0..lanes {
+      // An open cell beside one that's on the way has a way too.
+      walls = u8(across.back[k] == no_way)
+        + u8(across.forward[k] == no_way)
+        + u8(down.back[k] == no_way)
+        + u8(down.forward[k] == no_way)
+      weights[k] = if is_on_the_way(own[k]) { 1 + walls } else { 0 }
     }
+
+    for k in 0..lanes {
+      start[k] = if is_on_the_way(own[k]) { F32(meters(own[k])) } else { 0.0 }
+    }
+
+    (own_weights[tile], levels[tile]) = (weights, start)
   }
 
-  [across, down]
+  var next = copy levels
+  for _ in 0..blur_passes {
+    blur(tiling, levels, own_weights, edit next)
+    swap(edit levels, edit next)
+  }
+
+  levels
 }
 
-fn is_on_the_way(field: Field, x: Int, y: Int) -> Bool { field.get(x, y) is some(d) and d > 0 }
+// A cell whose own weight is 0 stays at 0.
+simd fn blur(tiling: Tiling, levels: [Levels], own_weights: [[u8; lanes]], edit out: [Levels]) {
+  require own_weights.size == levels.size, out.size == levels.size
 
-fn meters(field: Field, x: Int, y: Int) -> F64 {
-  F64(field.get(x, y) else panic("the cell has a way to the gate")) / F64(meter)
-}
+  for tile in 1..levels.size {
+    (across, down) = (sides(tiling, levels, :across, tile), sides(tiling, levels, :down, tile))
+    own = levels[tile]
+    var weights = [i32(0); lanes], means = [F32(0); lanes]
+    for k in 0..lanes { weights[k] = i32(own_weights[tile][k]) }
+    for k in 0..lanes {
+      around = (across.back[k] + across.forward[k]) + (down.back[k] + down.forward[k])
+      mean = (around + F32(weights[k]) * own[k]) * 0.2
+      means[k] = if weights[k] == 0 { 0.0 } else { mean }
+    }
 
-fn heading(part: F64) -> i8 {
-  i8(
-    (part * F64(straight)).round().to_int(-straight, straight)
-      else panic("a direction has unit length")
-  )
-}
-
-type Direction { across: F64, down: F64 }
-
-fn choose(blurred: Slopes, exact: Slopes) -> Direction {
-  if blurred.steepest() is some(wide) and exact.progress(wide) >= least_progress { return wide }
-  exact.steepest() else panic("every cell on the way has a neighbor that's nearer the gate")
+    out[tile] = means
+  }
 }
 
 // How much a step each way along an axis lowers a field. A step into a wall lowers it by 0.
 type Drops { back: F64, forward: F64 }
 
-// The steeper drop, which is negative if it's backward, or 0 if neither way leads down.
-fn Drops.descent(self) -> F64 {
-  if @forward >= @back { max(@forward, 0.0) } else { -max(@back, 0.0) }
+inline fn Drops.new(here: F64, back: F64, forward: F64, ways: Sides<u32>, k: Size) -> Drops {
+  Drops {
+    back: if ways.back[k] == no_way { 0.0 } else { here - back },
+    forward: if ways.forward[k] == no_way { 0.0 } else { here - forward },
+  }
 }
 
-fn Drops.progress(self, part: F64) -> F64 {
+// The steeper drop, which is negative if it's backward, or 0 if neither way leads down.
+inline fn Drops.descent(self) -> F64 {
+  steeper = if @forward >= @back { @forward } else { -@back }
+  if (@forward > 0.0) | (@back > 0.0) { steeper } else { 0.0 }
+}
+
+inline fn Drops.progress(self, part: F64) -> F64 {
   if part >= 0.0 { part * @forward } else { -part * @back }
 }
 
-type Slopes { across: Drops, down: Drops }
-
-inline fn Slopes.new(field: Field, x: Int, y: Int, level: fn(Int, Int) -> F64) -> Slopes {
-  here = level(x, y)
-  var drops = [0.0; 4]
-  for side, (to_x, to_y) in neighbors(x, y) {
-    if field.get(to_x, to_y) is not none { drops[side] = here - level(to_x, to_y) }
-  }
-
-  Slopes {
-    across: Drops { back: drops[0], forward: drops[1] },
-    down: Drops { back: drops[2], forward: drops[3] },
-  }
+// Returns the parts of the steepest way down, which has unit length, or NaNs if there's none.
+inline fn steepest(across: Drops, down: Drops) -> (F64, F64) {
+  (right, below) = (across.descent(), down.descent())
+  length = (right * right + below * below).sqrt()
+  (right / length, below / length)
 }
 
-fn Slopes.steepest(self) -> Direction? {
-  (across, down) = (@across.descent(), @down.descent())
-  length = (across * across + down * down).sqrt()
-  if length > 0.0 { Direction { across: across / length, down: down / length } } else { none }
+inline fn exact_drops(own: Distances, ways: Sides<u32>, k: Size) -> Drops {
+  Drops(meters(own[k]), meters(ways.back[k]), meters(ways.forward[k]), ways, k)
 }
 
-fn Slopes.progress(self, direction: Direction) -> F64 {
-  @across.progress(direction.across) + @down.progress(direction.down)
+inline fn blurred_drops(own: Levels, around: Sides<F32>, ways: Sides<u32>, k: Size) -> Drops {
+  Drops(F64(own[k]), F64(around.back[k]), F64(around.forward[k]), ways, k)
 }
 
-// The field in meters, inside a border of one cell. Walls and the gate hold 0.
-type Blurred { stride: Size, levels: List<F32> }
+simd fn steer(tiling: Tiling, distances: [Distances], levels: [Levels]) -> [List<Headings>; 2] {
+  var all_across = List.filled(distances.size, [i8(0); lanes]), all_down = copy all_across
+  for tile, own in distances {
+    ways_across = sides(tiling, distances, :across, tile)
+    ways_down = sides(tiling, distances, :down, tile)
+    (across, down) = (sides(tiling, levels, :across, tile), sides(tiling, levels, :down, tile))
+    level = levels[tile]
+    var right = [0.0; lanes], below = [0.0; lanes], progress = [0.0; lanes]
+    for k in 0..lanes {
+      (wide_right, wide_below) = steepest(
+        blurred_drops(level, across, ways_across, k),
+        blurred_drops(level, down, ways_down, k),
+      )
 
-fn Blurred.get(self, x: Int, y: Int) -> F64 { F64(@levels[(y + 1) * @stride + x + 1]) }
-
-// Each pass makes a cell the mean of itself and its four neighbors, where a wall counts as the cell
-// itself again. So nothing leaks through a wall.
-fn Blurred.new(grid: Floor, field: Field) -> Blurred {
-  stride = grid.width + 2
-  var levels = List.filled(stride * (grid.height + 2), F32(0))
-  var own_weights = List.filled(levels.size, u8(0))
-  for y in 0..grid.height {
-    for x in 0..grid.width {
-      if not is_on_the_way(field, x, y) { continue }
-      at = (y + 1) * stride + x + 1
-      levels[at] = F32(meters(field, x, y))
-      own_weights[at] =
-        u8(1 + neighbors(x, y).count(((at_x, at_y)) => not grid.is_open(at_x, at_y)))
+      gain = exact_drops(own, ways_across, k).progress(wide_right)
+        + exact_drops(own, ways_down, k).progress(wide_below)
+      right[k] = if is_on_the_way(own[k]) { wide_right } else { 0.0 }
+      below[k] = if is_on_the_way(own[k]) { wide_below } else { 0.0 }
+      progress[k] = if is_on_the_way(own[k]) { gain } else { least_progress }
     }
+
+    if any_lane(k => not (progress[k] >= least_progress)) {
+      for k in 0..lanes {
+        if progress[k] >= least_progress { continue }
+        (right[k], below[k]) =
+          steepest(exact_drops(own, ways_across, k), exact_drops(own, ways_down, k))
+        if right[k].is_nan() {
+          panic("every cell on the way has a neighbor that's nearer the gate")
+        }
+      }
+    }
+
+    (all_across[tile], all_down[tile]) = (rounded(right), rounded(below))
   }
 
-  var next = copy levels
-  for _ in 0..blur_passes {
-    blur(levels, own_weights, stride, edit next)
-    swap(edit levels, edit next)
-  }
-
-  Blurred { stride, levels }
+  [all_across, all_down]
 }
 
-// A cell whose own weight is 0 stays at 0.
-simd fn blur(levels: [F32], own_weights: [u8], stride: Size, edit out: [F32]) {
-  require stride > 0, own_weights.size == levels.size, out.size == levels.size
+inline fn rounded(parts: [F64; lanes]) -> Headings {
+  var scaled = parts, out = [i8(0); lanes]
+  for k in 0..lanes { scaled[k] = (parts[k] * F64(straight)).round() }
+  if any_lane(k => not (scaled[k].abs() <= F64(straight))) { panic("a direction has unit length") }
 
-  for at in stride..levels.size - stride {
-    around = (levels[at - 1] + levels[at + 1]) + (levels[at - stride] + levels[at + stride])
-    mean = (around + F32(i32(own_weights[at])) * levels[at]) * 0.2
-    out[at] = if own_weights[at] == 0 { 0.0 } else { mean }
-  }
+  // This is the only conversion that vectors have. The test above leaves it nothing to clamp.
+  for k in 0..lanes { out[k] = i8(scaled[k].to_int_clamped(-straight, straight)) }
+  out
 }

@@ -1,4 +1,125 @@
 import random
+import ./floor { Cell, Floor, neighbors }
+
+// The plain version, which works a cell at a time on the whole grid.
+fn plain_headings(grid: Floor, field: Field) -> [List<Headings>; 2] {
+  smooth = Blurred(grid, field)
+  tiling = Tiling(grid)
+  var across = List.filled(tiling.count(), [i8(0); lanes]), down = copy across
+  for y in 0..grid.height {
+    for x in 0..grid.width {
+      if not has_a_way(field, x, y) { continue }
+      direction = choose(
+        smooth: Slopes(field, x, y, (at_x, at_y) => smooth.get(at_x, at_y)),
+        exact: Slopes(field, x, y, (at_x, at_y) => plain_meters(field, at_x, at_y)),
+      )
+
+      (tile, lane) = tiling.locate(Cell { x, y })
+      across[tile][lane] = heading(direction.across)
+      down[tile][lane] = heading(direction.down)
+    }
+  }
+
+  [across, down]
+}
+
+fn has_a_way(field: Field, x: Int, y: Int) -> Bool { field.get(x, y) is some(d) and d > 0 }
+
+fn plain_meters(field: Field, x: Int, y: Int) -> F64 {
+  F64(field.get(x, y) else panic("the cell has a way to the gate")) / F64(meter)
+}
+
+fn heading(part: F64) -> i8 {
+  i8(
+    (part * F64(straight)).round().to_int(-straight, straight)
+      else panic("a direction has unit length")
+  )
+}
+
+type Direction { across: F64, down: F64 }
+
+fn choose(smooth: Slopes, exact: Slopes) -> Direction {
+  if smooth.steepest() is some(wide) and exact.progress(wide) >= least_progress { return wide }
+  exact.steepest() else panic("every cell on the way has a neighbor that's nearer the gate")
+}
+
+// How much a step each way along an axis lowers a field. A step into a wall lowers it by 0.
+type PlainDrops { back: F64, forward: F64 }
+
+// The steeper drop, which is negative if it's backward, or 0 if neither way leads down.
+fn PlainDrops.descent(self) -> F64 {
+  if @forward >= @back { max(@forward, 0.0) } else { -max(@back, 0.0) }
+}
+
+fn PlainDrops.progress(self, part: F64) -> F64 {
+  if part >= 0.0 { part * @forward } else { -part * @back }
+}
+
+type Slopes { across: PlainDrops, down: PlainDrops }
+
+fn Slopes.new(field: Field, x: Int, y: Int, level: fn(Int, Int) -> F64) -> Slopes {
+  here = level(x, y)
+  var drops = [0.0; 4]
+  for side, (to_x, to_y) in neighbors(x, y) {
+    if field.get(to_x, to_y) is not none { drops[side] = here - level(to_x, to_y) }
+  }
+
+  Slopes {
+    across: PlainDrops { back: drops[0], forward: drops[1] },
+    down: PlainDrops { back: drops[2], forward: drops[3] },
+  }
+}
+
+fn Slopes.steepest(self) -> Direction? {
+  (across, down) = (@across.descent(), @down.descent())
+  length = (across * across + down * down).sqrt()
+  if length > 0.0 { Direction { across: across / length, down: down / length } } else { none }
+}
+
+fn Slopes.progress(self, direction: Direction) -> F64 {
+  @across.progress(direction.across) + @down.progress(direction.down)
+}
+
+// The field in meters, inside a border of one cell. Walls and the gate hold 0.
+type Blurred { stride: Size, levels: List<F32> }
+
+fn Blurred.get(self, x: Int, y: Int) -> F64 { F64(@levels[(y + 1) * @stride + x + 1]) }
+
+// Each pass makes a cell the mean of itself and its four neighbors, where a wall counts as the cell
+// itself again. So nothing leaks through a wall.
+fn Blurred.new(grid: Floor, field: Field) -> Blurred {
+  stride = grid.width + 2
+  var levels = List.filled(stride * (grid.height + 2), F32(0))
+  var own_weights = List.filled(levels.size, u8(0))
+  for y in 0..grid.height {
+    for x in 0..grid.width {
+      if not has_a_way(field, x, y) { continue }
+      at = (y + 1) * stride + x + 1
+      levels[at] = F32(plain_meters(field, x, y))
+      own_weights[at] =
+        u8(1 + neighbors(x, y).count(((at_x, at_y)) => not grid.is_open(at_x, at_y)))
+    }
+  }
+
+  var next = copy levels
+  for _ in 0..blur_passes {
+    plain_blur(levels, own_weights, stride, edit next)
+    swap(edit levels, edit next)
+  }
+
+  Blurred { stride, levels }
+}
+
+// A cell whose own weight is 0 stays at 0.
+fn plain_blur(levels: [F32], own_weights: [u8], stride: Size, edit out: [F32]) {
+  require stride > 0, own_weights.size == levels.size, out.size == levels.size
+
+  for at in stride..levels.size - stride {
+    around = (levels[at - 1] + levels[at + 1]) + (levels[at - stride] + levels[at + stride])
+    mean = (around + F32(i32(own_weights[at])) * levels[at]) * 0.2
+    out[at] = if own_weights[at] == 0 { 0.0 } else { mean }
+  }
+}
 
 // The heading at a cell, on a floor whose gate is drawn as A.
 fn heading_on(rows: [Str], x: Size, y: Size) -> (Int, Int) {
@@ -11,7 +132,7 @@ fn heading_on(rows: [Str], x: Size, y: Size) -> (Int, Int) {
   }
 
   (tile, lane) = Tiling(grid).locate(Cell { x, y })
-  [across, down] = headings(grid, Field(grid, gate))
+  [across, down] = headings(Tiling(grid), Field(grid, gate))
   (Int(across[tile][lane]), Int(down[tile][lane]))
 }
 
@@ -50,7 +171,7 @@ test "every heading leads nearer the gate, and none leads into a wall" (
   }
 
   field = Field(grid, [gate])
-  [across, down] = headings(grid, field)
+  [across, down] = headings(Tiling(grid), field)
   for y in 0..height {
     for x in 0..width {
       here = field.get(x, y) else continue
@@ -63,4 +184,27 @@ test "every heading leads nearer the gate, and none leads into a wall" (
       expect gain >= 60 * 64  // A quarter of a meter is 64, less up to 4 for rounding.
     }
   }
+}
+
+test "the vector version agrees with the plain one in every cell" (
+  width: Side,
+  height: Side,
+  walls: WallPercent,
+  seed: u64,
+) {
+  set_time_limit(120s)
+  var rng = random.new(seed), grid = Floor(width, height)
+  gate = List.filled_by(1 + rng.below(3), _ => Cell { x: rng.below(width), y: rng.below(height) })
+  (shop_x, shop_y) = (rng.below(width), rng.below(height))
+  for y in 0..height {
+    for x in 0..width {
+      is_in_shop = 0 <= x - shop_x < 16 and 0 <= y - shop_y < 8  // This can cover a whole tile.
+      if (rng.below(100) >= walls and not is_in_shop) or gate.has(Cell { x, y }) {
+        grid.open_cell(Cell { x, y })
+      }
+    }
+  }
+
+  field = Field(grid, gate)
+  expect headings(Tiling(grid), field) == plain_headings(grid, field)
 }
