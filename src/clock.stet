@@ -4,7 +4,9 @@ must not panic
 pub const ticks_per_minute = 80
 
 // Ticks since midnight. Hours run on past 24, up to the two digits that a plan has for them.
-pub type Tick = Int where 0 <= it <= 100 * 60 * ticks_per_minute
+pub type Tick = Int where 0 <= it <= last_tick
+
+pub const last_tick = 100 * 60 * ticks_per_minute
 
 // Reads a time such as 9:05 or 24:30.
 pub fn parse(text: Str) -> Tick? {

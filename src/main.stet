@@ -2,6 +2,7 @@
 //
 // Moves crowds across an airport floor, and reports where they jam and who misses a gate.
 import cli
+import cores
 import io
 import system
 import ./clock { Tick }
@@ -90,7 +91,7 @@ fn run(options: Options) {
   snapshot_times = options.at.map(word => snapshot_time(hall, word))
   routes = route.to_each_gate(hall)
   check_access(hall, routes)
-  findings = study.of(hall, routes, snapshot_times)
+  findings = study.of(hall, routes, snapshot_times, cores.count())
   print(report.text(hall, routes, findings, options.columns))
   if options.svg is some(file) { save_picture(file.path(), picture.svg(findings.maps(hall))) }
 }

@@ -15,23 +15,48 @@ pub data Outcome {
   jams: List<Jam>,  // The worst comes first.
 }
 
-pub fn of(hall: Plan, routes: [Route], snapshot_times: [Tick]) -> Outcome {
-  var run = Simulation(hall, routes), history = History(run.crowd.tiling())
-  var snapshots = List<(Tick, Densities)>()
-  loop {
-    if snapshot_times.has(run.now) { snapshots.push((run.now, Densities.of(run.crowd))) }
-    if run.is_over() { break }
-    run.step()
-    history.record(run.crowd, run.now)
+// A run that's under way, and what has been seen of it so far.
+pub type Run {
+  simulation: Simulation,
+  history: History,
+  snapshot_times: List<Tick>,
+  snapshots: List<(Tick, Densities)> = [],
+}
+
+pub fn Run.new(hall: Plan, routes: [Route], snapshot_times: [Tick]) -> Run {
+  simulation = Simulation(hall, routes)
+  var run = Run { history: History(simulation.crowd.tiling()), simulation, snapshot_times }
+  run.take_snapshot()
+  run
+}
+
+pub fn Run.now(self) -> Tick { @simulation.now }
+
+pub fn Run.is_over(self) -> Bool { @simulation.is_over() }
+
+// Goes on for this many ticks, or to the end if that's sooner.
+pub fn Run.advance(edit self, ticks: Size) {
+  for _ in 0..min(ticks, @simulation.end - @now()) {
+    @simulation.step()
+    @history.record(@simulation.crowd, @now())
+    @take_snapshot()
   }
+}
+
+fn Run.take_snapshot(edit self) {
+  if @snapshot_times.has(@now()) { @snapshots.push((@now(), Densities.of(@simulation.crowd))) }
+}
+
+pub fn Run.finish(take self, hall: Plan) -> Outcome {
+  require @is_over()
 
   Outcome {
-    start: run.start,
-    end: run.end,
-    tallies: run.tallies,
-    peaks: history.peaks,
-    snapshots,
-    jams: history.jams(hall.floor),
+    start: @simulation.start,
+    end: @simulation.end,
+    jams: @history.jams(hall.floor),
+    tallies: @simulation.tallies,
+    peaks: @history.peaks,
+    snapshots: @snapshots,
   }
 }
 

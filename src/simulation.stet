@@ -15,7 +15,7 @@ const ticks_between_tidying = 24
 type Entrance { cells: List<Cell>, connections: List<Size> }
 
 pub type Simulation {
-  hall: read Plan,
+  waves: List<Wave>,  // For each connection.
   entrances: List<Entrance>,
   pub readonly start: Tick,
   pub readonly end: Tick,
@@ -34,7 +34,8 @@ pub fn Simulation.new(hall: Plan, routes: [Route]) -> Simulation {
 
   tallies = hall.connections.map(each => Tally(each.passengers, hall.gates[each.gate].closes))
   (start, end) = hall.period()
-  Simulation { hall, entrances, start, end, now: start, crowd: Crowd(hall, routes), tallies }
+  waves = hall.connections.map(each => hall.waves[each.wave])
+  Simulation { waves, entrances, start, end, now: start, crowd: Crowd(hall, routes), tallies }
 }
 
 pub fn Simulation.is_over(self) -> Bool { @now >= @end }
@@ -85,8 +86,7 @@ fn landed(booked: Size, wave: Wave, now: Tick) -> Int {
 // How many of a connection have landed but not yet entered.
 fn Simulation.queuing(self, index: Size) -> Size {
   counts = @tallies[index]
-  wave = @hall.waves[@hall.connections[index].wave]
-  landed(counts.booked, wave, @now) - (counts.booked - counts.waiting)
+  landed(counts.booked, @waves[index], @now) - (counts.booked - counts.waiting)
 }
 
 // Spreads an entrance's queue over its cells, as far as they have room.

@@ -2,20 +2,92 @@
 import parallel
 import ./clock { Tick }
 import ./crowding { Densities }
-import ./outcome { Outcome }
+import ./outcome { Outcome, Run }
 import ./plan { Plan }
 import ./route { Route }
 
 pub data Trial { door_name: Text, hall: Plan, result: Outcome }
 pub data Study { base: Outcome, trials: List<Trial> }
 
-pub fn of(hall: Plan, routes: [Route], snapshot_times: [Tick]) -> Study {
-  (base, trials) = parallel.both_complete(
-    () => outcome.of(hall, routes, snapshot_times),
-    () => parallel.filled_by(hall.doors.size, door => try_door(hall, door)),
+// Runs take turns on the cores, so that five runs on four cores don't take as long as eight.
+const ticks_in_a_turn = 160
+
+// Run 0 is the plan as it stands, and run 1 has its first door open.
+type Job { number: Size, run: Run?, ticks: Size }
+type Progress = paused(Size, Run) | finished(Size, Outcome)
+
+type Agenda {
+  core_count: Size,
+  started: Size = 0,
+  unfinished: Size,
+  paused: List<(Size, Run)> = [],
+  outcomes: List<Outcome?>,
+}
+
+// A run that's under way takes memory, so only the last few take turns. The one that's furthest
+// behind goes next.
+fn Agenda.next(edit self) -> Job? {
+  takes_turns = @core_count < @unfinished < 2 * @core_count
+  ticks = if takes_turns { ticks_in_a_turn } else { clock.last_tick }
+  if @started < @outcomes.size {
+    @started += 1
+    return Job { number: @started - 1, run: none, ticks }
+  }
+
+  (number, run) = @paused.swap_remove(try @paused.find_min_by(each => each.1.now()))
+  Job { number, run, ticks }
+}
+
+fn Agenda.note(edit self, take progress: Progress) {
+  match take progress {
+    :paused(number, run) => @paused.push((number, run))
+    :finished(number, result) => {
+      @outcomes[number] = result
+      @unfinished -= 1
+    }
+  }
+}
+
+// Each run is independent of the rest, so the result doesn't depend on `core_count`.
+pub fn of(hall: Plan, routes: [Route], snapshot_times: [Tick], core_count: Size) -> Study {
+  require core_count > 0
+
+  var halls = List.filled_by(hall.doors.size, door => opened(hall, door))
+  run_count = halls.size + 1
+  var agenda = parallel.work_through(
+    Agenda { core_count, unfinished: run_count, outcomes: List.filled_by(run_count, _ => none) },
+    at_once: core_count,
+    next: (edit agenda) => agenda.next(),
+    run: (take job) => {
+      Job { number, run: resumed, ticks } = take job
+      own = if number == 0 { hall } else { halls[number - 1] }
+      var run = take resumed
+        else if number == 0 {
+          Run(hall, routes, snapshot_times)
+        } else {
+          Run(own, route.to_each_gate(own), [])
+        }
+
+      run.advance(ticks)
+      if run.is_over() { Progress.finished(number, run.finish(own)) } else { :paused(number, run) }
+    },
+    finish: (edit agenda, take progress) => agenda.note(progress),
   )
 
-  Study { base, trials }
+  var trials = List<Trial>()
+  for door, changed in take halls {
+    trials.push(Trial {
+      door_name: hall.doors[door].name,
+      hall: changed,
+      result: agenda.take_outcome(door + 1),
+    })
+  }
+
+  Study { base: agenda.take_outcome(0), trials }
+}
+
+fn Agenda.take_outcome(edit self, number: Size) -> Outcome {
+  @outcomes[number].take() else panic("every run has finished")
 }
 
 pub data CrowdingMap { title: Text, hall: read Plan, densities: read Densities }
@@ -41,12 +113,6 @@ fn opened(hall: Plan, door: Size) -> Plan {
   var changed = copy hall
   changed.open_door(door)
   changed
-}
-
-fn try_door(hall: Plan, door: Size) -> Trial {
-  changed = opened(hall, door)
-  result = outcome.of(changed, route.to_each_gate(changed), [])
-  Trial { door_name: hall.doors[door].name, hall: changed, result }
 }
 
 // Returns the names of the doors that would each, alone, let every passenger reach their gate.

@@ -8,6 +8,7 @@ grep -q '^At the end, 0.000 are waiting to enter, 0.000 are walking and 2024.000
 
 # The same plan gives the same report, and a door's trial gives the map of a run with it open.
 "$PROGRAM" plan | cmp - planned
+STET_CORES=2 "$PROGRAM" plan | cmp - planned  # The three runs take turns on two cores.
 "$PROGRAM" plan --open D1 > opened
 sed -n '/^Peak crowding with door D1 open/,/^People per/p' planned | tail -n +2 > trial_map
 sed -n '/^Peak crowding, /,/^People per/p' opened | tail -n +2 > opened_map
