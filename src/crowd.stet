@@ -65,10 +65,17 @@ pub inline fn Crowd.people_in(self, tile: Size) -> Block {
 // Adds up everyone on the floor, and checks each cell.
 pub simd fn Crowd.head_count(self) -> Size {
   var count: Size = 0
-  for tile in @busy_tiles() {
-    (people, fill) = (@people_in(tile), @fills[tile])
-    if any_lane(k => (fill[k] > capacity) & (fill[k] != wall)) {
-      panic("a cell is over its capacity, or someone is in a wall")
+
+  // So many tiles can't wrap a lane.
+  for group in @busy_tiles().chunks(u16.max_value() / capacity) {
+    var people = zeros
+    for tile in group {
+      fill = @fills[tile]
+      if any_lane(k => (fill[k] > capacity) & (fill[k] != wall)) {
+        panic("a cell is over its capacity, or someone is in a wall")
+      }
+
+      people = plus(people, @people_in(tile))
     }
 
     var sum: u32 = 0
@@ -113,6 +120,8 @@ pub fn Crowd.sweep(edit self, axis: Axis, dithers: Dithers) {
 }
 
 simd fn Crowd.settle_strays(edit self) {
+  // Signs are seldom in the cache, so this asks for all of them before it waits for any.
+  for each in @strays { @signs.prefetch(each.tile, @gates[each.connection]) }
   for index in 0..@strays.size {
     Stray { people, tile, connection } = @strays[index]
     slot = @slot_for(tile, connection)
@@ -124,11 +133,11 @@ simd fn Crowd.settle_strays(edit self) {
   @strays.clear()
 }
 
-fn Crowd.board(edit self) {
+simd fn Crowd.board(edit self) {
   @arrivals.clear()
   for AtGate { tile, slot, connection, exits } in @patches.at_gates {
     edit people = @patches.piles[tile].people[slot]
-    var lanes_left = u64(exits), amount: Size = 0
+    var lanes_left = u64(exits & masks.bitmask_x32(k => people[k] != 0)), amount: Size = 0
     while lanes_left != 0 {
       lane = masks.first_set_bit(lanes_left)
       leaving = replace(edit people[lane], 0)

@@ -40,3 +40,7 @@ pub fn Signs.new(tiling: Tiling, routes: [Route]) -> Signs {
 }
 
 pub inline fn Signs.at(self, tile: Size, gate: Size) -> Sign { @by_tile[tile * @gate_count + gate] }
+
+pub inline fn Signs.prefetch(self, tile: Size, gate: Size) {
+  for position in @at(tile, gate).headings { @headings.prefetch(position) }
+}

@@ -9,14 +9,19 @@ import ./tiles { Axis }
 import ./walking { Dither, intake, whole }
 
 // An empty patch costs as much to sweep as a full one, but it's often needed again soon.
-const ticks_between_tidying = 24
+const ticks_between_tidying = 48
 
-// A place where waves come in, and the connections that use it.
-type Entrance { cells: List<Cell>, connections: List<Size> }
+// A place where waves come in. Its connections are those that have begun to land and aren't all in
+// yet, in order.
+type Entrance { cells: List<Cell>, connections: List<Size> = [] }
+
+// When a connection's passengers land, and at which of the entrances.
+type Landing { from: Tick, until: Tick, entrance: Size }
 
 pub type Simulation {
-  waves: List<Wave>,  // For each connection.
   entrances: List<Entrance>,
+  landings: List<Landing>,  // One for each connection.
+  upcoming: List<Size>,     // The connections that haven't begun to land, with the earliest last.
   pub readonly start: Tick,
   pub readonly end: Tick,
   pub readonly now: Tick,
@@ -25,17 +30,26 @@ pub type Simulation {
 }
 
 pub fn Simulation.new(hall: Plan, routes: [Route]) -> Simulation {
-  var entrances = hall.places.map(place => Entrance { cells: place.cells, connections: [] })
-  for index, each in hall.connections {
-    entrances[hall.waves[each.wave].place].connections.push(index)
-  }
+  var places = hall.waves.map(wave => wave.place).sorted()
+  places.dedup()
+  landings = hall.connections.map(each => {
+    Wave { from, until, place, .. } = hall.waves[each.wave]
+    Landing { from, until, entrance: places.partition_point(other => other < place) }
+  })
 
-  entrances.retain(entrance => not entrance.connections.is_empty())
-
-  tallies = hall.connections.map(each => Tally(each.passengers, hall.gates[each.gate].closes))
   (start, end) = hall.period()
-  waves = hall.connections.map(each => hall.waves[each.wave])
-  Simulation { waves, entrances, start, end, now: start, crowd: Crowd(hall, routes), tallies }
+  Simulation {
+    entrances: places.map(place => Entrance { cells: hall.places[place].cells }),
+    upcoming: List
+      .filled_by(landings.size, index => Size(index))
+      .sorted_by(index => -landings[index].from),
+    landings,
+    start,
+    end,
+    now: start,
+    crowd: Crowd(hall, routes),
+    tallies: hall.connections.map(each => Tally(each.passengers, hall.gates[each.gate].closes)),
+  }
 }
 
 pub fn Simulation.is_over(self) -> Bool { @now >= @end }
@@ -45,6 +59,12 @@ pub fn Simulation.step(edit self) {
   require not @is_over()
 
   @now += 1
+  while @upcoming.last() is some(index) and @landings[index].from < @now {
+    edit connections = @entrances[@landings[index].entrance].connections
+    connections.insert(connections.partition_point(other => other < index), index)
+    @upcoming.pop()
+  }
+
   for index in 0..@entrances.size { @admit(index) }
 
   elapsed = @now - @start
@@ -74,7 +94,7 @@ const root_11 = 0x510e_527f
 fn dither(elapsed: Tick, root: u32) -> Dither { u16(u32.wrap(elapsed * root) >> 18) }
 
 // A wave's passengers reach their entrance at an even pace. Returns how many have by now.
-fn landed(booked: Size, wave: Wave, now: Tick) -> Int {
+fn landed(booked: Size, wave: Landing, now: Tick) -> Int {
   claim 0 <= result <= booked
   claim if now <= wave.from { result == 0 } else if now >= wave.until { result == booked }
 
@@ -86,17 +106,18 @@ fn landed(booked: Size, wave: Wave, now: Tick) -> Int {
 // How many of a connection have landed but not yet entered.
 fn Simulation.queuing(self, index: Size) -> Size {
   counts = @tallies[index]
-  landed(counts.booked, @waves[index], @now) - (counts.booked - counts.waiting)
+  landed(counts.booked, @landings[index], @now) - (counts.booked - counts.waiting)
 }
 
 // Spreads an entrance's queue over its cells, as far as they have room.
 fn Simulation.admit(edit self, entrance_index: Size) {
   Entrance { cells, connections } = @entrances[entrance_index]
-  var queue_size = connections.sum(index => @queuing(index))
-  if queue_size == 0 { return }
+  if connections.is_empty() { return }
 
   var queues = connections.map(index => @queuing(index))
+  var queue_size = queues.sum()
   for cells_done, cell in cells {
+    if queue_size == 0 { break }
     room = Int(intake(@crowd.fill_at(cell)))
     amount = min(room, queue_size.ceil_div(cells.size - cells_done))
     if amount == 0 { continue }
@@ -110,6 +131,8 @@ fn Simulation.admit(edit self, entrance_index: Size) {
 
     queue_size -= amount
   }
+
+  @entrances[entrance_index].connections.retain(index => @tallies[index].waiting > 0)
 }
 
 // Divides `amount` among queues in proportion to their sizes.
