@@ -3,6 +3,7 @@
 // A cell's distance comes from the three cells beside it in the next row, or in the next column. So
 // a whole row can be worked out at once in vectors. The rows are swept down and up, and then the
 // columns in a transposed copy, until nothing gets shorter.
+import masks
 import ./floor { Cell, Floor }
 
 // Distances are in 256ths of a meter.
@@ -12,18 +13,21 @@ const diagonal_lean: u32 = 181  // A meter divided by the square root of 2.
 const wall: u32 = u32.max_value()
 const unreached: u32 = wall - 1
 
+// A line is worked on this many cells at a time.
+const stretch = 16
+
 pub type Field { rows: Lines }
 
 // Returns none for a wall, for a cell with no way to the gate, and beyond the grid.
-pub fn Field.get(self, x: Int, y: Int) -> u32? {
+pub inline fn Field.get(self, x: Int, y: Int) -> u32? {
   if not (0 <= x < @rows.length - 2 and 0 <= y < @rows.count - 2) { return none }
   distance = @rows.cells[(y + 1) * @rows.length + x + 1]
   if distance < unreached { distance } else { none }
 }
 
-pub fn Field.new(grid: Floor, gate: [Cell]) -> Field {
-  var rows = Lines(grid.height, grid.width, (y, x) => grid.is_open(x, y))
-  var columns = Lines(grid.width, grid.height, (x, y) => grid.is_open(x, y))
+// `turned` is `grid.transposed()`, which serves for all of a floor's gates.
+pub fn Field.new(grid: Floor, turned: Floor, gate: [Cell]) -> Field {
+  var rows = Lines(grid), columns = Lines(turned)
   for cell in gate {
     rows.shorten(cell.y + 1, cell.x + 1, 0)
     columns.shorten(cell.x + 1, cell.y + 1, 0)
@@ -39,9 +43,9 @@ pub fn Field.new(grid: Floor, gate: [Cell]) -> Field {
 // A run of positions in a line. The default is empty.
 type Span { start: u32 = u32.max_value(), end: u32 = 0 }
 
-fn Span.is_empty(self) -> Bool { @start >= @end }
+inline fn Span.is_empty(self) -> Bool { @start >= @end }
 
-fn Span.include(edit self, other: Span) {
+inline fn Span.include(edit self, other: Span) {
   @start = min(@start, other.start)
   @end = max(@end, other.end)
 }
@@ -51,18 +55,19 @@ fn Span.include(edit self, other: Span) {
 type Lines {
   count: Size,
   length: Size,
-  cells: List<u32>,
+  cells: List<u32>,  // A last stretch may run past the last line, so there's more wall after it.
   unseen_by_next: List<Span>,
   unseen_by_previous: List<Span>,
-  unseen_by_crossing: List<Span>,
 }
 
-fn Lines.new(inner_count: Size, inner_length: Size, is_open: fn(Int, Int) -> Bool) -> Lines {
-  (count, length) = (inner_count + 2, inner_length + 2)
-  var cells = List.filled(count * length, wall)
-  for line in 0..inner_count {
-    for at in 0..inner_length {
-      if is_open(line, at) { cells[(line + 1) * length + at + 1] = unreached }
+simd fn Lines.new(grid: Floor) -> Lines {
+  (count, length) = (grid.height + 2, grid.width + 2)
+  var cells = List.filled(count * length + stretch, wall)
+  for y in 0..grid.height {
+    row = grid.row(y)
+    edit line = cells[(y + 1) * length + 1..][..row.size]
+    for x in 0..row.size {
+      line[x] = if row[x] { unreached } else { wall }
     }
   }
 
@@ -72,74 +77,68 @@ fn Lines.new(inner_count: Size, inner_length: Size, is_open: fn(Int, Int) -> Boo
     cells,
     unseen_by_next: List.filled(count, Span {}),
     unseen_by_previous: List.filled(count, Span {}),
-    unseen_by_crossing: List.filled(count, Span {}),
   }
 }
 
-fn Lines.shorten(edit self, line: Int, at: Int, distance: u32) {
+inline fn Lines.shorten(edit self, line: Int, at: Int, distance: u32) {
   edit cell = @cells[line * @length + at]
-  if distance >= cell { return }
-  cell = distance
+  cell = min(cell, distance)
   @note_change(line, Span { start: u32(at), end: u32(at + 1) })
 }
 
-fn Lines.note_change(edit self, line: Int, changed: Span) {
+inline fn Lines.note_change(edit self, line: Int, changed: Span) {
   @unseen_by_next[line].include(changed)
   @unseen_by_previous[line].include(changed)
 }
 
-// Sweeps both ways, copies what changed to the crossing lines, and says whether anything did.
-fn Lines.sweep(edit self, edit crossing: Lines) -> Bool {
-  for line in 1..@count - 1 {
-    @step(from: line, to: line + 1, replace(edit @unseen_by_next[line], Span {}))
-  }
-
-  for line in reverse 1..@count - 1 {
-    @step(from: line, to: line - 1, replace(edit @unseen_by_previous[line], Span {}))
-  }
-
+// Sweeps both ways, copies each change to the crossing lines, and says whether there were any.
+simd fn Lines.sweep(edit self, edit crossing: Lines) -> Bool {
   var has_changed = false
-  for line in 1..@count - 1 {
-    changed = replace(edit @unseen_by_crossing[line], Span {})
-    for at in Int(changed.start)..Int(changed.end) {
-      crossing.shorten(at, line, @cells[line * @length + at])
-      has_changed = true
-    }
+  for line in 1..@count - 2 {
+    unseen = replace(edit @unseen_by_next[line], Span {})
+    if @step(from: line, to: line + 1, unseen, edit crossing) { has_changed = true }
+  }
+
+  for line in reverse 2..@count - 1 {
+    unseen = replace(edit @unseen_by_previous[line], Span {})
+    if @step(from: line, to: line - 1, unseen, edit crossing) { has_changed = true }
   }
 
   has_changed
 }
 
-// Passes on the changes in one line to the line beside it.
-fn Lines.step(edit self, from: Int, to: Int, unseen: Span) {
-  if unseen.is_empty() { return }
-  start = max(Int(unseen.start) - 1, 1)
+// Passes on the changes in one line to the line beside it, and says whether that changed too.
+inline fn Lines.step(edit self, from: Int, to: Int, unseen: Span, edit crossing: Lines) -> Bool {
+  if unseen.is_empty() { return false }
   end = min(Int(unseen.end) + 1, @length - 1)
-  split = max(from, to) * @length
-  changed = if from < to {
-    relax(@cells[..split][split - @length..], edit @cells[split..][..@length], start, end)
-  } else {
-    relax(@cells[split..][..@length], edit @cells[..split][split - @length..], start, end)
+  var changed = Span {}
+  for start in max(Int(unseen.start) - 1, 1)..end by stretch {
+    beside = @cells[from * @length + start - 1..][..stretch + 2]
+    if masks.bitmask_x16(k => beside[k + 1] < unreached) == 0 { continue }
+    var found = [u32(0); stretch]
+    for k in 0..stretch {
+      found[k] = step_from(beside[k + 1], min(beside[k], beside[k + 2]))
+    }
+
+    line = @cells[to * @length + start..][..stretch]
+    is_shorter = masks.bitmask_x16(k => {
+      (found[k] < line[k]) & (line[k] != wall) & (beside[k + 1] < unreached)
+    })
+
+    var shorter = u64(is_shorter) & ((u64(1) << min(end - start, stretch)) - 1)
+    if shorter == 0 { continue }
+    first = start + masks.first_set_bit(shorter)
+    changed.include(Span { start: u32(first), end: u32(start + shorter.bit_width()) })
+    while shorter != 0 {
+      k = masks.first_set_bit(shorter)
+      @cells[to * @length + start + k] = found[k]
+      crossing.shorten(start + k, to, found[k])
+      shorter = masks.clear_first_set_bit(shorter)
+    }
   }
 
   @note_change(to, changed)
-  @unseen_by_crossing[to].include(changed)
-}
-
-// Shortens each distance in line[start..end] that's shorter by way of the line beside it.
-simd fn relax(beside: [u32], edit line: [u32], start: Int, end: Int) -> Span {
-  require 1 <= start <= end < line.size <= u32.max_value(), beside.size == line.size
-
-  var first = u32.max_value(), last: u32 = 0
-  for at in start..end {
-    by_beside = step_from(beside[at], min(beside[at - 1], beside[at + 1]))
-    is_shorter = (by_beside < line[at]) & (line[at] != wall) & (beside[at] < unreached)
-    line[at] = if is_shorter { by_beside } else { line[at] }
-    first = min(first, if is_shorter { u32(at) } else { u32.max_value() })
-    last = max(last, if is_shorter { u32(at) } else { 0 })
-  }
-
-  Span { start: first, end: last + 1 }
+  not changed.is_empty()
 }
 
 // The distance of a cell, given those of its straight neighbor and the nearer diagonal one. Their

@@ -11,6 +11,8 @@ fn drawn(rows: [Str]) -> Floor {
   grid
 }
 
+fn field_of(grid: Floor, gate: [Cell]) -> Field { Field(grid, grid.transposed(), gate) }
+
 fn plain_step(straight: Int, diagonal: Int) -> Int {
   lean = straight - diagonal
   if lean <= 0 { return straight + 256 }
@@ -61,7 +63,7 @@ test "the sweeps agree with the plain version" (
     }
   }
 
-  field = Field(grid, gate)
+  field = field_of(grid, gate)
   expected = plain_field(grid, gate)
   for y in -1..=height {
     for x in -1..=width {
@@ -74,7 +76,7 @@ test "the sweeps agree with the plain version" (
 // move from the gate, where it gives 2.324 m for 2.236 m.
 test "in an open hall, no distance is off the straight line by 4% or by half a meter" {
   row = ".".repeat(61)
-  field = Field(drawn(List.filled(61, row[..])), [Cell { x: 20, y: 35 }])
+  field = field_of(drawn(List.filled(61, row[..])), [Cell { x: 20, y: 35 }])
   for y in 0..61 {
     for x in 0..61 {
       straight = F64((x - 20).pow(2) + (y - 35).pow(2)).sqrt() * 256.0
@@ -85,13 +87,13 @@ test "in an open hall, no distance is off the straight line by 4% or by half a m
 }
 
 test "a path goes around a wall, and cuts each corner by a diagonal" {
-  field = Field(drawn(["....", "###.", "...."]), [Cell { x: 0, y: 0 }])
+  field = field_of(drawn(["....", "###.", "...."]), [Cell { x: 0, y: 0 }])
   expect field.get(3, 0) == 3 * 256
   expect field.get(0, 1) is none
   expect field.get(0, 2) == 4 * 256 + 2 * 362
 }
 
 test "no path slips between two walls that meet at a corner" {
-  field = Field(drawn(["..#", ".#.", "#.."]), [Cell { x: 0, y: 0 }])
+  field = field_of(drawn(["..#", ".#.", "#.."]), [Cell { x: 0, y: 0 }])
   expect field.get(2, 1) is none and field.get(1, 2) is none and field.get(2, 2) is none
 }

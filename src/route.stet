@@ -1,7 +1,7 @@
 // The way to one gate, and which waves can take it.
 import parallel
 import ./distance { Field, meter }
-import ./floor { Cell }
+import ./floor { Cell, Floor }
 import ./plan { Connection, Gate, Plan }
 import ./steering { Headings }
 import ./tiles { Tiling }
@@ -17,13 +17,13 @@ pub data Route {
 
 // Returns a route for each of the plan's gates.
 pub fn to_each_gate(hall: Plan) -> List<Route> {
-  tiling = Tiling(hall.floor)
-  parallel.map(hall.gates, gate => Route(hall, tiling, gate))
+  (tiling, turned) = (Tiling(hall.floor), hall.floor.transposed())
+  parallel.map(hall.gates, gate => Route(hall, tiling, turned, gate))
 }
 
-fn Route.new(hall: Plan, tiling: Tiling, gate: Gate) -> Route {
+fn Route.new(hall: Plan, tiling: Tiling, turned: Floor, gate: Gate) -> Route {
   exits = hall.places[gate.place].cells
-  field = Field(hall.floor, exits)
+  field = Field(hall.floor, turned, exits)
   Route {
     exits,
     walks: hall.waves.map(wave => walk_from(hall.places[wave.place].cells, field)),
