@@ -22,6 +22,9 @@ type Outlook {
 // Outlooks are worked out this many at a time, so that the processor can overlap their loads.
 const batch_size = 16
 
+// How far ahead of the one that's moving a pile's patches are asked for.
+const patches_ahead = 6
+
 // Those of one patch who step each way. Tiles take turns to use the two items of `forward`, so the
 // other has the steps of the tile before.
 type Steps { forward: [Block; 2] = [zeros, zeros], back: Block = zeros }
@@ -92,7 +95,7 @@ inline fn Crowd.prefetch_courses(self, axis: Axis, position: Size) {
 inline fn Crowd.prefetch_patches(self, axis: Axis, position: Size) {
   tile = @patches.busy[Int(axis)].get(position) else return
   pile = @patches.piles[tile]
-  for slot in 1..7 { pile.people.prefetch(slot) }
+  for slot in 0..patches_ahead { pile.people.prefetch(slot) }
   pile.sides[Int(axis)].links.prefetch(0)
   pile.sides[Int(axis)].links.prefetch(6)
 }
@@ -268,6 +271,7 @@ inline fn Crowd.move_patches(
       }
 
       people[slot] = block
+      people.prefetch(slot + patches_ahead)
       total = plus(total, block)
     }
   })
