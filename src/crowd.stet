@@ -9,7 +9,7 @@ import masks
 import ./floor { Cell }
 import ./patches { AtGate, Course, Links, Patches }
 import ./plan { Plan }
-import ./route { Route }
+import ./route { Routes }
 import ./signs { Signs }
 import ./tiles {
   Axis, Block, BothWays, Tiling, ahead, any_lane, behind, has_anyone, lanes, minus, plus, zeros,
@@ -25,7 +25,7 @@ pub type Crowd {
   pub readonly arrivals: List<Arrival> = [],  // Those who reached their gate in the last sweep.
   patches: Patches,
   fills: List<Block>,  // For each tile, the sum of its patches, plus `wall` in each wall.
-  signs: Signs,
+  signs: Frozen<Signs>,
   gates: List<Size>,  // For each connection.
 
   // A sweep's working space.
@@ -34,11 +34,11 @@ pub type Crowd {
   strays: List<Stray> = [],
 }
 
-pub fn Crowd.new(hall: Plan, routes: [Route]) -> Crowd {
+pub fn Crowd.new(hall: Plan, routes: Routes) -> Crowd {
   tiling = Tiling(hall.floor)
   Crowd {
     fills: tiling.fill((x, y) => if hall.floor.is_open(x, y) { 0 } else { wall }),
-    signs: Signs(tiling, routes),
+    signs: routes.signs,
     gates: hall.connections.map(each => each.gate),
     patches: Patches(tiling),
   }
@@ -121,7 +121,7 @@ pub fn Crowd.sweep(edit self, axis: Axis, dithers: Dithers) {
 
 simd fn Crowd.settle_strays(edit self) {
   // Signs are seldom in the cache, so this asks for all of them before it waits for any.
-  for each in @strays { @signs.prefetch(each.tile, @gates[each.connection]) }
+  for each in @strays { @signs.prefetch(@gates[each.connection], each.tile) }
   for index in 0..@strays.size {
     Stray { people, tile, connection } = @strays[index]
     slot = @slot_for(tile, connection)

@@ -1,9 +1,11 @@
 import random
+import ./distance { Field }
 import ./floor { Floor }
 import ./plan { Connection, Gate, Place }
+import ./steering { Headings }
 
 // The plain version: one number for each cell and connection, in ordinary integer arithmetic.
-type Model { hall: Plan, routes: List<Route>, people: Map<(Int, Int), List<Int>> }
+type Model { hall: Plan, headings: List<[List<Headings>; 2]>, people: Map<(Int, Int), List<Int>> }
 
 fn Model.total(self, cell: (Int, Int)) -> Int { @people.get(cell)?.sum() else 5000 }
 
@@ -20,7 +22,7 @@ fn Model.wants(
   push = (2 * (@total(from) - @total(to))).clamp(0, 8192)
   give_way = max(8 * (@total(from) - 4872), 0)
   List.filled_by(@hall.connections.size, index => {
-    heading = @routes[@hall.connections[index].gate].headings[Int(axis)][tile][lane]
+    heading = @headings[@hall.connections[index].gate][Int(axis)][tile][lane]
     share = (sign * 256 * Int(heading) + push).clamp(give_way, 16384 - give_way)
     (@people[from][index] * share + if sign > 0 { dither } else { 16383 - dither }) / 16384
   })
@@ -51,7 +53,7 @@ fn Model.sweep(edit self, axis: Axis, dithers: Dithers) -> List<Int> {
 
   var arrived = List.filled(@hall.connections.size, 0)
   for index, connection in @hall.connections {
-    for cell in @routes[connection.gate].exits {
+    for cell in @hall.places[@hall.gates[connection.gate].place].cells {
       arrived[index] += replace(edit after[(cell.x, cell.y)][index], 0)
     }
   }
@@ -113,7 +115,11 @@ test "the vector sweep agrees with the plain version in every cell" (
   var rng = random.new(seed)
   hall = random_hall(edit rng, width, height, walls)
   routes = route.to_each_gate(hall)
-  var crowd = Crowd(hall, routes), model = Model { hall, routes, people: Map() }
+  headings = hall.places.map(gate => {
+    steering.headings(Tiling(hall.floor), Field(hall.floor, hall.floor.transposed(), gate.cells))
+  })
+
+  var crowd = Crowd(hall, routes), model = Model { hall, headings, people: Map() }
   for y in 0..height {
     for x in 0..width {
       if not hall.floor.is_open(x, y) { continue }

@@ -10,7 +10,7 @@ import ./picture
 import ./plan { Plan }
 import ./plan_file
 import ./report
-import ./route { Route }
+import ./route { Routes }
 import ./study
 import ./text_map { Columns }
 
@@ -52,7 +52,7 @@ fn snapshot_time(hall: Plan, word: Str) -> Tick {
   )
 }
 
-fn check_access(hall: Plan, routes: [Route]) {
+fn check_access(hall: Plan, routes: Routes) {
   for message in route.unused_and_unreachable(hall, routes) { complain("warning: {message}") }
   messages = route.stranded(hall, routes)
   if messages.is_empty() { return }

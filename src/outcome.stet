@@ -2,7 +2,7 @@
 import ./clock { Tick }
 import ./crowding { Densities, History, Jam }
 import ./plan { Plan }
-import ./route { Route }
+import ./route { Routes }
 import ./simulation { Simulation }
 import ./tally { Tally }
 
@@ -23,7 +23,7 @@ pub type Run {
   snapshots: List<(Tick, Densities)> = [],
 }
 
-pub fn Run.new(hall: Plan, routes: [Route], snapshot_times: [Tick]) -> Run {
+pub fn Run.new(hall: Plan, routes: Routes, snapshot_times: [Tick]) -> Run {
   simulation = Simulation(hall, routes)
   var run = Run { history: History(simulation.crowd.tiling()), simulation, snapshot_times }
   run.take_snapshot()

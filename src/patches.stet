@@ -92,11 +92,10 @@ pub simd fn Patches.create(
   signs: Signs,
 ) -> Size {
   if @piles[tile].people.is_empty() { @open(tile) }
-  sign = signs.at(tile, gate)
   slot = @piles[tile].people.size
   var links = [Links {}; 2]
   for axis in Axis.all {
-    own = course_of(signs.headings[sign.headings[Int(axis)]])
+    own = course_of(signs.headings_at(gate, tile, axis))
     edit courses = @piles[tile].sides[Int(axis)].courses
     course = courses.find_where(each => not any_lane(k => each[k] != own[k])) else courses.size
     if course == courses.size { courses.push(own) }
@@ -111,8 +110,9 @@ pub simd fn Patches.create(
   @piles[tile].push(connection, links)
   @tallest = max(@tallest, slot + 1)
   @relink(tile, slot, to: slot)
-  if sign.exits != 0 {
-    @at_gates.push(AtGate { tile: u32(tile), slot: u32(slot), connection, exits: sign.exits })
+  exits = signs.exits_at(gate, tile)
+  if exits != 0 {
+    @at_gates.push(AtGate { tile: u32(tile), slot: u32(slot), connection, exits })
   }
 
   slot

@@ -4,14 +4,14 @@ import ./clock { Tick, ticks_per_minute }
 import ./crowding { Jam }
 import ./outcome { Outcome }
 import ./plan { Plan }
-import ./route { Route }
+import ./route { Routes }
 import ./study { Study }
 import ./text_map { Columns }
 import ./walking { person }
 
 const most_jams_listed = 10
 
-pub fn text(hall: Plan, routes: [Route], findings: Study, columns: Columns) -> Text {
+pub fn text(hall: Plan, routes: Routes, findings: Study, columns: Columns) -> Text {
   result = findings.base
   var sections: List<Text> = [
     summary(hall, result),
@@ -51,12 +51,12 @@ fn summary(hall: Plan, result: Outcome) -> Text {
 // The end of the minute that a tick is in.
 fn minute_by(tick: Tick) -> Text { clock.text(tick.round_up(ticks_per_minute)) }
 
-fn connections(hall: Plan, routes: [Route], result: Outcome) -> Text {
+fn connections(hall: Plan, routes: Routes, result: Outcome) -> Text {
   var rows: List<List<Text>> = [
     ["Wave", "Gate", "Walk", "Closes", "All in by", "Passengers", "Missed"],
   ]
   for index, each in hall.connections {
-    :meters(walk) = routes[each.gate].walks[each.wave] else panic("a stranded plan isn't run")
+    :meters(walk) = routes.walks[each.gate][each.wave] else panic("a stranded plan isn't run")
     counts = result.tallies[index]
     rows.push([
       hall.waves[each.wave].name,

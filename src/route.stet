@@ -1,33 +1,52 @@
-// The way to one gate, and which waves can take it.
+// The way to each gate, and which waves can take it.
 import parallel
 import ./distance { Field, meter }
 import ./floor { Cell, Floor }
 import ./plan { Connection, Gate, Plan }
+import ./signs { Signs, Signwriter }
 import ./steering { Headings }
 import ./tiles { Tiling }
 
 // The walk from a place to a gate: from its farthest cell, or else a cell that has no way there.
 pub type Walk = meters(Int) | cut_off(Cell)
 
-pub data Route {
-  exits: List<Cell>,              // The gate's own cells.
-  walks: List<Walk>,              // One for each wave.
-  headings: [List<Headings>; 2],  // By axis, and then by tile.
+pub data Routes {
+  walks: List<List<Walk>>,  // By gate, and then by wave.
+  signs: Frozen<Signs>,
 }
 
-// Returns a route for each of the plan's gates.
-pub fn to_each_gate(hall: Plan) -> List<Route> {
+// The gates are worked on side by side, this many at a time.
+const gates_at_once = 8
+
+pub fn to_each_gate(hall: Plan) -> Routes {
   (tiling, turned) = (Tiling(hall.floor), hall.floor.transposed())
-  parallel.map(hall.gates, gate => Route(hall, tiling, turned, gate))
+  needed = Set.of(hall.connections.map(each => each.gate))
+  var walks = List<List<Walk>>(), writer = Signwriter(hall.gates.size)
+  for gates in hall.gates.chunks(gates_at_once) {
+    first = walks.size
+    found = parallel.filled_by(gates.size, at => {
+      Route(hall, tiling, turned, gates[at], is_needed: needed.has(first + at))
+    })
+
+    for at, way in found {
+      walks.push(way.walks)
+      if way.headings is some(headings) {
+        writer.add(tiling, first + at, hall.places[gates[at].place].cells, headings)
+      }
+    }
+  }
+
+  Routes { walks, signs: Frozen.of(writer.finish()) }
 }
 
-fn Route.new(hall: Plan, tiling: Tiling, turned: Floor, gate: Gate) -> Route {
-  exits = hall.places[gate.place].cells
-  field = Field(hall.floor, turned, exits)
+// The way to one gate, with a walk for each wave.
+type Route { walks: List<Walk>, headings: [List<Headings>; 2]? }
+
+fn Route.new(hall: Plan, tiling: Tiling, turned: Floor, gate: Gate, is_needed: Bool) -> Route {
+  field = Field(hall.floor, turned, hall.places[gate.place].cells)
   Route {
-    exits,
     walks: hall.waves.map(wave => walk_from(hall.places[wave.place].cells, field)),
-    headings: steering.headings(tiling, field),
+    headings: if is_needed { steering.headings(tiling, field) } else { none },
   }
 }
 
@@ -45,13 +64,13 @@ fn walk_from(cells: [Cell], field: Field) -> Walk {
 }
 
 // Returns a message for each connection whose passengers can't reach their gate.
-pub fn stranded(hall: Plan, routes: [Route]) -> List<Text> {
+pub fn stranded(hall: Plan, routes: Routes) -> List<Text> {
   claim result.size
-    == hall.connections.count(each => routes[each.gate].walks[each.wave] is :cut_off(_))
+    == hall.connections.count(each => routes.walks[each.gate][each.wave] is :cut_off(_))
 
   var messages = List<Text>()
   for Connection { wave, gate, .. } in hall.connections {
-    if routes[gate].walks[wave] is :cut_off(cell) {
+    if routes.walks[gate][wave] is :cut_off(cell) {
       messages.push(
         "gate {hall.gates[gate].name} can't be reached by wave {hall.waves[wave].name}, "
           + "which enters at {cell.label()}"
@@ -63,11 +82,11 @@ pub fn stranded(hall: Plan, routes: [Route]) -> List<Text> {
 }
 
 // Returns a message for each gate that no wave can reach, and that no passenger is bound for.
-pub fn unused_and_unreachable(hall: Plan, routes: [Route]) -> List<Text> {
+pub fn unused_and_unreachable(hall: Plan, routes: Routes) -> List<Text> {
   var messages = List<Text>()
-  for gate, way in routes {
+  for gate, walks in routes.walks {
     if hall.connections.any(each => each.gate == gate) { continue }
-    if way.walks.any(walk => walk is :meters(_)) { continue }
+    if walks.any(walk => walk is :meters(_)) { continue }
     messages.push("gate {hall.gates[gate].name} can't be reached by any wave, but nobody needs it")
   }
 

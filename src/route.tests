@@ -15,7 +15,7 @@ fn stranded_on(grid: Str) -> List<Text> {
 
 test "a wave's walk is measured from its farthest cell" {
   hall = plan_file.parse(two_waves + "aa....A..b")
-  expect to_each_gate(hall)[0].walks == [:meters(6), :meters(3)]
+  expect to_each_gate(hall).walks[0] == [:meters(6), :meters(3)]
   expect stranded_on("aa....A..b") == []
 }
 

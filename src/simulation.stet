@@ -3,7 +3,7 @@ import ./clock { Tick }
 import ./crowd { Crowd, Dithers }
 import ./floor { Cell }
 import ./plan { Plan, Wave }
-import ./route { Route }
+import ./route { Routes }
 import ./tally { Tally }
 import ./tiles { Axis }
 import ./walking { Dither, intake, whole }
@@ -29,7 +29,7 @@ pub type Simulation {
   pub readonly tallies: List<Tally>,  // One for each connection.
 }
 
-pub fn Simulation.new(hall: Plan, routes: [Route]) -> Simulation {
+pub fn Simulation.new(hall: Plan, routes: Routes) -> Simulation {
   var places = hall.waves.map(wave => wave.place).sorted()
   places.dedup()
   landings = hall.connections.map(each => {

@@ -174,7 +174,7 @@ test "on any floor, those who can reach their gate do, and the others never do" 
   trace(text)
   hall = plan_file.parse(text)
   routes = route.to_each_gate(hall)
-  can_reach = hall.connections.map(each => routes[each.gate].walks[each.wave] is :meters(_))
+  can_reach = hall.connections.map(each => routes.walks[each.gate][each.wave] is :meters(_))
   for index, counts in tallies_of(text) {
     if can_reach.all(can => can) { expect counts.missed() == 0 }
     if not can_reach[index] { expect counts.on_time + counts.late == 0 }

@@ -4,7 +4,7 @@ import ./clock { Tick }
 import ./crowding { Densities }
 import ./outcome { Outcome, Run }
 import ./plan { Plan }
-import ./route { Route }
+import ./route { Routes }
 
 pub data Trial { door_name: Text, hall: Plan, result: Outcome }
 pub data Study { base: Outcome, trials: List<Trial> }
@@ -49,7 +49,7 @@ fn Agenda.note(edit self, take progress: Progress) {
 }
 
 // Each run is independent of the rest, so the result doesn't depend on `core_count`.
-pub fn of(hall: Plan, routes: [Route], snapshot_times: [Tick], core_count: Size) -> Study {
+pub fn of(hall: Plan, routes: Routes, snapshot_times: [Tick], core_count: Size) -> Study {
   require core_count > 0
 
   var halls = List.filled_by(hall.doors.size, door => opened(hall, door))
