@@ -33,13 +33,13 @@ type JamBlock {
   until: [u32; lanes] = [0; lanes],
 }
 
-pub type History { pub readonly peaks: Densities, jam_blocks: List<JamBlock> }
+pub type History {
+  pub readonly peaks: Densities,
+  jam_blocks: Map<Size, JamBlock> = Map(),  // By tile. Few tiles ever have a jam.
+}
 
 pub fn History.new(tiling: Tiling) -> History {
-  History {
-    peaks: Densities { tiling, blocks: List.filled(tiling.count(), zeros) },
-    jam_blocks: List.filled(tiling.count(), JamBlock {}),
-  }
+  History { peaks: Densities { tiling, blocks: List.filled(tiling.count(), zeros) } }
 }
 
 pub simd fn History.record(edit self, walkers: Crowd, now: Tick) {
@@ -50,7 +50,7 @@ inline fn History.record_tile(edit self, tile: Size, people: Block, now: Tick) {
   edit peaks = @peaks.blocks[tile]
   for k in 0..lanes { peaks[k] = max(peaks[k], people[k]) }
   if not any_lane(k => people[k] >= jammed) { return }
-  edit block = @jam_blocks[tile]
+  edit block = @jam_blocks.get_or_insert_by(tile, () => JamBlock {})
   for k in 0..lanes {
     is_jammed = people[k] >= jammed
     block.load[k] += if is_jammed { u32(people[k]) } else { 0 }
@@ -75,9 +75,9 @@ pub fn History.jams(self, grid: Floor) -> List<Jam> {
 
 // One cell's part of a jam.
 fn History.jam_in(self, cell: Cell) -> Jam? {
+  if @peaks.at(cell) < jammed { return none }
   (tile, lane) = @peaks.tiling.locate(cell)
-  block = @jam_blocks[tile]
-  if block.load[lane] == 0 { return none }
+  block = try @jam_blocks.get(tile)
   Jam {
     center: cell,
     from: block.from[lane],
