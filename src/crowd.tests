@@ -1,5 +1,5 @@
 import random
-import ./distance { Field }
+import ./distance { Field, Terrain }
 import ./floor { Floor }
 import ./plan { Connection, Gate, Place }
 import ./steering { Headings }
@@ -116,7 +116,7 @@ test "the vector sweep agrees with the plain version in every cell" (
   hall = random_hall(edit rng, width, height, walls)
   routes = route.to_each_gate(hall)
   headings = hall.places.map(gate => {
-    steering.headings(Tiling(hall.floor), Field(hall.floor, hall.floor.transposed(), gate.cells))
+    steering.headings(Tiling(hall.floor), Field(Terrain(hall.floor), gate.cells))
   })
 
   var crowd = Crowd(hall, routes), model = Model { hall, headings, people: Map() }

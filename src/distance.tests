@@ -11,7 +11,7 @@ fn drawn(rows: [Str]) -> Floor {
   grid
 }
 
-fn field_of(grid: Floor, gate: [Cell]) -> Field { Field(grid, grid.transposed(), gate) }
+fn field_of(grid: Floor, gate: [Cell]) -> Field { Field(Terrain(grid), gate) }
 
 fn plain_step(straight: Int, diagonal: Int) -> Int {
   lean = straight - diagonal
@@ -46,7 +46,7 @@ fn plain_field(grid: Floor, gate: [Cell]) -> Map<(Int, Int), Int> {
   known
 }
 
-type Side = Int where 1 <= it <= 24
+type Side = Int where 1 <= it <= 36  // Up to three stretches.
 type WallPercent = Int where 0 <= it <= 45
 
 test "the sweeps agree with the plain version" (

@@ -37,21 +37,8 @@ pub fn Floor.is_open(self, x: Int, y: Int) -> Bool {
 // Whether any cell is open in a rectangle, which starts inside the grid and may run past it.
 pub fn Floor.has_open_cell(self, corner: Cell, across: Size, down: Size) -> Bool {
   for y in corner.y..min(corner.y + down, @height) {
-    if @row(y)[corner.x..min(corner.x + across, @width)].has(true) { return true }
+    if @open[y * @width..][corner.x..min(corner.x + across, @width)].has(true) { return true }
   }
 
   false
-}
-
-// Whether each cell of a row is open.
-pub fn Floor.row(self, y: Size) -> [Bool] { @open[y * @width..][..@width] }
-
-// Returns the floor with its columns as rows.
-pub fn Floor.transposed(self) -> Floor {
-  var turned = Floor(@height, @width)
-  for y in 0..@height {
-    for x, is_open in @row(y) { turned.open[x * @height + y] = is_open }
-  }
-
-  turned
 }

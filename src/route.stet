@@ -1,7 +1,7 @@
 // The way to each gate, and which waves can take it.
 import parallel
-import ./distance { Field, meter }
-import ./floor { Cell, Floor }
+import ./distance { Field, Terrain, meter }
+import ./floor { Cell }
 import ./plan { Connection, Gate, Plan }
 import ./signs { Signs, Signwriter }
 import ./steering { Headings }
@@ -19,13 +19,13 @@ pub data Routes {
 const gates_at_once = 8
 
 pub fn to_each_gate(hall: Plan) -> Routes {
-  (tiling, turned) = (Tiling(hall.floor), hall.floor.transposed())
+  (tiling, terrain) = (Tiling(hall.floor), Terrain(hall.floor))
   needed = Set.of(hall.connections.map(each => each.gate))
   var walks = List<List<Walk>>(), writer = Signwriter(hall.gates.size)
   for gates in hall.gates.chunks(gates_at_once) {
     first = walks.size
     found = parallel.filled_by(gates.size, at => {
-      Route(hall, tiling, turned, gates[at], is_needed: needed.has(first + at))
+      Route(hall, tiling, terrain, gates[at], is_needed: needed.has(first + at))
     })
 
     for at, way in found {
@@ -42,8 +42,8 @@ pub fn to_each_gate(hall: Plan) -> Routes {
 // The way to one gate, with a walk for each wave.
 type Route { walks: List<Walk>, headings: [List<Headings>; 2]? }
 
-fn Route.new(hall: Plan, tiling: Tiling, turned: Floor, gate: Gate, is_needed: Bool) -> Route {
-  field = Field(hall.floor, turned, hall.places[gate.place].cells)
+fn Route.new(hall: Plan, tiling: Tiling, terrain: Terrain, gate: Gate, is_needed: Bool) -> Route {
+  field = Field(terrain, hall.places[gate.place].cells)
   Route {
     walks: hall.waves.map(wave => walk_from(hall.places[wave.place].cells, field)),
     headings: if is_needed { steering.headings(tiling, field) } else { none },

@@ -1,4 +1,5 @@
 import random
+import ./distance { Terrain }
 import ./floor { Cell, Floor, neighbors }
 
 // The plain version, which works a cell at a time on the whole grid.
@@ -132,7 +133,7 @@ fn heading_on(rows: [Str], x: Size, y: Size) -> (Int, Int) {
   }
 
   (tile, lane) = Tiling(grid).locate(Cell { x, y })
-  [across, down] = headings(Tiling(grid), Field(grid, grid.transposed(), gate))
+  [across, down] = headings(Tiling(grid), Field(Terrain(grid), gate))
   (Int(across[tile][lane]), Int(down[tile][lane]))
 }
 
@@ -170,7 +171,7 @@ test "every heading leads nearer the gate, and none leads into a wall" (
     }
   }
 
-  field = Field(grid, grid.transposed(), [gate])
+  field = Field(Terrain(grid), [gate])
   [across, down] = headings(Tiling(grid), field)
   for y in 0..height {
     for x in 0..width {
@@ -205,6 +206,6 @@ test "the vector version agrees with the plain one in every cell" (
     }
   }
 
-  field = Field(grid, grid.transposed(), gate)
+  field = Field(Terrain(grid), gate)
   expect headings(Tiling(grid), field) == plain_headings(grid, field)
 }
