@@ -31,21 +31,23 @@ pub type Pile {
   pub readonly sides: [Side; 2] = [Side {}, Side {}],
   pub readonly connections: List<u32> = [],
   pub readonly turns: List<u32> = [],  // The first few slots, in order of connection.
+  room: Size = 0,                      // How many slots the lists have memory for.
 }
 
 const nobody = u32.max_value()
 
 // Adds an empty patch.
 inline fn Pile.push(edit self, connection: u32, links: [Links; 2]) {
-  // A list whose room is a power of two starts on a cache line, where vectors load much faster.
-  size = @people.size
-  if size == 0 or (size >= 8 and size.is_power_of_two()) { @make_room(max(size, 8)) }
+  if @people.size == @room { @make_room() }
   @people.push(zeros)
   @connections.push(connection)
   for axis in 0..2 { @sides[axis].links.push(links[axis]) }
 }
 
-fn Pile.make_room(edit self, more: Size) {
+// The allocator starts a list of each of these sizes on a cache line, which vectors need for speed.
+fn Pile.make_room(edit self) {
+  more = @room.clamp(4, 16)
+  @room += more
   @people.reserve_exact(more)
   @connections.reserve_exact(more)
   for edit side in @sides { side.links.reserve_exact(more) }
