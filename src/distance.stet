@@ -61,7 +61,7 @@ pub fn Terrain.new(grid: Floor) -> Terrain {
 pub type Field { layout: Frozen<Layout>, rows: List<Stretch> }
 
 // Returns none for a wall, for a cell with no way to the gate, and beyond the grid.
-pub inline fn Field.get(self, x: Int, y: Int) -> u32? {
+pub fn Field.get(self, x: Int, y: Int) -> u32? {
   if not (0 <= x < @layout.length and 0 <= y < @layout.count) { return none }
   distance = @rows[@layout.number(y, x)][x % stretch]
   if distance < unreached { distance } else { none }
