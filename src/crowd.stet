@@ -66,7 +66,7 @@ pub inline fn Crowd.people_in(self, tile: Size) -> Block {
 pub simd fn Crowd.head_count(self) -> Size {
   var count: Size = 0
 
-  // So many tiles can't wrap a lane.
+  // A group is small enough that its sums fit in the lanes.
   for group in @busy_tiles().chunks(u16.max_value() / capacity) {
     var people = zeros
     for tile in group {

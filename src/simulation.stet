@@ -70,17 +70,17 @@ pub fn Simulation.step(edit self) {
   elapsed = @now - @start
   across = Dithers { step: dither(elapsed, root_2), share: dither(elapsed, root_3) }
   down = Dithers { step: dither(elapsed, root_5), share: dither(elapsed, root_7) }
+  var on_floor: Size = 0
   for (axis, dithers) in [(Axis.across, across), (Axis.down, down)] {
     @crowd.sweep(axis, dithers)
+    on_floor = @crowd.head_count()  // This also checks every cell, so it follows each sweep.
     for each in @crowd.arrivals { @tallies[each.connection].arrive(each.amount, @now) }
   }
 
   if elapsed % ticks_between_tidying == 0 { @crowd.tidy() }
 
   // The crowd counts its cells afresh after each sweep, so this doesn't depend on the tallies.
-  if @crowd.head_count() != @tallies.sum(each => each.walking) {
-    panic("the floor and the tallies differ")
-  }
+  if on_floor != @tallies.sum(each => each.walking) { panic("the floor and the tallies differ") }
 }
 
 // The fractional parts of square roots, in 32 bits. The multiples of each cover 0 to 1 evenly, and

@@ -22,7 +22,7 @@ type Outlook {
 // Outlooks are worked out this many at a time, so that the processor can overlap their loads.
 const batch_size = 16
 
-// How far ahead of the one that's moving a pile's patches are asked for.
+// Patches are prefetched this many slots ahead.
 const patches_ahead = 6
 
 // Those of one patch who step each way. Tiles take turns to use the two items of `forward`, so the
