@@ -1,6 +1,7 @@
 #!/bin/sh
 # Runs a hub's morning through the built program. The sums are of what it wrote before it was tuned,
 # so they only change if the model or the layout of the output does.
+# It takes seconds on the build that --thorough makes, but a development build has no vectors.
 set -eu
 
 python3 "$(dirname "$0")/hub.py" > plan
