@@ -27,6 +27,7 @@ pub fn Tally.new(passengers: Passengers, closes: Tick) -> Tally {
 pub fn Tally.enter(edit self, amount: Size) {
   require amount <= @waiting
   claim @walking == old @walking + amount and @on_time == old @on_time and @late == old @late
+  claim @booked == old @booked and @closes == old @closes and @all_in == old @all_in
 
   @waiting -= amount
   @walking += amount
@@ -36,6 +37,7 @@ pub fn Tally.arrive(edit self, amount: Size, now: Tick) {
   require amount <= @walking
   claim @walking == old @walking - amount and @waiting == old @waiting
   claim @on_time == old @on_time + if now <= @closes { amount } else { 0 }
+  claim @booked == old @booked and @closes == old @closes
 
   @walking -= amount
   if now <= @closes { @on_time += amount } else { @late += amount }

@@ -85,10 +85,16 @@ pub inline fn is_clear(most: u16, fill_there: u16) -> Bool {
 
 // The share of those who want to pass that may, rounded up.
 pub inline fn pass_rate(allowed: u16, wanting: u16) -> u16 {
-  // Vectors can only divide floats. Both numbers are exact as F32s, so the quotient is cut to the
-  // whole number just below the true one or just above it.
+  claim if 0 < wanting <= capacity and allowed <= min(wanting, max_flow) {
+    (result - 1) * wanting < allowed * whole <= result * wanting
+  }
+
+  claim if wanting == 0 and allowed == 0 { result == 0 }
+
+  // Vectors can only divide floats. The error is far below a half, so the quotient is rounded to
+  // the whole number just below the true one or just above it.
   (scaled, divisor) = (i32(allowed) * whole, i32(max(wanting, 1)))
-  quotient = i32((F32(scaled) / F32(divisor)).to_int_clamped(0, whole))
+  quotient = i32((F32(scaled) / F32(divisor) + 0.5).to_int_clamped(0, whole))
   u16(if quotient * divisor < scaled { quotient + 1 } else { quotient })
 }
 
@@ -144,6 +150,13 @@ pub proof fn shares_add_up(earlier: u16, own: u16, rate: u16, allowed: u16, dith
   claim if (earlier + own) * rate >= allowed * whole {
     passed_so_far(earlier + own, rate, allowed, dither) == allowed
   }
+}
+
+// The rate that the sweep works out is one that `shares_add_up` needs.
+pub proof fn the_pass_rate_fills_the_passage(wanting: u16, allowed: u16, dither: Dither) {
+  require wanting <= capacity, allowed <= min(wanting, max_flow)
+  claim pass_rate(allowed, wanting) <= whole
+  claim passed_so_far(wanting, pass_rate(allowed, wanting), allowed, dither) == allowed
 }
 
 pub proof fn a_clear_passage_holds_nobody_back(
