@@ -1,4 +1,5 @@
 import random
+import ./samples { any_building, any_of, flooded, open_cells }
 
 fn drawn(rows: [Str]) -> Floor {
   var grid = Floor(rows[0].size, rows.size)
@@ -63,13 +64,43 @@ test "the sweeps agree with the plain version" (
     }
   }
 
+  check_field(grid, gate)
+}
+
+type LongSide = Int where 1 <= it <= 70  // Up to five stretches.
+
+test "the sweeps agree with the plain version where whole stretches are wall" (
+  width: LongSide,
+  height: LongSide,
+  seed: u64,
+) {
+  set_time_limit(120s)
+  var rng = random.new(seed)
+  grid = any_building(edit rng, width, height)
+  cells = open_cells(grid)
+  check_field(grid, List.filled_by(1 + rng.below(3), _ => any_of(edit rng, cells)))
+}
+
+fn check_field(grid: Floor, gate: [Cell]) {
   field = field_of(grid, gate)
   expected = plain_field(grid, gate)
-  for y in -1..=height {
-    for x in -1..=width {
+  for y in -1..=grid.height {
+    for x in -1..=grid.width {
       expect field.get(x, y).map(d => Int(d)) == expected.get((x, y))
     }
   }
+
+  with_a_way = flooded(grid, gate)
+  for cell in open_cells(grid) {
+    expect (field.get(cell.x, cell.y) is not none) == with_a_way.has(cell)
+  }
+}
+
+// It takes a round of sweeps for each turn, and each changes only a short span.
+test "a distance follows a winding corridor to its end" {
+  (hall, left, right) = (".".repeat(50), ".{"#".repeat(49)}", "{"#".repeat(49)}.")
+  grid = drawn(List.filled_by(39, y => [hall[..], right[..], hall[..], left[..]][y % 4]))
+  check_field(grid, [each(Cell { x: 0, y: 0 }, Cell { x: 32, y: 16 }, Cell { x: 0, y: 38 })])
 }
 
 // A step treats the curved front as straight, so it errs on the long side. That's worst a knight's

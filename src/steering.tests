@@ -1,6 +1,7 @@
 import random
 import ./distance { Terrain }
 import ./floor { Cell, Floor, neighbors }
+import ./samples { any_building, any_of, open_cells }
 
 // The plain version, which works a cell at a time on the whole grid.
 fn plain_headings(grid: Floor, field: Field) -> [List<Headings>; 2] {
@@ -207,5 +208,17 @@ test "the vector version agrees with the plain one in every cell" (
   }
 
   field = Field(Terrain(grid), gate)
+  expect headings(Tiling(grid), field) == plain_headings(grid, field)
+}
+
+test "the vector version agrees with the plain one where whole tiles are wall" (
+  width: Side,
+  height: Side,
+  seed: u64,
+) {
+  set_time_limit(120s)
+  var rng = random.new(seed)
+  grid = any_building(edit rng, 2 * width, height)
+  field = Field(Terrain(grid), [any_of(edit rng, open_cells(grid))])
   expect headings(Tiling(grid), field) == plain_headings(grid, field)
 }

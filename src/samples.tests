@@ -1,0 +1,57 @@
+// Generated floors and plans, for the tests of several modules.
+import random
+import ./floor { Cell, Floor, neighbors }
+
+// A floor with walls that are long or thick enough to cover whole tiles and stretches. It may have
+// parts that are cut off, or that only touch at a corner.
+pub fn any_building(edit rng: random.Rng, width: Size, height: Size) -> Floor {
+  // Either corridors are cut out of solid wall, or walls are put up in a hall.
+  is_hall = rng.below(2) == 0
+  var open = List.filled(width * height, is_hall)
+  for _ in 0..2 + rng.below(12) {
+    shapes = [
+      (1 + rng.below(2 * width), 1 + rng.below(2)),
+      (1 + rng.below(2), 1 + rng.below(2 * height)),
+      (8 + rng.below(26), 4 + rng.below(8)),
+      (4 + rng.below(8), 8 + rng.below(26)),
+      (1, 1),
+    ]
+
+    (across, down) = shapes[rng.below(shapes.size)]
+    (left, top) = (rng.below(width) - across / 2, rng.below(height) - down / 2)
+    is_open = if rng.below(4) == 0 { is_hall } else { not is_hall }
+    for y in max(top, 0)..min(top + down, height) {
+      for x in max(left, 0)..min(left + across, width) { open[y * width + x] = is_open }
+    }
+  }
+
+  open[rng.below(open.size)] = true
+  var grid = Floor(width, height)
+  for at, is_open in open {
+    if is_open { grid.open_cell(Cell { x: at % width, y: at / width }) }
+  }
+
+  grid
+}
+
+pub fn open_cells(grid: Floor) -> List<Cell> {
+  List
+    .filled_by(grid.width * grid.height, at => Cell { x: at % grid.width, y: at / grid.width })
+    .filter(cell => grid.is_open(cell.x, cell.y))
+}
+
+pub fn any_of(edit rng: random.Rng, cells: [Cell]) -> Cell { cells[rng.below(cells.size)] }
+
+// The cells that can be walked to from any of these, a step to the side at a time.
+pub fn flooded(grid: Floor, from: [Cell]) -> Set<Cell> {
+  var found = Set.of(from), frontier = copy from
+  while frontier.pop() is some(cell) {
+    for (x, y) in neighbors(cell.x, cell.y) {
+      if not grid.is_open(x, y) or found.has(Cell { x, y }) { continue }
+      found.add(Cell { x, y })
+      frontier.push(Cell { x, y })
+    }
+  }
+
+  found
+}
