@@ -2,10 +2,27 @@ import random
 import ./distance { Field, Terrain }
 import ./floor { Floor }
 import ./plan { Connection, Gate, Place }
+import ./samples { any_building, any_of, open_cells }
 import ./steering { Headings }
 
 // The plain version: one number for each cell and connection, in ordinary integer arithmetic.
-type Model { hall: Plan, headings: List<[List<Headings>; 2]>, people: Map<(Int, Int), List<Int>> }
+type Model {
+  hall: Plan,
+  tiling: Tiling,
+  headings: List<[List<Headings>; 2]>,
+  people: Map<(Int, Int), List<Int>>,
+}
+
+fn Model.new(hall: Plan) -> Model {
+  tiling = Tiling(hall.floor)
+  headings = hall.places.map(gate => {
+    steering.headings(tiling, Field(Terrain(hall.floor), gate.cells))
+  })
+
+  nobody = List.filled(hall.connections.size, 0)
+  people = Map.of(open_cells(hall.floor), cell => ((Int(cell.x), Int(cell.y)), nobody))
+  Model { hall, tiling, headings, people }
+}
 
 fn Model.total(self, cell: (Int, Int)) -> Int { @people.get(cell)?.sum() else 5000 }
 
@@ -18,7 +35,7 @@ fn Model.wants(
   sign: Int,
   dither: Int,
 ) -> List<Int> {
-  (tile, lane) = Tiling(@hall.floor).locate(Cell { x: from.0, y: from.1 })
+  (tile, lane) = @tiling.locate(Cell { x: from.0, y: from.1 })
   push = (2 * (@total(from) - @total(to))).clamp(0, 8192)
   give_way = max(8 * (@total(from) - 4872), 0)
   List.filled_by(@hall.connections.size, index => {
@@ -32,6 +49,7 @@ fn Model.wants(
 fn Model.sweep(edit self, axis: Axis, dithers: Dithers) -> List<Int> {
   var after = @people
   for from, _ in @people {
+    if @total(from) == 0 { continue }
     for sign in [1, -1] {
       to = if axis is :across { (from.0 + sign, from.1) } else { (from.0, from.1 + sign) }
       if not @people.has(to) { continue }
@@ -114,41 +132,106 @@ test "the vector sweep agrees with the plain version in every cell" (
   set_time_limit(120s)
   var rng = random.new(seed)
   hall = random_hall(edit rng, width, height, walls)
-  routes = route.to_each_gate(hall)
-  headings = hall.places.map(gate => {
-    steering.headings(Tiling(hall.floor), Field(Terrain(hall.floor), gate.cells))
-  })
-
-  var crowd = Crowd(hall, routes), model = Model { hall, headings, people: Map() }
-  for y in 0..height {
-    for x in 0..width {
-      if not hall.floor.is_open(x, y) { continue }
-      model.people[(x, y)] = List.filled(5, 0)
-      if rng.below(100) >= density.percent_occupied { continue }
-      for _ in 0..5 {
-        index = rng.below(5)
-        amount = min(rng.between(0, density.most_of_each), 5000 - model.total((x, y)))
-        model.people[(x, y)][index] += amount
-        crowd.add(Cell { x, y }, index, u16(amount))
-      }
+  var both = Both(hall)
+  for cell in open_cells(hall.floor) {
+    if rng.below(100) >= density.percent_occupied { continue }
+    for _ in 0..5 {
+      both.add(cell, rng.below(5), rng.between(0, density.most_of_each))
     }
   }
 
-  var unaccounted = crowd.head_count()
-  for sweep in 0..16 {
-    axis = Axis.all[sweep % 2]
-    dithers = Dithers { step: u16(rng.below(16384)), share: u16(rng.below(16384)) }
-    var arrived = List.filled(5, 0)
-    crowd.sweep(axis, dithers)
-    if rng.below(3) == 0 { crowd.tidy() }
-    for each in crowd.arrivals { arrived[each.connection] += each.amount }
-    expect arrived == model.sweep(axis, dithers)
-    unaccounted -= arrived.sum()
-    expect crowd.head_count() == unaccounted
-    for (x, y), people in model.people {
-      expect crowd.people_at(Cell { x, y }, 5) == people
-      expect crowd.fill_at(Cell { x, y }) == people.sum()
-      expect people.sum() <= 5000 and people.all(amount => amount >= 0)
+  for sweep in 0..16 { both.sweep(edit rng, Axis.all[sweep % 2]) }
+}
+
+// A building with this many connections, to eight gates that each have a few cells.
+fn busy_hall(edit rng: random.Rng, width: Size, height: Size, connection_count: Size) -> Plan {
+  var hall = Plan { floor: any_building(edit rng, width, height) }
+  cells = open_cells(hall.floor)
+  for place in 0..8 {
+    own = List.filled_by(1 + rng.below(3), _ => any_of(edit rng, cells))
+    hall.places.push(Place { mark: 'A', cells: own })
+    hall.gates.push(Gate { name: "", place, closes: 0 })
+  }
+
+  for _ in 0..connection_count {
+    hall.connections.push(Connection { wave: 0, gate: rng.below(8), passengers: 1 })
+  }
+
+  hall
+}
+
+// People keep coming in at a few spots, so piles grow, thin out and are dropped while others move.
+fn check_busy_hall(edit rng: random.Rng, hall: Plan, most_of_each: Int, sweeps: Size) -> Both {
+  cells = open_cells(hall.floor)
+  var both = Both(hall)
+  for sweep in 0..sweeps {
+    if sweep % 8 == 0 {
+      spot = any_of(edit rng, cells)
+      near = cells.filter(cell => (cell.x - spot.x).abs() <= 5 and (cell.y - spot.y).abs() <= 3)
+      for _ in 0..6 * hall.connections.size {
+        amount = rng.between(0, most_of_each)
+        both.add(any_of(edit rng, near), rng.below(hall.connections.size), amount)
+      }
     }
+
+    both.sweep(edit rng, Axis.all[sweep % 2])
+  }
+
+  both
+}
+
+test "it agrees for dozens of connections, where whole tiles are wall" (
+  width: Side,
+  height: Side,
+  density: Density,
+  seed: u64,
+) {
+  set_time_limit(120s)
+  var rng = random.new(seed)
+  hall = busy_hall(edit rng, width + 8, height, connection_count: 1 + rng.below(70))
+  _ = check_busy_hall(edit rng, hall, density.most_of_each, sweeps: 20)
+}
+
+// These are past the sizes at which the sweep's working space grows, or its batches end.
+test "it agrees on tall piles, with many courses, in several batches of tiles" {
+  set_time_limit(120s)
+  var rng = random.new(7), hall = busy_hall(edit rng, 48, 28, connection_count: 90)
+  for y in 0..28 {
+    for x in 0..48 {
+      if x / 8 != 2 or y / 4 != 3 { hall.floor.open_cell(Cell { x, y }) }
+    }
+  }
+
+  walkers = check_busy_hall(edit rng, hall, most_of_each: each(3, 150, 2000), sweeps: 44).walkers
+  expect walkers.patches.tallest > 64 and walkers.patches.most_courses > 4
+  expect walkers.busy_tiles().size > batch_size
+}
+
+// The real crowd and the plain version, which are given the same people.
+type Both { walkers: Crowd, model: Model }
+
+fn Both.new(hall: Plan) -> Both {
+  Both { walkers: Crowd(hall, route.to_each_gate(hall)), model: Model(hall) }
+}
+
+fn Both.add(edit self, cell: Cell, connection: Size, most: Int) {
+  amount = min(most, 5000 - @model.total((cell.x, cell.y)))
+  @model.people[(cell.x, cell.y)][connection] += amount
+  @walkers.add(cell, connection, u16(amount))
+}
+
+fn Both.sweep(edit self, edit rng: random.Rng, axis: Axis) {
+  (count, on_floor) = (@model.hall.connections.size, @walkers.head_count())
+  dithers = Dithers { step: u16(rng.below(16384)), share: u16(rng.below(16384)) }
+  var arrived = List.filled(count, 0)
+  @walkers.sweep(axis, dithers)
+  if rng.below(3) == 0 { @walkers.tidy() }
+  for each in @walkers.arrivals { arrived[each.connection] += each.amount }
+  expect arrived == @model.sweep(axis, dithers)
+  expect @walkers.head_count() == on_floor - arrived.sum()
+  for (x, y), people in @model.people {
+    expect @walkers.people_at(Cell { x, y }, count) == people
+    expect @walkers.fill_at(Cell { x, y }) == people.sum()
+    expect people.sum() <= 5000 and people.all(amount => amount >= 0)
   }
 }
