@@ -55,3 +55,38 @@ pub fn flooded(grid: Floor, from: [Cell]) -> Set<Cell> {
 
   found
 }
+
+// The text of a small plan with two gates, two waves and up to ten doors, named D0, D1 and so on.
+// Its gates may be cut off. It runs for one to five minutes, and is often jammed.
+pub fn any_plan(edit rng: random.Rng, door_count: Size) -> Text {
+  (width, height) = (5 + rng.below(14), 4 + rng.below(6))
+  grid = any_building(edit rng, width, height)
+  var rows = List.filled_by(height, y => {
+    List.filled_by(width, x => if grid.is_open(x, y) { '.' } else { '#' })
+  })
+
+  // Marks go on open cells as long as there are any, and doors in the walls.
+  var cells = List.filled_by(width * height, at => Cell { x: at % width, y: at / width })
+  rng.shuffle(edit cells)
+  cells.sort_by(cell => not grid.is_open(cell.x, cell.y))
+  for at, mark in ['A', 'B', 'a', 'b', 'A', 'a'] { rows[cells[at].y][cells[at].x] = mark }
+  var text = ""
+  for door in 0..door_count {
+    cell = cells[cells.size - 1 - door]
+    rows[cell.y][cell.x] = Char(u8(48 + door))
+    text.add("door D{door} at {door}\n")
+  }
+
+  for gate in ["A", "B"] {
+    text.add("gate {gate} at {gate} closes 0:0{1 + rng.below(5)}\n")
+  }
+
+  for wave in ["a", "b"] {
+    text.add("wave {wave} at {wave} from 0:00 to 0:0{rng.below(3)}")
+    text.add(" A={1 + rng.below(150)} B={1 + rng.below(150)}\n")
+  }
+
+  text.add("floor\n")
+  for row in rows { text.add(row.map(symbol => "{symbol}").join("") + "\n") }
+  text
+}

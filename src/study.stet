@@ -24,6 +24,10 @@ type Agenda {
   outcomes: List<Outcome?>,
 }
 
+fn Agenda.new(run_count: Size, core_count: Size) -> Agenda {
+  Agenda { core_count, unfinished: run_count, outcomes: List.filled_by(run_count, _ => none) }
+}
+
 // A run that's under way takes memory, so only the last few take turns. The one that's furthest
 // behind goes next.
 fn Agenda.next(edit self) -> Job? {
@@ -48,29 +52,37 @@ fn Agenda.note(edit self, take progress: Progress) {
   }
 }
 
+// `halls` has the plan with each door open.
+fn Job.work(
+  take self,
+  hall: Plan,
+  halls: [Plan],
+  routes: Routes,
+  snapshot_times: [Tick],
+) -> Progress {
+  Job { number, run: resumed, ticks } = take self
+  own = if number == 0 { hall } else { halls[number - 1] }
+  var run = take resumed
+    else if number == 0 {
+      Run(hall, routes, snapshot_times)
+    } else {
+      Run(own, route.to_each_gate(own), [])
+    }
+
+  run.advance(ticks)
+  if run.is_over() { :finished(number, run.finish(own)) } else { :paused(number, run) }
+}
+
 // Each run is independent of the rest, so the result doesn't depend on `core_count`.
 pub fn of(hall: Plan, routes: Routes, snapshot_times: [Tick], core_count: Size) -> Study {
   require core_count > 0
 
   var halls = List.filled_by(hall.doors.size, door => opened(hall, door))
-  run_count = halls.size + 1
   var agenda = parallel.work_through(
-    Agenda { core_count, unfinished: run_count, outcomes: List.filled_by(run_count, _ => none) },
+    Agenda(halls.size + 1, core_count),
     at_once: core_count,
     next: (edit agenda) => agenda.next(),
-    run: (take job) => {
-      Job { number, run: resumed, ticks } = take job
-      own = if number == 0 { hall } else { halls[number - 1] }
-      var run = take resumed
-        else if number == 0 {
-          Run(hall, routes, snapshot_times)
-        } else {
-          Run(own, route.to_each_gate(own), [])
-        }
-
-      run.advance(ticks)
-      if run.is_over() { Progress.finished(number, run.finish(own)) } else { :paused(number, run) }
-    },
+    run: (take job) => job.work(hall, halls, routes, snapshot_times),
     finish: (edit agenda, take progress) => agenda.note(progress),
   )
 

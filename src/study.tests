@@ -1,4 +1,6 @@
+import random
 import ./plan_file
+import ./samples { any_plan }
 
 // The run lasts for several turns, and each door changes it in its own way.
 const three_doors = """
@@ -28,4 +30,63 @@ fn run_alone(hall: Plan, snapshot_times: [Tick]) -> Outcome {
   var run = Run(hall, route.to_each_gate(hall), snapshot_times)
   while not run.is_over() { run.advance(1) }
   run.finish(hall)
+}
+
+// What a planner would get by redrawing the plan, with floor in place of a door.
+fn without_door(text: Str, door: Size) -> Plan {
+  (header, some(grid)) = text.cut_text("floor\n") else panic("a plan has a floor")
+  header_without = header.replace("door D{door} at {door}\n", "")
+  plan_file.parse("{header_without}floor\n{grid.replace("{door}", ".")}")
+}
+
+type DoorCount = Int where 1 <= it <= 6
+type CoreCount = Int where 1 <= it <= 4
+
+test "on any plan, a door's trial is the run of a plan that has floor there" (
+  doors: DoorCount,
+  core_count: CoreCount,
+  seed: u64,
+) {
+  set_time_limit(120s)
+  var rng = random.new(seed)
+  text = any_plan(edit rng, doors)
+  trace(text)
+  hall = plan_file.parse(text)
+  times: List<Tick> = [hall.period().0, hall.period().1]
+  findings = of(hall, route.to_each_gate(hall), times, core_count)
+  expect findings.base == run_alone(hall, times)
+  expect findings.trials.size == doors
+  for door, trial in findings.trials {
+    redrawn = without_door(text, door)
+    expect trial.door_name == "D{door}" and trial.hall.floor == redrawn.floor
+    expect trial.result == run_alone(redrawn, [])
+  }
+}
+
+// In a test, `work_through` ends each job before it takes the next. So this stands in for it, with
+// a job under way on each core.
+test "runs that take turns at the same time may end their turns in any order" (
+  doors: DoorCount,
+  core_count: CoreCount,
+  seed: u64,
+) {
+  set_time_limit(120s)
+  var rng = random.new(seed)
+  text = any_plan(edit rng, doors)
+  trace(text)
+  hall = plan_file.parse(text)
+  (halls, routes) = (List.filled_by(doors, door => opened(hall, door)), route.to_each_gate(hall))
+  times: List<Tick> = [hall.period().1]
+  var agenda = Agenda(doors + 1, core_count), under_way = List<Job>()
+  loop {
+    while under_way.size < core_count and agenda.next() is some(job) { under_way.push(job) }
+    if under_way.is_empty() { break }
+    job = under_way.swap_remove(rng.below(under_way.size))
+    agenda.note(job.work(hall, halls, routes, times))
+  }
+
+  expect agenda.unfinished == 0 and agenda.take_outcome(0) == run_alone(hall, times)
+  for door in 0..doors {
+    expect agenda.take_outcome(door + 1) == run_alone(without_door(text, door), [])
+  }
 }
