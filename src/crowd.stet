@@ -86,6 +86,22 @@ pub simd fn Crowd.head_count(self) -> Size {
   count
 }
 
+// Counts each connection's people from the patches themselves. That takes about as long as a sweep.
+pub simd fn Crowd.census(self) -> List<Size> {
+  var counts = List.filled(@gates.size, Size(0))
+  for tile in @busy_tiles() {
+    pile = @patches.piles[tile]
+    for slot in 1..pile.people.size {
+      people = pile.people[slot]
+      var sum: u32 = 0
+      for k in 0..lanes { sum = sum +% u32(people[k]) }
+      counts[pile.connections[slot]] += sum
+    }
+  }
+
+  counts
+}
+
 // Puts some of a connection's passengers in a cell.
 pub simd fn Crowd.add(edit self, cell: Cell, connection: Size, amount: u16) {
   require amount + @fill_at(cell) <= capacity

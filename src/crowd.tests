@@ -229,6 +229,8 @@ fn Both.sweep(edit self, edit rng: random.Rng, axis: Axis) {
   for each in @walkers.arrivals { arrived[each.connection] += each.amount }
   expect arrived == @model.sweep(axis, dithers)
   expect @walkers.head_count() == on_floor - arrived.sum()
+  expect @walkers.census().map(amount => Int(amount))
+    == List.filled_by(count, index => @model.people.map((_, people) => people[index]).sum())
   for (x, y), people in @model.people {
     expect @walkers.people_at(Cell { x, y }, count) == people
     expect @walkers.fill_at(Cell { x, y }) == people.sum()

@@ -77,7 +77,14 @@ pub fn Simulation.step(edit self) {
     for each in @crowd.arrivals { @tallies[each.connection].arrive(each.amount, @now) }
   }
 
-  if elapsed % ticks_between_tidying == 0 { @crowd.tidy() }
+  if elapsed % ticks_between_tidying == 0 or @is_over() {
+    @crowd.tidy()
+
+    // Anyone who had slipped into another connection would still be there, so this can be seldom.
+    if @crowd.census() != @tallies.map(each => each.walking) {
+      panic("a connection's people on the floor differ from its tally")
+    }
+  }
 
   // The crowd counts its cells afresh after each sweep, so this doesn't depend on the tallies.
   if on_floor != @tallies.sum(each => each.walking) { panic("the floor and the tallies differ") }

@@ -21,6 +21,7 @@ fn tallies_of(text: Str) -> List<Tally> {
 
     elsewhere = run.tallies.sum(each => each.waiting + each.on_time + each.late)
     expect on_floor + elsewhere == 1000 * hall.connections.sum(each => each.passengers)
+    expect run.crowd.census() == run.tallies.map(each => each.walking)
   }
 
   run.tallies
