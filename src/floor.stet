@@ -15,6 +15,7 @@ pub fn neighbors(x: Int, y: Int) -> [(Int, Int); 4] {
 }
 
 pub type Floor { pub readonly width: Size, pub readonly height: Size, open: List<Bool> }
+  claim @open.size == @width * @height
 
 // Returns a floor that's all wall.
 pub fn Floor.new(width: Size, height: Size) -> Floor {
@@ -30,7 +31,13 @@ pub fn Floor.open_cell(edit self, cell: Cell) {
 }
 
 // Everything beyond the grid counts as wall.
+pub spec fn Floor.is_floor(self, x: Int, y: Int) -> Bool {
+  0 <= x < @width and 0 <= y < @height and @open.get(y * @width + x) == true
+}
+
 pub fn Floor.is_open(self, x: Int, y: Int) -> Bool {
+  claim result == @is_floor(x, y)
+
   0 <= x < @width and 0 <= y < @height and @open[y * @width + x]
 }
 
@@ -41,4 +48,24 @@ pub fn Floor.has_open_cell(self, corner: Cell, across: Size, down: Size) -> Bool
   }
 
   false
+}
+
+// Whether one of these cells is at most so many steps away. A step is to an open cell that shares a
+// side, so it's never through a wall, or between two that meet at a corner.
+pub spec fn Floor.is_within(self, goal: [Cell], x: Int, y: Int, steps: Int) -> Bool {
+  decreases steps + 1
+
+  if steps < 0 or not @is_floor(x, y) { return false }
+  if any cell in goal { cell.x == x and cell.y == y } { return true }
+  @is_within(goal, x - 1, y, steps - 1)
+    or @is_within(goal, x + 1, y, steps - 1)
+    or @is_within(goal, x, y - 1, steps - 1)
+    or @is_within(goal, x, y + 1, steps - 1)
+}
+
+// Unlike an Int's, this count has no limit.
+pub spec data Steps { count: Int }
+
+pub spec fn Floor.has_way(self, goal: [Cell], x: Int, y: Int) -> Bool {
+  any steps: Steps { @is_within(goal, x, y, steps.count) }
 }

@@ -11,6 +11,7 @@ import ./plan { Plan }
 import ./plan_file
 import ./report
 import ./route { Routes }
+import ./simulation
 import ./study
 import ./text_map { Columns }
 
@@ -29,6 +30,10 @@ Options is cli.Cli {
 
 // The ways that the command can fail. Each one holds the message for the user.
 type Failure = unreachable(Text) | bad_input(Text) | write_failed(Text)
+
+// No run starts unless every passenger has a way to their gate.
+claim before study.of(hall, _, _, _) { route.can_all_reach(hall) }
+claim never uses simulation.Simulation.new except [study.of]
 
 fn read_plan(file: Path) -> Plan {
   text = io.read_text(file) catch e { fail Failure.bad_input("{e}") }
@@ -53,6 +58,10 @@ fn snapshot_time(hall: Plan, word: Str) -> Tick {
 }
 
 fn check_access(hall: Plan, routes: Routes) {
+  proved require routes.are_for(hall)
+  claim succeeds == route.can_all_reach(hall)
+  claim if fails { fails :unreachable(_) }
+
   for message in route.unused_and_unreachable(hall, routes) { complain("warning: {message}") }
   messages = route.stranded(hall, routes)
   if messages.is_empty() { return }

@@ -2,7 +2,7 @@
 import parallel
 import ./distance { Field, Terrain, meter }
 import ./floor { Cell }
-import ./plan { Connection, Gate, Plan }
+import ./plan { Connection, Gate, Plan, Wave }
 import ./signs { Signs, Signwriter }
 import ./steering { Headings }
 import ./tiles { Tiling }
@@ -18,17 +18,56 @@ pub data Routes {
 // The gates are worked on side by side, this many at a time.
 const gates_at_once = 8
 
+// Whether every cell of a wave's entrance has a way to a gate.
+pub spec fn can_reach(hall: Plan, wave: Wave, gate: Gate) -> Bool {
+  every cell in cells_of(hall, wave.place) {
+    hall.floor.has_way(cells_of(hall, gate.place), cell.x, cell.y)
+  }
+}
+
+spec fn cells_of(hall: Plan, place: Size) -> [Cell] {
+  if place < hall.places.size { hall.places[place].cells } else { [] }
+}
+
+// Whether these are the walks to a gate, with `cut_off` for just the waves that can't reach it.
+spec fn are_walks_to(hall: Plan, gate: Gate, walks: [Walk]) -> Bool {
+  walks.size == hall.waves.size
+    and every at, wave in hall.waves { (walks[at] is :meters(_)) == can_reach(hall, wave, gate) }
+}
+
+pub spec fn Routes.are_for(self, hall: Plan) -> Bool {
+  @walks.size == hall.gates.size
+    and every at, gate in hall.gates { are_walks_to(hall, gate, @walks[at]) }
+}
+
+pub spec fn can_all_reach(hall: Plan) -> Bool {
+  every each in hall.connections {
+    each.wave < hall.waves.size
+      and each.gate < hall.gates.size
+      and can_reach(hall, hall.waves[each.wave], hall.gates[each.gate])
+  }
+}
+
 pub fn to_each_gate(hall: Plan) -> Routes {
+  claim result.are_for(hall)
+
   (tiling, terrain) = (Tiling(hall.floor), Terrain(hall.floor))
   needed = Set.of(hall.connections.map(each => each.gate))
   var walks = List<List<Walk>>(), writer = Signwriter(hall.gates.size)
-  for gates in hall.gates.chunks(gates_at_once) {
+  while walks.size < hall.gates.size {
+    invariant walks.size <= hall.gates.size
+    invariant every at, own in walks { are_walks_to(hall, hall.gates[at], own) }
+
     first = walks.size
+    gates = hall.gates[first..].first_items(gates_at_once)
     found = parallel.filled_by(gates.size, at => {
       Route(hall, tiling, terrain, gates[at], is_needed: needed.has(first + at))
     })
 
     for at, way in found {
+      invariant walks.size == first + at
+      invariant every done, own in walks { are_walks_to(hall, hall.gates[done], own) }
+
       walks.push(way.walks)
       if way.headings is some(headings) {
         writer.add(tiling, first + at, hall.places[gates[at].place].cells, headings)
@@ -43,6 +82,8 @@ pub fn to_each_gate(hall: Plan) -> Routes {
 type Route { walks: List<Walk>, headings: [List<Headings>; 2]? }
 
 fn Route.new(hall: Plan, tiling: Tiling, terrain: Terrain, gate: Gate, is_needed: Bool) -> Route {
+  claim if terrain.grid == hall.floor { are_walks_to(hall, gate, result.walks) }
+
   field = Field(terrain, hall.places[gate.place].cells)
   Route {
     walks: hall.waves.map(wave => walk_from(hall.places[wave.place].cells, field)),
@@ -52,7 +93,7 @@ fn Route.new(hall: Plan, tiling: Tiling, terrain: Terrain, gate: Gate, is_needed
 
 // People may enter by any of an entrance's cells, so all of them need a way to the gate.
 fn walk_from(cells: [Cell], field: Field) -> Walk {
-  claim (result is :meters(_)) == every cell in cells { field.get(cell.x, cell.y) is not none }
+  claim (result is :meters(_)) == every cell in cells { field.reaches(cell.x, cell.y) }
 
   var longest = 0
   for cell in cells {
@@ -67,6 +108,7 @@ fn walk_from(cells: [Cell], field: Field) -> Walk {
 pub fn stranded(hall: Plan, routes: Routes) -> List<Text> {
   claim result.size
     == hall.connections.count(each => routes.walks[each.gate][each.wave] is :cut_off(_))
+  claim if routes.are_for(hall) { result.is_empty() == can_all_reach(hall) }
 
   var messages = List<Text>()
   for Connection { wave, gate, .. } in hall.connections {
