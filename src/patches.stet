@@ -1,8 +1,10 @@
 // A patch is one connection's passengers within one tile. Each is linked to the same connection's
 // patches in the four tiles around it, so that a sweep never has to search.
+part proofs/patches
+
 import ./signs { Signs }
 import ./steering { Headings, straight }
-import ./tiles { Axis, Block, Tiling, any_lane, has_anyone, lanes, zeros }
+import ./tiles { Axis, Block, Lane, Tiling, any_lane, has_anyone, lanes, zeros }
 import ./walking { whole }
 
 // A patch's place along one axis: the position of its headings among its pile's courses, and its
@@ -33,34 +35,77 @@ pub type Pile {
   pub readonly turns: List<u32> = [],  // The first few slots, in order of connection.
   room: Size = 0,                      // How many slots the lists have memory for.
 }
+  // No connection has two patches.
+  claim are_distinct(@connections) and (@connections.size == 0 or @connections[0] == nobody)
+  claim @sides[0].fits(@connections.size) and @sides[1].fits(@connections.size)
+  // No patch has two turns, and none of the first few is left out.
+  claim are_turns(@turns) and @turns.size < max(@connections.size, 1)
 
 const nobody = u32.max_value()
 
 // Adds an empty patch.
 inline fn Pile.push(edit self, connection: u32, links: [Links; 2]) {
+  proved require not @connections.has(connection)
+    and (@connections.size == 0) == (connection == nobody)
+  proved require connection == nobody
+    or every axis in 0..2 { links[axis].course < @sides[axis].courses.size }
+  claim @people == old @people + [zeros] and @connections == old @connections + [connection]
+  claim every axis in 0..2 {
+    @sides[axis].links == (old @sides)[axis].links + [links[axis]]
+  }
+
   if @people.size == @room { @make_room() }
   @people.push(zeros)
   @connections.push(connection)
-  for axis in 0..2 { @sides[axis].links.push(links[axis]) }
+  @sides[0].links.push(links[0])
+  @sides[1].links.push(links[1])
 }
 
 // The allocator starts a list of each of these sizes on a cache line, which vectors need for speed.
 fn Pile.make_room(edit self) {
+  claim self == Pile { ..old self, room: @room }
+
   more = @room.clamp(4, 16)
   @room += more
   @people.reserve_exact(more)
   @connections.reserve_exact(more)
-  for edit side in @sides { side.links.reserve_exact(more) }
+  @sides[0].links.reserve_exact(more)
+  @sides[1].links.reserve_exact(more)
 }
 
 // Returns a connection's slot, or 0 if it has none.
-pub inline fn Pile.slot_of(self, connection: u32) -> Size { @connections.find(connection) else 0 }
+pub inline fn Pile.slot_of(self, connection: u32) -> Size {
+  claim result == slot_in(@connections, connection)
+
+  @connections.find(connection) else 0
+}
+
+// Returns the position of a course along an axis, and adds it if it's new.
+inline fn Pile.position_of(edit self, axis: Axis, own: Course) -> u32 {
+  claim result < @sides[Int(axis)].courses.size
+  claim every each in 0..2 {
+    @sides[each].links == (old @sides)[each].links
+      and @sides[each].courses.size >= (old @sides)[each].courses.size
+  }
+
+  edit courses = @sides[Int(axis)].courses
+  if courses.find_where(each => not any_lane(k => each[k] != own[k])) is some(at) { return u32(at) }
+  if any_lane(k => (own[k] < -whole) | (own[k] > whole)) { panic("a direction has unit length") }
+  courses.push(own)
+  u32(courses.size - 1)
+}
 
 // Makes `turns` cover every patch. Few tiles ever need it, so it isn't kept up to date.
 pub fn Pile.line_up(edit self) {
+  claim @turns.size == max(@connections.size - 1, 0)
+
   for slot in @turns.size + 1..@connections.size {
+    invariant are_turns(@turns) and @turns.size == slot - 1
+
     at = @turns.partition_point(other => @connections[other] < @connections[slot])
+    spec before = @turns
     @turns.insert(at, u32(slot))
+    proof one_more_turn(before, @turns, at)
   }
 }
 
@@ -80,6 +125,10 @@ pub type Patches {
 
 // Tile 0 is all wall. A sweep starts from its slot 0, as if it were the tile before the first.
 pub fn Patches.new(take tiling: Tiling) -> Patches {
+  claim result.is_sound() and result.tiling == tiling and result.at_gates == []
+  claim every tile: Int, connection: Int, k: Lane { result.amount(tile, connection, k) == 0 }
+  claim every tile: Int, k: Lane { result.total(tile, k) == 0 }
+
   var piles = List.filled(tiling.count(), Pile {})
   piles[0].push(nobody, [Links {}; 2])
   Patches { piles, tiling }
@@ -93,25 +142,18 @@ pub simd fn Patches.create(
   gate: Size,
   signs: Signs,
 ) -> Size {
-  if @piles[tile].people.is_empty() { @open(tile) }
-  slot = @piles[tile].people.size
-  var links = [Links {}; 2]
-  for axis in Axis.all {
-    own = course_of(signs.headings_at(gate, tile, axis))
-    edit courses = @piles[tile].sides[Int(axis)].courses
-    course = courses.find_where(each => not any_lane(k => each[k] != own[k])) else courses.size
-    if course == courses.size { courses.push(own) }
-    @most_courses = max(@most_courses, courses.size)
-    links[Int(axis)] = Links {
-      course: u32(course),
-      previous: u32(@piles[@tiling.previous(axis, tile)].slot_of(connection)),
-      next: u32(@piles[@tiling.next(axis, tile)].slot_of(connection)),
-    }
-  }
+  require connection != nobody
+  proved require @is_sound() and 0 < tile < @piles.size and @slot(tile, connection) == 0
+  claim @is_sound() and @has_the_people_of(old self)
+  claim 0 < result == @slot(tile, connection)
 
-  @piles[tile].push(connection, links)
+  if @piles[tile].people.is_empty() { @open(tile) }
+  across = @piles[tile].position_of(:across, course_of(signs.headings_at(gate, tile, :across)))
+  down = @piles[tile].position_of(:down, course_of(signs.headings_at(gate, tile, :down)))
+  prove @is_sound() and @has_the_people_of(old self) and @slot(tile, connection) == 0
+  slot = @add(tile, connection, [across, down])
   @tallest = max(@tallest, slot + 1)
-  @relink(tile, slot, to: slot)
+  for side in @piles[tile].sides { @most_courses = max(@most_courses, side.courses.size) }
   exits = signs.exits_at(gate, tile)
   if exits != 0 {
     @at_gates.push(AtGate { tile: u32(tile), slot: u32(slot), connection, exits })
@@ -120,50 +162,162 @@ pub simd fn Patches.create(
   slot
 }
 
+inline fn Patches.add(edit self, tile: Size, connection: u32, courses: [u32; 2]) -> Size {
+  proved require @is_sound() and 0 < tile < @piles.size and @height(tile) > 0
+  proved require connection != nobody and @slot(tile, connection) == 0
+  proved require every axis in 0..2 { courses[axis] < @piles[tile].sides[axis].courses.size }
+  claim @is_sound() and @has_the_people_of(old self)
+  claim 0 < result == @slot(tile, connection)
+
+  slot = @piles[tile].people.size
+  links = [
+    @links_for(:across, tile, connection, courses[0]),
+    @links_for(:down, tile, connection, courses[1]),
+  ]
+
+  @piles[tile].push(connection, links)
+  spec pushed = self
+  @relink(tile, slot, to: slot)
+  proof a_new_patch_is_linked(old self, pushed, self, tile, connection, links)
+  slot
+}
+
+inline fn Patches.links_for(self, axis: Axis, tile: Size, connection: u32, course: u32) -> Links {
+  claim result.course == course and @are_links_of(axis, tile, connection, result)
+
+  Links {
+    course,
+    previous: u32(@piles[@tiling.previous(axis, tile)].slot_of(connection)),
+    next: u32(@piles[@tiling.next(axis, tile)].slot_of(connection)),
+  }
+}
+
 fn Patches.open(edit self, tile: Size) {
+  proved require @is_sound() and 0 < tile < @piles.size and @height(tile) == 0
+  claim @is_sound() and @has_the_people_of(old self) and @height(tile) == 1
+
   @piles[tile].push(nobody, [Links {}; 2])
-  for axis in Axis.all {
-    edit busy = @busy[Int(axis)]
-    rank = @tiling.rank(axis, tile)
-    busy.insert(busy.partition_point(other => @tiling.rank(axis, other) < rank), u32(tile))
+  insert_by_rank(edit @busy[0], @tiling, :across, tile)
+  insert_by_rank(edit @busy[1], @tiling, :down, tile)
+  prove every each: Int, connection: Int {
+    @slot(each, connection) == (old self).slot(each, connection)
+  }
+}
+
+fn insert_by_rank(edit busy: List<u32>, tiling: Tiling, axis: Axis, tile: Size) {
+  proved require is_by_rank(busy, tiling, axis) and 0 < tile < tiling.size()
+  proved require every each in busy { each != tile }
+  claim is_by_rank(busy, tiling, axis)
+  claim every each: u32 { busy.has(each) == ((old busy).has(each) or each == tile) }
+
+  rank = tiling.rank(axis, tile)
+  prove every other in busy { tiling.rank_of(axis, other) != rank } by {
+    tiles.ranks_differ(tiling, axis, min(other, tile), max(other, tile))
+  }
+
+  at = busy.partition_point(other => tiling.rank(axis, other) < rank)
+  prove at == 0 or tiling.rank_of(axis, busy[at - 1]) < rank
+  prove at == busy.size or tiling.rank_of(axis, busy[at]) > rank
+  prove every i in 0..at { tiling.rank_of(axis, busy[i]) < rank }
+  prove every i in at..busy.size { tiling.rank_of(axis, busy[i]) > rank }
+  busy.insert(at, u32(tile))
+  prove every i, other in busy {
+    other
+      == if i == at {
+        tile
+      } else {
+        (old busy)[if i < at { i } else { i - 1 }]
+      }
   }
 }
 
 // Sets the links that lead to a patch from its neighbors.
 inline fn Patches.relink(edit self, tile: Size, slot: Size, to: Size) {
-  for axis in Axis.all {
-    Links { previous, next, .. } = @piles[tile].sides[Int(axis)].links[slot]
-    if previous != 0 {
-      @piles[@tiling.previous(axis, tile)].sides[Int(axis)].links[previous].next = u32(to)
-    }
+  proved require tile > 0
+  claim @has_the_piles_of(old self)
+  claim @is_relinked(old self, :across, tile, slot, to)
+    and @is_relinked(old self, :down, tile, slot, to)
 
-    if next != 0 {
-      @piles[@tiling.next(axis, tile)].sides[Int(axis)].links[next].previous = u32(to)
-    }
+  @relink_along(:across, tile, slot, to)
+  @relink_along(:down, tile, slot, to)
+}
+
+inline fn Patches.relink_along(edit self, axis: Axis, tile: Size, slot: Size, to: Size) {
+  proved require tile > 0
+  claim @has_the_piles_of(old self) and @is_relinked(old self, axis, tile, slot, to)
+  claim every other: Axis, each: Int, at: Int {
+    other == axis or @link(other, each, at) == (old self).link(other, each, at)
+  }
+
+  proof tiles.links_are_mutual(@tiling, axis, tile)
+  Links { previous, next, .. } = @piles[tile].sides[Int(axis)].links[slot]
+  if previous != 0 {
+    @piles[@tiling.previous(axis, tile)].sides[Int(axis)].links[previous].next = u32(to)
+  }
+
+  if next != 0 {
+    @piles[@tiling.next(axis, tile)].sides[Int(axis)].links[next].previous = u32(to)
   }
 }
 
 pub simd fn Patches.drop_empty(edit self) {
-  for index in 0..@busy[0].size {
-    tile = @busy[0][index]
-    for slot in reverse 1..@piles[tile].people.size {
-      if not has_anyone(@piles[tile].people[slot]) { @remove(tile, slot) }
-    }
+  proved require @is_sound()
+  claim @is_sound() and @has_the_people_of(old self)
 
-    if @piles[tile].people.size == 1 { @piles[tile] = Pile {} }
+  for index in 0..@busy[0].size {
+    invariant @is_linked() and @has_the_people_of(old self)
+    invariant every tile: Int { @height(tile) <= (old self).height(tile) }
+
+    @drop_empty_from(@busy[0][index])
   }
 
-  for edit busy in @busy { busy.retain(tile => not @piles[tile].people.is_empty()) }
+  @busy[0].retain(tile => not @piles[tile].people.is_empty())
+  @busy[1].retain(tile => not @piles[tile].people.is_empty())
+  prove @lists_the_busy(:across) and @lists_the_busy(:down)
   for edit each in @at_gates { each.slot = u32(@piles[each.tile].slot_of(each.connection)) }
   @at_gates.retain(each => each.slot != 0)
 }
 
+inline fn Patches.drop_empty_from(edit self, tile: Size) {
+  proved require @is_linked() and 0 < tile < @piles.size
+  claim @is_linked() and @has_the_people_of(old self)
+  claim every each: Int { @height(each) <= (old self).height(each) }
+
+  for slot in reverse 1..@piles[tile].people.size {
+    invariant @is_linked() and @has_the_people_of(old self)
+    invariant every each: Int { @height(each) <= (old self).height(each) }
+
+    if not has_anyone(@piles[tile].people[slot]) { @remove(tile, slot) }
+  }
+
+  spec before = self
+  if @piles[tile].people.size == 1 { @piles[tile] = Pile {} }
+  prove every each: Int, connection: Int {
+    @slot(each, connection) == before.slot(each, connection)
+  }
+}
+
 inline fn Patches.remove(edit self, tile: Size, slot: Size) {
+  proved require @is_linked() and 0 < tile < @piles.size and 0 < slot < @height(tile)
+  proved require every k in 0..lanes { block_at(@piles[tile].people, slot)[k] == 0 }
+  claim @is_linked() and @has_the_people_of(old self)
+  claim every each: Int { @height(each) <= (old self).height(each) }
+
   @relink(tile, slot, to: 0)
-  edit pile = @piles[tile]
-  pile.people.swap_remove(slot)
-  pile.connections.swap_remove(slot)
-  for edit side in pile.sides { side.links.swap_remove(slot) }
-  pile.turns.clear()
-  if slot < pile.people.size { @relink(tile, slot, to: slot) }
+  spec unlinked = self
+  @piles[tile].swap_remove(slot)
+  spec removed = self
+  if slot < @piles[tile].people.size { @relink(tile, slot, to: slot) }
+  proof a_dropped_patch_is_unlinked(old self, unlinked, removed, self, tile, slot)
+}
+
+inline fn Pile.swap_remove(edit self, slot: Size) {
+  proved require 0 < slot < @connections.size == @people.size
+  claim @is_without(old self, slot)
+
+  @people.swap_remove(slot)
+  @connections.swap_remove(slot)
+  @sides[0].links.swap_remove(slot)
+  @sides[1].links.swap_remove(slot)
+  @turns.clear()
 }
