@@ -3,20 +3,22 @@
 // Each connection's passengers are kept apart, so that it's known exactly who reaches a gate. A
 // tile only stores the connections that have people in it, and a sweep only visits tiles with
 // people.
-part sweep
+part sweep, proofs/steps
 
 import masks
 import ./floor { Cell }
-import ./patches { AtGate, Course, Links, Patches }
+import ./patches { AtGate, Course, Links, Patches, Pile, are_turns, block_at }
 import ./plan { Plan }
+import ./proofs/sums
 import ./route { Routes }
 import ./signs { Signs }
 import ./tiles {
-  Axis, Block, BothWays, Tiling, ahead, any_lane, behind, has_anyone, lanes, minus, plus, zeros,
+  Axis, Block, BothWays, Lane, Tiling, ahead, any_lane, behind, has_anyone, is_front, is_rear,
+  lane_ahead, lane_behind, lanes, minus, plus, zeros,
 }
 import ./walking {
-  Dither, capacity, giving_way, is_clear, opposite, pass_rate, passage, passed_so_far, portion,
-  pressure, urge, wall,
+  Dither, capacity, giving_way, is_clear, max_flow, opposite, pass_rate, passage, passed_so_far,
+  portion, pressure, urge, wall, whole,
 }
 
 pub data Arrival { connection: Size, amount: Size }
@@ -57,6 +59,8 @@ pub fn Crowd.fill_at(self, cell: Cell) -> u16 {
 
 // How many people are in each cell of a tile.
 pub inline fn Crowd.people_in(self, tile: Size) -> Block {
+  claim every k: Lane { result[k] == @fills[tile][k] % wall }
+
   var people = @fills[tile]
   for k in 0..lanes { people[k] &= wall - 1 }
   people

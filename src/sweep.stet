@@ -8,6 +8,8 @@ part of crowd
 // The roundings of one sweep.
 pub data Dithers { step: Dither, share: Dither }
 
+type Way = forward | back
+
 // People who have stepped into a tile where their connection has no patch.
 type Stray { people: Block, tile: Size, connection: Size }
 
@@ -40,6 +42,8 @@ simd fn Crowd.sweep_across(edit self, dithers: Dithers) { @sweep_tiles(:across, 
 simd fn Crowd.sweep_down(edit self, dithers: Dithers) { @sweep_tiles(:down, dithers) }
 
 inline fn Crowd.sweep_tiles(edit self, axis: Axis, dithers: Dithers) {
+  start: ProofOnly<Start> =
+    proof_only(Start { patches: @patches, fills: @fills, axis, dither: dithers.step })
   if @steps.size < @patches.tallest {
     @steps = List.filled(max(2 * @patches.tallest, 32), Steps {})
   }
@@ -51,23 +55,27 @@ inline fn Crowd.sweep_tiles(edit self, axis: Axis, dithers: Dithers) {
   var last = Last { tile: 0, turn: 0, fill: @fills[0], forward: zeros }
   var outlooks = [Outlook {}; batch_size]
   count = @patches.busy[Int(axis)].size
-  for start in 0..count by batch_size {
-    size = min(batch_size, count - start)
+  for first in 0..count by batch_size {
+    size = min(batch_size, count - first)
     var urges_start: Size = 0
-    for index, tile in @patches.busy[Int(axis)][start..][..size] {
-      pile = @patches.piles[tile]
-      courses = pile.sides[Int(axis)].courses[..]
-      there = neighbor_fills(axis, @patches.tiling, @fills, tile)
-      outlooks[index] = look_out(courses, @people_in(tile), there, edit @urges, urges_start)
-      urges_start += courses.size
-      @prefetch_pile(axis, start + index + batch_size)
+    for index in 0..size {
+      tile = @patches.busy[Int(axis)][first + index]
+      outlooks[index] = @look_out(axis, tile, urges_start, start)
+      urges_start += @patches.piles[tile].sides[Int(axis)].courses.size
+      @prefetch_pile(axis, first + index + batch_size)
     }
 
     for index in 0..size {
-      @prefetch_courses(axis, start + index + batch_size)
-      @prefetch_patches(axis, start + index + 1)
-      last =
-        @move_tile(axis, @patches.busy[Int(axis)][start + index], outlooks[index], last, dithers)
+      @prefetch_courses(axis, first + index + batch_size)
+      @prefetch_patches(axis, first + index + 1)
+      last = @move_tile(
+        axis,
+        @patches.busy[Int(axis)][first + index],
+        outlooks[index],
+        last,
+        dithers,
+        start,
+      )
     }
   }
 
@@ -100,10 +108,18 @@ inline fn Crowd.prefetch_patches(self, axis: Axis, position: Size) {
   pile.sides[Int(axis)].links.prefetch(6)
 }
 
-inline fn neighbor_fills(axis: Axis, tiling: Tiling, fills: [Block], tile: Size) -> BothWays {
+inline fn Crowd.neighbor_fills(self, axis: Axis, tile: Size, start: ProofOnly<Start>) -> BothWays {
+  proved require start.axis == axis and start.has_layout(@patches)
+  claim if start.is_seen_from(tile, @fills) {
+    every k: Lane {
+      result.forward[k] == start.there(:forward, tile, k)
+        and result.back[k] == start.there(:back, tile, k)
+    }
+  }
+
   BothWays {
-    forward: ahead(axis, fills[tile], fills[tiling.next(axis, tile)]),
-    back: behind(axis, fills[tile], fills[tiling.previous(axis, tile)]),
+    forward: ahead(axis, @fills[tile], @fills[@patches.tiling.next(axis, tile)]),
+    back: behind(axis, @fills[tile], @fills[@patches.tiling.previous(axis, tile)]),
   }
 }
 
@@ -111,6 +127,12 @@ inline fn neighbor_fills(axis: Axis, tiling: Tiling, fills: [Block], tile: Size)
 type Jostle { forward: Block = zeros, back: Block = zeros, give_way: Block = zeros }
 
 inline fn Jostle.new(here: Block, there: BothWays) -> Jostle {
+  claim every k: Lane {
+    result.forward[k] == pressure(here[k], there.forward[k])
+      and result.back[k] == pressure(here[k], there.back[k])
+      and result.give_way[k] == giving_way(here[k])
+  }
+
   var out = Jostle {}
   for k in 0..lanes {
     out.forward[k] = pressure(here[k], there.forward[k])
@@ -122,6 +144,11 @@ inline fn Jostle.new(here: Block, there: BothWays) -> Jostle {
 }
 
 inline fn urges_of(course: Course, jostle: Jostle) -> BothWays {
+  claim every k: Lane {
+    result.forward[k] == urge(course[k], jostle.forward[k], jostle.give_way[k])
+      and result.back[k] == urge(0 -% course[k], jostle.back[k], jostle.give_way[k])
+  }
+
   var out = BothWays {}
   for k in 0..lanes {
     out.forward[k] = urge(course[k], jostle.forward[k], jostle.give_way[k])
@@ -132,26 +159,93 @@ inline fn urges_of(course: Course, jostle: Jostle) -> BothWays {
 }
 
 // Works out each course's urges, and from those what kind of move a tile needs.
-inline fn look_out(
+inline fn Crowd.look_out(
+  edit self,
+  axis: Axis,
+  tile: Size,
+  urges_start: Size,
+  start: ProofOnly<Start>,
+) -> Outlook {
+  proved require start.axis == axis
+    and start.has_layout(@patches)
+    and start.is_seen_from(tile, @fills)
+  claim result.urges_start == urges_start and start.is_outlook(tile, result)
+  claim start.has_urges(tile, @urges, urges_start)
+  claim @urges.size == old @urges.size
+    and every at in 0..urges_start { @urges[at] == (old @urges)[at] }
+
+  courses = @patches.piles[tile].sides[Int(axis)].courses[..]
+  (here, there) = (@people_in(tile), @neighbor_fills(axis, tile, start))
+  prove every k: Lane { here[k] == start.here(tile, k) }
+  urged = list_urges(courses, here, there, edit @urges, urges_start)
+  prove courses == start.courses(tile) and start.has_urges(tile, @urges, urges_start)
+  prove every way: Way, k: Lane {
+    if going(urged, way)[k] == 0 or here[k] == 0 { start.wanting(way, tile, k) == 0 }
+  } by {
+    cases way
+    what_an_outlook_tells(start, way, tile, k)
+  }
+
+  prove every way: Way, k: Lane {
+    if is_clear(here[k], going(there, way)[k]) {
+      start.passing(way, tile, k) == start.wanting(way, tile, k)
+    }
+  } by {
+    what_an_outlook_tells(start, way, tile, k)
+  }
+
+  Outlook(urges_start, urged, here, there)
+}
+
+// Returns 0 for each cell and direction in which no course has an urge.
+inline fn list_urges(
   courses: [Course],
   here: Block,
   there: BothWays,
   edit all_urges: [BothWays],
   urges_start: Size,
-) -> Outlook {
+) -> BothWays {
+  claim urges_start + courses.size <= all_urges.size
+  claim every at in 0..urges_start { all_urges[at] == (old all_urges)[at] }
+  claim every at, course in courses {
+    are_urges(all_urges[urges_start + at], course, here, there, result)
+  }
+
   jostle = Jostle(here, there)
   edit urges = all_urges[urges_start..][..courses.size]
-  var forward = zeros, back = zeros
+  var urged = BothWays {}
   for at, course in courses {
+    invariant every done in 0..at { are_urges(urges[done], courses[done], here, there, urged) }
+
     own = urges_of(course, jostle)
     urges[at] = own
-    for k in 0..lanes {
-      (forward[k], back[k]) = (forward[k] | own.forward[k], back[k] | own.back[k])
+    urged = BothWays {
+      forward: either(urged.forward, own.forward),
+      back: either(urged.back, own.back),
     }
   }
 
-  stepping_forward = masks.bitmask_x32(k => (forward[k] != 0) & (here[k] != 0))
-  stepping_back = masks.bitmask_x32(k => (back[k] != 0) & (here[k] != 0))
+  urged
+}
+
+inline fn either(some_bits: Block, more: Block) -> Block {
+  claim every k: Lane { (result[k] == 0) == (some_bits[k] == 0 and more[k] == 0) }
+
+  var out = zeros
+  for k in 0..lanes { out[k] = some_bits[k] | more[k] }
+  out
+}
+
+inline fn Outlook.new(urges_start: Size, urged: BothWays, here: Block, there: BothWays) -> Outlook {
+  claim result.urges_start == urges_start
+  claim result.goes_forward or every k: Lane { urged.forward[k] == 0 or here[k] == 0 }
+  claim result.goes_back or every k: Lane { urged.back[k] == 0 or here[k] == 0 }
+  claim result.is_tight or every way: Way, k: Lane {
+    going(urged, way)[k] == 0 or here[k] == 0 or is_clear(here[k], going(there, way)[k])
+  }
+
+  stepping_forward = masks.bitmask_x32(k => (urged.forward[k] != 0) & (here[k] != 0))
+  stepping_back = masks.bitmask_x32(k => (urged.back[k] != 0) & (here[k] != 0))
   tight_forward = masks.bitmask_x32(k => not is_clear(here[k], there.forward[k]))
   tight_back = masks.bitmask_x32(k => not is_clear(here[k], there.back[k]))
   Outlook {
@@ -163,6 +257,11 @@ inline fn look_out(
 }
 
 inline fn wants_of(people: Block, urges: BothWays, dither: Dither) -> BothWays {
+  claim every k: Lane {
+    result.forward[k] == wish_of(:forward, people[k], urges.forward[k], dither)
+      and result.back[k] == wish_of(:back, people[k], urges.back[k], dither)
+  }
+
   var out = BothWays {}
   for k in 0..lanes {
     out.forward[k] = portion(people[k], urges.forward[k], dither)
@@ -190,10 +289,11 @@ inline fn Crowd.move_tile(
   outlook: Outlook,
   last: Last,
   dithers: Dithers,
+  start: ProofOnly<Start>,
 ) -> Last {
   turn = 1 - last.turn
   moved = if outlook.is_tight {
-    @share_passages(axis, tile, outlook.urges_start, last, dithers)
+    @share_passages(axis, tile, outlook.urges_start, last, dithers, start)
     @move_patches(axis, :rationed, tile, outlook.urges_start, last, dithers.step)
   } else if not outlook.goes_back {
     @move_patches(axis, :forward, tile, outlook.urges_start, last, dithers.step)
@@ -313,44 +413,138 @@ inline fn Crowd.share_passages(
   urges_start: Size,
   last: Last,
   dithers: Dithers,
+  start: ProofOnly<Start>,
 ) {
+  proved require start.axis == axis and start.dither == dithers.step and start.has_layout(@patches)
+  proved require start.patches.height(tile) > 0 and start.has_urges(tile, @urges, urges_start)
+  proved require @is_unmoved(tile, start)
+    and @is_unmoved(start.next(tile), start)
+    and start.is_after(tile, last)
+  claim start.is_rationed(:forward, tile, @steps, 1 - last.turn)
+    and start.is_rationed(:back, tile, @steps, 1 - last.turn)
+  claim keeps_earlier_steps(@steps, old @steps, 1 - last.turn) and start.has_layout(@patches)
+  claim every each: Int { @patches.blocks_in(each) == (old @patches).blocks_in(each) }
+
   turn = 1 - last.turn
-  wants = @list_wants(axis, tile, urges_start, turn, dithers.step)
-  there = neighbor_fills(axis, @patches.tiling, @fills, tile)
+  wants = @list_wants(axis, tile, urges_start, turn, dithers.step, start)
+  allowed = @allowed_out(axis, tile, wants, last, dithers.step, start)
+  edit pile = @patches.piles[tile]
+  ration(
+    edit pile,
+    edit @steps,
+    :forward,
+    turn,
+    allowed.forward,
+    wants.forward,
+    dithers.share,
+    proof_only(tile),
+    start,
+  )
+  spec halfway = @steps
+  ration(
+    edit pile,
+    edit @steps,
+    :back,
+    turn,
+    allowed.back,
+    wants.back,
+    dithers.share,
+    proof_only(tile),
+    start,
+  )
+  prove every k: Lane {
+    step_sum(@steps, :forward, turn, start.patches.height(tile), k)
+      == step_sum(halfway, :forward, turn, start.patches.height(tile), k)
+  } by {
+    sum_same(
+      range_list(0, start.patches.height(tile)),
+      slot => step_at(@steps, :forward, turn, slot, k),
+      slot => step_at(halfway, :forward, turn, slot, k),
+    )
+  }
+}
+
+// How many may step out of each cell of a tile.
+inline fn Crowd.allowed_out(
+  self,
+  axis: Axis,
+  tile: Size,
+  wants: BothWays,
+  last: Last,
+  dither: Dither,
+  start: ProofOnly<Start>,
+) -> BothWays {
+  proved require start.axis == axis
+    and start.dither == dither
+    and start.has_layout(@patches)
+    and start.has(tile)
+  proved require @is_unmoved(tile, start)
+    and @is_unmoved(start.next(tile), start)
+    and start.is_after(tile, last)
+  proved require start.are_wants(tile, wants)
+  claim every k: Lane { result.forward[k] == start.passing(:forward, tile, k) }
+  claim every k: Lane { result.back[k] == start.passing(:back, tile, k) }
+
+  there = @neighbor_fills(axis, tile, start)
 
   // Fewer stepped out of the last tile than wanted to, but never fewer than trade places, which is
   // all that they count for here. Those in the next tile only count if a passage to it isn't clear.
   before = if @patches.tiling.previous(axis, tile) == last.tile { last.forward } else { zeros }
-  (leaving, beyond) = (behind(axis, zeros, wants.forward), behind(axis, zeros, there.forward))
   var after = zeros
-  if any_lane(k => (leaving[k] != 0) & (not is_clear(leaving[k], beyond[k]))) {
-    after = @total_back(axis, @patches.tiling.next(axis, tile), dithers.step)
+  if is_tight_ahead(axis, wants.forward, there.forward) {
+    after = @total_back(axis, @patches.tiling.next(axis, tile), dither, start)
   }
 
-  oncoming = BothWays {
-    forward: ahead(axis, wants.back, after),
-    back: behind(axis, wants.forward, before),
+  (ahead_of, behind_of) = (ahead(axis, wants.back, after), behind(axis, wants.forward, before))
+  prove every k: Lane {
+    ahead_of[k] == start.oncoming(:forward, tile, k)
+      or wants.forward[k] == 0
+      or is_clear(wants.forward[k], there.forward[k])
   }
 
-  var allowed = BothWays {}
-  for k in 0..lanes {
-    allowed.forward[k] = passage(wants.forward[k], oncoming.forward[k], there.forward[k])
-    allowed.back[k] = passage(wants.back[k], oncoming.back[k], there.back[k])
+  prove every k: Lane {
+    passage(wants.forward[k], ahead_of[k], there.forward[k]) == start.passing(:forward, tile, k)
+  } by {
+    what_passing_is(start, :forward, tile, k, ahead_of[k])
   }
 
-  edit pile = @patches.piles[tile]
-  edit steps = @steps[..]
-  if any_lane(k => allowed.forward[k] != wants.forward[k]) {
-    pile.line_up()
-    var passages = Passages(allowed.forward, wants.forward)
-    for slot in pile.turns { passages.next(edit steps[slot].forward[turn], dithers.share) }
+  prove every k: Lane {
+    passage(wants.back[k], behind_of[k], there.back[k]) == start.passing(:back, tile, k)
+  } by {
+    if is_rear(axis, k) {
+      passing_from_those_who_came(start, tile, k)
+    } else {
+      what_passing_is(start, :back, tile, k, behind_of[k])
+    }
   }
 
-  if any_lane(k => allowed.back[k] != wants.back[k]) {
-    pile.line_up()
-    var passages = Passages(allowed.back, wants.back)
-    for slot in pile.turns { passages.next(edit steps[slot].back, dithers.share) }
+  BothWays {
+    forward: passages(wants.forward, ahead_of, there.forward),
+    back: passages(wants.back, behind_of, there.back),
   }
+}
+
+inline fn is_tight_ahead(axis: Axis, wanting: Block, there: Block) -> Bool {
+  claim result or every k: Lane {
+    if is_front(axis, k) { wanting[k] == 0 or is_clear(wanting[k], there[k]) }
+  }
+
+  (leaving, beyond) = (behind(axis, zeros, wanting), behind(axis, zeros, there))
+  prove every k: Lane {
+    if is_front(axis, k) {
+      leaving[lane_ahead(axis, k)] == wanting[k] and beyond[lane_ahead(axis, k)] == there[k]
+    }
+  }
+
+  any_lane(k => (leaving[k] != 0) & (not is_clear(leaving[k], beyond[k])))
+}
+
+inline fn passages(wanting: Block, oncoming: Block, there: Block) -> Block {
+  claim every k: Lane { result[k] == passage(wanting[k], oncoming[k], there[k]) }
+
+  var out = zeros
+  for k in 0..lanes { out[k] = passage(wanting[k], oncoming[k], there[k]) }
+  out
 }
 
 // Sets each patch's steps to what it wants, and returns their totals.
@@ -361,16 +555,46 @@ inline fn Crowd.list_wants(
   urges_start: Size,
   turn: Turn,
   dither: Dither,
+  start: ProofOnly<Start>,
 ) -> BothWays {
+  spec height = start.patches.height(tile)
+  proved require start.axis == axis and start.dither == dither and start.has_layout(@patches)
+  proved require height > 0
+    and @is_unmoved(tile, start)
+    and start.has_urges(tile, @urges, urges_start)
+  claim start.are_wants(tile, result) and keeps_earlier_steps(@steps, old @steps, turn)
+  claim start.is_wished(:forward, tile, @steps, turn, height)
+    and start.is_wished(:back, tile, @steps, turn, height)
+
   people = @patches.piles[tile].people[..]
   links = @patches.piles[tile].sides[Int(axis)].links[..people.size]
   urges = @urges[urges_start..]
-  edit steps = @steps[..people.size]
+  edit steps = @steps[..]
+  if steps.size < people.size { panic("there's room for every patch's steps") }
   var forward = zeros, back = zeros
+  proof tile_wishes_add_up(start, tile)
   for slot in 1..people.size {
+    invariant start.are_wishes(:forward, tile, slot, forward)
+      and start.are_wishes(:back, tile, slot, back)
+    invariant start.is_wished(:forward, tile, steps, turn, slot)
+      and start.is_wished(:back, tile, steps, turn, slot)
+    invariant keeps_earlier_steps(steps, old @steps, turn)
+
+    prove links[slot] == start.link(tile, slot)
+        and links[slot].course < start.courses(tile).size by {
+      cases axis
+    }
+
     own = wants_of(people[slot], urges[links[slot].course], dither)
+    prove every k: Lane {
+      own.forward[k] == start.wish(:forward, tile, slot, k)
+        and own.back[k] == start.wish(:back, tile, slot, k)
+    }
+
     steps[slot].forward[turn] = own.forward
     steps[slot].back = own.back
+    proof one_more_wish(start, :forward, tile, slot)
+    proof one_more_wish(start, :back, tile, slot)
     (forward, back) = (plus(forward, own.forward), plus(back, own.back))
   }
 
@@ -378,37 +602,187 @@ inline fn Crowd.list_wants(
 }
 
 // How many want to step back, in a tile that hasn't moved yet.
-inline fn Crowd.total_back(self, axis: Axis, tile: Size, dither: Dither) -> Block {
+inline fn Crowd.total_back(
+  self,
+  axis: Axis,
+  tile: Size,
+  dither: Dither,
+  start: ProofOnly<Start>,
+) -> Block {
+  proved require start.axis == axis and start.dither == dither and start.has_layout(@patches)
+  proved require @is_unmoved(tile, start)
+  claim every k: Lane { result[k] == start.wanting(:back, tile, k) }
+
   people = @patches.piles[tile].people[..]
+  proof tile_wishes_add_up(start, tile)
   if people.is_empty() { return zeros }
   side = @patches.piles[tile].sides[Int(axis)]
-  jostle = Jostle(@people_in(tile), neighbor_fills(axis, @patches.tiling, @fills, tile))
+  (here, there) = (@people_in(tile), @neighbor_fills(axis, tile, start))
+  prove every k: Lane { here[k] == start.here(tile, k) }
+  jostle = Jostle(here, there)
   var total = zeros
   for slot in 1..people.size {
+    invariant start.are_wishes(:back, tile, slot, total)
+
     urges = urges_of(side.courses[side.links[slot].course], jostle)
-    total = plus(total, wants_of(people[slot], urges, dither).back)
+    prove every k: Lane {
+      urges.back[k] == start.urge(:back, tile, start.link(tile, slot).course, k)
+    }
+
+    own = wants_of(people[slot], urges, dither).back
+    prove every k: Lane { own[k] == start.wish(:back, tile, slot, k) }
+    proof one_more_wish(start, :back, tile, slot)
+    total = plus(total, own)
   }
 
   total
 }
 
-// Shares out the passages in one direction among a tile's patches, which take their turns in order.
+// Cuts the steps in one direction from those who want to pass, to those who do.
+inline fn ration(
+  edit pile: Pile,
+  edit steps: [Steps],
+  way: Way,
+  turn: Turn,
+  allowed: Block,
+  wanting: Block,
+  dither: Dither,
+  tile: ProofOnly<Size>,
+  start: ProofOnly<Start>,
+) {
+  proved require start.is_sound() and pile.connections.size == start.patches.height(tile) > 0
+  proved require start.is_wished(way, tile, steps, turn, pile.connections.size)
+  proved require every k: Lane {
+    allowed[k] == start.passing(way, tile, k) and wanting[k] == start.wanting(way, tile, k)
+  }
+
+  claim start.is_rationed(way, tile, steps, turn) and keeps_other_steps(steps, old steps, way, turn)
+  claim pile.people == old pile.people
+    and pile.sides == old pile.sides
+    and pile.connections == old pile.connections
+
+  prove every k: Lane {
+    step_sum(steps, way, turn, pile.connections.size, k) == wanting[k] <= capacity
+  } by {
+    wished_steps_add_up(start, way, tile, steps, turn, k)
+  }
+
+  if not any_lane(k => allowed[k] != wanting[k]) { return }
+  pile.line_up()
+  take_turns(edit steps, pile.turns, way, turn, allowed, wanting, dither)
+}
+
+// Shares out the passages among a tile's patches, which take their turns in order.
+inline fn take_turns(
+  edit steps: [Steps],
+  turns: [u32],
+  way: Way,
+  turn: Turn,
+  allowed: Block,
+  wanting: Block,
+  dither: Dither,
+) {
+  proved require are_turns(turns) and turns.size < steps.size
+  proved require every k: Lane {
+    step_sum(steps, way, turn, turns.size + 1, k) == wanting[k] <= capacity
+      and allowed[k] <= min(wanting[k], max_flow)
+  }
+
+  claim every k: Lane { step_sum(steps, way, turn, turns.size + 1, k) == allowed[k] }
+  claim every slot: Int, k: Lane {
+    step_at(steps, way, turn, slot, k) <= step_at(old steps, way, turn, slot, k)
+  }
+
+  claim keeps_other_steps(steps, old steps, way, turn)
+
+  var shared = Passages(allowed, wanting)
+  prove every k: Lane { turn_sum(steps, way, turn, turns, k) == wanting[k] } by {
+    turns_add_up(steps, way, turn, turns, k)
+  }
+
+  for done, slot in turns {
+    invariant shared.is_under_way(allowed, wanting, dither)
+    invariant keeps_other_steps(steps, old steps, way, turn)
+    invariant every each: Int, k: Lane {
+      step_at(steps, way, turn, each, k) <= step_at(old steps, way, turn, each, k)
+    }
+
+    invariant every later in done..turns.size { steps[turns[later]] == (old steps)[turns[later]] }
+    invariant every k: Lane {
+      shared.wanted[k] == turn_sum(old steps, way, turn, turns[..done], k)
+    }
+
+    invariant every k: Lane {
+      step_sum(steps, way, turn, turns.size + 1, k)
+        == wanting[k] - shared.wanted[k] + shared.passed[k]
+    }
+
+    prove every k: Lane {
+      turn_sum(old steps, way, turn, turns[..done + 1], k)
+        == shared.wanted[k] + step_at(steps, way, turn, slot, k)
+        <= wanting[k]
+    } by {
+      one_more_turn(old steps, way, turn, turns, done, k)
+    }
+
+    spec before = steps
+    edit own = if way is :forward { steps[slot].forward[turn] } else { steps[slot].back }
+    shared.next(edit own, dither, proof_only(wanting))
+    prove every k: Lane {
+      step_sum(steps, way, turn, turns.size + 1, k) - step_at(steps, way, turn, slot, k)
+        == step_sum(before, way, turn, turns.size + 1, k) - step_at(before, way, turn, slot, k)
+    } by {
+      sum_differs_at(
+        range_list(0, turns.size + 1),
+        slot,
+        each => step_at(steps, way, turn, each, k),
+        each => step_at(before, way, turn, each, k),
+      )
+    }
+  }
+
+  prove every k: Lane { shared.passed[k] == allowed[k] } by {
+    walking.the_pass_rate_fills_the_passage(wanting[k], allowed[k], dither)
+  }
+}
+
+// The running totals of the patches that have had their turns.
 type Passages { allowed: Block, rate: Block, wanted: Block = zeros, passed: Block = zeros }
 
 inline fn Passages.new(allowed: Block, wanting: Block) -> Passages {
+  claim every dither: Dither { result.is_under_way(allowed, wanting, dither) }
+  claim result.wanted == zeros and result.passed == zeros
+
   var rate = zeros
   for k in 0..lanes { rate[k] = pass_rate(allowed[k], wanting[k]) }
   Passages { allowed, rate }
 }
 
 // Cuts the next patch's steps from those who want to pass, to those who do.
-inline fn Passages.next(edit self, edit steps: Block, dither: Dither) {
-  @wanted = plus(@wanted, steps)
+inline fn Passages.next(edit self, edit steps: Block, dither: Dither, wanting: ProofOnly<Block>) {
+  proved require @is_under_way(@allowed, wanting, dither)
+  proved require every k: Lane {
+    @wanted[k] + steps[k] <= wanting[k] <= capacity and @allowed[k] <= min(wanting[k], max_flow)
+  }
+
+  claim @is_under_way(old @allowed, wanting, dither)
+  claim every k: Lane {
+    @wanted[k] == (old @wanted)[k] + (old steps)[k]
+      and @passed[k] == (old @passed)[k] + steps[k]
+      and steps[k] <= (old steps)[k]
+  }
+
+  wanted = plus(@wanted, steps)
   var passed = zeros
   for k in 0..lanes {
-    passed[k] = passed_so_far(@wanted[k], @rate[k], @allowed[k], dither)
+    passed[k] = passed_so_far(wanted[k], @rate[k], @allowed[k], dither)
+  }
+
+  prove every k: Lane { @passed[k] <= passed[k] <= @passed[k] + steps[k] } by {
+    walking.the_pass_rate_fills_the_passage(wanting[k], @allowed[k], dither)
+    walking.shares_add_up(@wanted[k], steps[k], @rate[k], @allowed[k], dither)
   }
 
   steps = minus(passed, @passed)
-  @passed = passed
+  (@wanted, @passed) = (wanted, passed)
 }
