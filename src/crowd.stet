@@ -3,11 +3,11 @@
 // Each connection's passengers are kept apart, so that it's known exactly who reaches a gate. A
 // tile only stores the connections that have people in it, and a sweep only visits tiles with
 // people.
-part sweep, proofs/steps
+part sweep, proofs/steps, proofs/moves
 
 import masks
 import ./floor { Cell }
-import ./patches { AtGate, Course, Links, Patches, Pile, are_turns, block_at }
+import ./patches { AtGate, Course, Links, Patches, Pile, are_turns, block_at, lane_sum }
 import ./plan { Plan }
 import ./proofs/sums
 import ./route { Routes }
@@ -35,6 +35,8 @@ pub type Crowd {
   steps: List<Steps> = [],     // By slot. Slot 0 stays empty.
   strays: List<Stray> = [],
 }
+
+pub spec fn Crowd.is_sound(self) -> Bool { @patches.is_sound() and is_counted(@patches, @fills) }
 
 pub fn Crowd.new(hall: Plan, routes: Routes) -> Crowd {
   tiling = Tiling(hall.floor)
@@ -130,6 +132,8 @@ pub fn Crowd.tidy(edit self) { @patches.drop_empty() }
 
 // Moves everyone by at most one cell along an axis, and takes those at their gate off the floor.
 pub fn Crowd.sweep(edit self, axis: Axis, dithers: Dithers) {
+  proved require @is_sound()
+
   match axis {
     :across => @sweep_across(dithers)
     :down => @sweep_down(dithers)

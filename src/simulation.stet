@@ -28,6 +28,7 @@ pub type Simulation {
   pub readonly crowd: Crowd,
   pub readonly tallies: List<Tally>,  // One for each connection.
 }
+  claim @crowd.is_sound()
 
 pub fn Simulation.new(hall: Plan, routes: Routes) -> Simulation {
   var places = hall.waves.map(wave => wave.place).sorted()

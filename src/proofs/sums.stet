@@ -57,3 +57,8 @@ pub proof fn parts_are_smaller(n: Int, f: fn(Int) -> Int) {
   claim every i in 0..=n { 0 <= range_list(0, i).sum(f) <= range_list(0, n).sum(f) }
   claim every i in 0..n { f(i) <= range_list(0, n).sum(f) }
 }
+
+pub proof fn in_two(n: Int, whole: fn(Int) -> Int, f: fn(Int) -> Int, g: fn(Int) -> Int) {
+  require n >= 0, every i in 0..n { whole(i) == f(i) + g(i) }
+  claim range_list(0, n).sum(whole) == range_list(0, n).sum(f) + range_list(0, n).sum(g)
+}
