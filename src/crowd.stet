@@ -3,7 +3,7 @@
 // Each connection's passengers are kept apart, so that it's known exactly who reaches a gate. A
 // tile only stores the connections that have people in it, and a sweep only visits tiles with
 // people.
-part sweep, proofs/steps, proofs/moves
+part sweep, proofs/steps, proofs/moves, proofs/sweep
 
 import masks
 import ./floor { Cell }
@@ -36,7 +36,12 @@ pub type Crowd {
   strays: List<Stray> = [],
 }
 
-pub spec fn Crowd.is_sound(self) -> Bool { @patches.is_sound() and is_counted(@patches, @fills) }
+pub spec fn Crowd.is_sound(self) -> Bool {
+  @patches.is_sound()
+    and is_counted(@patches, @fills)
+    and @strays == []
+    and (@steps == [] or starts_empty(@steps))
+}
 
 pub fn Crowd.new(hall: Plan, routes: Routes) -> Crowd {
   tiling = Tiling(hall.floor)
@@ -134,9 +139,10 @@ pub fn Crowd.tidy(edit self) { @patches.drop_empty() }
 pub fn Crowd.sweep(edit self, axis: Axis, dithers: Dithers) {
   proved require @is_sound()
 
-  match axis {
-    :across => @sweep_across(dithers)
-    :down => @sweep_down(dithers)
+  start: ProofOnly<Start> = proof_only(@start(axis, dithers))
+  _ = match axis {
+    :across => @sweep_across(dithers, start)
+    :down => @sweep_down(dithers, start)
   }
 
   @settle_strays()

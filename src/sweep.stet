@@ -35,27 +35,41 @@ type Turn = Int where 0 <= it <= 1
 // The tile that moved last. Its fill isn't stored until the next has moved, which needs the old
 // one. If the two aren't neighbors, no link joins them, so whoever steps out on that side is a
 // stray.
-type Last { tile: Size, turn: Turn, fill: Block, forward: Block, taken: ProofOnly<Taken> }
+type Last { tile: Size, turn: Turn, fill: Block, forward: Block, ledger: ProofOnly<Ledger> }
 
 // Each axis gets its own machine code, since its shuffles differ.
-simd fn Crowd.sweep_across(edit self, dithers: Dithers) {
-  proved require @is_sound()
+simd fn Crowd.sweep_across(
+  edit self,
+  dithers: Dithers,
+  start: ProofOnly<Start>,
+) -> ProofOnly<Ledger> {
+  proved require @is_sound() and start == @start(:across, dithers)
+  claim start.is_swept(@patches, @fills, @strays, result) and starts_empty(@steps)
 
-  @sweep_tiles(:across, dithers)
+  @sweep_tiles(:across, dithers, start)
 }
 
-simd fn Crowd.sweep_down(edit self, dithers: Dithers) {
-  proved require @is_sound()
+simd fn Crowd.sweep_down(
+  edit self,
+  dithers: Dithers,
+  start: ProofOnly<Start>,
+) -> ProofOnly<Ledger> {
+  proved require @is_sound() and start == @start(:down, dithers)
+  claim start.is_swept(@patches, @fills, @strays, result) and starts_empty(@steps)
 
-  @sweep_tiles(:down, dithers)
+  @sweep_tiles(:down, dithers, start)
 }
 
-inline fn Crowd.sweep_tiles(edit self, axis: Axis, dithers: Dithers) {
-  proved require @is_sound()
+inline fn Crowd.sweep_tiles(
+  edit self,
+  axis: Axis,
+  dithers: Dithers,
+  start: ProofOnly<Start>,
+) -> ProofOnly<Ledger> {
+  proved require @is_sound() and start == @start(axis, dithers)
+  claim start.is_swept(@patches, @fills, @strays, result) and starts_empty(@steps)
 
-  start: ProofOnly<Start> =
-    proof_only(Start { patches: @patches, fills: @fills, axis, dither: dithers.step })
-  if @steps.size < @patches.tallest {
+  if @steps.size < max(@patches.tallest, 1) {
     @steps = List.filled(max(2 * @patches.tallest, 32), Steps {})
   }
 
@@ -63,22 +77,32 @@ inline fn Crowd.sweep_tiles(edit self, axis: Axis, dithers: Dithers) {
     @urges = List.filled(batch_size * max(2 * @patches.most_courses, 4), BothWays {})
   }
 
-  var last = Last { tile: 0, turn: 0, fill: @fills[0], forward: zeros, taken: proof_only(:waiting) }
-  var outlooks = [Outlook {}; batch_size]
-  count = @patches.busy[Int(axis)].size
-  for first in 0..count by batch_size {
-    size = min(batch_size, count - first)
-    var urges_start: Size = 0
-    for index in 0..size {
-      tile = @patches.busy[Int(axis)][first + index]
-      outlooks[index] = @look_out(axis, tile, urges_start, start)
-      urges_start += @patches.piles[tile].sides[Int(axis)].courses.size
-      @prefetch_pile(axis, first + index + batch_size)
-    }
+  var last = Last {
+    tile: 0,
+    turn: 0,
+    fill: @fills[0],
+    forward: zeros,
+    ledger: proof_only(Ledger {}),
+  }
 
+  var outlooks = [Outlook {}; batch_size], first: Size = 0
+  count = @patches.busy[Int(axis)].size
+  prove start.is_sound()
+  proof a_sweep_begins(start, @steps, last)
+  while first < count {
+    invariant start.is_under_way(@patches, @fills, @steps, @strays, last)
+    invariant first <= count and last.tile == start.busy_at(first - 1)
+
+    size = min(batch_size, count - first)
+    @look_ahead(axis, first, size, edit outlooks, proof_only(last), start)
     for index in 0..size {
+      invariant start.is_under_way(@patches, @fills, @steps, @strays, last)
+      invariant last.tile == start.busy_at(first + index - 1)
+
       @prefetch_courses(axis, first + index + batch_size)
       @prefetch_patches(axis, first + index + 1)
+      proof the_busy_are_in_order(start, first + index, first + index)
+      proof the_last_tile_is_at_hand(start, self, last)
       last = @move_tile(
         axis,
         @patches.busy[Int(axis)][first + index],
@@ -88,12 +112,69 @@ inline fn Crowd.sweep_tiles(edit self, axis: Axis, dithers: Dithers) {
         start,
       )
     }
+
+    first += size
   }
 
-  @fills[last.tile] = last.fill
-  if has_anyone(behind(axis, zeros, last.forward)) {
-    @find_strays(axis, :forward, last.tile, last.turn, last.taken, start)
+  proof the_busy_are_in_order(start, count, count)
+  @finish_sweep(axis, last, start)
+  last.ledger
+}
+
+// Works out the outlooks of the next few busy tiles.
+inline fn Crowd.look_ahead(
+  edit self,
+  axis: Axis,
+  first: Size,
+  size: Size,
+  edit outlooks: [Outlook; batch_size],
+  last: ProofOnly<Last>,
+  start: ProofOnly<Start>,
+) {
+  proved require start.axis == axis and start.is_under_way(@patches, @fills, @steps, @strays, last)
+  proved require last.tile == start.busy_at(first - 1)
+    and first + size <= start.busy_count()
+    and size <= batch_size
+  claim every index in 0..size {
+    start.is_ready_for(start.busy_at(first + index), outlooks[index], @urges)
   }
+
+  var urges_start: Size = 0
+  proof the_last_tile_is_at_hand(start, self, last)
+  for index in 0..size {
+    invariant every done in 0..index {
+      start.is_ready_for(start.busy_at(first + done), outlooks[done], @urges)
+        and outlooks[done].urges_start + start.courses(start.busy_at(first + done)).size
+          <= urges_start
+    }
+
+    tile = @patches.busy[Int(axis)][first + index]
+    proof the_busy_are_in_order(start, first, first + index)
+    proof it_is_unmoved(start, self, last, tile)
+    outlooks[index] = @look_out(axis, tile, urges_start, start)
+    urges_start += @patches.piles[tile].sides[Int(axis)].courses.size
+    @prefetch_pile(axis, first + index + batch_size)
+  }
+}
+
+// No tile follows the last, so whoever steps forward out of it is a stray.
+inline fn Crowd.finish_sweep(edit self, axis: Axis, last: Last, start: ProofOnly<Start>) {
+  proved require start.axis == axis and start.is_under_way(@patches, @fills, @steps, @strays, last)
+  proved require every tile: Int {
+    not start.is_busy(tile) or start.rank(tile) <= start.rank(last.tile)
+  }
+
+  claim start.is_swept(@patches, @fills, @strays, last.ledger) and starts_empty(@steps)
+
+  proof the_last_tile_is_at_hand(start, self, last)
+  @fills[last.tile] = last.fill
+  if has_left(axis, last.forward) {
+    @find_strays(axis, :forward, last.tile, last.turn, proof_only(last.taken()), start)
+  } else {
+    proof nobody_strays(start, last.taken(), :forward, last.tile, @strays)
+  }
+
+  proof a_sweep_ends(start, last, old self, @fills, @strays)
 }
 
 // A tile's lists are short and scattered, so the processor can't foresee them. Each of these asks
@@ -302,22 +383,41 @@ inline fn Crowd.move_tile(
   dithers: Dithers,
   start: ProofOnly<Start>,
 ) -> Last {
+  proved require start.axis == axis
+    and start.dither == dithers.step
+    and start.follows(last.tile, tile)
+  proved require start.is_under_way(@patches, @fills, @steps, @strays, last)
+    and start.is_ready_for(tile, outlook, @urges)
+  claim start.is_under_way(@patches, @fills, @steps, @strays, result) and result.tile == tile
+
+  proof a_tile_is_ready(start, self, last, tile)
   (moved, move) = @move_people(axis, tile, outlook, last, dithers, start)
-  @close_last(axis, tile, outlook.goes_back, moved.back, last, move)
+  spec made = self
+  @close_last(axis, tile, outlook.goes_back, moved, last, move, proof_only(old self))
+  spec closed = self
 
   // Those who stepped forward where there's no link are missing from the total.
   here = @people_in(tile)
-  if are_some_missing(axis, here, moved, last.forward, move) {
-    @find_strays(axis, :forward, last.tile, last.turn, last.taken, start)
+  prove every k: Lane {
+    @fills[tile][k] == start.fill(tile, k) and here[k] == start.here(tile, k)
   }
 
-  Last {
+  if are_some_missing(axis, here, moved, last.forward, move) {
+    @find_strays(axis, :forward, last.tile, last.turn, proof_only(last.taken()), start)
+  } else {
+    proof nobody_strays(start, last.taken(), :forward, last.tile, @strays)
+  }
+
+  next = Last {
     tile,
     turn: 1 - last.turn,
     fill: plus(minus(@fills[tile], here), moved.people),
     forward: moved.forward,
-    taken: proof_only(move.taken),
+    ledger: proof_only(last.ledger.noting(tile, move.taken)),
   }
+
+  proof one_more_tile(move, moved, last, next, old self, made, closed, @strays)
+  next
 }
 
 // Stores the last tile's fill, now that people have stepped back into it.
@@ -326,16 +426,36 @@ inline fn Crowd.close_last(
   axis: Axis,
   tile: Size,
   goes_back: Bool,
-  back: Block,
+  moved: Moved,
   last: Last,
   move: ProofOnly<Move>,
+  before: ProofOnly<Crowd>,
 ) {
+  proved require move.start.axis == axis
+    and move.tile == tile
+    and move.last == last.tile
+    and move.height() > 0
+  proved require @has_made(move, before, moved, 1 - last.turn)
+  proved require goes_back or every k: Lane { moved.back[k] == 0 }
+  claim @has_closed(old self, move, last.fill, moved.back)
+
   // Those who stepped back where there's no link have landed in slot 0.
-  @fills[last.tile] = plus(last.fill, ahead(axis, zeros, back))
+  @fills[last.tile] = plus(last.fill, ahead(axis, zeros, moved.back))
   if goes_back and has_anyone(@patches.piles[last.tile].people[0]) {
+    proof steps_back_are_listed(move, moved, @steps, 1 - last.turn)
     unlinked = replace(edit @patches.piles[last.tile].people[0], zeros)
     @fills[last.tile] = minus(@fills[last.tile], unlinked)
     @find_strays(axis, :back, tile, 1 - last.turn, proof_only(move.taken), proof_only(move.start))
+  } else {
+    prove every k in 0..lanes { @patches.blocks_in(last.tile)[0][k] == 0 }
+    prove @patches.blocks_in(last.tile)[0] == zeros
+    proof nobody_strays_back(
+      move,
+      @patches.blocks_in(last.tile),
+      before.patches.blocks_in(last.tile),
+      moved.back,
+      @strays,
+    )
   }
 }
 
@@ -390,7 +510,7 @@ inline fn Crowd.move_people(
   dithers: Dithers,
   start: ProofOnly<Start>,
 ) -> (Moved, ProofOnly<Move>) {
-  spec free = Move { start, tile, taken: :free, last: last.tile, earlier: last.taken }
+  spec free = Move { start, tile, taken: :free, last: last.tile, earlier: last.taken() }
   proved require start.axis == axis and start.dither == dithers.step and start.has_layout(@patches)
   proved require free.height() > 0
     and free.last_height() > 0

@@ -451,9 +451,9 @@ spec fn Move.is_for(
 
 // The steps of the tile that moved last were fair, and those forward are still at hand.
 spec fn Start.is_last(self, last: Last, steps: [Steps]) -> Bool {
-  @is_fair(last.taken, last.tile)
+  @is_fair(last.taken(), last.tile)
     and starts_empty(steps)
-    and @is_listed(last.taken, :forward, last.tile, @patches.height(last.tile), steps, last.turn)
+    and @is_listed(last.taken(), :forward, last.tile, @patches.height(last.tile), steps, last.turn)
     and every k: Lane { last.forward[k] == @passing(:forward, last.tile, k) }
 }
 

@@ -148,6 +148,29 @@ pub spec fn Patches.is_sound(self) -> Bool {
     and every each in @at_gates { 0 < each.slot == @slot(each.tile, each.connection) }
 }
 
+pub proof fn only_people_differ(before: Patches, after: Patches) {
+  require before.is_sound(),
+    after.tiling == before.tiling,
+    after.busy == before.busy,
+    after.at_gates == before.at_gates
+  require after.piles.size == before.piles.size
+  require every tile, pile in after.piles {
+    pile.sides == before.piles[tile].sides
+      and pile.connections == before.piles[tile].connections
+      and pile.people.size == pile.connections.size
+      and block_at(pile.people, 0) == zeros
+  }
+
+  claim after.is_sound()
+  claim every tile: Int { after.connections_in(tile) == before.connections_in(tile) }
+
+  prove every tile: Int { after.connections_in(tile) == before.connections_in(tile) }
+  prove every axis: Axis, tile: Int, slot: Int { after.has_right_links(axis, tile, slot) } by {
+    each_link_is_right(before, axis, tile, slot)
+    prove after.links_in(axis, tile) == before.links_in(axis, tile)
+  }
+}
+
 // Only links differ.
 spec fn Patches.has_the_piles_of(self, before: Patches) -> Bool {
   @tiling == before.tiling and @piles.size == before.piles.size and every tile, pile in @piles {

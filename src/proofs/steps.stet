@@ -254,6 +254,8 @@ proof fn what_an_outlook_tells(start: Start, way: Way, tile: Int, k: Lane) {
 spec fn Start.has_layout(self, now: Patches) -> Bool {
   @is_sound()
     and now.tiling == @patches.tiling
+    and now.busy == @patches.busy
+    and now.at_gates == @patches.at_gates
     and now.piles.size == @patches.piles.size
     and every tile, pile in now.piles {
       pile.sides == @patches.piles[tile].sides

@@ -97,6 +97,7 @@ spec fn Tiling.is_beside(self, axis: Axis, tile: Int, next: Int) -> Bool {
 spec fn Tiling.is_sound(self) -> Bool {
   opaque
   @corners.size == @around.size > 0
+    and @size() <= 1 << 32
     and (every at, tile in @numbers { tile == 0 or (tile < @size() and @part_of(tile) == at) })
     and (every tile in 1..@size() {
       @left(tile) % tile_width == 0
@@ -119,6 +120,8 @@ spec fn Tiling.is_linked(self, axis: Axis) -> Bool {
       and (@before(axis, tile) == 0 or @is_beside(axis, @before(axis, tile), tile))
   }
 }
+
+pub proof fn numbers_fit_in_32_bits(tiling: Tiling) { claim tiling.size() <= 1 << 32 }
 
 pub proof fn links_are_mutual(tiling: Tiling, axis: Axis, tile: Int) {
   spec next = tiling.after(axis, tile)
