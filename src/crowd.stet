@@ -3,11 +3,13 @@
 // Each connection's passengers are kept apart, so that it's known exactly who reaches a gate. A
 // tile only stores the connections that have people in it, and a sweep only visits tiles with
 // people.
-part sweep, proofs/steps, proofs/moves, proofs/sweep
+part sweep, proofs/steps, proofs/moves, proofs/sweep, proofs/rules
 
 import masks
-import ./floor { Cell }
-import ./patches { AtGate, Course, Links, Patches, Pile, are_turns, block_at, lane_sum }
+import ./floor { Cell, Floor }
+import ./patches {
+  AtGate, Course, Links, Patches, Pile, are_turns, block_at, lane_of, lane_sum, tile_of,
+}
 import ./plan { Plan }
 import ./proofs/sums
 import ./route { Routes }
@@ -29,6 +31,7 @@ pub type Crowd {
   fills: List<Block>,  // For each tile, the sum of its patches, plus `wall` in each wall.
   signs: Frozen<Signs>,
   gates: List<Size>,  // For each connection.
+  pub readonly grid: ProofOnly<Floor>,
 
   // A sweep's working space.
   urges: List<BothWays> = [],  // For each course of each tile in a batch.
@@ -36,19 +39,43 @@ pub type Crowd {
   strays: List<Stray> = [],
 }
 
+// No cell is over its capacity, and nobody is in a wall. The rest is what the sweep relies on.
 pub spec fn Crowd.is_sound(self) -> Bool {
   @patches.is_sound()
     and is_counted(@patches, @fills)
+    and @has_the_walls()
     and @strays == []
     and (@steps == [] or starts_empty(@steps))
 }
 
+spec fn Crowd.has_the_walls(self) -> Bool {
+  every tile in 0..@fills.size {
+    every k: Lane { (block_at(@fills, tile)[k] == wall) != @is_floor(tile, k) }
+  }
+}
+
+spec fn Crowd.is_floor(self, tile: Int, k: Lane) -> Bool {
+  (x, y) = @patches.tiling.position(tile, k)
+  @grid.is_floor(x, y)
+}
+
+// How many of a connection are on the floor.
+pub spec fn Crowd.count(self, connection: Int) -> Int { @patches.count(connection) }
+
+pub spec fn arrived(arrivals: [Arrival], connection: Int) -> Int {
+  arrivals.sum(each => if each.connection == connection { each.amount } else { 0 })
+}
+
 pub fn Crowd.new(hall: Plan, routes: Routes) -> Crowd {
+  claim result.is_sound() and result.grid == hall.floor
+  claim every connection: Int { result.count(connection) == 0 }
+
   tiling = Tiling(hall.floor)
   Crowd {
     fills: tiling.fill((x, y) => if hall.floor.is_open(x, y) { 0 } else { wall }),
     signs: routes.signs,
     gates: hall.connections.map(each => each.gate),
+    grid: proof_only(hall.floor),
     patches: Patches(tiling),
   }
 }
@@ -116,14 +143,54 @@ pub simd fn Crowd.census(self) -> List<Size> {
 // Puts some of a connection's passengers in a cell.
 pub simd fn Crowd.add(edit self, cell: Cell, connection: Size, amount: u16) {
   require amount + @fill_at(cell) <= capacity
+  proved require @is_sound()
+  claim @is_sound()
+  claim every each: Int {
+    @count(each) == (old self).count(each) + if each == connection { amount } else { 0 }
+  }
 
   (tile, lane) = @tiling().locate(cell)
   slot = @slot_for(tile, connection)
-  @patches.piles[tile].people[slot][lane] += amount
-  @fills[tile][lane] += amount
+  proof patches.the_same_people_count_the_same(old @patches, @patches)
+  @change(tile, slot, lane, Int(amount), proof_only(connection))
+}
+
+// Changes how many of one patch are in one open cell.
+inline fn Crowd.change(
+  edit self,
+  tile: Size,
+  slot: Size,
+  lane: Lane,
+  more: Int,
+  connection: ProofOnly<Size>,
+) {
+  proved require @is_sound() and 0 < slot == @patches.slot(tile, connection)
+  proved require more <= 0 or block_at(@fills, tile)[lane] + more <= capacity
+  claim @is_sound() and @patches.adds_to(old @patches, tile, connection, lane, more)
+  claim every each: Int {
+    @count(each) == (old self).count(each) + if each == connection { more } else { 0 }
+  }
+
+  proof patches.a_patch_is_part_of_the_total(@patches, tile, connection, lane)
+  edit people = @patches.piles[tile].people[slot][lane]
+  people = u16(people + more)
+  @fills[tile][lane] = u16(@fills[tile][lane] + more)
+  proof patches.one_patch_changes(
+    old @patches,
+    @patches,
+    tile,
+    connection,
+    @patches.piles[tile].people[slot],
+  )
+  prove @patches.adds_to(old @patches, tile, connection, lane, more)
+  proof patches.one_cell_changes_the_count(old @patches, @patches, tile, connection, lane, more)
 }
 
 inline fn Crowd.slot_for(edit self, tile: Size, connection: Size) -> Size {
+  proved require @patches.is_sound()
+  claim @patches.is_sound() and @patches.has_the_people_of(old @patches)
+  claim 0 < result == @patches.slot(tile, connection)
+
   slot = @patches.piles[tile].slot_of(u32(connection))
   if slot != 0 {
     slot
@@ -133,49 +200,171 @@ inline fn Crowd.slot_for(edit self, tile: Size, connection: Size) -> Size {
 }
 
 // Forgets the patches that have emptied. That changes nothing but the time that a sweep takes.
-pub fn Crowd.tidy(edit self) { @patches.drop_empty() }
+pub fn Crowd.tidy(edit self) {
+  proved require @is_sound()
+  claim @is_sound() and @patches.has_the_people_of(old @patches)
+  claim every connection: Int { @count(connection) == (old self).count(connection) }
+
+  @patches.drop_empty()
+  proof patches.the_same_people_count_the_same(old @patches, @patches)
+}
 
 // Moves everyone by at most one cell along an axis, and takes those at their gate off the floor.
 pub fn Crowd.sweep(edit self, axis: Axis, dithers: Dithers) {
   proved require @is_sound()
+  claim @is_sound()
+  claim every connection: Int {
+    @count(connection) + arrived(@arrivals, connection) == (old self).count(connection)
+  }
+
+  @walk(axis, dithers)
+  @board()
+}
+
+fn Crowd.walk(edit self, axis: Axis, dithers: Dithers) {
+  proved require @is_sound()
+  claim @is_sound()
+  claim every connection: Int { @count(connection) == (old self).count(connection) }
+  claim any ledger: Ledger { (old self).start(axis, dithers).leads_to(ledger, @patches) }
 
   start: ProofOnly<Start> = proof_only(@start(axis, dithers))
-  _ = match axis {
+  prove start.is_sound()
+  ledger = match axis {
     :across => @sweep_across(dithers, start)
     :down => @sweep_down(dithers, start)
   }
 
+  spec swept = self
+  proof there_is_room_for_strays(start, ledger, swept)
   @settle_strays()
-  @board()
+  proof a_sweep_keeps_the_rules(start, ledger, swept, self)
 }
 
 simd fn Crowd.settle_strays(edit self) {
+  proved require @patches.is_sound() and @has_room_for_strays()
+  claim @has_settled(old self, old @strays) and @strays == []
+
   // Signs are seldom in the cache, so this asks for all of them before it waits for any.
   for each in @strays { @signs.prefetch(@gates[each.connection], each.tile) }
   for index in 0..@strays.size {
+    invariant @has_settled(old self, @strays[..index])
+
+    proof one_more_stray(@strays, index)
     Stray { people, tile, connection } = @strays[index]
-    slot = @slot_for(tile, connection)
-    edit block = @patches.piles[tile].people[slot]
-    block = plus(block, people)
-    @fills[tile] = plus(@fills[tile], people)
+    @settle(people, tile, connection)
   }
 
   @strays.clear()
 }
 
+inline fn Crowd.settle(edit self, people: Block, tile: Size, connection: Size) {
+  proved require @patches.is_sound()
+  proved require tile == 0 or every k: Lane {
+    @patches.amount(tile, connection, k) + people[k] <= 2 * capacity
+  }
+
+  claim @patches.is_sound() and @patches.tiling == old @patches.tiling and @fills_keep_up(old self)
+  claim every each: Int, other: Int, k: Lane {
+    @patches.amount(each, other, k)
+      == (old @patches).amount(each, other, k)
+        + if each == tile and other == connection { people[k] } else { 0 }
+  }
+
+  slot = @slot_for(tile, connection)
+  spec before = @patches
+  block = plus(@patches.piles[tile].people[slot], people)
+  prove every k: Lane { block[k] == before.amount(tile, connection, k) + people[k] }
+  @patches.piles[tile].people[slot] = block
+  @fills[tile] = plus(@fills[tile], people)
+  proof patches.one_patch_changes(before, @patches, tile, connection, block)
+}
+
 simd fn Crowd.board(edit self) {
+  proved require @is_sound()
+  claim @is_sound()
+  claim every connection: Int {
+    @count(connection) + arrived(@arrivals, connection) == (old self).count(connection)
+  }
+
   @arrivals.clear()
-  for AtGate { tile, slot, connection, exits } in @patches.at_gates {
-    edit people = @patches.piles[tile].people[slot]
-    var lanes_left = u64(exits & masks.bitmask_x32(k => people[k] != 0)), amount: Size = 0
-    while lanes_left != 0 {
-      lane = masks.first_set_bit(lanes_left)
-      leaving = replace(edit people[lane], 0)
-      @fills[tile][lane] -= leaving
-      amount += leaving
-      lanes_left = masks.clear_first_set_bit(lanes_left)
+  for index in 0..@patches.at_gates.size {
+    invariant @is_sound()
+    invariant every connection: Int {
+      @count(connection) + arrived(@arrivals, connection) == (old self).count(connection)
     }
 
-    if amount > 0 { @arrivals.push(Arrival { connection, amount }) }
+    at_gate = @patches.at_gates[index]
+    amount = @empty_exits(at_gate)
+    if amount > 0 {
+      @arrivals.push(Arrival { connection: at_gate.connection, amount })
+    }
   }
+}
+
+// Takes a patch's people off its gate's cells, and returns how many there were.
+inline fn Crowd.empty_exits(edit self, at_gate: AtGate) -> Size {
+  proved require @is_sound() and @patches.at_gates.has(at_gate)
+  claim @is_sound()
+  claim every each: Int {
+    @count(each) + (if each == at_gate.connection { result } else { 0 }) == (old self).count(each)
+  }
+
+  AtGate { tile, slot, connection, exits } = at_gate
+  occupied = masks.bitmask_x32(k => @patches.piles[tile].people[slot][k] != 0)
+  var lanes_left = u64(exits & occupied), amount: Size = 0
+  while lanes_left != 0 {
+    invariant @is_sound()
+    invariant every each: Int {
+      @count(each) + (if each == connection { amount } else { 0 }) == (old self).count(each)
+    }
+
+    lane = masks.first_set_bit(lanes_left)
+    leaving = Int(@patches.piles[tile].people[slot][lane])
+    @change(tile, slot, lane, -leaving, proof_only(connection))
+    amount += leaving
+    lanes_left = masks.clear_first_set_bit(lanes_left)
+  }
+
+  amount
+}
+
+// Rules 2 and 3 of NOTES.md, for any cell, where a person is 1,000.
+pub proof fn a_cell_holds_five_and_a_wall_none(crowd: Crowd, tile: Int, k: Lane) {
+  require crowd.is_sound()
+  claim crowd.patches.total(tile, k) <= if crowd.is_floor(tile, k) { 5000 } else { 0 }
+}
+
+// And for any of the steps that `Crowd.walk` claims: it's taken by people who were there, from one
+// open cell to another that shares a side with it.
+pub proof fn a_step_never_crosses_a_wall(
+  crowd: Crowd,
+  axis: Axis,
+  dithers: Dithers,
+  ledger: Ledger,
+  way: Way,
+  tile: Int,
+  connection: Int,
+  k: Lane,
+) {
+  spec start = crowd.start(axis, dithers)
+  spec (there, lane) = (start.tile_toward(way, tile, k), start.lane_toward(way, k))
+  spec (from, to) =
+    (crowd.patches.tiling.position(tile, k), crowd.patches.tiling.position(there, lane))
+
+  require crowd.is_sound(),
+    start.is_all_fair(ledger),
+    start.out(ledger, way, tile, connection, k) > 0
+
+  claim start.out(ledger, :forward, tile, connection, k)
+      + start.out(ledger, :back, tile, connection, k)
+    <= crowd.patches.amount(tile, connection, k)
+  claim crowd.grid.is_floor(from.0, from.1) and crowd.grid.is_floor(to.0, to.1)
+  claim (to.0 - from.0).abs() + (to.1 - from.1).abs() == 1
+
+  fair_steps_are_small(start, ledger.of(tile), tile, start.patches.slot(tile, connection), k)
+  a_step_is_undone(start, way, tile, k)
+  if start.there(way, tile, k) == wall { nobody_passes_into_a_wall(start, way, tile, k) }
+  prove there != 0 and start.fill(there, lane) != wall and start.fill(tile, k) != wall
+  tiles.a_step_is_one_cell(crowd.patches.tiling, axis, tile, k)
+  tiles.a_step_is_one_cell(crowd.patches.tiling, axis, there, lane)
 }

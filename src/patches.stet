@@ -142,8 +142,8 @@ pub simd fn Patches.create(
   gate: Size,
   signs: Signs,
 ) -> Size {
-  require connection != nobody
-  proved require @is_sound() and 0 < tile < @piles.size and @slot(tile, connection) == 0
+  require tile > 0, connection != nobody
+  proved require @is_sound() and @slot(tile, connection) == 0
   claim @is_sound() and @has_the_people_of(old self)
   claim 0 < result == @slot(tile, connection)
 

@@ -29,8 +29,25 @@ pub type Simulation {
   pub readonly tallies: List<Tally>,  // One for each connection.
 }
   claim @crowd.is_sound()
+  // Those whom a connection's tally counts as walking are its people on the floor.
+  claim every connection, counts in @tallies { counts.walking == @crowd.count(connection) }
+  claim every method {
+    @crowd.grid == old @crowd.grid and has_same_bookings(@tallies, old @tallies)
+  }
+
+spec fn has_same_bookings(now: [Tally], before: [Tally]) -> Bool {
+  now.size == before.size and every at, counts in now {
+    counts.booked == before[at].booked and counts.closes == before[at].closes
+  }
+}
 
 pub fn Simulation.new(hall: Plan, routes: Routes) -> Simulation {
+  claim result.crowd.grid == hall.floor and result.tallies.size == hall.connections.size
+  claim every at, each in hall.connections {
+    result.tallies[at].waiting == result.tallies[at].booked == each.passengers * 1000
+      and result.tallies[at].closes == hall.gates[each.gate].closes
+  }
+
   var places = hall.waves.map(wave => wave.place).sorted()
   places.dedup()
   landings = hall.connections.map(each => {
@@ -71,13 +88,8 @@ pub fn Simulation.step(edit self) {
   elapsed = @now - @start
   across = Dithers { step: dither(elapsed, root_2), share: dither(elapsed, root_3) }
   down = Dithers { step: dither(elapsed, root_5), share: dither(elapsed, root_7) }
-  var on_floor: Size = 0
-  for (axis, dithers) in [(Axis.across, across), (Axis.down, down)] {
-    @crowd.sweep(axis, dithers)
-    on_floor = @crowd.head_count()  // This also checks every cell, so it follows each sweep.
-    for each in @crowd.arrivals { @tallies[each.connection].arrive(each.amount, @now) }
-  }
-
+  _ = @sweep(:across, across)
+  on_floor = @sweep(:down, down)
   if elapsed % ticks_between_tidying == 0 or @is_over() {
     @crowd.tidy()
 
@@ -89,6 +101,22 @@ pub fn Simulation.step(edit self) {
 
   // The crowd counts its cells afresh after each sweep, so this doesn't depend on the tallies.
   if on_floor != @tallies.sum(each => each.walking) { panic("the floor and the tallies differ") }
+}
+
+// Returns how many are still on the floor.
+fn Simulation.sweep(edit self, axis: Axis, dithers: Dithers) -> Size {
+  @crowd.sweep(axis, dithers)
+  for done, each in @crowd.arrivals {
+    invariant has_same_bookings(@tallies, old @tallies)
+    invariant every connection, counts in @tallies {
+      counts.walking + crowd.arrived(@crowd.arrivals[..done], connection)
+        == (old @tallies)[connection].walking
+    }
+
+    @tallies[each.connection].arrive(each.amount, @now)
+  }
+
+  @crowd.head_count()  // This also checks every cell.
 }
 
 // The fractional parts of square roots, in 32 bits. The multiples of each cover 0 to 1 evenly, and

@@ -77,6 +77,122 @@ pub spec fn Patches.amount(self, tile: Int, connection: Int, k: Lane) -> Int {
 // How many of all connections are in a cell.
 pub spec fn Patches.total(self, tile: Int, k: Lane) -> Int { lane_sum(@blocks_in(tile), k) }
 
+// The tiles' cells can be numbered in one run.
+pub spec fn tile_of(spot: Int) -> Int { spot.floor_div(lanes) }
+
+pub spec fn lane_of(spot: Int) -> Lane { spot.floor_mod(lanes) }
+
+pub spec fn Patches.amount_at(self, spot: Int, connection: Int) -> Int {
+  @amount(tile_of(spot), connection, lane_of(spot))
+}
+
+pub spec fn Patches.count_in(self, spots: Int, connection: Int) -> Int {
+  range_list(0, spots).sum(spot => @amount_at(spot, connection))
+}
+
+// How many of a connection are on the floor.
+pub spec fn Patches.count(self, connection: Int) -> Int {
+  @count_in(@tiling.size() * lanes, connection)
+}
+
+pub proof fn the_same_people_count_the_same(before: Patches, after: Patches) {
+  require after.has_the_people_of(before)
+  claim every connection: Int { after.count(connection) == before.count(connection) } by {
+    sum_same(
+      range_list(0, after.tiling.size() * lanes),
+      spot => after.amount_at(spot, connection),
+      spot => before.amount_at(spot, connection),
+    )
+  }
+}
+
+// Only one patch's people differ.
+pub spec fn Patches.has_block(self, before: Patches, tile: Int, slot: Int, block: Block) -> Bool {
+  0 < slot < before.blocks_in(tile).size
+    and @differs_only_at(before, tile)
+    and @busy == before.busy
+    and @at_gates == before.at_gates
+    and @piles[tile].sides == before.piles[tile].sides
+    and @piles[tile].connections == before.piles[tile].connections
+    and @piles[tile].people == before.piles[tile].people.with_item_at(slot, block)
+}
+
+pub proof fn one_patch_changes(
+  before: Patches,
+  after: Patches,
+  tile: Int,
+  connection: Int,
+  block: Block,
+) {
+  spec slot = before.slot(tile, connection)
+
+  require before.is_sound(), after.has_block(before, tile, slot, block)
+
+  claim after.is_sound()
+  claim every each: Int, other: Int, k: Lane {
+    after.amount(each, other, k)
+      == if each == tile and other == connection { block[k] } else { before.amount(each, other, k) }
+  }
+
+  claim every each: Int, k: Lane {
+    after.total(each, k)
+      == before.total(each, k)
+        + if each == tile { block[k] - before.amount(tile, connection, k) } else { 0 }
+  } by {
+    sum_with(before.blocks_in(tile), slot, block, one => one[k])
+  }
+
+  only_people_differ(before, after)
+}
+
+// One connection's people in one cell have changed by this much.
+pub spec fn Patches.adds_to(
+  self,
+  before: Patches,
+  tile: Int,
+  connection: Int,
+  lane: Int,
+  change: Int,
+) -> Bool {
+  @tiling == before.tiling
+    and (every each: Int, other: Int, k: Lane {
+      @amount(each, other, k)
+        == before.amount(each, other, k)
+          + if each == tile and other == connection and k == lane { change } else { 0 }
+    })
+    and every each: Int, k: Lane {
+      @total(each, k) == before.total(each, k) + if each == tile and k == lane { change } else { 0 }
+    }
+}
+
+pub proof fn one_cell_changes_the_count(
+  before: Patches,
+  after: Patches,
+  tile: Int,
+  connection: Int,
+  lane: Lane,
+  change: Int,
+) {
+  spec spots = before.tiling.size() * lanes
+
+  require 0 <= tile < before.tiling.size(), after.adds_to(before, tile, connection, lane, change)
+
+  claim every other: Int {
+    after.count(other) == before.count(other) + if other == connection { change } else { 0 }
+  } by {
+    sum_differs_at(
+      range_list(0, spots),
+      tile * lanes + lane,
+      spot => after.amount_at(spot, other),
+      spot => before.amount_at(spot, other),
+    )
+  }
+}
+
+pub proof fn a_patch_is_part_of_the_total(piles: Patches, tile: Int, connection: Int, k: Lane) {
+  claim piles.amount(tile, connection, k) <= piles.total(tile, k)
+}
+
 pub spec fn Patches.has_the_people_of(self, before: Patches) -> Bool {
   @tiling == before.tiling
     and (every tile: Int, connection: Int, k: Lane {
