@@ -145,6 +145,13 @@ pub simd fn Crowd.add(edit self, cell: Cell, connection: Size, amount: u16) {
   require amount + @fill_at(cell) <= capacity
   proved require @is_sound()
   claim @is_sound()
+  claim @patches.adds_to(
+    old @patches,
+    @tiling().locate(cell).0,
+    connection,
+    @tiling().locate(cell).1,
+    amount,
+  )
   claim every each: Int {
     @count(each) == (old self).count(each) + if each == connection { amount } else { 0 }
   }
@@ -279,16 +286,27 @@ inline fn Crowd.settle(edit self, people: Block, tile: Size, connection: Size) {
   proof patches.one_patch_changes(before, @patches, tile, connection, block)
 }
 
+// Everyone is where they were, apart from those who were on an exit of their own connection.
+spec fn Crowd.has_only_boarded(self, before: Crowd) -> Bool {
+  @patches.at_gates == before.patches.at_gates and every tile: Int, connection: Int, k: Lane {
+    @patches.amount(tile, connection, k) == before.patches.amount(tile, connection, k)
+      or (@patches.amount(tile, connection, k) == 0 and any each in @patches.at_gates {
+        each.tile == tile and each.connection == connection and has_bit(each.exits, k)
+      })
+  }
+}
+
 simd fn Crowd.board(edit self) {
   proved require @is_sound()
   claim @is_sound()
+  claim @has_only_boarded(old self)
   claim every connection: Int {
     @count(connection) + arrived(@arrivals, connection) == (old self).count(connection)
   }
 
   @arrivals.clear()
   for index in 0..@patches.at_gates.size {
-    invariant @is_sound()
+    invariant @is_sound() and @has_only_boarded(old self)
     invariant every connection: Int {
       @count(connection) + arrived(@arrivals, connection) == (old self).count(connection)
     }
@@ -304,7 +322,7 @@ simd fn Crowd.board(edit self) {
 // Takes a patch's people off its gate's cells, and returns how many there were.
 inline fn Crowd.empty_exits(edit self, at_gate: AtGate) -> Size {
   proved require @is_sound() and @patches.at_gates.has(at_gate)
-  claim @is_sound()
+  claim @is_sound() and @has_only_boarded(old self)
   claim every each: Int {
     @count(each) + (if each == at_gate.connection { result } else { 0 }) == (old self).count(each)
   }
@@ -313,7 +331,8 @@ inline fn Crowd.empty_exits(edit self, at_gate: AtGate) -> Size {
   occupied = masks.bitmask_x32(k => @patches.piles[tile].people[slot][k] != 0)
   var lanes_left = u64(exits & occupied), amount: Size = 0
   while lanes_left != 0 {
-    invariant @is_sound()
+    invariant @is_sound() and @has_only_boarded(old self)
+    invariant every k in 0..64 { not has_bit(lanes_left, k) or has_bit(exits, k) }
     invariant every each: Int {
       @count(each) + (if each == connection { amount } else { 0 }) == (old self).count(each)
     }

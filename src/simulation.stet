@@ -75,6 +75,12 @@ pub fn Simulation.is_over(self) -> Bool { @now >= @end }
 // Lets people in, and then moves everyone across and down.
 pub fn Simulation.step(edit self) {
   require not @is_over()
+  claim @now == old @now + 1
+
+  // Nobody makes a connection once its gate has closed.
+  claim every connection, counts in @tallies {
+    @now <= counts.closes or counts.on_time == (old @tallies)[connection].on_time
+  }
 
   @now += 1
   while @upcoming.last() is some(index) and @landings[index].from < @now {
@@ -105,12 +111,25 @@ pub fn Simulation.step(edit self) {
 
 // Returns how many are still on the floor.
 fn Simulation.sweep(edit self, axis: Axis, dithers: Dithers) -> Size {
+  claim every connection, counts in @tallies {
+    counts.on_time
+      == (old @tallies)[connection].on_time
+        + if @now <= counts.closes { crowd.arrived(@crowd.arrivals, connection) } else { 0 }
+  }
+
   @crowd.sweep(axis, dithers)
   for done, each in @crowd.arrivals {
     invariant has_same_bookings(@tallies, old @tallies)
     invariant every connection, counts in @tallies {
       counts.walking + crowd.arrived(@crowd.arrivals[..done], connection)
-        == (old @tallies)[connection].walking
+          == (old @tallies)[connection].walking
+        and counts.on_time
+          == (old @tallies)[connection].on_time
+            + if @now <= counts.closes {
+              crowd.arrived(@crowd.arrivals[..done], connection)
+            } else {
+              0
+            }
     }
 
     @tallies[each.connection].arrive(each.amount, @now)
@@ -147,6 +166,10 @@ fn Simulation.queuing(self, index: Size) -> Size {
 
 // Spreads an entrance's queue over its cells, as far as they have room.
 fn Simulation.admit(edit self, entrance_index: Size) {
+  claim every connection, counts in @tallies {
+    counts.on_time == (old @tallies)[connection].on_time
+  }
+
   Entrance { cells, connections } = @entrances[entrance_index]
   if connections.is_empty() { return }
 
