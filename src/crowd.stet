@@ -158,7 +158,6 @@ pub simd fn Crowd.add(edit self, cell: Cell, connection: Size, amount: u16) {
 
   (tile, lane) = @tiling().locate(cell)
   slot = @slot_for(tile, connection)
-  proof patches.the_same_people_count_the_same(old @patches, @patches)
   @change(tile, slot, lane, Int(amount), proof_only(connection))
 }
 
@@ -189,7 +188,6 @@ inline fn Crowd.change(
     connection,
     @patches.piles[tile].people[slot],
   )
-  prove @patches.adds_to(old @patches, tile, connection, lane, more)
   proof patches.one_cell_changes_the_count(old @patches, @patches, tile, connection, lane, more)
 }
 
@@ -235,7 +233,6 @@ fn Crowd.walk(edit self, axis: Axis, dithers: Dithers) {
   claim any ledger: Ledger { (old self).start(axis, dithers).leads_to(ledger, @patches) }
 
   start: ProofOnly<Start> = proof_only(@start(axis, dithers))
-  prove start.is_sound()
   ledger = match axis {
     :across => @sweep_across(dithers, start)
     :down => @sweep_down(dithers, start)
@@ -256,7 +253,6 @@ simd fn Crowd.settle_strays(edit self) {
   for index in 0..@strays.size {
     invariant @has_settled(old self, @strays[..index])
 
-    proof one_more_stray(@strays, index)
     Stray { people, tile, connection } = @strays[index]
     @settle(people, tile, connection)
   }
@@ -306,11 +302,6 @@ simd fn Crowd.board(edit self) {
 
   @arrivals.clear()
   for index in 0..@patches.at_gates.size {
-    invariant @is_sound() and @has_only_boarded(old self)
-    invariant every connection: Int {
-      @count(connection) + arrived(@arrivals, connection) == (old self).count(connection)
-    }
-
     at_gate = @patches.at_gates[index]
     amount = @empty_exits(at_gate)
     if amount > 0 {
@@ -384,6 +375,5 @@ pub proof fn a_step_never_crosses_a_wall(
   a_step_is_undone(start, way, tile, k)
   if start.there(way, tile, k) == wall { nobody_passes_into_a_wall(start, way, tile, k) }
   prove there != 0 and start.fill(there, lane) != wall and start.fill(tile, k) != wall
-  tiles.a_step_is_one_cell(crowd.patches.tiling, axis, tile, k)
   tiles.a_step_is_one_cell(crowd.patches.tiling, axis, there, lane)
 }

@@ -55,13 +55,7 @@ inline fn Layout.new(grid: Floor, grain: Grain) -> Layout {
   }
 
   for line in 0..count {
-    invariant layout.has_shape(grid, grain) and layout.stride == stride
-    invariant layout.is_filled_to(grid, grain, line, 0)
-
     for index in 0..stride - 2 {
-      invariant layout.has_shape(grid, grain) and layout.stride == stride
-      invariant layout.is_filled_to(grid, grain, line, index)
-
       start = index * stretch
       bits = masks.bitmask_x16(k => {
         if grain is :rows { grid.is_open(start + k, line) } else { grid.is_open(line, start + k) }
@@ -137,9 +131,7 @@ pub fn Field.new(terrain: Terrain, gate: [Cell]) -> Field {
   var rows = Lines(terrain.rows, proof_only(across))
   var columns = Lines(terrain.columns, proof_only(across.turned()))
   for done, cell in gate {
-    invariant rows.scene == across and rows.layout == terrain.rows
     invariant rows.is_sound() and columns.is_sound() and rows.mirrors(columns)
-    invariant every each in gate[..done] { rows.at(each.y, each.x) < unreached }
 
     if not terrain.rows.is_open(cell.y, cell.x) { panic("a gate's cells are open") }
     proof the_gate_has_a_way(terrain.grid, gate, done)
@@ -148,9 +140,9 @@ pub fn Field.new(terrain: Terrain, gate: [Cell]) -> Field {
   }
 
   loop {
-    invariant rows.scene == across and rows.layout == terrain.rows
+    // Only cells with a way have a distance, and the two copies agree. So once a round changes
+    // nothing, every way has been followed.
     invariant rows.is_sound() and columns.is_sound() and rows.mirrors(columns)
-    invariant every each in gate { rows.at(each.y, each.x) < unreached }
 
     have_rows_changed = rows.sweep(edit columns)
     have_columns_changed = columns.sweep(edit rows)
@@ -190,7 +182,6 @@ simd fn Lines.new(layout: Layout, scene: ProofOnly<Scene>) -> Lines {
 
   var stretches = List.filled(layout.open.size, [wall; stretch])
   for number, bits in layout.open {
-    invariant stretches.size == layout.open.size
     invariant every done in 0..number {
       every k in 0..stretch {
         stretches[done][k] == if has_bit(layout.open[done], k) { unreached } else { wall }
@@ -257,18 +248,12 @@ simd fn Lines.sweep(edit self, edit crossing: Lines) -> Bool {
 
   var has_changed = false
   for line in 1..@layout.count {
-    invariant @is_sound() and crossing.is_sound() and @mirrors(crossing)
-    invariant @goes_on_from(old self) and crossing.goes_on_from(old crossing)
-    invariant has_changed or crossing == old crossing
     invariant has_changed or every done in 1..line { @has_passed_on(done - 1, done) }
 
     if @step(from: line - 1, to: line, edit crossing) { has_changed = true }
   }
 
   for line in reverse 1..@layout.count {
-    invariant @is_sound() and crossing.is_sound() and @mirrors(crossing)
-    invariant @goes_on_from(old self) and crossing.goes_on_from(old crossing)
-    invariant has_changed or crossing == old crossing
     invariant has_changed or every done in 1..@layout.count { @has_passed_on(done - 1, done) }
     invariant has_changed or every done in line..@layout.count { @has_passed_on(done, done - 1) }
 
@@ -296,14 +281,11 @@ inline fn Lines.step(edit self, from: Size, to: Size, edit crossing: Lines) -> B
   for index in first..min(Int(unseen.end) / stretch + 1, @layout.stride - 2) {
     invariant @is_true() and crossing.is_sound() and @mirrors(crossing)
     invariant @goes_on_from(old self) and crossing.goes_on_from(old crossing)
-    invariant @unseen_by_next == before.unseen_by_next
-      and @unseen_by_previous == before.unseen_by_previous
     invariant every line: Int, at: Int {
       @at(line, at) == before.at(line, at) or (line == to and changed.has(at))
     }
 
     invariant every at in first * stretch..index * stretch { @has_passed_on_at(from, to, at) }
-    invariant not changed.is_empty() or (@stretches == old @stretches and crossing == old crossing)
 
     changed.include(@step_stretch(from, to, index, edit crossing))
   }
@@ -409,7 +391,6 @@ inline fn Lines.shorten_across(edit self, start: Size, at: Size, best: Stretch, 
 
   var left = shorter
   while left != 0 {
-    invariant @is_sound() and @goes_on_from(old self)
     invariant every k in 0..64 {
       if has_bit(left, k) { has_bit(shorter, k) }
     }

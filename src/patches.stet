@@ -103,9 +103,7 @@ pub fn Pile.line_up(edit self) {
     invariant are_turns(@turns) and @turns.size == slot - 1
 
     at = @turns.partition_point(other => @connections[other] < @connections[slot])
-    spec before = @turns
     @turns.insert(at, u32(slot))
-    proof one_more_turn(before, @turns, at)
   }
 }
 
@@ -199,9 +197,6 @@ fn Patches.open(edit self, tile: Size) {
   @piles[tile].push(nobody, [Links {}; 2])
   insert_by_rank(edit @busy[0], @tiling, :across, tile)
   insert_by_rank(edit @busy[1], @tiling, :down, tile)
-  prove every each: Int, connection: Int {
-    @slot(each, connection) == (old self).slot(each, connection)
-  }
 }
 
 fn insert_by_rank(edit busy: List<u32>, tiling: Tiling, axis: Axis, tile: Size) {
@@ -211,24 +206,12 @@ fn insert_by_rank(edit busy: List<u32>, tiling: Tiling, axis: Axis, tile: Size) 
   claim every each: u32 { busy.has(each) == ((old busy).has(each) or each == tile) }
 
   rank = tiling.rank(axis, tile)
-  prove every other in busy { tiling.rank_of(axis, other) != rank } by {
-    tiles.ranks_differ(tiling, axis, min(other, tile), max(other, tile))
-  }
 
   at = busy.partition_point(other => tiling.rank(axis, other) < rank)
   prove at == 0 or tiling.rank_of(axis, busy[at - 1]) < rank
   prove at == busy.size or tiling.rank_of(axis, busy[at]) > rank
   prove every i in 0..at { tiling.rank_of(axis, busy[i]) < rank }
-  prove every i in at..busy.size { tiling.rank_of(axis, busy[i]) > rank }
   busy.insert(at, u32(tile))
-  prove every i, other in busy {
-    other
-      == if i == at {
-        tile
-      } else {
-        (old busy)[if i < at { i } else { i - 1 }]
-      }
-  }
 }
 
 // Sets the links that lead to a patch from its neighbors.

@@ -55,9 +55,6 @@ pub fn to_each_gate(hall: Plan) -> Routes {
   needed = Set.of(hall.connections.map(each => each.gate))
   var walks = List<List<Walk>>(), writer = Signwriter(hall.gates.size)
   while walks.size < hall.gates.size {
-    invariant walks.size <= hall.gates.size
-    invariant every at, own in walks { are_walks_to(hall, hall.gates[at], own) }
-
     first = walks.size
     gates = hall.gates[first..].first_items(gates_at_once)
     found = parallel.filled_by(gates.size, at => {

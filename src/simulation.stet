@@ -119,7 +119,6 @@ fn Simulation.sweep(edit self, axis: Axis, dithers: Dithers) -> Size {
 
   @crowd.sweep(axis, dithers)
   for done, each in @crowd.arrivals {
-    invariant has_same_bookings(@tallies, old @tallies)
     invariant every connection, counts in @tallies {
       counts.walking + crowd.arrived(@crowd.arrivals[..done], connection)
           == (old @tallies)[connection].walking

@@ -87,9 +87,9 @@ inline fn Crowd.sweep_tiles(
 
   var outlooks = [Outlook {}; batch_size], first: Size = 0
   count = @patches.busy[Int(axis)].size
-  prove start.is_sound()
   proof a_sweep_begins(start, @steps, last)
   while first < count {
+    // The tiles up to the last have moved, and the rest are as they were at the start.
     invariant start.is_under_way(@patches, @fills, @steps, @strays, last)
     invariant first <= count and last.tile == start.busy_at(first - 1)
 
@@ -102,7 +102,6 @@ inline fn Crowd.sweep_tiles(
       @prefetch_courses(axis, first + index + batch_size)
       @prefetch_patches(axis, first + index + 1)
       proof the_busy_are_in_order(start, first + index, first + index)
-      proof the_last_tile_is_at_hand(start, self, last)
       last = @move_tile(
         axis,
         @patches.busy[Int(axis)][first + index],
@@ -140,7 +139,6 @@ inline fn Crowd.look_ahead(
   }
 
   var urges_start: Size = 0
-  proof the_last_tile_is_at_hand(start, self, last)
   for index in 0..size {
     invariant every done in 0..index {
       start.is_ready_for(start.busy_at(first + done), outlooks[done], @urges)
@@ -170,8 +168,6 @@ inline fn Crowd.finish_sweep(edit self, axis: Axis, last: Last, start: ProofOnly
   @fills[last.tile] = last.fill
   if has_left(axis, last.forward) {
     @find_strays(axis, :forward, last.tile, last.turn, proof_only(last.taken()), start)
-  } else {
-    proof nobody_strays(start, last.taken(), :forward, last.tile, @strays)
   }
 
   proof a_sweep_ends(start, last, old self, @fills, @strays)
@@ -268,13 +264,11 @@ inline fn Crowd.look_out(
 
   courses = @patches.piles[tile].sides[Int(axis)].courses[..]
   (here, there) = (@people_in(tile), @neighbor_fills(axis, tile, start))
-  prove every k: Lane { here[k] == start.here(tile, k) }
   urged = list_urges(courses, here, there, edit @urges, urges_start)
   prove courses == start.courses(tile) and start.has_urges(tile, @urges, urges_start)
   prove every way: Way, k: Lane {
     if going(urged, way)[k] == 0 or here[k] == 0 { start.wanting(way, tile, k) == 0 }
   } by {
-    cases way
     what_an_outlook_tells(start, way, tile, k)
   }
 
@@ -447,8 +441,6 @@ inline fn Crowd.close_last(
     @fills[last.tile] = minus(@fills[last.tile], unlinked)
     @find_strays(axis, :back, tile, 1 - last.turn, proof_only(move.taken), proof_only(move.start))
   } else {
-    prove every k in 0..lanes { @patches.blocks_in(last.tile)[0][k] == 0 }
-    prove @patches.blocks_in(last.tile)[0] == zeros
     proof nobody_strays_back(
       move,
       @patches.blocks_in(last.tile),
@@ -479,10 +471,6 @@ inline fn are_some_missing(
   }
 
   due = stepped_back(axis, stepped_forward(axis, here, moved.forward, came), moved.back)
-  prove every way: Way, k: Lane {
-    move.start.steps(move.taken, way, move.tile, move.height(), k)
-      == move.start.passing(way, move.tile, k)
-  }
 
   prove every k: Lane {
     (due[k] - move.start.after_move(move.tile, came[lane_behind(axis, k)], k)) % 65_536 == 0
@@ -555,9 +543,6 @@ inline fn has_left(axis: Axis, forward: Block) -> Bool {
   claim result or every k: Lane { not is_front(axis, k) or forward[k] == 0 }
 
   leaving = behind(axis, zeros, forward)
-  prove every k: Lane {
-    not is_front(axis, k) or leaving[lane_ahead(axis, k)] == forward[k]
-  }
 
   has_anyone(leaving)
 }
@@ -714,10 +699,7 @@ inline fn stepped(
   var block = people
   if kind.goes_forward { block = stepped_forward(axis, block, own.forward, came) }
   if kind.goes_back { block = stepped_back(axis, block, own.back) }
-  prove every k: Lane { block[k] == move.after(slot, k) } by {
-    a_patch_stays_small(move, slot, k)
-    unfold move.after(slot, k)
-  }
+  prove every k: Lane { block[k] == move.after(slot, k) } by { a_patch_stays_small(move, slot, k) }
 
   block
 }
@@ -779,16 +761,6 @@ inline fn hand_back(
   if kind.goes_back {
     before[previous] = plus(before[previous], ahead(axis, zeros, back))
   }
-
-  proof one_more_is_handed(
-    move,
-    slot,
-    handing.was,
-    old before,
-    before,
-    handing.total,
-    handing.new_total,
-  )
 }
 
 // Lists those who stepped out of a tile where their patch has no link.
@@ -809,7 +781,6 @@ inline fn Crowd.find_strays(
   pile = @patches.piles[from]
   links = pile.sides[Int(axis)].links[..]
   steps = @steps[..links.size]
-  prove links.size == height by { cases axis }
   for slot in 1..links.size {
     invariant start.adds_strays(taken, way, from, slot, @strays, old @strays)
 
@@ -821,11 +792,7 @@ inline fn Crowd.find_strays(
     proof where_a_link_leads(start, way, from, slot)
     prove link == start.link_toward(way, from, slot)
       and pile.connections[slot] == start.patches.connections_in(from)[slot]
-    prove every k: Lane {
-      people[k] == start.crossing(taken, way, from, pile.connections[slot], k)
-    }
 
-    spec before = @strays
     if (link == 0) & has_anyone(people) {
       tile = if way is :forward {
         @patches.tiling.next(axis, from)
@@ -834,18 +801,6 @@ inline fn Crowd.find_strays(
       }
 
       @strays.push(Stray { people, tile, connection: pile.connections[slot] })
-    }
-
-    prove every tile: Int, connection: Int, k: Lane {
-      strayed(@strays, tile, connection, k)
-        == strayed(before, tile, connection, k)
-          + if link == 0
-              and tile == start.neighbor(way, from)
-              and connection == pile.connections[slot] {
-                Int(people[k])
-              } else {
-                0
-              }
     }
   }
 }
@@ -950,11 +905,7 @@ inline fn Crowd.allowed_out(
   prove every k: Lane {
     passage(wants.back[k], behind_of[k], there.back[k]) == start.passing(:back, tile, k)
   } by {
-    if is_rear(axis, k) {
-      passing_from_those_who_came(start, tile, k)
-    } else {
-      what_passing_is(start, :back, tile, k, behind_of[k])
-    }
+    if is_rear(axis, k) { passing_from_those_who_came(start, tile, k) }
   }
 
   BothWays {
@@ -969,11 +920,6 @@ inline fn is_tight_ahead(axis: Axis, wanting: Block, there: Block) -> Bool {
   }
 
   (leaving, beyond) = (behind(axis, zeros, wanting), behind(axis, zeros, there))
-  prove every k: Lane {
-    if is_front(axis, k) {
-      leaving[lane_ahead(axis, k)] == wanting[k] and beyond[lane_ahead(axis, k)] == there[k]
-    }
-  }
 
   any_lane(k => (leaving[k] != 0) & (not is_clear(leaving[k], beyond[k])))
 }
@@ -1017,12 +963,6 @@ inline fn Crowd.list_wants(
       and start.are_wishes(:back, tile, slot, back)
     invariant start.is_wished(:forward, tile, steps, turn, slot)
       and start.is_wished(:back, tile, steps, turn, slot)
-    invariant keeps_earlier_steps(steps, old @steps, turn)
-
-    prove links[slot] == start.link(tile, slot)
-        and links[slot].course < start.courses(tile).size by {
-      cases axis
-    }
 
     own = wants_of(people[slot], urges[links[slot].course], dither)
     prove every k: Lane {
@@ -1140,12 +1080,6 @@ inline fn take_turns(
   }
 
   for done, slot in turns {
-    invariant shared.is_under_way(allowed, wanting, dither)
-    invariant keeps_other_steps(steps, old steps, way, turn)
-    invariant every each: Int, k: Lane {
-      step_at(steps, way, turn, each, k) <= step_at(old steps, way, turn, each, k)
-    }
-
     invariant every later in done..turns.size { steps[turns[later]] == (old steps)[turns[later]] }
     invariant every k: Lane {
       shared.wanted[k] == turn_sum(old steps, way, turn, turns[..done], k)
@@ -1217,10 +1151,8 @@ inline fn Passages.next(edit self, edit steps: Block, dither: Dither, wanting: P
     passed[k] = passed_so_far(wanted[k], @rate[k], @allowed[k], dither)
   }
 
-  prove every k: Lane { @passed[k] <= passed[k] <= @passed[k] + steps[k] } by {
-    walking.the_pass_rate_fills_the_passage(wanting[k], @allowed[k], dither)
-    walking.shares_add_up(@wanted[k], steps[k], @rate[k], @allowed[k], dither)
-  }
+  // The running total never falls, and never rises by more than this patch wanted.
+  prove every k: Lane { @passed[k] <= passed[k] <= @passed[k] + steps[k] }
 
   steps = minus(passed, @passed)
   (@wanted, @passed) = (wanted, passed)

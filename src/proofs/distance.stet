@@ -171,9 +171,6 @@ proof fn one_stretch_changes(
 proof fn the_gate_has_a_way(grid: Floor, gate: [Cell], index: Int) {
   require 0 <= index < gate.size, grid.is_floor(gate[index].x, gate[index].y)
   claim grid.has_way(gate, gate[index].x, gate[index].y)
-
-  here = Steps { count: 0 }
-  prove grid.is_within(gate, gate[index].x, gate[index].y, here.count)
 }
 
 proof fn a_way_goes_on(scene: Scene, from: Int, to: Int, at: Int) {

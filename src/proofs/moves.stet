@@ -252,8 +252,6 @@ proof fn a_patch_stays_small(move: Move, slot: Int, k: Lane) {
     <= capacity
 
   (start, axis) = (move.start, move.start.axis)
-  patches_add_up(start, move.tile, k)
-  fair_steps_are_small(start, move.taken, move.tile, slot, k)
   fair_steps_are_small(start, move.taken, move.tile, slot, lane_behind(axis, k))
   fair_steps_are_small(start, move.taken, move.tile, slot, lane_ahead(axis, k))
   fair_steps_are_small(start, move.earlier, move.last, move.previous(slot), lane_behind(axis, k))
@@ -387,17 +385,12 @@ proof fn free_steps_are_wishes(
   }
 
   claim move.are_own(slot, own)
-
-  prove course < start.courses(move.tile).size by { cases start.axis }
-  prove every way: Way, k: Lane {
-    move.own(way, slot, k) == start.wish(way, move.tile, slot, k)
-  }
 }
 
 proof fn no_patch_has_moved(move: Move) {
   require move.is_valid()
   claim every way: Way, k: Lane { move.start.steps(move.taken, way, move.tile, 1, k) == 0 }
-  claim every k: Lane { move.all_after(1, k) == 0 } by { a_patch_stays_small(move, 0, k) }
+  claim every k: Lane { move.all_after(1, k) == 0 }
 }
 
 proof fn no_steps_without_a_passage(move: Move) {
@@ -480,35 +473,6 @@ spec fn Crowd.has_made(self, move: Move, before: Crowd, moved: Moved, turn: Turn
 // One patch's part of a move: what the last tile held, and the steps back before and with its own.
 spec data Handing { move: Move, slot: Int, was: List<Block>, total: Block, new_total: Block }
 
-proof fn one_more_is_handed(
-  move: Move,
-  slot: Int,
-  was: [Block],
-  before: [Block],
-  after: [Block],
-  total: Block,
-  new_total: Block,
-) {
-  spec previous = move.previous(slot)
-
-  require move.is_joined(), 0 < slot < move.height(), move.has_handed(before, was, slot, total)
-  require previous < before.size == after.size,
-    after == before.with_item_at(previous, after[previous])
-  require every k: Lane {
-    after[previous][k] == before[previous][k] + move.handed(slot, k)
-  }
-
-  require every k: Lane { new_total[k] == total[k] + move.own(:back, slot, k) }
-
-  claim move.has_handed(after, was, slot + 1, new_total)
-
-  prove every k: Lane {
-    lane_sum(after, k) == lane_sum(before, k) + move.handed(slot, k)
-  } by {
-    sum_with(before, previous, after[previous], block => block[k])
-  }
-}
-
 // How many of a connection are waiting to be put in a cell.
 spec fn strayed(strays: [Stray], tile: Int, connection: Int, k: Lane) -> Int {
   strays.sum(each => if each.tile == tile and each.connection == connection {
@@ -569,9 +533,6 @@ proof fn where_a_link_leads(start: Start, way: Way, tile: Int, slot: Int) {
   claim every each: Int {
     (start.patches.slot(tile, each) == slot) == (each == connection)
   }
-
-  it_starts_sound(start)
-  patches.each_link_is_right(start.patches, start.axis, tile, slot)
 }
 
 // There are no strays if everyone who steps out of a tile has a link to follow.

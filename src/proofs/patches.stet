@@ -16,20 +16,6 @@ pub spec fn are_turns(turns: [u32]) -> Bool {
     }
 }
 
-proof fn one_more_turn(before: [u32], after: [u32], at: Int) {
-  require are_turns(before), 0 <= at <= before.size, after.size == before.size + 1
-  require after[..at] == before[..at], after[at] == after.size, after[at + 1..] == before[at..]
-  claim are_turns(after)
-
-  prove every i, turn in before {
-    after[if i < at { i } else { i + 1 }] == turn
-  }
-
-  prove every i, turn in after {
-    i == at or before[if i < at { i } else { i - 1 }] == turn
-  }
-}
-
 pub spec fn Side.fits(self, height: Int) -> Bool {
   @links.size == height
     and (every slot in 1..height { @links[slot].course < @courses.size })
@@ -97,13 +83,7 @@ pub spec fn Patches.count(self, connection: Int) -> Int {
 
 pub proof fn the_same_people_count_the_same(before: Patches, after: Patches) {
   require after.has_the_people_of(before)
-  claim every connection: Int { after.count(connection) == before.count(connection) } by {
-    sum_same(
-      range_list(0, after.tiling.size() * lanes),
-      spot => after.amount_at(spot, connection),
-      spot => before.amount_at(spot, connection),
-    )
-  }
+  claim every connection: Int { after.count(connection) == before.count(connection) }
 }
 
 // Only one patch's people differ.
@@ -138,8 +118,6 @@ pub proof fn one_patch_changes(
     after.total(each, k)
       == before.total(each, k)
         + if each == tile { block[k] - before.amount(tile, connection, k) } else { 0 }
-  } by {
-    sum_with(before.blocks_in(tile), slot, block, one => one[k])
   }
 
   only_people_differ(before, after)
@@ -281,10 +259,7 @@ pub proof fn only_people_differ(before: Patches, after: Patches) {
   claim every tile: Int { after.connections_in(tile) == before.connections_in(tile) }
 
   prove every tile: Int { after.connections_in(tile) == before.connections_in(tile) }
-  prove every axis: Axis, tile: Int, slot: Int { after.has_right_links(axis, tile, slot) } by {
-    each_link_is_right(before, axis, tile, slot)
-    prove after.links_in(axis, tile) == before.links_in(axis, tile)
-  }
+  prove every axis: Axis, tile: Int, slot: Int { after.has_right_links(axis, tile, slot) }
 }
 
 // Only links differ.
@@ -488,11 +463,7 @@ proof fn swap_moves_one_patch(
 
   if each == tile {
     links = before.piles[tile].sides[Int(axis)].links
-    prove links.size == before.height(tile) by { cases axis }
-    prove after.piles[tile].sides[Int(axis)].links == links.swap_removed(slot)
-    prove before.link(axis, each, was) == links[was]
-  } else {
-    prove after.piles[each] == before.piles[each]
+    prove links.size == before.height(tile)
   }
 }
 

@@ -16,9 +16,6 @@ proof fn what_comes_in(start: Start, way: Way, tile: Int, k: Lane) {
 
   a_step_is_undone(start, way, tile, k)
   nobody_is_beyond_the_tiles(start, way.reversed(), lane)
-  if there != 0 {
-    what_passing_is(start, way.reversed(), there, lane, start.wanting(way, tile, k))
-  }
 }
 
 proof fn nobody_passes_into_a_wall(start: Start, way: Way, tile: Int, k: Lane) {
@@ -26,7 +23,6 @@ proof fn nobody_passes_into_a_wall(start: Start, way: Way, tile: Int, k: Lane) {
   claim start.passing(way, tile, k) == 0
 
   wishes_add_up(start, way.reversed(), start.tile_toward(way, tile, k), start.lane_toward(way, k))
-  what_passing_is(start, way, tile, k, 0)
 }
 
 spec fn Start.passing_in(self, way: Way, tile: Int, k: Lane) -> Int {
@@ -49,12 +45,9 @@ proof fn a_cell_stays_within_capacity(start: Start, tile: Int, k: Lane) {
   what_comes_in(start, :forward, tile, k)
   what_comes_in(start, :back, tile, k)
   what_passing_is(start, :forward, tile, k, start.oncoming(:forward, tile, k))
-  what_passing_is(start, :back, tile, k, start.oncoming(:back, tile, k))
   if start.fill(tile, k) == wall {
-    wishes_add_up(start, :forward, tile, k)
     wishes_add_up(start, :back, tile, k)
     walking.nobody_enters_a_wall(start.oncoming(:forward, tile, k))
-    walking.nobody_enters_a_wall(start.oncoming(:back, tile, k))
   } else {
     walking.no_cell_overfills(
       [start.there(:back, tile, k), start.fill(tile, k), start.there(:forward, tile, k)],
@@ -76,7 +69,6 @@ proof fn by_connection(piles: Patches, tile: Int, f: fn(Int) -> Int) {
   claim range_list(0, connections.size).sum(f)
     == range_list(0, connection_limit).sum(connection => f(piles.slot(tile, connection)))
 
-  prove patches.are_distinct(connections)
   sums.paired(
     connections.size,
     connection_limit,
@@ -92,11 +84,6 @@ proof fn connections_add_up(piles: Patches, tile: Int, k: Lane) {
   claim piles.total(tile, k)
     == range_list(0, connection_limit).sum(connection => piles.amount(tile, connection, k))
 
-  sums.by_index(
-    piles.blocks_in(tile),
-    block => block[k],
-    slot => block_at(piles.blocks_in(tile), slot)[k],
-  )
   by_connection(piles, tile, slot => block_at(piles.blocks_in(tile), slot)[k])
 }
 
@@ -109,9 +96,6 @@ proof fn steps_out_add_up(start: Start, ledger: Ledger, way: Way, tile: Int, k: 
   claim start.all_out(ledger, way, tile, connection_limit, k) == start.passing(way, tile, k)
 
   by_connection(start.patches, tile, slot => start.step(ledger.of(tile), way, tile, slot, k))
-  unfold start.is_fair(ledger.of(tile), tile)
-  prove start.steps(ledger.of(tile), way, tile, start.patches.height(tile), k)
-    == start.passing(way, tile, k)
 }
 
 proof fn dues_add_up(start: Start, ledger: Ledger, tile: Int, n: Int, k: Lane) {
@@ -149,8 +133,6 @@ proof fn a_cell_holds_its_due(start: Start, ledger: Ledger, now: Patches, tile: 
 
   claim now.total(tile, k) == start.all_due(tile, k)
 
-  it_starts_sound(start)
-  connections_add_up(now, tile, k)
   connections_add_up(start.patches, tile, k)
   sum_same(
     range_list(0, connection_limit),
@@ -159,7 +141,6 @@ proof fn a_cell_holds_its_due(start: Start, ledger: Ledger, now: Patches, tile: 
   )
   dues_add_up(start, ledger, tile, connection_limit, k)
   steps_out_add_up(start, ledger, :forward, tile, k)
-  steps_out_add_up(start, ledger, :back, tile, k)
   steps_out_add_up(
     start,
     ledger,
@@ -181,7 +162,6 @@ proof fn a_due_is_small(start: Start, ledger: Ledger, tile: Int, connection: Int
   claim start.due(ledger, tile, connection, k) <= 2 * capacity
   claim tile > 0 or start.due(ledger, tile, connection, k) == 0
 
-  unfold start.due(ledger, tile, connection, k)
   (behind, ahead) = (start.tile_toward(:back, tile, k), start.tile_toward(:forward, tile, k))
   fair_steps_are_small(start, ledger.of(tile), tile, start.patches.slot(tile, connection), k)
   fair_steps_are_small(
@@ -201,7 +181,6 @@ proof fn a_due_is_small(start: Start, ledger: Ledger, tile: Int, connection: Int
   if tile <= 0 {
     it_starts_sound(start)
     tiles.links_are_mutual(start.patches.tiling, start.axis, tile)
-    prove behind <= 0 and ahead <= 0
   }
 }
 
@@ -242,11 +221,8 @@ proof fn a_step_has_two_ends(start: Start, ledger: Ledger, way: Way, spot: Int, 
     or (0 <= from < spots and start.spot_toward(way, from) == spot)
 
   (tile, k) = (tile_of(spot), lane_of(spot))
-  where_a_spot_leads(start, way, spot)
-  where_a_spot_leads(start, way.reversed(), spot)
   a_step_is_undone(start, way, tile, k)
   a_step_is_undone(start, way.reversed(), tile, k)
-  nobody_is_beyond_the_tiles(start, way, start.lane_toward(way, k))
   if tile_of(to) == 0 {
     nobody_passes_into_a_wall(start, way, tile, k)
     fair_steps_are_small(start, ledger.of(tile), tile, start.patches.slot(tile, connection), k)
@@ -346,28 +322,10 @@ spec fn Crowd.has_room_for_strays(self) -> Bool {
   }
 }
 
-proof fn one_more_stray(strays: [Stray], index: Int) {
-  require 0 <= index < strays.size
-  claim every tile: Int, connection: Int, k: Lane {
-    strayed(strays[..index + 1], tile, connection, k)
-      == strayed(strays[..index], tile, connection, k)
-        + if strays[index].tile == tile and strays[index].connection == connection {
-          Int(strays[index].people[k])
-        } else {
-          0
-        }
-  }
-
-  claim every tile: Int, connection: Int, k: Lane {
-    strayed(strays[..index + 1], tile, connection, k) <= strayed(strays, tile, connection, k)
-  }
-}
-
 proof fn there_is_room_for_strays(start: Start, ledger: Ledger, swept: Crowd) {
   require start.is_sound(), start.is_swept(swept.patches, swept.fills, swept.strays, ledger)
   claim swept.patches.is_sound() and swept.has_room_for_strays() and start.is_all_fair(ledger)
 
-  unfold start.is_swept(swept.patches, swept.fills, swept.strays, ledger)
   prove every tile: Int, connection: Int, k: Lane {
     start.due(ledger, tile, connection, k) <= 2 * capacity
   } by {
@@ -390,7 +348,6 @@ proof fn a_sweep_keeps_the_rules(start: Start, ledger: Ledger, swept: Crowd, aft
 
   claim start.leads_to(ledger, after.patches)
 
-  unfold start.is_swept(swept.patches, swept.fills, swept.strays, ledger)
   prove start.leads_to(ledger, after.patches) by {
     everyone_is_where_due(start, ledger, after.patches)
   }
@@ -399,12 +356,6 @@ proof fn a_sweep_keeps_the_rules(start: Start, ledger: Ledger, swept: Crowd, aft
     after.patches.count(connection) == start.patches.count(connection)
   } by {
     a_sweep_loses_nobody(start, ledger, after.patches, connection)
-  }
-
-  prove every tile: Int {
-    start.is_fill(after.patches, tile, block_at(after.fills, tile))
-  } by {
-    prove start.is_fill(swept.patches, tile, block_at(swept.fills, tile))
   }
 
   the_fills_are_exact(start, ledger, after.patches, after.fills)
@@ -417,12 +368,6 @@ proof fn everyone_is_where_due(start: Start, ledger: Ledger, now: Patches) {
   }
 
   claim start.leads_to(ledger, now)
-
-  prove every tile: Int, connection: Int, k: Lane {
-    now.amount(tile, connection, k) == start.due(ledger, tile, connection, k)
-  } by {
-    a_due_is_small(start, ledger, tile, connection, k)
-  }
 }
 
 proof fn the_fills_are_exact(start: Start, ledger: Ledger, now: Patches, fills: [Block]) {
@@ -444,12 +389,6 @@ proof fn the_fills_are_exact(start: Start, ledger: Ledger, now: Patches, fills: 
       a_cell_holds_its_due(start, ledger, now, tile, k)
       a_cell_stays_within_capacity(start, tile, k)
     }
-  }
-
-  prove every tile: Int, k: Lane {
-    block_at(fills, tile)[k] == if start.fill(tile, k) == wall { wall } else { now.total(tile, k) }
-  } by {
-    prove start.is_fill(now, tile, block_at(fills, tile))
   }
 }
 

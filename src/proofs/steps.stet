@@ -153,7 +153,6 @@ proof fn patches_add_up(start: Start, tile: Int, k: Lane) {
     block => block[k],
     slot => start.people(tile, slot, k),
   )
-  sums.parts_are_smaller(start.patches.height(tile), slot => start.people(tile, slot, k))
 }
 
 proof fn wishes_fit(people: u16, heading: i16, fills: [u16; 3], dither: Dither) {
@@ -171,9 +170,7 @@ proof fn a_patch_wishes_within_its_size(start: Start, tile: Int, slot: Int, k: L
     <= start.people(tile, slot, k)
     <= start.here(tile, k)
 
-  patches_add_up(start, tile, k)
   heading = start.heading(tile, start.link(tile, slot).course, k)
-  prove -whole <= heading <= whole by { cases start.axis }
   fills = [start.there(:back, tile, k), start.here(tile, k), start.there(:forward, tile, k)]
   wishes_fit(start.people(tile, slot, k), heading, fills, start.dither)
 }
@@ -194,15 +191,8 @@ proof fn wishes_add_up(start: Start, way: Way, tile: Int, k: Lane) {
   a_patch_wishes_within_its_size(start, tile, 0, k)
   prove every slot in 0..height {
     start.wish(way, tile, slot, k) <= start.people(tile, slot, k)
-  } by {
-    a_patch_wishes_within_its_size(start, tile, slot, k)
   }
 
-  sum_le(
-    range_list(0, height),
-    slot => start.wish(way, tile, slot, k),
-    slot => start.people(tile, slot, k),
-  )
   sums.parts_are_smaller(height, slot => start.wish(way, tile, slot, k))
 }
 
@@ -325,11 +315,6 @@ proof fn wished_steps_add_up(
     <= capacity
 
   wishes_add_up(start, way, tile, k)
-  sum_same(
-    range_list(0, start.patches.height(tile)),
-    slot => step_at(steps, way, turn, slot, k),
-    slot => start.wish(way, tile, slot, k),
-  )
 }
 
 spec fn turn_sum(steps: [Steps], way: Way, turn: Turn, turns: [u32], k: Lane) -> Int {
@@ -341,11 +326,6 @@ proof fn turns_add_up(steps: [Steps], way: Way, turn: Turn, turns: [u32], k: Lan
   require are_turns(turns)
   claim turn_sum(steps, way, turn, turns, k) == step_sum(steps, way, turn, turns.size + 1, k)
 
-  sums.by_index(
-    turns,
-    slot => step_at(steps, way, turn, slot, k),
-    i => step_at(steps, way, turn, turns.get(i) else 0, k),
-  )
   sums.paired(
     turns.size,
     turns.size + 1,
@@ -371,17 +351,12 @@ proof fn a_step_is_undone(start: Start, way: Way, tile: Int, k: Lane) {
 
   claim start.has(there) and start.lane_toward(way.reversed(), lane) == k
   claim there == 0 or (tile > 0 and start.tile_toward(way.reversed(), there, lane) == tile)
-
-  it_starts_sound(start)
-  tiles.links_are_mutual(start.patches.tiling, start.axis, tile)
-  tiles.a_step_back_is_undone(start.axis, k)
 }
 
 proof fn nobody_is_beyond_the_tiles(start: Start, way: Way, k: Lane) {
   require start.is_sound()
   claim start.fill(0, k) == wall and start.wanting(way, 0, k) == 0 and start.patches.height(0) == 1
 
-  it_starts_sound(start)
   wishes_add_up(start, way, 0, k)
 }
 

@@ -165,20 +165,14 @@ proof fn how_tiles_rank(start: Start, tile: Int, other: Int) {
     or (tile > 0 and start.next(previous) == tile and start.rank(previous) < start.rank(tile))
   claim previous == 0 or not (start.rank(previous) < start.rank(other) < start.rank(tile))
 
-  it_starts_sound(start)
   tiling = start.patches.tiling
-  prove tiling.rank_of(start.axis, tile) >= 0 and tiling.rank_of(start.axis, other) >= 0
   tiles.links_are_mutual(tiling, start.axis, tile)
-  if tile != other {
-    tiles.ranks_differ(tiling, start.axis, min(tile, other), max(tile, other))
-  }
 
   if next != 0 {
     tiles.the_next_tile_is_next_in_rank(tiling, start.axis, tile, max(other, 1))
   }
 
   if previous != 0 {
-    prove tiling.rank_of(start.axis, previous) >= 0
     tiles.the_next_tile_is_next_in_rank(tiling, start.axis, previous, max(other, 1))
   }
 }
@@ -194,20 +188,16 @@ proof fn a_sweep_begins(start: Start, steps: [Steps], last: Last) {
 
   it_starts_sound(start)
   an_empty_tile_is_fair(start, 0)
-  prove start.has_layout(start.patches) and start.is_last(last, steps)
   prove every tile: Int { not start.is_busy(tile) or start.rank(tile) >= 0 } by {
     if start.is_busy(tile) { how_tiles_rank(start, tile, tile) }
   }
 
   prove start.has_moved_to(start.patches, start.fills, last.ledger, 0)
-  prove start.are_fills(start.patches, start.fills, 0, last.fill)
   prove every tile: Int, connection: Int, k: Lane {
     start.due(last.ledger, tile, connection, k) == start.patches.amount(tile, connection, k)
   } by {
     unfold start.due(last.ledger, tile, connection, k)
   }
-
-  prove start.is_accounted_for(start.patches, [], last.ledger, 0)
 }
 
 // The busy tile at a position, or tile 0 before the first.
@@ -229,20 +219,8 @@ proof fn the_busy_are_in_order(start: Start, position: Int, later: Int) {
     not start.is_busy(tile) or start.rank(tile) <= start.rank(last)
   }
 
-  it_starts_sound(start)
-  busy = start.patches.busy[Int(start.axis)]
   tiles.numbers_fit_in_32_bits(start.patches.tiling)
-  prove start.patches.lists_the_busy(start.axis) by { cases start.axis }
-  prove every tile in busy { start.is_busy(tile) and start.rank(tile) >= 0 } by {
-    prove busy.has(tile)
-    how_tiles_rank(start, tile, tile)
-  }
-
-  prove every tile: Int {
-    not start.is_busy(tile) or any each in busy { each == tile }
-  } by {
-    if start.is_busy(tile) { prove busy.has(u32(tile)) }
-  }
+  prove start.patches.lists_the_busy(start.axis)
 }
 
 // A tile that's yet to move sees what it would have seen at the start.
@@ -253,21 +231,16 @@ proof fn it_is_unmoved(start: Start, crowd: Crowd, last: Last, tile: Int) {
     and start.has_layout(crowd.patches)
     and last.ledger.of(tile) is :waiting
 
-  unfold start.is_under_way(crowd.patches, crowd.fills, crowd.steps, crowd.strays, last)
   how_tiles_rank(start, tile, last.tile)
   how_tiles_rank(start, start.previous(tile), last.tile)
-  prove last.ledger.of(start.next(tile)) is :waiting
-  prove last.ledger.of(start.previous(tile)) is :waiting or start.previous(tile) == last.tile
 }
 
 proof fn tiles_in_turn_are_in_order(start: Start, last: Int, tile: Int) {
   require start.is_sound(), start.patches.height(last) > 0, start.follows(last, tile)
   claim start.are_in_order(last, tile)
 
-  it_starts_sound(start)
   how_tiles_rank(start, tile, last)
   how_tiles_rank(start, last, tile)
-  how_tiles_rank(start, start.previous(tile), last)
   how_tiles_rank(start, start.next(last), tile)
 }
 
@@ -283,7 +256,6 @@ proof fn links_follow_connections(move: Move, connection: Int) {
   claim last == 0 or (start.next(last) == tile) == (start.previous(tile) == last)
 
   how_tiles_rank(start, tile, last)
-  how_tiles_rank(start, last, tile)
   if own != 0 { where_a_link_leads(start, :back, tile, own) }
   if before != 0 { where_a_link_leads(start, :forward, last, before) }
 }
@@ -295,18 +267,15 @@ proof fn tiles_in_order_are_joined(move: Move) {
 
   claim move.is_joined()
 
-  it_starts_sound(start)
   prove every slot in 1..move.height() {
     move.previous(slot) == 0 or move.next(move.previous(slot)) == slot
   } by {
-    where_a_link_leads(start, :back, tile, slot)
     links_follow_connections(move, start.patches.connections_in(tile)[slot])
   }
 
   prove every slot in 1..move.last_height() {
     move.next(slot) == 0 or move.previous(move.next(slot)) == slot
   } by {
-    where_a_link_leads(start, :forward, last, slot)
     links_follow_connections(move, start.patches.connections_in(last)[slot])
   }
 }
@@ -327,14 +296,8 @@ proof fn a_tile_is_ready(start: Start, crowd: Crowd, last: Last, tile: Int) {
     and has_room(crowd.patches.blocks_in(last.tile))
 
   it_is_unmoved(start, crowd, last, tile)
-  prove free.last_height() > 0
-      and start.is_last(last, crowd.steps)
-      and has_room(crowd.patches.blocks_in(last.tile)) by {
-    unfold start.is_under_way(crowd.patches, crowd.fills, crowd.steps, crowd.strays, last)
-  }
 
   how_tiles_rank(start, tile, tile)
-  it_is_unmoved(start, crowd, last, start.next(tile))
   tiles_in_turn_are_in_order(start, last.tile, tile)
   tiles_in_order_are_joined(free)
   if start.previous(tile) != last.tile { an_empty_tile_is_fair(start, start.previous(tile)) }
@@ -359,8 +322,6 @@ spec fn Move.leads_to(self, now: Patches, was: Patches) -> Bool {
 proof fn layouts_share_slots(start: Start, now: Patches, tile: Int, connection: Int) {
   require start.has_layout(now)
   claim now.slot(tile, connection) == start.patches.slot(tile, connection)
-
-  prove now.connections_in(tile) == start.patches.connections_in(tile)
 }
 
 // What a tile's steps change in a cell, whether the people land in a patch or as strays.
@@ -396,9 +357,6 @@ proof fn what_a_move_adds(move: Move, ledger: Ledger, tile: Int, connection: Int
 
   tiles.links_are_mutual(start.patches.tiling, axis, tile)
   tiles.links_are_mutual(start.patches.tiling, axis, move.tile)
-  unfold start.due(ledger, tile, connection, k)
-  unfold start.due(ledger.noting(move.tile, move.taken), tile, connection, k)
-  cases tile == move.tile, is_rear(axis, k), is_front(axis, k)
 }
 
 proof fn a_move_loses_nobody(
@@ -497,12 +455,8 @@ proof fn what_a_patch_gains(
   how_tiles_rank(start, move.tile, move.tile)
   how_tiles_rank(start, move.last, move.last)
   if tile == move.tile {
-    unfold move.after(own, k)
     prove now.amount(tile, connection, k)
       == if own == 0 { was.amount(tile, connection, k) } else { move.after(own, k) }
-    prove move.last > 0 or move.came(move.previous(own), lane_behind(axis, k)) == 0 by {
-      it_starts_sound(start)
-    }
 
     return
   }
@@ -512,8 +466,6 @@ proof fn what_a_patch_gains(
       == was.amount(tile, connection, k) + move.handed(move.next(slot), k)
     return
   }
-
-  prove now.amount(tile, connection, k) == was.amount(tile, connection, k)
 }
 
 // `Crowd.close_last` has turned slot 0 of the last tile into strays, and stored that tile's fill.
@@ -564,13 +516,9 @@ proof fn moved_people_add_up(move: Move, people: [Block], k: Lane) {
   claim lane_sum(people, k) == move.all_after(move.height(), k)
   claim block_at(people, 0)[k] == 0 and every block in people { block[k] <= 2 * capacity }
 
-  patches_add_up(move.start, move.tile, k)
-  a_patch_stays_small(move, 0, k)
   prove every slot, block in people { block[k] == move.after(slot, k) <= 2 * capacity } by {
     a_patch_stays_small(move, slot, k)
   }
-
-  sums.by_index(people, block => block[k], slot => move.after(slot, k))
 }
 
 proof fn fills_follow_a_move(
@@ -604,8 +552,6 @@ proof fn fills_follow_a_move(
   prove every k: Lane {
     closed.patches.total(move.last, k)
       == made.patches.total(move.last, k) - made.patches.blocks_in(move.last)[0][k]
-  } by {
-    sum_with(made.patches.blocks_in(move.last), 0, zeros, block => block[k])
   }
 
   prove start.is_fill(before.patches, move.last, last_fill)
@@ -652,9 +598,6 @@ proof fn one_more_tile(
   claim start.is_under_way(closed.patches, closed.fills, made.steps, strays, next)
 
   a_tile_is_ready(start, before, last, move.tile)
-  it_is_unmoved(start, before, last, move.tile)
-  unfold start.is_under_way(before.patches, before.fills, before.steps, before.strays, last)
-  prove move.leads_to(closed.patches, before.patches)
   a_move_loses_nobody(move, last.ledger, before.patches, closed.patches, [
     before.strays,
     closed.strays,
@@ -665,7 +608,7 @@ proof fn one_more_tile(
     a_moved_pile_has_room(move, closed.patches.blocks_in(move.tile))
   }
 
-  prove start.is_last(next, made.steps) by { unfold start.is_fair(move.taken, move.tile) }
+  prove start.is_last(next, made.steps)
   if last.tile == 0 { tile_0_is_restored(start, closed.patches, closed.fills) }
   the_rest_are_as_they_were(move, last.ledger, before, closed)
 }
@@ -689,10 +632,6 @@ proof fn tile_0_is_restored(start: Start, now: Patches, fills: [Block]) {
 
   it_starts_sound(start)
   prove now.blocks_in(0).size == 1 and now.blocks_in(0)[0] == zeros
-  prove now.blocks_in(0) == start.patches.blocks_in(0)
-  prove every k in 0..lanes { block_at(fills, 0)[k] == block_at(start.fills, 0)[k] } by {
-    prove now.total(0, k) == start.here(0, k)
-  }
 }
 
 proof fn the_rest_are_as_they_were(move: Move, ledger: Ledger, before: Crowd, after: Crowd) {
@@ -754,11 +693,6 @@ proof fn the_layout_is_still_sound(start: Start, now: Patches) {
     every tile: Int, k: Lane { block_at(now.blocks_in(tile), 0)[k] == 0 }
   claim now.is_sound()
 
-  it_starts_sound(start)
-  prove every tile, pile in now.piles { block_at(pile.people, 0) == zeros } by {
-    prove every k in 0..lanes { block_at(now.blocks_in(tile), 0)[k] == 0 }
-  }
-
   patches.only_people_differ(start.patches, now)
 }
 
@@ -781,18 +715,11 @@ proof fn a_sweep_ends(start: Start, last: Last, before: Crowd, fills: [Block], s
 
   unfold start.is_under_way(before.patches, before.fills, before.steps, before.strays, last)
   the_layout_is_still_sound(start, before.patches)
-  prove start.patches.height(0) == 1 by { it_starts_sound(start) }
   prove every tile: Int { start.is_fair(last.ledger.of(tile), tile) } by {
     if not start.is_busy(tile) { an_empty_tile_is_fair(start, tile) }
   }
 
-  prove fills.size == start.fills.size
-      and every tile: Int { start.is_fill(before.patches, tile, block_at(fills, tile)) } by {
-    unfold start.are_fills(before.patches, before.fills, last.tile, last.fill)
-  }
-
   how_tiles_rank(start, last.tile, last.tile)
-  prove start.patches.height(start.next(last.tile)) <= 1
   prove every tile: Int, connection: Int, k: Lane {
     tile <= 0
       or before.patches.amount(tile, connection, k) + strayed(strays, tile, connection, k)
@@ -812,6 +739,4 @@ proof fn the_last_tile_is_at_hand(start: Start, crowd: Crowd, last: Last) {
   } by {
     fair_steps_are_small(start, last.taken(), last.tile, slot, k)
   }
-
-  unfold start.is_under_way(crowd.patches, crowd.fills, crowd.steps, crowd.strays, last)
 }
