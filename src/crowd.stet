@@ -3,7 +3,8 @@
 // Each connection's passengers are kept apart, so that it's known exactly who reaches a gate. A
 // tile only stores the connections that have people in it, and a sweep only visits tiles with
 // people.
-part sweep, proofs/steps, proofs/moves, proofs/sweep, proofs/rules
+part sweep, outlook, move, rationing
+part proofs/steps, proofs/moves, proofs/sweep, proofs/rules
 
 import masks
 import ./floor { Cell, Floor }
@@ -226,6 +227,8 @@ pub fn Crowd.sweep(edit self, axis: Axis, dithers: Dithers) {
   @board()
 }
 
+// Each cell ends up with its own people, less those who stepped out, plus those of the same
+// connection who stepped in. As many step as the rules in walking.stet allow.
 fn Crowd.walk(edit self, axis: Axis, dithers: Dithers) {
   proved require @is_sound()
   claim @is_sound()
