@@ -144,8 +144,8 @@ pub simd fn Crowd.census(self) -> List<Size> {
 // Puts some of a connection's passengers in a cell.
 pub simd fn Crowd.add(edit self, cell: Cell, connection: Size, amount: u16) {
   require amount + @fill_at(cell) <= capacity
-  proved require @is_sound()
-  claim @is_sound()
+  proved require @is_sound() and amount + @fill_at(cell) <= capacity
+  claim @is_sound() and @fill_at(cell) == (old self).fill_at(cell) + amount
   claim @patches.adds_to(
     old @patches,
     @tiling().locate(cell).0,

@@ -179,7 +179,10 @@ fn Simulation.admit(edit self, entrance_index: Size) {
     room = Int(intake(@crowd.fill_at(cell)))
     amount = min(room, queue_size.ceil_div(cells.size - cells_done))
     if amount == 0 { continue }
-    for at, share in shares_of(amount, queues, dither(@now - @start, root_11)) {
+    shares = shares_of(amount, queues, dither(@now - @start, root_11))
+    for at, share in shares {
+      invariant @crowd.fill_at(cell) + shares[at..].sum() <= walking.capacity
+
       if share == 0 { continue }
       index = connections[at]
       @tallies[index].enter(share)
