@@ -364,7 +364,9 @@ proof fn a_move_loses_nobody(
   ledger: Ledger,
   was: Patches,
   now: Patches,
-  strays: [List<Stray>; 3],
+  strays: [Stray],
+  with_back: [Stray],
+  with_both: [Stray],
 ) {
   spec start = move.start
 
@@ -377,25 +379,25 @@ proof fn a_move_loses_nobody(
   require ledger.of(move.tile) is :waiting, ledger.of(move.last) == move.earlier
   require was.blocks_in(move.tile) == start.patches.blocks_in(move.tile),
     has_room(was.blocks_in(move.last))
-  require start.is_accounted_for(was, strays[0], ledger, move.last)
-  require start.adds_strays(move.taken, :back, move.tile, move.height(), strays[1], strays[0])
+  require start.is_accounted_for(was, strays, ledger, move.last)
+  require start.adds_strays(move.taken, :back, move.tile, move.height(), with_back, strays)
   require start.adds_strays(
     move.earlier,
     :forward,
     move.last,
     move.last_height(),
-    strays[2],
-    strays[1],
+    with_both,
+    with_back,
   )
 
-  claim start.is_accounted_for(now, strays[2], ledger.noting(move.tile, move.taken), move.tile)
+  claim start.is_accounted_for(now, with_both, ledger.noting(move.tile, move.taken), move.tile)
 
   after = ledger.noting(move.tile, move.taken)
-  unfold start.is_accounted_for(was, strays[0], ledger, move.last)
+  unfold start.is_accounted_for(was, strays, ledger, move.last)
   prove every tile: Int, connection: Int, k: Lane {
     tile <= 0
       or now.amount(tile, connection, k)
-          + strayed(strays[2], tile, connection, k)
+          + strayed(with_both, tile, connection, k)
           + start.pending(after, move.tile, tile, connection, k)
         == start.due(after, tile, connection, k)
   } by {
@@ -598,11 +600,18 @@ proof fn one_more_tile(
   claim start.is_under_way(closed.patches, closed.fills, made.steps, strays, next)
 
   a_tile_is_ready(start, before, last, move.tile)
-  a_move_loses_nobody(move, last.ledger, before.patches, closed.patches, [
-    before.strays,
-    closed.strays,
-    strays,
-  ])
+
+  // The tile hadn't moved before, and nothing but it and the last has changed.
+  it_is_unmoved(start, before, last, move.tile)
+
+  // This opens up what was known of the other tiles.
+  unfold start.is_under_way(before.patches, before.fills, before.steps, before.strays, last)
+
+  // The two piles are as the move says.
+  prove move.leads_to(closed.patches, before.patches)
+  a_move_loses_nobody(
+    move, last.ledger, before.patches, closed.patches, before.strays, closed.strays, strays,
+  )
   fills_follow_a_move(move, moved, last.fill, next.fill, before, made, closed, next.turn)
   prove has_room(closed.patches.blocks_in(move.tile)) by {
     a_moved_pile_has_room(move, closed.patches.blocks_in(move.tile))
