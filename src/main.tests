@@ -212,3 +212,31 @@ test "beyond ten jams, the rest are counted" with scenarios {
     expect output.count("\ncolumn ") == 10 and output.contains("\nand 2 smaller jams\n")
   })
 }
+
+// The room is all entrance, so every cell of its jam has a mark.
+const lounge = """
+  gate B1 at A closes 10:05
+  wave UA12 at a from 10:00 to 10:00 B1=300
+  floor
+  aaa###
+  aaa..A
+  aaa###
+  """
+
+test "a mark doesn't hide a jam on the printed map" with scenarios {
+  with_plan(lounge, () => {
+    expect run_command("plan").stdout.contains(" 9 m²          5.0 ")
+    expect map_after(run_command("plan").stdout, "Peak crowding\n") == "███###\n███░░A\n███###\n"
+    expect map_after(run_command("plan --columns 2").stdout, "to a character\n") == "█A\n"
+  })
+}
+
+// On a floor this wide, the entrance's disc is 10 m across.
+test "a mark doesn't hide a jam in the picture" with scenarios {
+  with_plan(lounge.replace("..A", "..A{"#".repeat(594)}"), () => {
+    _ = run_command("plan --svg maps.svg")
+    svg = read_file("maps.svg") else panic("the picture is missing")
+    over_the_marks = svg.split_text("<circle").last() else panic("there are marks")
+    expect over_the_marks.contains("fill='#97122b'")
+  })
+}
