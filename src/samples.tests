@@ -1,6 +1,10 @@
 // Generated floors and plans, for the tests of several modules.
 import random
+import ./crowd { Crowd }
+import ./crowding { Densities }
 import ./floor { Cell, Floor, neighbors }
+import ./plan { Plan }
+import ./route
 
 // A floor with walls that are long or thick enough to cover whole tiles and stretches. It may have
 // parts that are cut off, or that only touch at a corner.
@@ -89,4 +93,17 @@ pub fn any_plan(edit rng: random.Rng, door_count: Size) -> Text {
   text.add("floor\n")
   for row in rows { text.add(row.map(symbol => "{symbol}").join("") + "\n") }
   text
+}
+
+// People in some of a plan's open cells, marked or not, often at the edge of a shade.
+pub fn any_densities(edit rng: random.Rng, hall: Plan) -> Densities {
+  var walkers = Crowd(hall, route.to_each_gate(hall))
+  percent_occupied = 1 + rng.below(100)
+  for cell in open_cells(hall.floor) {
+    if rng.below(100) >= percent_occupied { continue }
+    edges = [10, 100, 500, 1000, 2000, 3000, 4000, 5000, 1 + rng.below(5000)]
+    walkers.add(cell, 0, u16(edges[rng.below(edges.size)] - rng.below(2)))
+  }
+
+  Densities.of(walkers)
 }
