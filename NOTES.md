@@ -34,6 +34,6 @@
 - A jam is a patch of neighboring cells that were each jammed at some time. It's named by its worst
   cell, counting columns and rows from 1, and the ten worst jams are listed.
 - Crowding is measured at the end of each tick of 0.75 s. A map that's shrunk shows the most crowded
-  cell of each square.
+  cell of each square. A mark is drawn over the crowd, but a jam is drawn over a mark.
 - Tables round to a tenth of a person, and show a smaller amount or change as `<0.1`.
 - `--at` has to be within the run, and `--svg` may not name the plan.

@@ -6,7 +6,7 @@ import ./tiles { Block, Tiling, any_lane, lanes, zeros }
 import ./walking { person }
 
 // A cell with this many people is jammed: they move at under half their walking speed.
-const jammed = 2 * person
+pub const jammed = 2 * person
 
 // An amount of people for each cell.
 pub type Densities { tiling: Tiling, blocks: List<Block> }

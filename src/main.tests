@@ -172,7 +172,7 @@ test "--svg draws each map, with names and marks escaped" with scenarios {
   with_plan(detour.replace("closet", "<b>&").replace("a.", "&.").replace("at a", "at &"), () => {
     expect run_command("plan --svg maps.svg") == run_command("plan")
     svg = read_file("maps.svg") else panic("the picture is missing")
-    expect svg.count("<g ") == 3
+    expect svg.count(">Peak crowding") == 3
     expect svg.contains("door &lt;b&gt;&amp; open") and svg.contains(">&amp;</text>")
   })
 }

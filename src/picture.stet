@@ -1,5 +1,6 @@
 // Draws the crowding maps as one SVG picture, which shows every cell of the floor.
 import markup
+import ./crowding { jammed }
 import ./floor { Cell, Floor }
 import ./study { CrowdingMap }
 
@@ -56,22 +57,32 @@ fn legend() -> Html {
   "<text x='{margin}' y='{margin + 13}'>People per m², at least:</text>\n{keys}"
 }
 
-// One map under its title. Inside the group, a unit is one cell.
+// One map under its title. Jams are drawn last, so that no mark can hide one.
 fn panel(map: CrowdingMap, top: Int) -> Html {
   grid = map.hall.floor
   scale = F64(drawn_width(grid)) / F64(grid.width)
-  var layers = List<Html>()
+  var calm = List<Html>(), jams = List<Html>()
+  calm.push("<rect width='{grid.width}' height='{grid.height}' fill='{wall_color}'/>\n")
   for index, outline in outlines(map) {
     if outline.is_empty() { continue }
-    layers.push("<path fill='{Shade.all[index].color}' d='{outline}'/>\n")
+    shade = Shade.all[index]
+    edit layers = if shade.least < jammed { calm } else { jams }
+    layers.push("<path fill='{shade.color}' d='{outline}'/>\n")
   }
 
+  map_top = top + line_height
   """
-    <text x="{margin}" y="{top + line_height - 8}" font-size="16" font-weight="bold">{map.title}</text>
-    <g transform="translate({margin} {top + line_height}) scale({scale})" shape-rendering="crispEdges">
-    <rect width="{grid.width}" height="{grid.height}" fill="{wall_color}"/>
-    {layers}</g>
-    {labels(map, scale, top + line_height)}
+    <text x="{margin}" y="{map_top - 8}" font-size="16" font-weight="bold">{map.title}</text>
+    {in_cells(calm, scale, map_top)}{labels(map, scale, map_top)}{in_cells(jams, scale, map_top)}
+    """
+}
+
+// Places shapes whose unit is one cell.
+fn in_cells(shapes: List<Html>, scale: F64, top: Int) -> Html {
+  """
+    <g transform="translate({margin} {top}) scale({scale})" shape-rendering="crispEdges">
+    {shapes}</g>
+
     """
 }
 

@@ -1,5 +1,5 @@
 // Draws a crowding map in characters.
-import ./crowding { Densities }
+import ./crowding { Densities, jammed }
 import ./floor { Cell }
 import ./plan { Plan }
 
@@ -34,7 +34,7 @@ pub fn draw(title: Str, hall: Plan, densities: Densities, columns: Columns) -> T
     var line = ""
     for column in 0..hall.floor.width.ceil_div(scale) {
       corner = Cell { x: column * scale, y: row * scale }
-      line.push_char(marks.get((column, row)) else symbol(hall, densities, corner, scale))
+      line.push_char(symbol(hall, densities, corner, scale, marks.get((column, row))))
     }
 
     out.add("{line.trim_end()}\n")
@@ -43,8 +43,9 @@ pub fn draw(title: Str, hall: Plan, densities: Densities, columns: Columns) -> T
   "{out}{legend}\n"
 }
 
-// A square shows its most crowded cell, so that shrinking a map can't average a jam away.
-fn symbol(hall: Plan, densities: Densities, corner: Cell, scale: Size) -> Char {
+// A square shows its most crowded cell, so that shrinking a map can't average a jam away. A mark
+// shows in its place, unless that would hide a jam.
+fn symbol(hall: Plan, densities: Densities, corner: Cell, scale: Size, mark: Char?) -> Char {
   var fullest: u16 = 0, has_wall = false
   for y in corner.y..min(corner.y + scale, hall.floor.height) {
     for x in corner.x..min(corner.x + scale, hall.floor.width) {
@@ -53,5 +54,6 @@ fn symbol(hall: Plan, densities: Densities, corner: Cell, scale: Size) -> Char {
     }
   }
 
+  if fullest < jammed and mark is some(shown) { return shown }
   shade(fullest) else if has_wall { '#' } else { ' ' }
 }

@@ -27,7 +27,7 @@ test "a map shows marks, walls and each level of crowding" {
 
 test "a map that's shrunk keeps its marks and its worst crowding" {
   expect drawn(10) == "Title, with 2 by 2 m to a character\na░▓█#A\n#\n"
-  expect drawn(1) == "Title, with 11 by 11 m to a character\na\n"
+  expect drawn(1) == "Title, with 11 by 11 m to a character\n█\n"
 }
 
 type Width = Int where 1 <= it <= 20

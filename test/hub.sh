@@ -1,12 +1,12 @@
 #!/bin/sh
-# Runs a hub's morning through the built program. The sums are of what it wrote before it was tuned,
-# so they only change if the model or the layout of the output does.
+# Runs a hub's morning through the built program. The sums only change if the model or the layout of
+# the output does.
 # It takes seconds on the build that --thorough makes, but a development build has no vectors.
 set -eu
 
 python3 "$(dirname "$0")/hub.py" > plan
 "$PROGRAM" plan --svg maps.svg > report
 sha256sum --check --quiet <<'END'
-c6b016287e87b9a2536e5edcb268be4cef20096ef801f223049e18c82738aa64  report
-a17dd85160d43001d6a62571a880e89dff8b05af5abb9f0a9ca572941d925f74  maps.svg
+3d7376bf7e45a9679f25a2bfb05aef03ab85364a6eef82810ed97066c9cd2214  report
+459eeb9b8d6af91fa4e014b823b2e9e1171ec496e9da1df268c7d3b75755cbd1  maps.svg
 END
