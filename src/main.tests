@@ -1,5 +1,5 @@
 // These tests run the real main on a simulated machine.
-import server/scenarios { CommandResult, read_file, run_command }
+import server/scenarios { CommandResult, read_file, run_command, start_command, write_file }
 
 const corridor = """
   gate B1 at A closes 10:05
@@ -238,5 +238,17 @@ test "a mark doesn't hide a jam in the picture" with scenarios {
     svg = read_file("maps.svg") else panic("the picture is missing")
     over_the_marks = svg.split_text("<circle").last() else panic("there are marks")
     expect over_the_marks.contains("fill='#97122b'")
+  })
+}
+
+test "if the report's reader stops early, the picture is still replaced, and it exits with 3"
+    with scenarios {
+  with_plan(corridor, () => {
+    write_file("maps.svg", "the picture of an earlier plan")
+    command = start_command("plan --svg maps.svg")
+    command.close_output()
+    exit_code = command.wait_for_exit(1m)
+    expect read_file("maps.svg")?.starts_with("<svg ") == true
+    expect exit_code == 3
   })
 }

@@ -36,3 +36,8 @@ expect_text err 'no such file or folder'
 
 expect_exit 0 "$PROGRAM" --help
 expect_text out usage
+
+# A report that can't be written doesn't cost the picture.
+expect_exit 3 sh -c '"$PROGRAM" plan --svg kept.svg > /dev/full'
+expect_text err 'the output is incomplete'
+expect_text kept.svg '</svg>'
