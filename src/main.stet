@@ -94,6 +94,11 @@ fn print(text: Str) {
 }
 
 fn run(options: Options) {
+  // Whatever happens to the report, it doesn't cost the picture. Any other way to print would end
+  // the program if its reader went away.
+  claim after study.of returned _ { options.svg is none or io.save called }
+  claim never uses Stdout except [io.write_stdout]
+
   var hall = read_plan(options.plan.path())
   check_picture_file(options)
   open_doors(edit hall, options.open)
