@@ -37,3 +37,5 @@
   cell of each square. A mark is drawn over the crowd, but a jam is drawn over a mark.
 - Tables round to a tenth of a person, and show a smaller amount or change as `<0.1`.
 - `--at` has to be within the run, and `--svg` may not name the plan.
+- If the report or the picture can't be written, the other still is. A reader that stops early, as
+  `head` does, counts as output that couldn't be written.

@@ -12,7 +12,7 @@ import ./plan_file
 import ./report
 import ./route { Routes }
 import ./simulation
-import ./study
+import ./study { CrowdingMap }
 import ./text_map { Columns }
 
 // Moves crowds across an airport floor, and reports where they jam and who misses a gate.
@@ -83,14 +83,15 @@ fn check_picture_file(options: Options) {
   if is_plan { fail Failure.bad_input("--svg names the plan itself") }
 }
 
-fn save_picture(file: Path, svg: Str) {
-  io.save(file, svg) catch e { fail Failure.write_failed("the picture wasn't saved: {e}") }
-}
-
-fn print(text: Str) {
-  io.with_stdout(add => add(text)) catch e {
-    fail Failure.write_failed("the output is incomplete: {e}")
+// Prints the report and saves the picture. It tries both, even if one fails.
+fn write_results(text: Str, maps: [CrowdingMap], options: Options) {
+  var losses = List<Text>()
+  io.write_stdout(text) catch e { losses.push("the output is incomplete: {e}") }
+  if options.svg is some(file) {
+    io.save(file.path(), picture.svg(maps)) catch e { losses.push("the picture wasn't saved: {e}") }
   }
+
+  if not losses.is_empty() { fail Failure.write_failed(losses.join(", and ")) }
 }
 
 fn run(options: Options) {
@@ -106,8 +107,8 @@ fn run(options: Options) {
   routes = route.to_each_gate(hall)
   check_access(hall, routes)
   findings = study.of(hall, routes, snapshot_times, cores.count())
-  print(report.text(hall, routes, findings, options.columns))
-  if options.svg is some(file) { save_picture(file.path(), picture.svg(findings.maps(hall))) }
+  text = report.text(hall, routes, findings, options.columns)
+  write_results(text, findings.maps(hall), options)
 }
 
 // Prints the message on standard error, with any control characters escaped.

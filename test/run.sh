@@ -41,3 +41,7 @@ expect_text out usage
 expect_exit 3 sh -c '"$PROGRAM" plan --svg kept.svg > /dev/full'
 expect_text err 'the output is incomplete'
 expect_text kept.svg '</svg>'
+
+expect_exit 3 sh -c '"$PROGRAM" plan --svg missing/maps.svg > /dev/full'
+expect_text err 'the output is incomplete'
+expect_text err "the picture wasn't saved"
