@@ -252,3 +252,11 @@ test "if the report's reader stops early, the picture is still replaced, and it 
     expect exit_code == 3
   })
 }
+
+test "the picture has no character that XML forbids" with scenarios {
+  with_plan("door side\u{ffff} at \u{fffe}\n{corridor}\u{fffe}", () => {
+    expect run_command("plan --svg maps.svg").exit_code == 0
+    svg = read_file("maps.svg") else panic("the picture is missing")
+    expect svg.char_list().count(c => c is '\u{fffe}' | '\u{ffff}') == 0
+  })
+}
