@@ -39,7 +39,7 @@ pub fn svg(maps: [CrowdingMap]) -> Text {
     {parts}</svg>
 
     """
-  picture.text()
+  picture.xml()
 }
 
 fn drawn_width(grid: Floor) -> Int { min(map_width, grid.width * largest_cell) }
