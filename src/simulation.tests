@@ -181,3 +181,79 @@ test "on any floor, those who can reach their gate do, and the others never do" 
     if not can_reach[index] { expect counts.on_time + counts.late == 0 }
   }
 }
+
+// Some corridors of one cell, which lead from one entrance to one gate. No two wings touch.
+type Wing { corridors: Size, meters: Size }
+
+// Wing 0 leads from a to gate A, wing 1 from b to gate B, and so on. The lines come in any order,
+// and a wing may have several waves or none.
+fn any_timetable(edit rng: random.Rng, wings: [Wing]) -> Text {
+  var lines = List<Text>(), grid = ""
+  for index, wing in wings {
+    wave_count = rng.between(if index == 0 { 1 } else { 0 }, 3)
+    entrance = if wave_count == 0 { '.' } else { Char(u8(97 + index)) }
+    gate = Char(u8(65 + index))
+    lines.push("gate {gate} at {gate} closes 0:0{rng.below(5)}")
+    for wave in 0..wave_count {
+      from = rng.below(4)
+      times = "from 0:0{from} to 0:0{from + rng.below(3)}"
+      lines.push("wave {gate}{wave} at {entrance} {times} {gate}={1 + rng.below(200)}")
+    }
+
+    grid.add("{entrance}{".".repeat(wing.meters - 1)}{gate}\n\n".repeat(wing.corridors))
+  }
+
+  rng.shuffle(edit lines)
+  "{lines.join("\n")}\nfloor\n{grid}"
+}
+
+fn landed_by(wave: Wave, passengers: Int, now: Tick) -> Int {
+  duration = max(wave.until - wave.from, 1)
+  1000 * passengers * (now - wave.from).clamp(0, duration) / duration
+}
+
+type WingCount = Int where 1 <= it <= 12  // More than a batch of gates.
+
+test "on any timetable, people queue at their own entrance and walk to their own gate" (
+  wing_count: WingCount,
+  seed: u64,
+) {
+  set_time_limit(120s)
+  var rng = random.new(seed)
+  wings = List.filled_by(wing_count, _ => {
+    Wing { corridors: [1, 1, 2, 3, 9][rng.below(5)], meters: 1 + rng.below(20) }
+  })
+
+  text = any_timetable(edit rng, wings)
+  trace(text)
+  hall = plan_file.parse(text)
+  wing_of = hall.connections.map(each => Int(hall.gates[each.gate].name[0]) - 65)
+  var run = Simulation(hall, route.to_each_gate(hall))
+  expect hall.waves.all(wave => run.start <= wave.from)
+  expect hall.connections.all(each => hall.gates[each.gate].closes <= run.end)
+
+  var let_in = List.filled(wings.size, 0), in_time = List.filled(hall.connections.size, 0)
+  while not run.is_over() {
+    run.step()
+    var have_landed = List.filled(wings.size, 0), have_entered = copy have_landed
+    for index, each in hall.connections {
+      due = landed_by(hall.waves[each.wave], each.passengers, run.now)
+      entered = 1000 * each.passengers - run.tallies[index].waiting
+      expect entered <= due
+      have_landed[wing_of[index]] += due
+      have_entered[wing_of[index]] += entered
+
+      // People take their first step in the tick in which they enter.
+      arrival = run.now + wings[wing_of[index]].meters - 1
+      if arrival <= hall.gates[each.gate].closes { in_time[index] = entered }
+    }
+
+    for index, wing in wings {
+      let_in[index] = min(have_landed[index], let_in[index] + 1000 * wing.corridors)
+    }
+
+    expect have_entered == let_in
+  }
+
+  expect run.tallies.map(each => Int(each.on_time)) == in_time
+}
