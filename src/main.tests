@@ -260,3 +260,60 @@ test "the picture has no character that XML forbids" with scenarios {
     expect svg.char_list().count(c => c is '\u{fffe}' | '\u{ffff}') == 0
   })
 }
+
+// Each flight has a gap of one meter, which passes a person a tick once the first have crossed the
+// floor. So 155 of the early flight are in by 10:02, and about 232 of the late one by 10:04.
+const two_flights = """
+  gate G2 at B closes 10:04
+  gate G1 at A closes 10:02
+  wave late at b from 10:01 to 10:01 G2=300
+  wave early at a from 10:00 to 10:00 G1=200
+  door upper at 1
+  door lower at 2
+  floor
+  a..1..A
+  a.....A
+  a..1..A
+  #######
+  b...2...##
+  b........B
+  ....2...##
+  b...2...##
+  """
+
+test "each connection, jam and door has its own line, and the totals add them up" with scenarios {
+  with_plan(two_flights, () => {
+    expect run_command("plan").stdout.cut_text("\nPeak crowding").0 == """
+      From 10:00 to 10:04, 113.2 of 500 passengers miss their gate.
+      At the end, 0.054 are waiting to enter, 68.061 are walking and 431.885 are at a gate.
+
+      Wave   Gate  Walk  Closes  All in by  Passengers  Missed
+      late   G2    10 m  10:04   -                 300    68.1
+      early  G1     6 m  10:02   10:03             200    45.0
+
+      Jam at           From   Until   Area  Peak per m²  Person-minutes
+      column 3, row 6  10:01  10:04  15 m²          4.7           168.5
+      column 3, row 2  10:00  10:03   9 m²          4.4            71.4
+
+      Door opened   Missed  Change  Person-minutes in jams
+      (as planned)   113.2                           240.0
+      upper           68.1   -45.0                   168.5
+      lower          113.0    -0.1                   372.2
+
+      """
+  })
+}
+
+test "--open opens every cell of each door that it names" with scenarios {
+  with_plan(two_flights, () => {
+    opened = run_command("plan --open lower --open upper").stdout
+    (header, some(grid)) = two_flights.cut_text("floor") else panic("a plan has a floor")
+    write_file(
+      "redrawn",
+      "{header.cut_text("door").0}floor{grid.replace("1", ".").replace("2", ".")}",
+    )
+    expect opened.cut_text("Peak crowding").0
+      == run_command("redrawn").stdout.cut_text("Peak crowding").0
+    expect opened.contains("early  G1     6 m  10:02   10:01             200       0\n")
+  })
+}
