@@ -77,7 +77,7 @@ pub fn History.jams(self, grid: Floor) -> List<Jam> {
 fn History.jam_in(self, cell: Cell) -> Jam? {
   if @peaks.at(cell) < jammed { return none }
   (tile, lane) = @peaks.tiling.locate(cell)
-  block = try @jam_blocks.get(tile)
+  block = @jam_blocks.get(tile) else panic("a tile that has had a jam has a record of it")
   Jam {
     center: cell,
     from: block.from[lane],
