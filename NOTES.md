@@ -6,6 +6,18 @@
   figures for people without luggage. Should a planner be able to set them?
 - SPEC.md says that an unreachable gate is reported, but not whether the run goes ahead. It doesn't
   if any passenger needs that gate. A gate that nobody needs only gets a warning.
+- Is a narrow slanting corridor worth a change to the model? People walk it too fast, since they can
+  step across and then down in one tick. At 45 degrees, that's by 41% if its rows have 2 cells, 12%
+  with 4 and 6% with 8. So a passenger can be shown to make a gate that they'd miss. Slowing
+  them would also lower the flow around tight bends, and change the results of existing plans.
+- Should a queue be first come, first served? It isn't, so a later flight holds up an earlier one.
+  160 people who land at a one-meter entrance all make a gate that closes in 3 minutes, but 54 miss
+  it if 400 more land there a minute after them. An entrance could keep its waves in order, but a
+  jam on the floor can't.
+- Should people avoid a queue? Everyone takes the short way, so a door's trial can make things look
+  worse than they'd be. A one-meter shortcut beside a five-meter corridor draws the whole crowd.
+- Should a gate that closes before its passengers land be refused? They all count as having missed
+  it, without a warning, even if the planner wrote 00:10 and meant 24:10.
 
 ## Rules that must always hold
 1. Nobody is lost or counted twice: everyone is waiting to enter, walking or at a gate.

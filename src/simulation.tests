@@ -46,6 +46,19 @@ test "a diagonal walk takes as long as its straight line, within 5%" {
   expect 81 <= ticks <= 89  // The line is 84.9 m.
 }
 
+// The ticks that one person takes along a corridor at 45 degrees, which goes 60 rows down.
+fn ticks_on_a_slant(cells_in_a_row: Size) -> Int {
+  var rows = List.filled_by(61, y => "#".repeat(y) + ".".repeat(cells_in_a_row))
+  rows[0] = "a".repeat(cells_in_a_row)
+  rows[60] = "#".repeat(60) + "A".repeat(cells_in_a_row)
+  ticks_to_cross(1, rows)
+}
+
+// At walking speed, 85 m take 85 ticks. See the open question in NOTES.md.
+test "a narrow slanting corridor is walked too fast" {
+  expect [2, 3, 4, 8].map(cells => ticks_on_a_slant(cells)) == [60, 71, 76, 80]
+}
+
 test "a gap passes one person a tick for each meter of its width" {
   (hall, wall) = ("a.........A", "a....#....A")
   narrow = ticks_to_cross(300, repeated(wall, 3) + [hall] + repeated(wall, 3))
