@@ -1,0 +1,21 @@
+#!/bin/sh
+# Runs the largest floor, and the largest connection for the longest time, with the built program.
+set -eu
+
+python3 > plan <<'END'
+print("gate G at A closes 2:00\nwave W at a from 0:00 to 0:00 G=1000\nfloor")
+print("a" + "." * 3999 + "\n" + ("." * 4000 + "\n") * 3998 + "." * 3999 + "A")
+END
+"$PROGRAM" plan > report
+grep -q '^From 00:00 to 02:00, 0 of 1000 passengers miss' report
+
+# The gap passes one person in each of the 479,920 ticks but the first three.
+cat > plan <<'END'
+gate G at A closes 99:59
+wave W at a from 0:00 to 0:00 G=1000000
+floor
+a...#
+a...A
+END
+"$PROGRAM" plan > report
+grep -q ' 479917.000 are at a gate' report
