@@ -1,23 +1,8 @@
 # Notes
 
-## Open questions
-- SPEC.md gives no walking speed, cell size or capacity. A cell is taken to be one square meter that
-  holds 5 people, who walk at 1.33 m/s and pass a one-meter gap at 80 a minute. These are textbook
-  figures for people without luggage. Should a planner be able to set them?
-- SPEC.md says that an unreachable gate is reported, but not whether the run goes ahead. It doesn't
-  if any passenger needs that gate. A gate that nobody needs only gets a warning.
-- Is a narrow slanting corridor worth a change to the model? People walk it too fast, since they can
-  step across and then down in one tick. At 45 degrees, that's by 41% if its rows have 2 cells, 12%
-  with 4 and 6% with 8. So a passenger can be shown to make a gate that they'd miss. Slowing
-  them would also lower the flow around tight bends, and change the results of existing plans.
-- Should a queue be first come, first served? It isn't, so a later flight holds up an earlier one.
-  160 people who land at a one-meter entrance all make a gate that closes in 3 minutes, but 54 miss
-  it if 400 more land there a minute after them. An entrance could keep its waves in order, but a
-  jam on the floor can't.
+## Open question
 - Should people avoid a queue? Everyone takes the short way, so a door's trial can make things look
   worse than they'd be. A one-meter shortcut beside a five-meter corridor draws the whole crowd.
-- Should a gate that closes before its passengers land be refused? They all count as having missed
-  it, without a warning, even if the planner wrote 00:10 and meant 24:10.
 
 ## Rules that must always hold
 1. Nobody is lost or counted twice: everyone is waiting to enter, walking or at a gate.
@@ -26,6 +11,8 @@
 4. If my passengers can't reach their gate, I'm told before the run starts.
 5. A passenger makes a connection only by reaching their own gate by the time that it closes.
 6. What I'm told about opening a door is what I'd get by running the plan with that door open.
+7. I'm warned of every connection whose gate has closed by the time that its wave starts, and of no
+   other.
 
 ## Other rules
 - A run lasts from the first wave until the last gate that anyone needs has closed. Whoever isn't at
@@ -36,6 +23,10 @@
 - A wave's passengers reach their entrance at an even pace. Each of its cells lets them in like a
   one-meter gap. Those who are queuing there share the room in proportion to their numbers, so a
   queue isn't strictly first come, first served, and nor is a jam.
+- An unreachable gate stops the run if any passenger needs it. Otherwise it only gets a warning.
+- The warnings about closed gates come before the run, after those about unreachable gates, and in
+  the order of the report's connections. Each comes once, however many doors are tried. A run that's
+  refused has none, and they change neither the report nor the exit code.
 - A wave is cut off from a gate if any one cell of its entrance is. The report then names each door
   that would, alone, connect everyone.
 - Opposing streams share a gap's flow and trade places, and people in a packed cell give way a

@@ -54,7 +54,7 @@ fn ticks_on_a_slant(cells_in_a_row: Size) -> Int {
   ticks_to_cross(1, rows)
 }
 
-// At walking speed, 85 m take 85 ticks. See the open question in NOTES.md.
+// At walking speed, 85 m take 85 ticks. README.md gives this limit.
 test "a narrow slanting corridor is walked too fast" {
   expect [2, 3, 4, 8].map(cells => ticks_on_a_slant(cells)) == [60, 71, 76, 80]
 }
