@@ -317,3 +317,111 @@ test "--open opens every cell of each door that it names" with scenarios {
     expect opened.contains("early  G1     6 m  10:02   10:01             200       0\n")
   })
 }
+
+// The report, up to its jams, for flights that share one entrance of a meter. That lets in a person
+// a tick, and each is at the gate 9 ticks later.
+fn report_of_queue(timetable: Str) -> Text {
+  write_file("plan", "{timetable}\nfloor\na.........A\n")
+  result = run_command("plan")
+  expect result.exit_code == 0 and result.stderr == ""
+  result.stdout.cut_text("\n\nThere are no jams.").0
+}
+
+test "a later flight doesn't push in at the entrance" with scenarios {
+  with_plan("", () => {
+    expect report_of_queue("""
+      gate G at A closes 10:03
+      gate H at A closes 10:30
+      wave early at a from 10:00 to 10:00 G=160
+      wave late at a from 10:01 to 10:01 H=400
+      """)
+      == """
+        From 10:00 to 10:30, 0 of 560 passengers miss their gate.
+        At the end, 0.000 are waiting to enter, 0.000 are walking and 560.000 are at a gate.
+
+        Wave   Gate  Walk  Closes  All in by  Passengers  Missed
+        early  G     10 m  10:03   10:03             160       0
+        late   H     10 m  10:30   10:08             400       0
+        """
+  })
+}
+
+test "a wave's line in the plan gives it no place in the queue" with scenarios {
+  with_plan("", () => {
+    expect report_of_queue("""
+      gate G at A closes 10:03
+      gate H at A closes 10:06
+      gate K at A closes 10:20
+      wave third at a from 10:02 to 10:03 K=200
+      wave second at a from 10:01 to 10:02 H=240
+      wave first at a from 10:00 to 10:01 G=300
+      """)
+      == """
+        From 10:00 to 10:20, 138.0 of 740 passengers miss their gate.
+        At the end, 0.000 are waiting to enter, 0.000 are walking and 740.000 are at a gate.
+
+        Wave    Gate  Walk  Closes  All in by  Passengers  Missed
+        third   K     10 m  10:20   10:10             200       0
+        second  H     10 m  10:06   10:07             240    69.0
+        first   G     10 m  10:03   10:04             300    69.0
+        """
+  })
+}
+
+test "waves whose times overlap are interleaved" with scenarios {
+  with_plan("", () => {
+    expect report_of_queue("""
+      gate G at A closes 10:05
+      wave long at a from 10:00 to 10:04 G=400
+      wave short at a from 10:02 to 10:04 G=100
+      """)
+      == """
+        From 10:00 to 10:05, 109.0 of 500 passengers miss their gate.
+        At the end, 100.000 are waiting to enter, 9.000 are walking and 391.000 are at a gate.
+
+        Wave   Gate  Walk  Closes  All in by  Passengers  Missed
+        long   G     10 m  10:05   -                 400    72.7
+        short  G     10 m  10:05   -                 100    36.3
+        """
+  })
+}
+
+test "the tail of a slow wave waits behind a busload that came before it" with scenarios {
+  with_plan("", () => {
+    expect report_of_queue("""
+      gate G at A closes 10:07
+      gate H at A closes 10:12
+      wave slow at a from 10:00 to 10:08 G=160
+      wave bus at a from 10:01 to 10:01 H=400
+      """)
+      == """
+        From 10:00 to 10:12, 69.0 of 560 passengers miss their gate.
+        At the end, 0.000 are waiting to enter, 0.000 are walking and 560.000 are at a gate.
+
+        Wave  Gate  Walk  Closes  All in by  Passengers  Missed
+        slow  G     10 m  10:07   10:09             160    69.0
+        bus   H     10 m  10:12   10:07             400       0
+        """
+  })
+}
+
+test "waves that came in the same tick share the room, ahead of a later one" with scenarios {
+  with_plan("", () => {
+    expect report_of_queue("""
+      gate G at A closes 10:03
+      gate H at A closes 10:15
+      wave small at a from 10:00 to 10:00 G=120
+      wave later at a from 10:01 to 10:01 H=200
+      wave big at a from 10:00 to 10:00 G=180
+      """)
+      == """
+        From 10:00 to 10:15, 69.0 of 500 passengers miss their gate.
+        At the end, 0.000 are waiting to enter, 0.000 are walking and 500.000 are at a gate.
+
+        Wave   Gate  Walk  Closes  All in by  Passengers  Missed
+        small  G     10 m  10:03   10:04             120    27.6
+        later  H     10 m  10:15   10:07             200       0
+        big    G     10 m  10:03   10:04             180    41.4
+        """
+  })
+}
