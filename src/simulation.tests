@@ -1,5 +1,6 @@
 import random
 import ./plan_file
+import ./samples { any_plan }
 import ./walking { capacity }
 
 // Runs a plan to its end, and expects the spec's rules to hold in every cell after every tick.
@@ -269,4 +270,129 @@ test "on any timetable, people queue at their own entrance and walk to their own
   }
 
   expect run.tallies.map(each => Int(each.on_time)) == in_time
+}
+
+// The plain version of an entrance's queue. It has a batch for each tick, oldest first, with those
+// of each wave who came in that tick and are still waiting.
+type Line { cells: List<Cell>, batches: Deque<List<Int>> = Deque() }
+
+// How many the entrance should let in, whoever they are.
+fn Line.room(self, floor_before: Crowd) -> Int {
+  var waiting = 0, room = 0
+  for batch in @batches { waiting += batch.sum() }
+  for done, cell in @cells {
+    intake = min((5000 - Int(floor_before.fill_at(cell))) / 4, 1000)
+    room += min(intake, (waiting - room).ceil_div(@cells.size - done))
+  }
+
+  room
+}
+
+// Expects that these many of each wave were the first in the line, and removes them.
+fn Line.expect_first(edit self, take went_in: List<Int>) {
+  while went_in.sum() > 0 {
+    edit batch = @batches[0]
+    if batch.sum() > went_in.sum() {
+      expect_in_proportion(went_in, batch, @cells.size)
+      for wave, count in went_in { batch[wave] -= count }
+      return
+    }
+
+    for wave, count in batch {
+      expect went_in[wave] >= count
+      went_in[wave] -= count
+    }
+
+    @batches.pop_front()
+  }
+}
+
+// Each of an entrance's cells may round a share by less than a thousandth of a person.
+fn expect_in_proportion(shares: [Int], queues: [Int], cell_count: Size) {
+  (amount, total) = (shares.sum(), queues.sum())
+  for at, share in shares {
+    expect 0 <= share <= queues[at]
+    expect total == 0 or (share * total - amount * queues[at]).abs() < cell_count * total
+  }
+}
+
+// Runs a plan, and checks who goes in at each entrance in each tick.
+fn expect_first_come_first_served(text: Str) {
+  trace(text)
+  hall = plan_file.parse(text)
+  var run = Simulation(hall, route.to_each_gate(hall))
+  var lines = hall.places.map(place => Line { cells: place.cells })
+  var queues = hall.waves.map(_ => List<Int>())
+  for each in hall.connections { queues[each.wave].push(0) }
+  while not run.is_over() {
+    before = run
+    run.step()
+    var came = hall.waves.map(_ => List<Int>()), went_in = copy came
+    for index, each in hall.connections {
+      wave = hall.waves[each.wave]
+      came[each.wave].push(
+        landed_by(wave, each.passengers, run.now) - landed_by(wave, each.passengers, before.now)
+      )
+      went_in[each.wave].push(before.tallies[index].waiting - run.tallies[index].waiting)
+    }
+
+    for place, edit line in lines {
+      if not hall.waves.any(wave => wave.place == place) { continue }
+      line.batches.push_back(totals_at(hall, place, came))
+      expect totals_at(hall, place, went_in).sum() == line.room(before.crowd)
+      line.expect_first(totals_at(hall, place, went_in))
+    }
+
+    // A wave's gates share its turn by how many of each are queuing.
+    for wave, edit queue in queues {
+      for at, count in came[wave] { queue[at] += count }
+      expect_in_proportion(went_in[wave], queue, lines[hall.waves[wave].place].cells.size)
+      for at, count in went_in[wave] { queue[at] -= count }
+    }
+  }
+}
+
+// Adds up each wave's counts, or gives 0 if it enters somewhere else.
+fn totals_at(hall: Plan, place: Size, counts: [List<Int>]) -> List<Int> {
+  List.filled_by(counts.size, wave => {
+    if hall.waves[wave].place == place { counts[wave].sum() } else { 0 }
+  })
+}
+
+// Busloads, slow waves and trickles, for the entrances and gates of `any_plan`.
+fn any_waves(edit rng: random.Rng, count: Size) -> Text {
+  var text = ""
+  for wave in 0..count {
+    (from, most) = (rng.below(4), [2, 40, 300][rng.below(3)])
+    text.add("wave W{wave} at {["a", "a", "b"][rng.below(3)]}")
+    text.add(" from 0:0{from} to 0:0{from + rng.below(4)}")
+    gates = ["A B", "B A", "A", "B"][rng.below(4)]
+    for gate in gates.words() { text.add(" {gate}={1 + rng.below(most)}") }
+    text.add("\n")
+  }
+
+  text
+}
+
+type WaveCount = Int where 1 <= it <= 6
+
+// Jams often back up to these entrances, and gates close while their passengers are queuing.
+test "on any floor, people go in in the order in which they came" (waves: WaveCount, seed: u64) {
+  set_time_limit(120s)
+  var rng = random.new(seed)
+  expect_first_come_first_served(any_waves(edit rng, waves) + any_plan(edit rng, door_count: 0))
+}
+
+type EntranceWidth = Int where 1 <= it <= 12
+
+test "an entrance has one queue, however many cells it has" (
+  width: EntranceWidth,
+  waves: WaveCount,
+  seed: u64,
+) {
+  set_time_limit(120s)
+  var rng = random.new(seed)
+  gates = "gate A at A closes 0:02\ngate B at B closes 0:08\n"
+  timetable = any_waves(edit rng, waves).replace(" at b ", " at a ")
+  expect_first_come_first_served("{gates}{timetable}floor\n{"a.AB\n".repeat(width)}")
 }
