@@ -13,6 +13,8 @@
 6. What I'm told about opening a door is what I'd get by running the plan with that door open.
 7. I'm warned of every connection whose gate has closed by the time that its wave starts, and of no
    other.
+8. Nobody goes in at an entrance ahead of someone from another wave who reached it in an earlier
+   tick.
 
 ## Other rules
 - A run lasts from the first wave until the last gate that anyone needs has closed. Whoever isn't at
@@ -21,8 +23,12 @@
 - A gate takes its passengers off the floor as soon as they reach any of its cells, however early.
   To everyone else it's ordinary floor.
 - A wave's passengers reach their entrance at an even pace. Each of its cells lets them in like a
-  one-meter gap. Those who are queuing there share the room in proportion to their numbers, so a
-  queue isn't strictly first come, first served, and nor is a jam.
+  one-meter gap.
+- All the waves at one mark form one queue, however many cells it has. Its order holds while a jam
+  backs up to the entrance, and for people whose gate has closed.
+- Waves whose people reached an entrance in the same tick share the room in proportion to those
+  people, give or take the rounding of thousandths. A wave's own gates share its turn in proportion
+  to all of theirs who are queuing, whenever they came.
 - An unreachable gate stops the run if any passenger needs it. Otherwise it only gets a warning.
 - The warnings about closed gates come before the run, after those about unreachable gates, and in
   the order of the report's connections. Each comes once, however many doors are tried. A run that's

@@ -3,30 +3,36 @@ import ./clock { Tick }
 import ./crowd { Crowd, Dithers }
 import ./floor { Cell }
 import ./plan { Plan, Wave }
+import ./queue { Landing, Queue, share_out }
 import ./route { Routes }
 import ./tally { Tally }
 import ./tiles { Axis }
-import ./walking { Dither, intake, whole }
+import ./walking { Dither, intake }
 
 // An empty patch costs as much to sweep as a full one, but it's often needed again soon.
 const ticks_between_tidying = 48
 
-// A place where waves come in. Its connections are those that have begun to land and aren't all in
-// yet, in order.
-type Entrance { cells: List<Cell>, connections: List<Size> = [] }
+// A place where waves come in.
+type Entrance { cells: List<Cell>, queue: Queue }
 
-// When a connection's passengers land, and at which of the entrances.
-type Landing { from: Tick, until: Tick, entrance: Size }
+// A wave, and which of the entrances it uses. Its lists have an item for each of its gates.
+type Flight {
+  landing: Landing,
+  entrance: Size,
+  connections: List<Size> = [],
+  queuing: List<Size> = [],  // Those who have landed but not yet entered.
+}
 
 pub type Simulation {
   entrances: List<Entrance>,
-  landings: List<Landing>,  // One for each connection.
-  upcoming: List<Size>,     // The connections that haven't begun to land, with the earliest last.
+  flights: List<Flight>,  // One for each wave.
+  upcoming: List<Size>,   // The waves that haven't begun to land, with the earliest last.
   pub readonly start: Tick,
   pub readonly end: Tick,
   pub readonly now: Tick,
   pub readonly crowd: Crowd,
   pub readonly tallies: List<Tally>,  // One for each connection.
+  shares: List<Size> = [],            // Working space for `admit`.
 }
   claim @crowd.is_sound()
   // Those whom a connection's tally counts as walking are its people on the floor.
@@ -50,23 +56,32 @@ pub fn Simulation.new(hall: Plan, routes: Routes) -> Simulation {
 
   var places = hall.waves.map(wave => wave.place).sorted()
   places.dedup()
-  landings = hall.connections.map(each => {
-    Wave { from, until, place, .. } = hall.waves[each.wave]
-    Landing { from, until, entrance: places.partition_point(other => other < place) }
+  var flights = hall.waves.map(wave => {
+    Wave { from, until, place, .. } = wave
+    entrance = places.partition_point(other => other < place)
+    Flight { landing: Landing { from, until, booked: [] }, entrance }
   })
+
+  tallies = hall.connections.map(each => Tally(each.passengers, hall.gates[each.gate].closes))
+  for index, each in hall.connections {
+    edit flight = flights[each.wave]
+    flight.landing.booked.push(tallies[index].booked)
+    flight.connections.push(index)
+    flight.queuing.push(0)
+  }
 
   (start, end) = hall.period()
   Simulation {
-    entrances: places.map(place => Entrance { cells: hall.places[place].cells }),
+    entrances: places.map(place => Entrance { cells: hall.places[place].cells, queue: Queue() }),
     upcoming: List
-      .filled_by(landings.size, index => Size(index))
-      .sorted_by(index => -landings[index].from),
-    landings,
+      .filled_by(flights.size, index => Size(index))
+      .sorted_by(index => -flights[index].landing.from),
+    flights,
     start,
     end,
     now: start,
     crowd: Crowd(hall, routes),
-    tallies: hall.connections.map(each => Tally(each.passengers, hall.gates[each.gate].closes)),
+    tallies,
   }
 }
 
@@ -83,9 +98,8 @@ pub fn Simulation.step(edit self) {
   }
 
   @now += 1
-  while @upcoming.last() is some(index) and @landings[index].from < @now {
-    edit connections = @entrances[@landings[index].entrance].connections
-    connections.insert(connections.partition_point(other => other < index), index)
+  while @upcoming.last() is some(wave) and @flights[wave].landing.from < @now {
+    @entrances[@flights[wave].entrance].queue.join(wave, @flights[wave].landing)
     @upcoming.pop()
   }
 
@@ -144,23 +158,18 @@ const root_3 = 0xbb67_ae85
 const root_5 = 0x3c6e_f372
 const root_7 = 0xa54f_f53a
 const root_11 = 0x510e_527f
+const root_13 = 0x9b05_688c
 
-fn dither(elapsed: Tick, root: u32) -> Dither { u16(u32.wrap(elapsed * root) >> 18) }
+fn dither(count: Size, root: u32) -> Dither { u16((u32.wrap(count) *% root) >> 18) }
 
-// A wave's passengers reach their entrance at an even pace. Returns how many have by now.
-fn landed(booked: Size, wave: Landing, now: Tick) -> Int {
-  claim 0 <= result <= booked
-  claim if now <= wave.from { result == 0 } else if now >= wave.until { result == booked }
+// Brings `queuing` up to date, and returns its sum.
+fn Flight.count_queue(edit self, tallies: [Tally], now: Tick) -> Size {
+  for at, index in @connections {
+    counts = tallies[index]
+    @queuing[at] = @landing.part_by(now, counts.booked) - (counts.booked - counts.waiting)
+  }
 
-  if now <= wave.from { return 0 }
-  if now >= wave.until { return booked }
-  booked * (now - wave.from) / (wave.until - wave.from)
-}
-
-// How many of a connection have landed but not yet entered.
-fn Simulation.queuing(self, index: Size) -> Size {
-  counts = @tallies[index]
-  landed(counts.booked, @landings[index], @now) - (counts.booked - counts.waiting)
+  @queuing.sum()
 }
 
 // Spreads an entrance's queue over its cells, as far as they have room.
@@ -169,51 +178,39 @@ fn Simulation.admit(edit self, entrance_index: Size) {
     counts.on_time == (old @tallies)[connection].on_time
   }
 
-  Entrance { cells, connections } = @entrances[entrance_index]
-  if connections.is_empty() { return }
+  edit entrance = @entrances[entrance_index]
+  if entrance.queue.parties.is_empty() { return }
 
-  var queues = connections.map(index => @queuing(index))
-  var queue_size = queues.sum()
-  for cells_done, cell in cells {
+  var queue_size = 0
+  for party in entrance.queue.parties {
+    queue_size += @flights[party.wave].count_queue(@tallies, @now)
+  }
+
+  elapsed = @now - @start
+  for cells_done, cell in entrance.cells {
     if queue_size == 0 { break }
     room = Int(intake(@crowd.fill_at(cell)))
-    amount = min(room, queue_size.ceil_div(cells.size - cells_done))
+    amount = min(room, queue_size.ceil_div(entrance.cells.size - cells_done))
     if amount == 0 { continue }
-    shares = shares_of(amount, queues, dither(@now - @start, root_11))
-    for at, share in shares {
-      invariant @crowd.fill_at(cell) + shares[at..].sum() <= walking.capacity
 
-      if share == 0 { continue }
-      index = connections[at]
-      @tallies[index].enter(share)
-      @crowd.add(cell, index, u16(share))
-      queues[at] -= share
+    // Each cell rounds differently, so that a wide entrance doesn't favor one wave many times over.
+    rounding = dither(elapsed * entrance.cells.size + cells_done, root_13)
+    entrance.queue.take_turns(amount, rounding)
+    for party in entrance.queue.parties {
+      if party.turn == 0 { continue }
+      edit flight = @flights[party.wave]
+      share_out(party.turn, flight.queuing, dither(elapsed, root_11), edit @shares)
+      for at, share in @shares {
+        if share == 0 { continue }
+        index = flight.connections[at]
+        @tallies[index].enter(share)
+        @crowd.add(cell, index, u16(share))
+        flight.queuing[at] -= share
+      }
     }
 
     queue_size -= amount
   }
 
-  @entrances[entrance_index].connections.retain(index => @tallies[index].waiting > 0)
-}
-
-// Divides `amount` among queues in proportion to their sizes.
-fn shares_of(amount: Size, queues: [Size], rounding: Dither) -> List<Int> {
-  require 0 < amount <= queues.sum()
-  claim result.size == queues.size and result.sum() == amount
-  claim every at in 0..queues.size { 0 <= result[at] <= queues[at] }
-
-  total = queues.sum()
-  var shares = List<Int>(), carry = Int(i128(total) * i128(rounding) / whole)
-  spec first_carry = carry
-  for at, queue in queues {
-    invariant 0 <= carry < total and shares.size == at
-    invariant every done in 0..at { 0 <= shares[done] <= queues[done] }
-    invariant shares.sum() * total + carry == first_carry + amount * queues[..at].sum()
-
-    due = amount * queue + carry
-    shares.push(due / total)
-    carry = due % total
-  }
-
-  shares
+  entrance.queue.tidy()
 }

@@ -396,3 +396,23 @@ test "an entrance has one queue, however many cells it has" (
   timetable = any_waves(edit rng, waves).replace(" at b ", " at a ")
   expect_first_come_first_served("{gates}{timetable}floor\n{"a.AB\n".repeat(width)}")
 }
+
+// The smallest wave's share of a cell is a fraction of a thousandth, so it's all rounding.
+test "waves that came in the same tick stay in proportion, at a wide entrance over a long time" {
+  set_time_limit(120s)
+  header = """
+    gate G at A closes 0:05
+    wave few at a from 0:00 to 0:00 G=7
+    wave most at a from 0:00 to 0:00 G=20000
+    wave some at a from 0:00 to 0:00 G=10001
+    """
+  hall = plan_file.parse("{header}\nfloor\n{"aA\n".repeat(60)}")
+  var run = Simulation(hall, route.to_each_gate(hall))
+  while not run.is_over() {
+    run.step()
+    for counts in run.tallies {
+      fair = 60 * run.now * counts.booked / 30_008
+      expect (counts.booked - counts.waiting - fair).abs() <= 10  // A hundredth of a person.
+    }
+  }
+}
