@@ -106,6 +106,7 @@ fn run(options: Options) {
   snapshot_times = options.at.map(word => snapshot_time(hall, word))
   routes = route.to_each_gate(hall)
   check_access(hall, routes)
+  for message in hall.closed_gates() { complain("warning: {message}") }
   findings = study.of(hall, routes, snapshot_times, cores.count())
   text = report.text(hall, routes, findings, options.columns)
   write_results(text, findings.maps(hall), options)

@@ -425,3 +425,106 @@ test "waves that came in the same tick share the room, ahead of a later one" wit
         """
   })
 }
+
+const after_midnight = """
+  gate Oslo at A closes 00:10
+  wave UA12 at a from 23:50 to 23:55 Oslo=100
+  floor
+  a.........A
+  """
+
+test "a gate that closes at 00:10 for 24:10 gets a warning, and the plan still runs"
+    with scenarios {
+  with_plan(after_midnight, () => {
+    expect run_command("plan") == CommandResult {
+      stdout: """
+        From 23:50 to 23:50, 100.0 of 100 passengers miss their gate.
+        At the end, 100.000 are waiting to enter, 0.000 are walking and 0.000 are at a gate.
+
+        Wave  Gate  Walk  Closes  All in by  Passengers  Missed
+        UA12  Oslo  10 m  00:10   -                 100   100.0
+
+        There are no jams.
+
+        Peak crowding
+        a         A
+        People per m², at least:  · 0.1  ░ 1  ▒ 2  ▓ 3  █ 4
+
+        """,
+      stderr: "hallflow: warning: gate Oslo closes at 00:10, but wave UA12 only starts at 23:50"
+        + "; write 00:10 as 24:10\n",
+    }
+  })
+}
+
+test "a gate that closes as its wave starts gets a warning, and the wave's other gate doesn't"
+    with scenarios {
+  text = """
+    gate Oslo at A closes 10:05
+    gate Rome at A closes 10:10
+    wave UA12 at a from 10:05 to 10:07 Rome=60 Oslo=20
+    floor
+    a.........A
+    """
+  with_plan(text, () => {
+    expect run_command("plan") == CommandResult {
+      stdout: """
+        From 10:05 to 10:10, 20.0 of 80 passengers miss their gate.
+        At the end, 0.000 are waiting to enter, 0.000 are walking and 80.000 are at a gate.
+
+        Wave  Gate  Walk  Closes  All in by  Passengers  Missed
+        UA12  Rome  10 m  10:10   10:08              60       0
+        UA12  Oslo  10 m  10:05   10:08              20    20.0
+
+        There are no jams.
+
+        Peak crowding
+        a·········A
+        People per m², at least:  · 0.1  ░ 1  ▒ 2  ▓ 3  █ 4
+
+        """,
+      stderr: "hallflow: warning: gate Oslo closes at 10:05, but wave UA12 only starts at 10:05\n",
+    }
+  })
+}
+
+// Gate "open" closes a minute into each wave or later, and nobody needs "idle" or "walled".
+const closed_gates = """
+  gate dawn at A closes 0:05
+  gate noon at A closes 12:05
+  gate open at A closes 12:07
+  gate idle at A closes 1:00
+  gate walled at B closes 1:00
+  wave second at a from 12:06 to 12:09 noon=1 open=1 dawn=1
+  wave first at a from 12:05 to 12:09 dawn=1 open=1
+  door one at 1
+  door two at 2
+  floor
+  a..A#B
+  12
+  """
+
+test "closed gates are listed once each, in the report's order, after the other warnings"
+    with scenarios {
+  with_plan(closed_gates, () => {
+    result = run_command("plan")
+    expect result.exit_code == 0
+    expect result.stderr.replace("hallflow: warning: ", "") == """
+      gate walled can't be reached by any wave, but nobody needs it
+      gate noon closes at 12:05, but wave second only starts at 12:06
+      gate dawn closes at 00:05, but wave second only starts at 12:06; write 00:10 as 24:10
+      gate dawn closes at 00:05, but wave first only starts at 12:05
+
+      """
+  })
+}
+
+test "a run that's refused has no warning of a closed gate" with scenarios {
+  with_plan(after_midnight, () => {
+    write_file("cut_off", after_midnight.replace(".A", "#A"))
+    (command, exit_code) =
+      each(("cut_off", 1), ("plan --at 9:00", 2), ("plan --open side", 2), ("plan --svg plan", 2))
+    result = run_command(command)
+    expect result.exit_code == exit_code and not result.stderr.contains("warning")
+  })
+}

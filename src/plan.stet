@@ -1,5 +1,5 @@
 // What a planner supplies: a floor, and the gates, arrival waves and doors on it.
-import ./clock { Tick }
+import ./clock { Tick, ticks_per_minute }
 import ./floor { Cell, Floor }
 
 // The upper limit keeps every count of fractions of a person far from overflow.
@@ -33,6 +33,28 @@ pub fn Plan.period(self) -> (Tick, Tick) {
   var end = start
   for each in @connections { end = max(end, @gates[each.gate].closes) }
   (start, end)
+}
+
+// A gate that closes longer than this before a wave starts was probably meant for the next day.
+const half_a_day = 12 * 60 * ticks_per_minute
+
+// Returns a message for each connection whose gate has closed by the time that its wave starts.
+pub fn Plan.closed_gates(self) -> List<Text> {
+  claim result.size
+    == @connections.count(each => @gates[each.gate].closes <= @waves[each.wave].from)
+
+  var messages = List<Text>()
+  for each in @connections {
+    (gate, wave) = (@gates[each.gate], @waves[each.wave])
+    if gate.closes > wave.from { continue }
+    hint = if wave.from - gate.closes > half_a_day { "; write 00:10 as 24:10" } else { "" }
+    messages.push(
+      "gate {gate.name} closes at {clock.text(gate.closes)}, "
+        + "but wave {wave.name} only starts at {clock.text(wave.from)}{hint}"
+    )
+  }
+
+  messages
 }
 
 // Turns a shut door into ordinary floor.

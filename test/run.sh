@@ -45,3 +45,18 @@ expect_text kept.svg '</svg>'
 expect_exit 3 sh -c '"$PROGRAM" plan --svg missing/maps.svg > /dev/full'
 expect_text err 'the output is incomplete'
 expect_text err "the picture wasn't saved"
+
+# A warning that can't be written changes neither the report nor the exit code.
+sed 's/closes 10:05/closes 10:00/' plan > closed
+expect_exit 0 "$PROGRAM" closed
+expect_text err 'warning: gate B1 closes at 10:00'
+mv out warned
+expect_exit 0 sh -c '"$PROGRAM" closed 2> /dev/full'
+cmp out warned
+python3 > out <<'END'
+import os, subprocess
+reader, writer = os.pipe()
+os.close(reader)
+subprocess.run([os.environ["PROGRAM"], "closed"], stderr=writer, check=True)
+END
+cmp out warned
