@@ -196,11 +196,19 @@ fn Simulation.admit(edit self, entrance_index: Size) {
     // Each cell rounds differently, so that a wide entrance doesn't favor one wave many times over.
     rounding = dither(elapsed * entrance.cells.size + cells_done, root_13)
     entrance.queue.take_turns(amount, rounding)
-    for party in entrance.queue.parties {
+    for done, party in entrance.queue.parties {
+      invariant @crowd.fill_at(cell) + entrance.queue.parties[done..].sum(each => each.turn)
+        <= walking.capacity
+
       if party.turn == 0 { continue }
       edit flight = @flights[party.wave]
       share_out(party.turn, flight.queuing, dither(elapsed, root_11), edit @shares)
       for at, share in @shares {
+        invariant @crowd.fill_at(cell)
+            + @shares[at..].sum()
+            + entrance.queue.parties[done + 1..].sum(each => each.turn)
+          <= walking.capacity
+
         if share == 0 { continue }
         index = flight.connections[at]
         @tallies[index].enter(share)
