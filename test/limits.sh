@@ -19,3 +19,14 @@ a...A
 END
 "$PROGRAM" plan > report
 grep -q ' 479917.000 are at a gate' report
+
+# Two such waves share an entrance, whose queue grows for the whole run. It passes half of each.
+cat > plan <<'END'
+gate G at A closes 99:59
+wave V at a from 0:00 to 99:59 G=1000000
+wave W at a from 0:00 to 99:59 G=1000000
+floor
+aA
+END
+"$PROGRAM" plan > report
+test "$(grep -c ' 1000000  760040.0$' report)" = 2
