@@ -94,6 +94,8 @@ pub fn Queue.take_turns(edit self, amount: Size, rounding: Dither) {
   var room = amount
   while room > 0 {
     invariant @parties.sum(party => party.turn) + room == amount
+
+    // With everyone in up to `cleared`, this is what keeps the order.
     invariant has_had_turns(@parties, old @parties) and @has_only_served_the_front()
 
     room -= @serve_front(room, rounding)
