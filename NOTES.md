@@ -1,9 +1,5 @@
 # Notes
 
-## Open question
-- Should people avoid a queue? Everyone takes the short way, so a door's trial can make things look
-  worse than they'd be. A one-meter shortcut beside a five-meter corridor draws the whole crowd.
-
 ## Rules that must always hold
 1. Nobody is lost or counted twice: everyone is waiting to enter, walking or at a gate.
 2. No cell ever holds more people than its capacity.
@@ -15,6 +11,10 @@
    other.
 8. Nobody goes in at an entrance ahead of someone from another wave who reached it in an earlier
    tick.
+9. With `--detours`, everyone moves exactly as they do without it until the first jam forms.
+10. Each figure that's given as "without detours" is what I'd get by running without the option.
+11. Detours trap nobody. However jams come and go, everyone gets to their gate if the run is long
+    enough.
 
 ## Other rules
 - A run lasts from the first wave until the last gate that anyone needs has closed. Whoever isn't at
@@ -48,3 +48,10 @@
 - `--at` has to be within the run, and `--svg` may not name the plan.
 - If the report or the picture can't be written, the other still is. A reader that stops early, as
   `head` does, counts as output that couldn't be written.
+- With `--detours`, everyone heads the way that would get them to their gate soonest, counting the
+  wait in every jam on the floor, whoever is in it, and knowing nothing of waves to come. That goes
+  for people who are queuing, and for those whose gate has closed. Any of a gate's places will do.
+- They take a change in the jams into account within 15 seconds, and nobody goes a long way round to
+  save a short wait. Within a minute of the last jam clearing, they head as without the option.
+- Detours only change which way people head. Every figure and map is then of people who take them,
+  apart from "Walk" and those marked "without detours". Messages and exit codes stay the same.
