@@ -3,6 +3,8 @@
 // A cell's distance comes from the three cells beside it in the next row, or in the next column. So
 // a whole row can be worked out at once in vectors. The rows are swept down and up, and then the
 // columns in a transposed copy, until nothing gets shorter.
+//
+// A cell that's slow to cross counts as longer, so a field can also give the time to a gate.
 part proofs/distance
 
 import masks
@@ -15,13 +17,26 @@ const diagonal_lean: u32 = 181  // A meter divided by the square root of 2.
 const wall: u32 = u32.max_value()
 const unreached: u32 = wall - 1
 
+// What a cell counts as, where it takes as long to cross as it would to walk this far.
+pub type Pace = u16 where meter <= it <= slowest_pace
+
+pub const slowest_pace = 128 * meter
+
+// What all the slow cells may add to a way. It's over 140 hours, and no run is that long.
+const most_delay = 700_000 * meter
+
 // No way is longer than one that visits every cell.
-type Distance = u32 where it <= max_cells * meter
+const max_distance = max_cells * meter + most_delay
+
+type Distance = u32 where it <= max_distance
 
 // A line is cut into stretches of this many cells, and only those with an open cell are kept.
 const stretch = 16
 
 type Stretch = [u32; stretch]
+type Paces = [Pace; stretch]
+
+const walking_paces: Paces = [meter; stretch]
 
 // Where the stretches of the floor's rows are, or those of its columns. They're numbered from 1.
 // Stretch 0 is all wall, and stands for the rest and for one more at each end of a line.
@@ -30,7 +45,8 @@ type Layout {
   length: Size,
   stride: Size,
   numbers: List<u32>,
-  open: List<u16>,  // For each stretch, a bit for each open cell.
+  open: List<u16>,          // For each stretch, a bit for each open cell.
+  paces: List<Paces> = [],  // For each stretch, unless no cell is slow.
 }
 
 // Which way a layout's lines run.
@@ -104,6 +120,29 @@ pub fn Terrain.new(grid: Floor) -> Terrain {
     grid: proof_only(grid),
     rows: Frozen.of(Layout(grid, :rows)),
     columns: Frozen.of(Layout(grid, :columns)),
+  }
+}
+
+pub data SlowCell { cell: Cell, pace: Pace }
+
+// The same floor, where just these open cells are slow.
+pub fn Terrain.slowed(self, slow: [SlowCell]) -> Terrain {
+  claim result.grid == @grid
+
+  // If tens of thousands of people are in jams, each delay is cut so that any distance still fits.
+  delay = max(slow.sum(each => each.pace - meter), most_delay)
+  var across = List.filled(@rows.open.size, walking_paces)
+  var down = List.filled(@columns.open.size, walking_paces)
+  for SlowCell { cell, pace } in slow {
+    fitted = Pace(meter + Int(pace - meter) * most_delay / delay)
+    across[@rows.number(cell.y, cell.x)][cell.x % stretch] = fitted
+    down[@columns.number(cell.x, cell.y)][cell.y % stretch] = fitted
+  }
+
+  Terrain {
+    grid: @grid,
+    rows: Frozen.of(Layout { ..@rows, paces: across }),
+    columns: Frozen.of(Layout { ..@columns, paces: down }),
   }
 }
 
@@ -320,7 +359,13 @@ inline fn Lines.step_stretch(
   prove sources[1] == @layout.stretch_at(from, index) and target == @layout.stretch_at(to, index)
   if min(sources[1], target) == 0 { return Span {} }
   beside = @stretches[sources[1]]
-  found = steps_from(@stretches[sources[0]], beside, @stretches[sources[2]])
+  (before, after) = (@stretches[sources[0]], @stretches[sources[2]])
+  found = if @layout.paces.is_empty() {
+    steps_from(before, beside, after, walking_paces)  // This copy is compiled for constants.
+  } else {
+    steps_from(before, beside, after, @layout.paces[target])
+  }
+
   line = @stretches[target]
   start = index * stretch
   prove every k in 0..stretch {
@@ -414,9 +459,9 @@ inline fn Lines.shorten_across(edit self, start: Size, at: Size, best: Stretch, 
 }
 
 // The distances of a stretch by way of the one beside it, which lies between `before` and `after`.
-inline fn steps_from(before: Stretch, beside: Stretch, after: Stretch) -> Stretch {
+inline fn steps_from(before: Stretch, beside: Stretch, after: Stretch, paces: Paces) -> Stretch {
   claim every k in 0..stretch {
-    if beside[k] <= max_cells * meter { result[k] < unreached }
+    if beside[k] <= max_distance { result[k] < unreached }
   }
 
   var left = beside, right = beside, found = beside
@@ -425,19 +470,24 @@ inline fn steps_from(before: Stretch, beside: Stretch, after: Stretch) -> Stretc
     right[k] = if k == stretch - 1 { after[0] } else { beside[(k + 1) % stretch] }
   }
 
-  for k in 0..stretch { found[k] = step_from(beside[k], min(left[k], right[k])) }
+  for k in 0..stretch {
+    found[k] = step_from(beside[k], min(left[k], right[k]), paces[k])
+  }
+
   found
 }
 
 // The distance of a cell, given those of its straight neighbor and the nearer diagonal one. Their
 // difference says how far the path leans, and Pythagoras gives the rest of the meter. The path
 // always crosses the straight neighbor, so it can't slip between two walls at a corner.
-inline fn step_from(straight: u32, diagonal: u32) -> u32 {
-  claim if straight <= max_cells * meter { result < unreached }
+inline fn step_from(straight: u32, diagonal: u32, pace: Pace) -> u32 {
+  claim if straight <= max_distance { result < unreached }
 
-  lean = min(straight.saturating_sub(diagonal), diagonal_lean)
-  rise = F32(meter * meter - i32(lean) * i32(lean)).sqrt()
+  // A slow neighbor can't be skipped by cutting its corner, so a cell is always farther than it.
+  gain = min(straight.saturating_sub(diagonal), u32(pace))
+  lean = min(gain, u32(pace) * diagonal_lean / meter)
+  rise = F32(i32(pace) * i32(pace) - i32(lean) * i32(lean)).sqrt()
 
   // This wraps only if the neighbor is a wall or unreached, and then the answer isn't used.
-  min(straight, diagonal) +% lean +% u32((rise + 0.5).to_int_clamped(0, meter))
+  (straight -% gain) +% lean +% u32((rise + 0.5).to_int_clamped(0, slowest_pace))
 }

@@ -2,6 +2,7 @@
 import random
 import ./crowd { Crowd }
 import ./crowding { Densities }
+import ./distance { SlowCell, meter, slowest_pace }
 import ./floor { Cell, Floor, neighbors }
 import ./plan { Plan }
 import ./route
@@ -45,6 +46,19 @@ pub fn open_cells(grid: Floor) -> List<Cell> {
 }
 
 pub fn any_of(edit rng: random.Rng, cells: [Cell]) -> Cell { cells[rng.below(cells.size)] }
+
+// Some of a floor's open cells, from a few to all, which are a little slow or very.
+pub fn any_slow_cells(edit rng: random.Rng, grid: Floor) -> List<SlowCell> {
+  (percent, slowest) = (1 + rng.below(100), [2 * meter, 16 * meter, slowest_pace][rng.below(3)])
+  var slow = List<SlowCell>()
+  for cell in open_cells(grid) {
+    if rng.below(100) < percent {
+      slow.push(SlowCell { cell, pace: u16(rng.between(meter, slowest)) })
+    }
+  }
+
+  slow
+}
 
 // The cells that can be walked to from any of these, a step to the side at a time.
 pub fn flooded(grid: Floor, from: [Cell]) -> Set<Cell> {

@@ -1,7 +1,7 @@
 import random
 import ./distance { Terrain }
 import ./floor { Cell, Floor, neighbors }
-import ./samples { any_building, any_of, open_cells }
+import ./samples { any_building, any_of, any_slow_cells, open_cells }
 
 // The plain version, which works a cell at a time on the whole grid.
 fn plain_headings(grid: Floor, field: Field) -> [List<Headings>; 2] {
@@ -221,4 +221,22 @@ test "the vector version agrees with the plain one where whole tiles are wall" (
   grid = any_building(edit rng, 2 * width, height)
   field = Field(Terrain(grid), [any_of(edit rng, open_cells(grid))])
   expect headings(Tiling(grid), field) == plain_headings(grid, field)
+}
+
+test "where cells are slow, it agrees too, and everyone with a way has a heading" (
+  width: Side,
+  height: Side,
+  seed: u64,
+) {
+  set_time_limit(120s)
+  var rng = random.new(seed)
+  grid = any_building(edit rng, width, height)
+  terrain = Terrain(grid).slowed(any_slow_cells(edit rng, grid))
+  field = Field(terrain, [any_of(edit rng, open_cells(grid))])
+  found = headings(Tiling(grid), field)
+  expect found == plain_headings(grid, field)
+  for cell in open_cells(grid) {
+    (tile, lane) = Tiling(grid).locate(cell)
+    expect found.any(axis => axis[tile][lane] != 0) == has_a_way(field, cell.x, cell.y)
+  }
 }

@@ -105,9 +105,7 @@ spec fn Lines.is_true(self) -> Bool {
     and @unseen_by_previous.size == @layout.count
     and (every line: Int, at: Int { (@at(line, at) != wall) == @scene.is_floor(line, at) })
     and every line: Int, at: Int {
-      if @at(line, at) < unreached {
-        @at(line, at) <= max_cells * meter and @scene.has_way(line, at)
-      }
+      if @at(line, at) < unreached { @at(line, at) <= max_distance and @scene.has_way(line, at) }
     }
 }
 
