@@ -215,6 +215,19 @@ pub fn Crowd.tidy(edit self) {
   proof patches.the_same_people_count_the_same(old @patches, @patches)
 }
 
+// From now on, everyone heads as these signs say. Nobody moves. The signs needn't cover a gate
+// while none of its passengers are on the floor.
+pub fn Crowd.follow(edit self, signs: Frozen<Signs>) {
+  proved require @is_sound()
+  claim @is_sound() and @patches.has_the_people_of(old @patches)
+  claim every connection: Int { @count(connection) == (old self).count(connection) }
+
+  @signs = signs
+  @patches.drop_empty()
+  @patches.steer(@gates, @signs)
+  proof patches.the_same_people_count_the_same(old @patches, @patches)
+}
+
 // Moves everyone by at most one cell along an axis, and takes those at their gate off the floor.
 pub fn Crowd.sweep(edit self, axis: Axis, dithers: Dithers) {
   proved require @is_sound()

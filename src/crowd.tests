@@ -1,8 +1,9 @@
 import random
-import ./distance { Field, Terrain }
+import ./distance { Field, SlowCell, Terrain }
 import ./floor { Floor }
 import ./plan { Connection, Gate, Place }
-import ./samples { any_building, any_of, open_cells }
+import ./samples { any_building, any_of, any_slow_cells, open_cells }
+import ./signs { Signwriter }
 import ./steering { Headings }
 
 // The plain version: one number for each cell and connection, in ordinary integer arithmetic.
@@ -207,6 +208,22 @@ test "it agrees on tall piles, with many courses, in several batches of tiles" {
   expect walkers.busy_tiles().size > batch_size
 }
 
+test "it agrees when the signs keep changing under a crowd" (
+  width: Side,
+  height: Side,
+  density: Density,
+  seed: u64,
+) {
+  set_time_limit(120s)
+  var rng = random.new(seed)
+  hall = busy_hall(edit rng, width + 8, height, connection_count: 1 + rng.below(20))
+  var both = check_busy_hall(edit rng, hall, density.most_of_each, sweeps: 3)
+  for _ in 0..3 {
+    both.follow(any_slow_cells(edit rng, hall.floor))
+    for sweep in 0..5 { both.sweep(edit rng, Axis.all[sweep % 2]) }
+  }
+}
+
 // The real crowd and the plain version, which are given the same people.
 type Both { walkers: Crowd, model: Model }
 
@@ -218,6 +235,17 @@ fn Both.add(edit self, cell: Cell, connection: Size, most: Int) {
   amount = min(most, 5000 - @model.total((cell.x, cell.y)))
   @model.people[(cell.x, cell.y)][connection] += amount
   @walkers.add(cell, connection, u16(amount))
+}
+
+fn Both.follow(edit self, slow: [SlowCell]) {
+  terrain = Terrain(@model.hall.floor).slowed(slow)
+  var writer = Signwriter(@model.hall.gates.size)
+  for gate, place in @model.hall.places {
+    @model.headings[gate] = steering.headings(@model.tiling, Field(terrain, place.cells))
+    writer.add(@model.tiling, gate, place.cells, @model.headings[gate])
+  }
+
+  @walkers.follow(Frozen.of(writer.finish()))
 }
 
 fn Both.sweep(edit self, edit rng: random.Rng, axis: Axis) {

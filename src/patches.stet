@@ -88,11 +88,25 @@ inline fn Pile.position_of(edit self, axis: Axis, own: Course) -> u32 {
       and @sides[each].courses.size >= (old @sides)[each].courses.size
   }
 
-  edit courses = @sides[Int(axis)].courses
+  find_or_add(edit @sides[Int(axis)].courses, own)
+}
+
+inline fn find_or_add(edit courses: List<Course>, own: Course) -> u32 {
   if courses.find_where(each => not any_lane(k => each[k] != own[k])) is some(at) { return u32(at) }
   if any_lane(k => (own[k] < -whole) | (own[k] > whole)) { panic("a direction has unit length") }
   courses.push(own)
   u32(courses.size - 1)
+}
+
+// Replaces the courses along an axis with those that the signs give each patch.
+inline fn Pile.steer(edit self, axis: Axis, tile: Size, gates: [Size], signs: Signs) {
+  var side = Side { links: @sides[Int(axis)].links }
+  for slot in 1..@connections.size {
+    own = course_of(signs.headings_at(gates[@connections[slot]], tile, axis))
+    side.links[slot].course = find_or_add(edit side.courses, own)
+  }
+
+  @sides[Int(axis)] = side
 }
 
 // Makes `turns` cover every patch. Few tiles ever need it, so it isn't kept up to date.
@@ -240,6 +254,19 @@ inline fn Patches.relink_along(edit self, axis: Axis, tile: Size, slot: Size, to
 
   if next != 0 {
     @piles[@tiling.next(axis, tile)].sides[Int(axis)].links[next].previous = u32(to)
+  }
+}
+
+// Has every patch head as the signs say. `gates` has the gate of each connection.
+pub simd fn Patches.steer(edit self, gates: [Size], signs: Signs) {
+  proved require @is_sound()
+  claim @is_sound() and @has_the_people_of(old self)
+
+  for index in 0..@busy[0].size {
+    tile = @busy[0][index]
+    @piles[tile].steer(:across, tile, gates, signs)
+    @piles[tile].steer(:down, tile, gates, signs)
+    for side in @piles[tile].sides { @most_courses = max(@most_courses, side.courses.size) }
   }
 }
 
