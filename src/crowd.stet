@@ -83,6 +83,8 @@ pub fn Crowd.new(hall: Plan, routes: Routes) -> Crowd {
 
 pub fn Crowd.tiling(self) -> read Tiling { @patches.tiling }
 
+pub fn Crowd.gate_of(self, connection: Size) -> Size { @gates[connection] }
+
 // The tiles that may have people in them.
 pub fn Crowd.busy_tiles(self) -> [u32] { @patches.busy[0] }
 

@@ -22,6 +22,18 @@ pub fn Densities.at(self, cell: Cell) -> u16 {
   @blocks[tile][lane]
 }
 
+// The people in each cell that's jammed now.
+pub fn jammed_cells(walkers: Crowd) -> Map<Cell, u16> {
+  var fills = Map<Cell, u16>()
+  for tile in walkers.busy_tiles() {
+    for lane, fill in walkers.people_in(tile) {
+      if fill >= jammed { fills[walkers.tiling().cell_at(tile, lane)] = fill }
+    }
+  }
+
+  fills
+}
+
 // Neighboring cells that were each jammed at some time. Its `load` adds up the people in a jammed
 // cell over every cell and tick, and its `center` is the cell with the most load.
 pub data Jam { center: Cell, from: Tick, until: Tick, area: Size, peak: Size, load: Size }

@@ -20,6 +20,7 @@ data Options {
   plan: cli.File,
   open: List<Text>,        // open this door before the run
   at: List<Text>,          // also map the crowd at this time
+  detours: Bool,           // let people go round jams
   svg: cli.File?,          // also draw the maps, at full size, in this file
   columns: Columns = 100,  // shrink the printed maps to this width
 }
@@ -32,7 +33,7 @@ Options is cli.Cli {
 type Failure = unreachable(Text) | bad_input(Text) | write_failed(Text)
 
 // No run starts unless every passenger has a way to their gate.
-claim before study.of(hall, _, _, _) { route.can_all_reach(hall) }
+claim before study.of(hall, _, _, _, _) { route.can_all_reach(hall) }
 claim never uses simulation.Simulation.new except [study.of]
 
 fn read_plan(file: Path) -> Plan {
@@ -107,7 +108,13 @@ fn run(options: Options) {
   routes = route.to_each_gate(hall)
   check_access(hall, routes)
   for message in hall.closed_gates() { complain("warning: {message}") }
-  findings = study.of(hall, routes, snapshot_times, cores.count())
+  findings = study.of(
+    hall,
+    routes,
+    snapshot_times,
+    if options.detours { :detours } else { :short_way },
+    cores.count(),
+  )
   text = report.text(hall, routes, findings, options.columns)
   write_results(text, findings.maps(hall), options)
 }

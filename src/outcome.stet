@@ -1,6 +1,7 @@
 // What a whole run comes to.
 import ./clock { Tick }
 import ./crowding { Densities, History, Jam }
+import ./detours { Routing }
 import ./plan { Plan }
 import ./route { Routes }
 import ./simulation { Simulation }
@@ -23,8 +24,8 @@ pub type Run {
   snapshots: List<(Tick, Densities)> = [],
 }
 
-pub fn Run.new(hall: Plan, routes: Routes, snapshot_times: [Tick]) -> Run {
-  simulation = Simulation(hall, routes)
+pub fn Run.new(hall: Plan, routes: Routes, snapshot_times: [Tick], routing: Routing) -> Run {
+  simulation = Simulation(hall, routes, routing)
   var run = Run { history: History(simulation.crowd.tiling()), simulation, snapshot_times }
   run.take_snapshot()
   run

@@ -16,7 +16,7 @@ pub data Routes {
 }
 
 // The gates are worked on side by side, this many at a time.
-const gates_at_once = 8
+pub const gates_at_once = 8
 
 // Whether every cell of a wave's entrance has a way to a gate.
 pub spec fn can_reach(hall: Plan, wave: Wave, gate: Gate) -> Bool {

@@ -1,12 +1,15 @@
 // Runs a plan a tick at a time.
 import ./clock { Tick }
 import ./crowd { Crowd, Dithers }
+import ./crowding
+import ./detours { Navigator, Routing, ticks_between_looks }
 import ./floor { Cell }
 import ./plan { Plan, Wave }
 import ./queue { Landing, Queue, share_out }
 import ./route { Routes }
 import ./tally { Tally }
 import ./tiles { Axis }
+import ./waits
 import ./walking { Dither, intake }
 
 // An empty patch costs as much to sweep as a full one, but it's often needed again soon.
@@ -32,6 +35,7 @@ pub type Simulation {
   pub readonly now: Tick,
   pub readonly crowd: Crowd,
   pub readonly tallies: List<Tally>,  // One for each connection.
+  navigator: Navigator?,              // If people take detours.
   shares: List<Size> = [],            // Working space for `admit`.
 }
   claim @crowd.is_sound()
@@ -47,7 +51,7 @@ spec fn has_same_bookings(now: [Tally], before: [Tally]) -> Bool {
   }
 }
 
-pub fn Simulation.new(hall: Plan, routes: Routes) -> Simulation {
+pub fn Simulation.new(hall: Plan, routes: Routes, routing: Routing = :short_way) -> Simulation {
   claim result.crowd.grid == hall.floor and result.tallies.size == hall.connections.size
   claim every at, each in hall.connections {
     result.tallies[at].waiting == result.tallies[at].booked == each.passengers * 1000
@@ -82,6 +86,7 @@ pub fn Simulation.new(hall: Plan, routes: Routes) -> Simulation {
     now: start,
     crowd: Crowd(hall, routes),
     tallies,
+    navigator: if routing is :detours { Navigator(hall, routes) } else { none },
   }
 }
 
@@ -96,6 +101,8 @@ pub fn Simulation.step(edit self) {
   claim every connection, counts in @tallies {
     @now <= counts.closes or counts.on_time == (old @tallies)[connection].on_time
   }
+
+  if @navigator is not none and (@now - @start) % ticks_between_looks == 0 { @look_at_jams() }
 
   @now += 1
   while @upcoming.last() is some(wave) and @flights[wave].landing.from < @now {
@@ -121,6 +128,39 @@ pub fn Simulation.step(edit self) {
 
   // The crowd counts its cells afresh after each sweep, so this doesn't depend on the tallies.
   if on_floor != @tallies.sum(each => each.walking) { panic("the floor and the tallies differ") }
+}
+
+// Changes which way people head, and nothing else.
+fn Simulation.look_at_jams(edit self) {
+  paces = waits.paces(crowding.jammed_cells(@crowd), @queuing_by_cell())
+  needed_gates = @gates_needed_by(@now + ticks_between_looks)
+  edit navigator = @navigator else return
+  if navigator.look(paces, needed_gates) is some(signs) { @crowd.follow(signs) }
+}
+
+// Each entrance's queue, divided evenly among its cells.
+fn Simulation.queuing_by_cell(self) -> Map<Cell, Size> {
+  var queuing = Map<Cell, Size>()
+  for Entrance { cells, queue } in @entrances {
+    people = queue.parties.sum(party => @flights[party.wave].queuing.sum())
+    if people == 0 { continue }
+    for cell in cells { queuing[cell] = people / cells.size }
+  }
+
+  queuing
+}
+
+// The gates of those who are on the floor, or may be by a time.
+fn Simulation.gates_needed_by(self, time: Int) -> List<Size> {
+  var gates = Set<Size>()
+  for flight in @flights {
+    if flight.landing.from >= time { continue }
+    for index in flight.connections {
+      if @tallies[index].waiting + @tallies[index].walking > 0 { gates.add(@crowd.gate_of(index)) }
+    }
+  }
+
+  gates.keys()
 }
 
 // Returns how many are still on the floor.

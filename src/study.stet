@@ -2,6 +2,7 @@
 import parallel
 import ./clock { Tick }
 import ./crowding { Densities }
+import ./detours { Routing }
 import ./outcome { Outcome, Run }
 import ./plan { Plan }
 import ./route { Routes }
@@ -59,14 +60,15 @@ fn Job.work(
   halls: [Plan],
   routes: Routes,
   snapshot_times: [Tick],
+  routing: Routing,
 ) -> Progress {
   Job { number, run: resumed, ticks } = take self
   own = if number == 0 { hall } else { halls[number - 1] }
   var run = take resumed
     else if number == 0 {
-      Run(hall, routes, snapshot_times)
+      Run(hall, routes, snapshot_times, routing)
     } else {
-      Run(own, route.to_each_gate(own), [])
+      Run(own, route.to_each_gate(own), [], routing)
     }
 
   run.advance(ticks)
@@ -74,7 +76,13 @@ fn Job.work(
 }
 
 // Each run is independent of the rest, so the result doesn't depend on `core_count`.
-pub fn of(hall: Plan, routes: Routes, snapshot_times: [Tick], core_count: Size) -> Study {
+pub fn of(
+  hall: Plan,
+  routes: Routes,
+  snapshot_times: [Tick],
+  routing: Routing,
+  core_count: Size,
+) -> Study {
   require core_count > 0
 
   var halls = List.filled_by(hall.doors.size, door => opened(hall, door))
@@ -82,7 +90,7 @@ pub fn of(hall: Plan, routes: Routes, snapshot_times: [Tick], core_count: Size) 
     Agenda(halls.size + 1, core_count),
     at_once: core_count,
     next: (edit agenda) => agenda.next(),
-    run: (take job) => job.work(hall, halls, routes, snapshot_times),
+    run: (take job) => job.work(hall, halls, routes, snapshot_times, routing),
     finish: (edit agenda, take progress) => agenda.note(progress),
   )
 

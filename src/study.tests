@@ -20,14 +20,14 @@ const three_doors = """
 test "taking turns on any number of cores gives what each run gives alone" {
   hall = plan_file.parse(three_doors)
   times: List<Tick> = [602 * 80, 605 * 80]
-  findings = of(hall, route.to_each_gate(hall), times, core_count: each(1..=4))
+  findings = of(hall, route.to_each_gate(hall), times, :short_way, core_count: each(1..=4))
   expect findings.base == run_alone(hall, times)
   expect findings.trials.map(trial => trial.door_name) == ["one", "two", "three"]
   for door, trial in findings.trials { expect trial.result == run_alone(opened(hall, door), []) }
 }
 
-fn run_alone(hall: Plan, snapshot_times: [Tick]) -> Outcome {
-  var run = Run(hall, route.to_each_gate(hall), snapshot_times)
+fn run_alone(hall: Plan, snapshot_times: [Tick], routing: Routing = :short_way) -> Outcome {
+  var run = Run(hall, route.to_each_gate(hall), snapshot_times, routing)
   while not run.is_over() { run.advance(1) }
   run.finish(hall)
 }
@@ -45,6 +45,7 @@ type CoreCount = Int where 1 <= it <= 4
 test "on any plan, a door's trial is the run of a plan that has floor there" (
   doors: DoorCount,
   core_count: CoreCount,
+  routing: Routing,
   seed: u64,
 ) {
   set_time_limit(120s)
@@ -53,13 +54,13 @@ test "on any plan, a door's trial is the run of a plan that has floor there" (
   trace(text)
   hall = plan_file.parse(text)
   times: List<Tick> = [hall.period().0, hall.period().1]
-  findings = of(hall, route.to_each_gate(hall), times, core_count)
-  expect findings.base == run_alone(hall, times)
+  findings = of(hall, route.to_each_gate(hall), times, routing, core_count)
+  expect findings.base == run_alone(hall, times, routing)
   expect findings.trials.size == doors
   for door, trial in findings.trials {
     redrawn = without_door(text, door)
     expect trial.door_name == "D{door}" and trial.hall.floor == redrawn.floor
-    expect trial.result == run_alone(redrawn, [])
+    expect trial.result == run_alone(redrawn, [], routing)
   }
 }
 
@@ -68,6 +69,7 @@ test "on any plan, a door's trial is the run of a plan that has floor there" (
 test "runs that take turns at the same time may end their turns in any order" (
   doors: DoorCount,
   core_count: CoreCount,
+  routing: Routing,
   seed: u64,
 ) {
   set_time_limit(120s)
@@ -82,11 +84,11 @@ test "runs that take turns at the same time may end their turns in any order" (
     while under_way.size < core_count and agenda.next() is some(job) { under_way.push(job) }
     if under_way.is_empty() { break }
     job = under_way.swap_remove(rng.below(under_way.size))
-    agenda.note(job.work(hall, halls, routes, times))
+    agenda.note(job.work(hall, halls, routes, times, routing))
   }
 
-  expect agenda.unfinished == 0 and agenda.take_outcome(0) == run_alone(hall, times)
+  expect agenda.unfinished == 0 and agenda.take_outcome(0) == run_alone(hall, times, routing)
   for door in 0..doors {
-    expect agenda.take_outcome(door + 1) == run_alone(without_door(text, door), [])
+    expect agenda.take_outcome(door + 1) == run_alone(without_door(text, door), [], routing)
   }
 }

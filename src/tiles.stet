@@ -92,6 +92,12 @@ pub fn Tiling.locate(self, cell: Cell) -> (Size, Size) {
   (tile, cell.y % tile_height * tile_width + cell.x % tile_width)
 }
 
+// The cell in a lane of a tile, other than tile 0.
+pub fn Tiling.cell_at(self, tile: Size, lane: Size) -> Cell {
+  (left, top) = @corners[tile]
+  Cell { x: Int(left) + lane % tile_width, y: Int(top) + lane / tile_width }
+}
+
 pub inline fn Tiling.next(self, axis: Axis, tile: Size) -> Size {
   claim result == @after(axis, tile)
 

@@ -1,0 +1,67 @@
+// The quickest way to each gate, counting the wait in the jams as they stand.
+import parallel
+import ./distance { Field, Pace, SlowCell, Terrain, meter }
+import ./floor { Cell }
+import ./plan { Plan }
+import ./route { Routes, gates_at_once }
+import ./signs { Signs, Signwriter }
+import ./steering
+import ./tiles { Tiling }
+
+// Which way people head.
+pub type Routing = short_way | detours
+
+// People look at the jams every 15 seconds.
+pub const ticks_between_looks = 20
+
+// What it takes to work out new signs during a run.
+pub type Navigator {
+  tiling: Tiling,
+  terrain: Terrain,
+  gates: List<List<Cell>>,
+  usual: Frozen<Signs>,
+  last_paces: Map<Cell, Pace> = Map(),  // Of the cells that were jammed at the last look.
+}
+
+pub fn Navigator.new(hall: Plan, routes: Routes) -> Navigator {
+  Navigator {
+    tiling: Tiling(hall.floor),
+    terrain: Terrain(hall.floor),
+    gates: hall.gates.map(gate => hall.places[gate.place].cells),
+    usual: routes.signs,
+  }
+}
+
+// Returns the signs to follow until the next look, or none if the usual ones are up and can stay.
+pub fn Navigator.look(
+  edit self,
+  take paces: Map<Cell, Pace>,
+  needed_gates: [Size],
+) -> Frozen<Signs>? {
+  before = replace(edit @last_paces, paces)
+  if @last_paces.is_empty() {
+    return if before.is_empty() { none } else { @usual }
+  }
+
+  // Everyone changes course at once. If they went by one look alone, they'd rush from lane to lane
+  // and leave each idle in turn.
+  slow = @last_paces.map((cell, pace) => {
+    SlowCell { cell, pace: Pace((Int(pace) + (before.get(cell) else meter)) / 2) }
+  })
+
+  Frozen.of(@signs_around(slow, needed_gates))
+}
+
+fn Navigator.signs_around(self, jams: [SlowCell], needed_gates: [Size]) -> Signs {
+  terrain = @terrain.slowed(jams)
+  var writer = Signwriter(@gates.size)
+  for batch in needed_gates.chunks(gates_at_once) {
+    found = parallel.filled_by(batch.size, at => {
+      steering.headings(@tiling, Field(terrain, @gates[batch[at]]))
+    })
+
+    for at, gate in batch { writer.add(@tiling, gate, @gates[gate], found[at]) }
+  }
+
+  writer.finish()
+}
