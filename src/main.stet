@@ -6,13 +6,14 @@ import cores
 import io
 import system
 import ./clock { Tick }
+import ./detours { Routing }
 import ./picture
 import ./plan { Plan }
 import ./plan_file
 import ./report
 import ./route { Routes }
 import ./simulation
-import ./study { CrowdingMap }
+import ./study { CrowdingMap, Study }
 import ./text_map { Columns }
 
 // Moves crowds across an airport floor, and reports where they jam and who misses a gate.
@@ -108,14 +109,15 @@ fn run(options: Options) {
   routes = route.to_each_gate(hall)
   check_access(hall, routes)
   for message in hall.closed_gates() { complain("warning: {message}") }
-  findings = study.of(
-    hall,
-    routes,
-    snapshot_times,
-    if options.detours { :detours } else { :short_way },
-    cores.count(),
-  )
-  text = report.text(hall, routes, findings, options.columns)
+  routing: Routing = if options.detours { :detours } else { :short_way }
+  findings = study.of(hall, routes, snapshot_times, routing, cores.count())
+  without_detours: Study? = if options.detours {
+    study.of(hall, routes, [], :short_way, cores.count())
+  } else {
+    none
+  }
+
+  text = report.text(hall, routes, findings, without_detours, options.columns)
   write_results(text, findings.maps(hall), options)
 }
 

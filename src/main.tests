@@ -1,5 +1,7 @@
 // These tests run the real main on a simulated machine.
+import random
 import server/scenarios { CommandResult, read_file, run_command, start_command, write_file }
+import ./samples { any_plan }
 
 const corridor = """
   gate B1 at A closes 10:05
@@ -528,3 +530,310 @@ test "a run that's refused has no warning of a closed gate" with scenarios {
     expect result.exit_code == exit_code and not result.stderr.contains("warning")
   })
 }
+
+test "with --detours and no jam, both figures are the same" with scenarios {
+  text = """
+    gate Oslo at A closes 10:03
+    gate Rome at B closes 10:15
+    wave UA12 at a from 10:00 to 10:05 Oslo=120 Rome=90
+    door side at 1
+    floor
+    a.......#......B
+    a.......#.......
+    ........1......A
+    ........#.......
+    ................
+    """
+  with_plan(text, () => {
+    expect run_command("--detours plan") == CommandResult {
+      stdout: """
+        From 10:00 to 10:15, 52.7 of 210 passengers miss their gate.
+        Without detours, 52.7 would.
+        At the end, 0.000 are waiting to enter, 0.000 are walking and 210.000 are at a gate.
+
+        Wave  Gate  Walk  Closes  All in by  Passengers  Missed  Missed without detours
+        UA12  Oslo  17 m  10:03   10:06             120    52.7                    52.7
+        UA12  Rome  17 m  10:15   10:06              90       0                       0
+
+        There are no jams.
+
+        Door opened   Missed  Change  Person-minutes in jams  Missed without detours
+        (as planned)    52.7                               0                    52.7
+        side            52.4    -0.3                       0                    52.4
+
+        Peak crowding
+        a····   #     ·B
+        a·····  #  ····
+           ···· 1······A
+             ···#····
+              ····
+        People per m², at least:  · 0.1  ░ 1  ▒ 2  ▓ 3  █ 4
+
+        Peak crowding with door side open
+        a·····  # ·····B
+        a······ #······
+            ····1·    ·A
+                #
+
+        People per m², at least:  · 0.1  ░ 1  ▒ 2  ▓ 3  █ 4
+
+        """,
+    }
+  })
+}
+
+// Three waves jam the passage to one of gate G's places, and the door leads to the other.
+const two_places = """
+  gate G at A closes 10:05
+  gate H at B closes 10:15
+  wave big at a from 10:00 to 10:00 H=200
+  wave bus at b from 10:00 to 10:00 H=400
+  wave train at c from 10:00 to 10:00 H=200
+  wave tight at t from 10:03 to 10:03 G=30
+  door side at 1
+  floor
+  A..........1..............t....a........c.......b.BA
+  """
+
+test "a door's trial is of people who take detours, beside the figure without" with scenarios {
+  with_plan(two_places, () => {
+    expect run_command("--detours plan") == CommandResult {
+      stdout: """
+        From 10:00 to 10:15, 30.0 of 830 passengers miss their gate.
+        Without detours, 30.0 would.
+        At the end, 0.000 are waiting to enter, 0.000 are walking and 830.000 are at a gate.
+
+        Wave   Gate  Walk  Closes  All in by  Passengers  Missed  Missed without detours
+        big    H     19 m  10:15   10:11             200       0                       0
+        bus    H      2 m  10:15   10:09             400       0                       0
+        train  H     10 m  10:15   10:10             200       0                       0
+        tight  G     25 m  10:05   10:10              30    30.0                    30.0
+
+        Jam at            From   Until   Area  Peak per m²  Person-minutes
+        column 32, row 1  10:00  10:10  23 m²          4.7           662.0
+
+        Door opened   Missed  Change  Person-minutes in jams  Missed without detours
+        (as planned)    30.0                           662.0                    30.0
+        side               0   -30.0                   598.1                    30.0
+
+        Peak crowding
+        A          1              ███████████████▓▓▓▓▓▓▓▒░BA
+        People per m², at least:  · 0.1  ░ 1  ▒ 2  ▓ 3  █ 4
+
+        Peak crowding with door side open
+        A░░░░░░░░░░1░░░░░░░░░░░░░░t    ██████████▓▓▓▓▓▓▓▒░BA
+        People per m², at least:  · 0.1  ░ 1  ▒ 2  ▓ 3  █ 4
+
+        """,
+    }
+  })
+}
+
+test "--open and --at are of people who take detours" with scenarios {
+  with_plan(two_places, () => {
+    expect run_command("plan --open side --detours --at 10:04") == CommandResult {
+      stdout: """
+        From 10:00 to 10:15, 0 of 830 passengers miss their gate.
+        Without detours, 30.0 would.
+        At the end, 0.000 are waiting to enter, 0.000 are walking and 830.000 are at a gate.
+
+        Wave   Gate  Walk  Closes  All in by  Passengers  Missed  Missed without detours
+        big    H     19 m  10:15   10:11             200       0                       0
+        bus    H      2 m  10:15   10:09             400       0                       0
+        train  H     10 m  10:15   10:10             200       0                       0
+        tight  G     25 m  10:05   10:04              30       0                    30.0
+
+        Jam at            From   Until   Area  Peak per m²  Person-minutes
+        column 40, row 1  10:00  10:10  18 m²          4.3           598.1
+
+        Peak crowding
+        A░░░░░░░░░░1░░░░░░░░░░░░░░t    ██████████▓▓▓▓▓▓▓▒░BA
+        People per m², at least:  · 0.1  ░ 1  ▒ 2  ▓ 3  █ 4
+
+        Crowding at 10:04
+        A          1              t    ██████████▓▓▓▓▓▓▓▒░BA
+        People per m², at least:  · 0.1  ░ 1  ▒ 2  ▓ 3  █ 4
+
+        """,
+    }
+  })
+}
+
+test "without --detours, nobody goes round and the report has no more figures" with scenarios {
+  with_plan(two_places, () => {
+    expect run_command("plan") == CommandResult {
+      stdout: """
+        From 10:00 to 10:15, 30.0 of 830 passengers miss their gate.
+        At the end, 0.000 are waiting to enter, 0.000 are walking and 830.000 are at a gate.
+
+        Wave   Gate  Walk  Closes  All in by  Passengers  Missed
+        big    H     19 m  10:15   10:11             200       0
+        bus    H      2 m  10:15   10:09             400       0
+        train  H     10 m  10:15   10:10             200       0
+        tight  G     25 m  10:05   10:10              30    30.0
+
+        Jam at            From   Until   Area  Peak per m²  Person-minutes
+        column 32, row 1  10:00  10:10  23 m²          4.7           662.0
+
+        Door opened   Missed  Change  Person-minutes in jams
+        (as planned)    30.0                           662.0
+        side            30.0       0                   662.0
+
+        Peak crowding
+        A          1              ███████████████▓▓▓▓▓▓▓▒░BA
+        People per m², at least:  · 0.1  ░ 1  ▒ 2  ▓ 3  █ 4
+
+        Peak crowding with door side open
+        A          1              ███████████████▓▓▓▓▓▓▓▒░BA
+        People per m², at least:  · 0.1  ░ 1  ▒ 2  ▓ 3  █ 4
+
+        """,
+    }
+  })
+}
+
+test "once the jam has cleared, people take the short way again" with scenarios {
+  text = two_places.replace("10:05", "10:15").replace("10:03", "10:14")
+  with_plan(text, () => {
+    expect run_command("--detours --open side plan --at 10:14") == CommandResult {
+      stdout: """
+        From 10:00 to 10:15, 0 of 830 passengers miss their gate.
+        Without detours, 0 would.
+        At the end, 0.000 are waiting to enter, 0.000 are walking and 830.000 are at a gate.
+
+        Wave   Gate  Walk  Closes  All in by  Passengers  Missed  Missed without detours
+        big    H     19 m  10:15   10:11             200       0                       0
+        bus    H      2 m  10:15   10:09             400       0                       0
+        train  H     10 m  10:15   10:10             200       0                       0
+        tight  G     25 m  10:15   10:15              30       0                       0
+
+        Jam at            From   Until   Area  Peak per m²  Person-minutes
+        column 40, row 1  10:00  10:10  18 m²          4.3           598.1
+
+        Peak crowding
+        A          1              t░░░░██████████▓▓▓▓▓▓▓▒░BA
+        People per m², at least:  · 0.1  ░ 1  ▒ 2  ▓ 3  █ 4
+
+        Crowding at 10:14
+        A          1              t    a        c       b BA
+        People per m², at least:  · 0.1  ░ 1  ▒ 2  ▓ 3  █ 4
+
+        """,
+    }
+  })
+}
+
+test "nobody walks 600 m to save a short wait" with scenarios {
+  text = """
+    gate G at A closes 10:04
+    gate H at B closes 10:04
+    wave big at a from 10:00 to 10:00 H=30
+    wave bus at b from 10:00 to 10:00 H=120
+    wave tight at t from 10:01 to 10:01 G=10
+    floor
+    A{".".repeat(614)}t....a.....b.BA
+    """
+  with_plan(text, () => {
+    expect run_command("--detours --columns 63 plan") == CommandResult {
+      stdout: """
+        From 10:00 to 10:04, 0 of 160 passengers miss their gate.
+        Without detours, 0 would.
+        At the end, 0.000 are waiting to enter, 0.000 are walking and 160.000 are at a gate.
+
+        Wave   Gate  Walk  Closes  All in by  Passengers  Missed  Missed without detours
+        big    H      8 m  10:04   10:01              30       0                       0
+        bus    H      2 m  10:04   10:03             120       0                       0
+        tight  G     14 m  10:04   10:02              10       0                       0
+
+        Jam at             From   Until  Area  Peak per m²  Person-minutes
+        column 627, row 1  10:00  10:02  7 m²          3.3            10.2
+
+        Peak crowding, with 10 by 10 m to a character
+        A                                                            t▓
+        People per m², at least:  · 0.1  ░ 1  ▒ 2  ▓ 3  █ 4
+
+        """,
+    }
+  })
+}
+
+test "a passage with no other way gives the same figures, and a warning comes once" with scenarios {
+  text = """
+    gate G at A closes 10:01
+    gate H at B closes 10:04
+    wave east at a from 10:00 to 10:00 H=150
+    wave west at b from 10:01 to 10:02 G=100
+    floor
+    A.a........b.B
+    """
+  with_plan(text, () => {
+    expect run_command("--detours plan") == CommandResult {
+      stdout: """
+        From 10:00 to 10:04, 100.0 of 250 passengers miss their gate.
+        Without detours, 100.0 would.
+        At the end, 0.000 are waiting to enter, 0.000 are walking and 250.000 are at a gate.
+
+        Wave  Gate  Walk  Closes  All in by  Passengers  Missed  Missed without detours
+        east  H     11 m  10:04   10:03             150       0                       0
+        west  G     11 m  10:01   10:04             100   100.0                   100.0
+
+        Jam at            From   Until   Area  Peak per m²  Person-minutes
+        column 12, row 1  10:01  10:03  10 m²          3.0            37.9
+
+        Peak crowding
+        A░▒▒▒▒▒▒▒▒▒▒░B
+        People per m², at least:  · 0.1  ░ 1  ▒ 2  ▓ 3  █ 4
+
+        """,
+      stderr: "hallflow: warning: gate G closes at 10:01, but wave west only starts at 10:01\n",
+    }
+  })
+}
+
+test "with --detours, an unreachable gate is refused in the same words" with scenarios {
+  text = """
+    gate G at A closes 10:05
+    wave W at a from 10:00 to 10:01 G=50
+    door side at 1
+    floor
+    a..#...
+    ...1..A
+    """
+  with_plan(text, () => {
+    result = run_command("--detours plan")
+    expect result.exit_code == 1 and result.stdout == ""
+    expect result.stderr.contains("--open side would let everyone through")
+    expect result == run_command("plan")
+  })
+}
+
+// The last word of each line of the table that begins with this heading.
+fn last_column(output: Str, heading: Str) -> List<Text> {
+  rest = output.cut_text("\n{heading} ").1 else panic("there's no such table")
+  rest.cut_text("\n\n").0.lines()[1..].map(line => "{line.cut_last(' ').1 else ""}")
+}
+
+type DoorCount = Int where 1 <= it <= 3
+
+test "on any plan, each figure without detours is what a run without the option gives" (
+  doors: DoorCount,
+  seed: u64,
+) with scenarios {
+  set_time_limit(120s)
+  var rng = random.new(seed)
+  with_plan(any_plan(edit rng, doors), () => {
+    (plain, both) = (run_command("plan"), run_command("plan --detours"))
+    expect both.exit_code == plain.exit_code and both.stderr == plain.stderr
+    if plain.exit_code != 0 { return }
+    var totals: List<Text> = [total_missed(plain.stdout)]
+    for door in 0..doors {
+      totals.push(total_missed(run_command("plan --open D{door}").stdout))
+    }
+
+    expect both.stdout.lines()[1] == "Without detours, {totals[0]} would."
+    expect last_column(both.stdout, "Wave") == last_column(plain.stdout, "Wave")
+    expect last_column(both.stdout, "Door opened") == totals
+  })
+}
+
+fn total_missed(output: Str) -> Text { output.words().get(4) else panic("there's a summary") }

@@ -11,15 +11,22 @@ import ./walking { person }
 
 const most_jams_listed = 10
 
-pub fn text(hall: Plan, routes: Routes, findings: Study, columns: Columns) -> Text {
+// If the findings are of people who take detours, `without` has the same study of people who don't.
+pub fn text(
+  hall: Plan,
+  routes: Routes,
+  findings: Study,
+  without: Study?,
+  columns: Columns,
+) -> Text {
   result = findings.base
   var sections: List<Text> = [
-    summary(hall, result),
-    connections(hall, routes, result),
+    summary(hall, result, without),
+    connections(hall, routes, result, without),
     jams(result.jams),
   ]
 
-  if not findings.trials.is_empty() { sections.push(doors(findings)) }
+  if not findings.trials.is_empty() { sections.push(doors(findings, without)) }
   for map in findings.maps(hall) {
     sections.push(text_map.draw(map.title, map.hall, map.densities, columns))
   }
@@ -37,13 +44,15 @@ pub fn people(amount: Size) -> Text {
 
 fn exact_people(amount: Size) -> Text { "{amount / person}.{(amount % person).zero_pad(3)}" }
 
-fn summary(hall: Plan, result: Outcome) -> Text {
+fn summary(hall: Plan, result: Outcome, without: Study?) -> Text {
   passengers = hall.connections.sum(each => each.passengers)
   waiting = exact_people(result.tallies.sum(each => each.waiting))
   walking = exact_people(result.tallies.sum(each => each.walking))
   at_gate = exact_people(result.tallies.sum(each => each.on_time + each.late))
+  comparison = without.map(other => "Without detours, {people(other.base.missed())} would.\n")
   "From {clock.text(result.start)} to {clock.text(result.end)}, "
     + "{people(result.missed())} of {passengers} passengers miss their gate.\n"
+    + (comparison else "")
     + "At the end, {waiting} are waiting to enter, {walking} are walking "
     + "and {at_gate} are at a gate.\n"
 }
@@ -51,7 +60,7 @@ fn summary(hall: Plan, result: Outcome) -> Text {
 // The end of the minute that a tick is in.
 fn minute_by(tick: Tick) -> Text { clock.text(tick.round_up(ticks_per_minute)) }
 
-fn connections(hall: Plan, routes: Routes, result: Outcome) -> Text {
+fn connections(hall: Plan, routes: Routes, result: Outcome, without: Study?) -> Text {
   var rows: List<List<Text>> = [
     ["Wave", "Gate", "Walk", "Closes", "All in by", "Passengers", "Missed"],
   ]
@@ -69,7 +78,19 @@ fn connections(hall: Plan, routes: Routes, result: Outcome) -> Text {
     ])
   }
 
-  unicode.format_table(rows, [:left, :left, :right, :left, :left, :right, :right])
+  if without is some(other) {
+    add_missed_without(edit rows, other.base.tallies.map(each => each.missed()))
+  }
+
+  unicode.format_table(rows, [:left, :left, :right, :left, :left, :right, :right, :right])
+}
+
+// Adds a last column to a table, which has an amount for each row below its heading.
+fn add_missed_without(edit rows: [List<Text>], amounts: [Size]) {
+  require amounts.size == rows.size - 1
+
+  rows[0].push("Missed without detours")
+  for at, amount in amounts { rows[at + 1].push(people(amount)) }
 }
 
 fn person_minutes(load: Size) -> Text { people(load.ceil_div(ticks_per_minute)) }
@@ -105,7 +126,7 @@ fn change(before: Size, after: Size) -> Text {
   if size.starts_with("<") { size } else if after > before { "+{size}" } else { "-{size}" }
 }
 
-fn doors(findings: Study) -> Text {
+fn doors(findings: Study, without: Study?) -> Text {
   base = findings.base
   var rows: List<List<Text>> = [
     ["Door opened", "Missed", "Change", "Person-minutes in jams"],
@@ -122,7 +143,12 @@ fn doors(findings: Study) -> Text {
     ])
   }
 
-  unicode.format_table(rows, [:left, :right, :right, :right])
+  if without is some(other) {
+    in_trials = other.trials.map(trial => trial.result.missed())
+    add_missed_without(edit rows, [other.base.missed()] + in_trials)
+  }
+
+  unicode.format_table(rows, [:left, :right, :right, :right, :right])
 }
 
 expect [2000, 2001, 500, 3500].map(n => change(2000, n)) == ["0", "<0.1", "-1.5", "+1.5"]
