@@ -1,6 +1,11 @@
+import random
+import ./crowding { Densities }
+import ./outcome { Run }
 import ./plan_file
+import ./samples { any_plan }
 import ./simulation { Simulation }
 import ./tally { Tally }
+import ./clock
 
 fn run_of(text: Str, routing: Routing) -> Simulation {
   hall = plan_file.parse(text)
@@ -50,4 +55,164 @@ test "a crowd spreads over eight lanes" {
   set_time_limit(120s)
   (today, with_detours) = tenths_missed([3, 6, 9, 12, 15, 18, 21, 24], "10:00", "10:04")
   expect today == 3365 and with_detours < 100
+}
+
+// The most people who are ever in a cell, with detours.
+fn peak_at(text: Str, cell: Cell) -> Int {
+  hall = plan_file.parse(text)
+  var run = Run(hall, route.to_each_gate(hall), [], :detours)
+  run.advance(clock.last_tick)
+  result = run.finish(hall)
+  expect not result.jams.is_empty()
+  result.peaks.at(cell)
+}
+
+test "a gap 100 m away isn't used to save a short wait, but is to save a long one" {
+  set_time_limit(120s)
+  (gate, far_gap) = ("gate G at A closes 10:08", Cell { x: 103, y: 16 })
+  hall = divided_hall([4, 104], width: 104)
+  expect peak_at("{gate}\nwave W at a from 10:00 to 10:01 G=150\n{hall}", far_gap) == 0
+  expect peak_at("{gate}\nwave W at a from 10:00 to 10:04 G=900\n{hall}", far_gap) >= 500
+}
+
+// The entrance is packed at once, but its 100 people are all through in 100 ticks.
+test "a packed jam of a few people isn't taken for a long wait" {
+  text = "gate G at A closes 0:05\nwave W at a from 0:00 to 0:00 G=100\nfloor\n"
+    + "A{".".repeat(200)}{"a".repeat(20)}.A"
+  expect peak_at(text, Cell { x: 190, y: 0 }) == 0
+}
+
+// Wave `steady` enters at column 31, and its gate is 14 m to the right or 30 m to the left. From
+// 0:01, two busloads for another gate jam the way to the right.
+fn fork(gate_closes: Str, walkers: Int) -> Text {
+  """
+    gate G at A closes {gate_closes}
+    gate H at B closes 0:08
+    wave steady at t from 0:00 to 0:08 G={walkers}
+    wave one at a from 0:01 to 0:01 H=100
+    wave two at b from 0:01 to 0:01 H=100
+    floor
+    A{".".repeat(29)}t.......aa..bBA
+    """
+}
+
+test "people turn within 15 seconds of a jam, and back once it has cleared, even if they're late" {
+  var run = run_of(fork(gate_closes: each("0:08", "0:00"), walkers: 64), :detours)
+  var jammed_at = List<Int>(), going_left_at = List<Int>()
+  while not run.is_over() {
+    run.step()
+    if not crowding.jammed_cells(run.crowd).is_empty() { jammed_at.push(run.now) }
+    if run.crowd.fill_at(Cell { x: 29, y: 0 }) > 0 { going_left_at.push(run.now) }
+  }
+
+  ([formed, .., cleared], [turned, .., turned_back]) =
+    (jammed_at, going_left_at) else panic("there's a jam, and some go round it")
+  expect formed < turned <= formed + 20
+  expect turned_back <= cleared + 20
+}
+
+// They have all joined the queue for the near gate when the busloads land ahead of them.
+test "people who are queuing leave for a quicker way" {
+  text = """
+    gate G at A closes 0:04
+    gate H at B closes 0:04
+    wave first at t from 0:00 to 0:00 G=130
+    wave one at a from 0:01 to 0:01 H=400
+    wave two at b from 0:01 to 0:01 H=400
+    floor
+    {"#".repeat(100)}tttt
+    {"#".repeat(100)}tttt
+    A{".".repeat(99)}tttt.aa.bBA
+    """
+  var run = run_of(text, :detours)
+  for _ in 0..80 { run.step() }
+  expect run.tallies[0].waiting == 0 and run.crowd.fill_at(Cell { x: 90, y: 2 }) == 0
+  expect tallies_of(text, :short_way)[0].missed() > 20_000
+  expect tallies_of(text, :detours)[0].missed() < 10_000
+}
+
+fn are_alike(one: Simulation, other: Simulation) -> Bool {
+  one.tallies == other.tallies and Densities.of(one.crowd) == Densities.of(other.crowd)
+}
+
+test "on any plan, everyone moves as without detours until the first jam forms" (seed: u64) {
+  set_time_limit(120s)
+  var rng = random.new(seed)
+  text = any_plan(edit rng, door_count: 0)
+  trace(text)
+  var plain = run_of(text, :short_way), run = run_of(text, :detours)
+  while not plain.is_over() and crowding.jammed_cells(plain.crowd).is_empty() {
+    plain.step()
+    run.step()
+    expect are_alike(run, plain)
+  }
+}
+
+test "on any timetable, a straight passage with no other way gives the same figures" (seed: u64) {
+  set_time_limit(120s)
+  var rng = random.new(seed)
+  var cells = List.filled(rng.below(30), ".") + ["A", "B", "a", "a", "b", "c"], text = ""
+  rng.shuffle(edit cells)
+  for wave in ["a", "b", "c"] {
+    from = rng.below(3)
+    text.add("wave {wave} at {wave} from 0:0{from} to 0:0{from + rng.below(2)}")
+    text.add(" A={1 + rng.below(100)} B={1 + rng.below(100)}\n")
+  }
+
+  text.add("gate A at A closes 0:03\ngate B at B closes 0:05\nfloor\n")
+  text.add(cells.join(["", "\n"][rng.below(2)]))
+  trace(text)
+  var plain = run_of(text, :short_way), run = run_of(text, :detours)
+  while not plain.is_over() {
+    plain.step()
+    run.step()
+    expect are_alike(run, plain)
+  }
+}
+
+// A ring of corridors with a few rooms, where waves for three gates come and go in both directions.
+fn any_ring(edit rng: random.Rng) -> Text {
+  (width, height) = (6 + rng.below(19), 3 + rng.below(6))
+  var rows = List.filled_by(height, y => {
+    List.filled_by(width, x => if 0 < x < width - 1 and 0 < y < height - 1 { "#" } else { "." })
+  })
+
+  for _ in 0..rng.below(4) {
+    (left, across, down) = (rng.below(width - 4), 1 + rng.below(4), 1 + rng.below(height))
+    for y in 0..down {
+      for x in left..left + across { rows[y][x] = "." }
+    }
+  }
+
+  var cells = List
+    .filled_by(width * height, at => Cell { x: at % width, y: at / width })
+    .filter(cell => rows[cell.y][cell.x] == ".")
+  rng.shuffle(edit cells)
+  for at, mark in ["A", "B", "C", "a", "b", "c", "A", "a", "b"] {
+    rows[cells[at].y][cells[at].x] = mark
+  }
+
+  var text = ""
+  for (gate, entrance) in [("A", "a"), ("B", "b"), ("C", "c")] {
+    text.add("gate {gate} at {gate} closes 1:00\n")
+    for wave in 0..2 {
+      from = rng.below(4)
+      text.add("wave {gate}{wave} at {entrance} from 0:0{from} to 0:0{from + rng.below(2)}")
+      text.add(" {gate}={1 + rng.below(100)}\n")
+    }
+  }
+
+  "{text}floor\n{rows.map(row => row.join("")).join("\n")}"
+}
+
+test "however jams come and go on a ring, everyone gets to their gate" (seed: u64) {
+  set_time_limit(120s)
+  var rng = random.new(seed)
+  text = any_ring(edit rng)
+  trace(text)
+  var run = run_of(text, :detours)
+  while run.tallies.any(each => each.missed() > 0) {
+    expect not run.is_over()
+    run.step()
+  }
 }

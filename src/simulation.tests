@@ -4,10 +4,10 @@ import ./samples { any_plan }
 import ./walking { capacity }
 
 // Runs a plan to its end, and expects the spec's rules to hold in every cell after every tick.
-fn tallies_of(text: Str) -> List<Tally> {
+fn tallies_of(text: Str, routing: Routing = :short_way) -> List<Tally> {
   hall = plan_file.parse(text)
   routes = route.to_each_gate(hall)
-  var run = Simulation(hall, routes)
+  var run = Simulation(hall, routes, routing)
   while not run.is_over() {
     run.step()
     var on_floor = 0
@@ -190,7 +190,7 @@ test "on any floor, those who can reach their gate do, and the others never do" 
   hall = plan_file.parse(text)
   routes = route.to_each_gate(hall)
   can_reach = hall.connections.map(each => routes.walks[each.gate][each.wave] is :meters(_))
-  for index, counts in tallies_of(text) {
+  for index, counts in tallies_of(text, each(Routing.all)) {
     if can_reach.all(can => can) { expect counts.missed() == 0 }
     if not can_reach[index] { expect counts.on_time + counts.late == 0 }
   }
@@ -317,10 +317,10 @@ fn expect_in_proportion(shares: [Int], queues: [Int], cell_count: Size) {
 }
 
 // Runs a plan, and checks who goes in at each entrance in each tick.
-fn expect_first_come_first_served(text: Str) {
+fn expect_first_come_first_served(text: Str, routing: Routing = :short_way) {
   trace(text)
   hall = plan_file.parse(text)
-  var run = Simulation(hall, route.to_each_gate(hall))
+  var run = Simulation(hall, route.to_each_gate(hall), routing)
   var lines = hall.places.map(place => Line { cells: place.cells })
   var queues = hall.waves.map(_ => List<Int>())
   for each in hall.connections { queues[each.wave].push(0) }
@@ -380,7 +380,10 @@ type WaveCount = Int where 1 <= it <= 6
 test "on any floor, people go in in the order in which they came" (waves: WaveCount, seed: u64) {
   set_time_limit(120s)
   var rng = random.new(seed)
-  expect_first_come_first_served(any_waves(edit rng, waves) + any_plan(edit rng, door_count: 0))
+  expect_first_come_first_served(
+    any_waves(edit rng, waves) + any_plan(edit rng, door_count: 0),
+    each(Routing.all),
+  )
 }
 
 type EntranceWidth = Int where 1 <= it <= 12
