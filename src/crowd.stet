@@ -63,6 +63,11 @@ spec fn Crowd.is_floor(self, tile: Int, k: Lane) -> Bool {
 // How many of a connection are on the floor.
 pub spec fn Crowd.count(self, connection: Int) -> Int { @patches.count(connection) }
 
+// Each connection has as many people in each cell as before.
+pub spec fn Crowd.has_the_people_of(self, before: Crowd) -> Bool {
+  @patches.has_the_people_of(before.patches)
+}
+
 pub spec fn arrived(arrivals: [Arrival], connection: Int) -> Int {
   arrivals.sum(each => if each.connection == connection { each.amount } else { 0 })
 }
@@ -221,7 +226,7 @@ pub fn Crowd.tidy(edit self) {
 // while none of its passengers are on the floor.
 pub fn Crowd.follow(edit self, signs: Frozen<Signs>) {
   proved require @is_sound()
-  claim @is_sound() and @patches.has_the_people_of(old @patches)
+  claim @is_sound() and @has_the_people_of(old self)
   claim every connection: Int { @count(connection) == (old self).count(connection) }
 
   @signs = signs

@@ -92,6 +92,9 @@ inline fn Pile.position_of(edit self, axis: Axis, own: Course) -> u32 {
 }
 
 inline fn find_or_add(edit courses: List<Course>, own: Course) -> u32 {
+  claim result < courses.size and courses.size >= old courses.size
+  claim if are_courses(old courses) { are_courses(courses) }
+
   if courses.find_where(each => not any_lane(k => each[k] != own[k])) is some(at) { return u32(at) }
   if any_lane(k => (own[k] < -whole) | (own[k] > whole)) { panic("a direction has unit length") }
   courses.push(own)
@@ -100,8 +103,13 @@ inline fn find_or_add(edit courses: List<Course>, own: Course) -> u32 {
 
 // Replaces the courses along an axis with those that the signs give each patch.
 inline fn Pile.steer(edit self, axis: Axis, tile: Size, gates: [Size], signs: Signs) {
+  claim @has_the_patches_of(old self)
+
   var side = Side { links: @sides[Int(axis)].links }
   for slot in 1..@connections.size {
+    invariant side.has_the_links_of(@sides[Int(axis)]) and are_courses(side.courses)
+    invariant every done in 1..slot { side.links[done].course < side.courses.size }
+
     own = course_of(signs.headings_at(gates[@connections[slot]], tile, axis))
     side.links[slot].course = find_or_add(edit side.courses, own)
   }
@@ -263,11 +271,15 @@ pub simd fn Patches.steer(edit self, gates: [Size], signs: Signs) {
   claim @is_sound() and @has_the_people_of(old self)
 
   for index in 0..@busy[0].size {
+    invariant @has_the_patches_of(old self)
+
     tile = @busy[0][index]
     @piles[tile].steer(:across, tile, gates, signs)
     @piles[tile].steer(:down, tile, gates, signs)
     for side in @piles[tile].sides { @most_courses = max(@most_courses, side.courses.size) }
   }
+
+  proof only_courses_differ(old self, self)
 }
 
 pub simd fn Patches.drop_empty(edit self) {

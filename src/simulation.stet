@@ -132,6 +132,8 @@ pub fn Simulation.step(edit self) {
 
 // Changes which way people head, and nothing else.
 fn Simulation.look_at_jams(edit self) {
+  claim @tallies == old @tallies and @crowd.has_the_people_of(old @crowd)
+
   paces = waits.paces(crowding.jammed_cells(@crowd), @queuing_by_cell())
   needed_gates = @gates_needed_by(@now + ticks_between_looks)
   edit navigator = @navigator else return

@@ -19,9 +19,13 @@ pub spec fn are_turns(turns: [u32]) -> Bool {
 pub spec fn Side.fits(self, height: Int) -> Bool {
   @links.size == height
     and (every slot in 1..height { @links[slot].course < @courses.size })
-    and every course in @courses {
-      every k in 0..lanes { -whole <= course[k] <= whole }
-    }
+    and are_courses(@courses)
+}
+
+pub spec fn are_courses(courses: [Course]) -> Bool {
+  every course in courses {
+    every k in 0..lanes { -whole <= course[k] <= whole }
+  }
 }
 
 pub spec fn slot_in(connections: [u32], connection: Int) -> Int {
@@ -260,6 +264,42 @@ pub proof fn only_people_differ(before: Patches, after: Patches) {
 
   prove every tile: Int { after.connections_in(tile) == before.connections_in(tile) }
   prove every axis: Axis, tile: Int, slot: Int { after.has_right_links(axis, tile, slot) }
+}
+
+spec fn Side.has_the_links_of(self, before: Side) -> Bool {
+  @links.size == before.links.size and every slot, own in @links {
+    own.previous == before.links[slot].previous and own.next == before.links[slot].next
+  }
+}
+
+// Only the courses differ.
+spec fn Pile.has_the_patches_of(self, before: Pile) -> Bool {
+  @people == before.people
+    and @connections == before.connections
+    and @sides[0].has_the_links_of(before.sides[0])
+    and @sides[1].has_the_links_of(before.sides[1])
+}
+
+spec fn Patches.has_the_patches_of(self, before: Patches) -> Bool {
+  @tiling == before.tiling
+    and @busy == before.busy
+    and @at_gates == before.at_gates
+    and @piles.size == before.piles.size
+    and every tile, pile in @piles { pile.has_the_patches_of(before.piles[tile]) }
+}
+
+proof fn only_courses_differ(before: Patches, after: Patches) {
+  require before.is_sound(), after.has_the_patches_of(before)
+  claim after.is_sound() and after.has_the_people_of(before)
+
+  prove every tile: Int {
+    after.connections_in(tile) == before.connections_in(tile)
+      and after.blocks_in(tile) == before.blocks_in(tile)
+  }
+
+  prove every axis: Axis, tile: Int, slot: Int { after.has_right_links(axis, tile, slot) } by {
+    each_link_is_right(before, axis, tile, slot)
+  }
 }
 
 // Only links differ.
