@@ -359,13 +359,8 @@ inline fn Lines.step_stretch(
   prove sources[1] == @layout.stretch_at(from, index) and target == @layout.stretch_at(to, index)
   if min(sources[1], target) == 0 { return Span {} }
   beside = @stretches[sources[1]]
-  (before, after) = (@stretches[sources[0]], @stretches[sources[2]])
-  found = if @layout.paces.is_empty() {
-    steps_from(before, beside, after, walking_paces)  // This copy is compiled for constants.
-  } else {
-    steps_from(before, beside, after, @layout.paces[target])
-  }
-
+  paces = @layout.paces.get(target)
+  found = steps_from(@stretches[sources[0]], beside, @stretches[sources[2]], paces)
   line = @stretches[target]
   start = index * stretch
   prove every k in 0..stretch {
@@ -459,7 +454,12 @@ inline fn Lines.shorten_across(edit self, start: Size, at: Size, best: Stretch, 
 }
 
 // The distances of a stretch by way of the one beside it, which lies between `before` and `after`.
-inline fn steps_from(before: Stretch, beside: Stretch, after: Stretch, paces: Paces) -> Stretch {
+inline fn steps_from(
+  before: Stretch,
+  beside: Stretch,
+  after: Stretch,
+  paces: read Paces?,
+) -> Stretch {
   claim every k in 0..stretch {
     if beside[k] <= max_distance { result[k] < unreached }
   }
@@ -470,8 +470,12 @@ inline fn steps_from(before: Stretch, beside: Stretch, after: Stretch, paces: Pa
     right[k] = if k == stretch - 1 { after[0] } else { beside[(k + 1) % stretch] }
   }
 
-  for k in 0..stretch {
-    found[k] = step_from(beside[k], min(left[k], right[k]), paces[k])
+  if paces is some(own) {
+    for k in 0..stretch {
+      found[k] = slow_step_from(beside[k], min(left[k], right[k]), own[k])
+    }
+  } else {
+    for k in 0..stretch { found[k] = step_from(beside[k], min(left[k], right[k])) }
   }
 
   found
@@ -480,14 +484,24 @@ inline fn steps_from(before: Stretch, beside: Stretch, after: Stretch, paces: Pa
 // The distance of a cell, given those of its straight neighbor and the nearer diagonal one. Their
 // difference says how far the path leans, and Pythagoras gives the rest of the meter. The path
 // always crosses the straight neighbor, so it can't slip between two walls at a corner.
-inline fn step_from(straight: u32, diagonal: u32, pace: Pace) -> u32 {
+inline fn step_from(straight: u32, diagonal: u32) -> u32 {
   claim if straight <= max_distance { result < unreached }
 
-  // A slow neighbor can't be skipped by cutting its corner, so a cell is always farther than it.
+  lean = min(straight.saturating_sub(diagonal), diagonal_lean)
+  rise = F32(meter * meter - i32(lean) * i32(lean)).sqrt()
+
+  // This wraps only if the neighbor is a wall or unreached, and then the answer isn't used.
+  min(straight, diagonal) +% lean +% u32((rise + 0.5).to_int_clamped(0, meter))
+}
+
+// The same step, on a floor with slow cells. A slow neighbor can't be skipped by cutting its
+// corner, so a cell is always farther than its straight neighbor. On a floor with none, this gives
+// the same field, but can take half as long again.
+inline fn slow_step_from(straight: u32, diagonal: u32, pace: Pace) -> u32 {
+  claim if straight <= max_distance { result < unreached }
+
   gain = min(straight.saturating_sub(diagonal), u32(pace))
   lean = min(gain, u32(pace) * diagonal_lean / meter)
   rise = F32(i32(pace) * i32(pace) - i32(lean) * i32(lean)).sqrt()
-
-  // This wraps only if the neighbor is a wall or unreached, and then the answer isn't used.
   (straight -% gain) +% lean +% u32((rise + 0.5).to_int_clamped(0, slowest_pace))
 }
