@@ -837,3 +837,13 @@ test "on any plan, each figure without detours is what a run without the option 
 }
 
 fn total_missed(output: Str) -> Text { output.words().get(4) else panic("there's a summary") }
+
+// The passage to the left is only used by those who go round.
+test "the picture is of people who take detours" with scenarios {
+  with_plan(two_places, () => {
+    _ = run_command("plan --open side --svg plain.svg")
+    _ = run_command("plan --open side --svg round.svg --detours")
+    expect read_file("plain.svg")?.contains("M1 0H26v1H1z") == false
+    expect read_file("round.svg")?.contains("M1 0H26v1H1z") == true
+  })
+}

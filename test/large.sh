@@ -14,3 +14,12 @@ sed -n '/^Peak crowding with door D1 open/,/^People per/p' planned | tail -n +2 
 sed -n '/^Peak crowding, /,/^People per/p' opened | tail -n +2 > opened_map
 test -s trial_map
 cmp trial_map opened_map
+
+# So they do with detours, which work out their signs on whichever cores are idle.
+python3 "$(dirname "$0")/terminal.py" 120 100 20 12 2 > plan
+"$PROGRAM" plan --detours --svg planned.svg > planned
+grep -q '^Jam at' planned
+for cores in 1 2 3; do
+  STET_CORES=$cores "$PROGRAM" plan --detours --svg other.svg | cmp - planned
+  cmp other.svg planned.svg
+done

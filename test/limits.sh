@@ -30,3 +30,12 @@ aA
 END
 "$PROGRAM" plan > report
 test "$(grep -c ' 1000000  760040.0$' report)" = 2
+
+# With detours, the waits of this jam would add up to more than a distance can hold.
+python3 > plan <<'END'
+print("gate G at A closes 0:01\nwave W at a from 0:00 to 0:00 G=1000000\nfloor")
+print("a" * 150000 + ".A")
+END
+"$PROGRAM" plan --detours > report
+grep -q '^From 00:00 to 00:01, 999921.0 of 1000000 passengers miss' report
+grep -q '^Without detours, 999921.0 would' report
