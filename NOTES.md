@@ -52,6 +52,6 @@
   wait in every jam on the floor, whoever is in it, and knowing nothing of waves to come. That goes
   for people who are queuing, and for those whose gate has closed. Any of a gate's places will do.
 - They take a change in the jams into account within 15 seconds, and nobody goes a long way round to
-  save a short wait. Within a minute of the last jam clearing, they head as without the option.
+  save a short wait. Within 15 seconds of the last jam clearing, they head as without the option.
 - Detours only change which way people head. Every figure and map is then of people who take them,
   apart from "Walk" and those marked "without detours". Messages and exit codes stay the same.
