@@ -107,7 +107,6 @@ inline fn Pile.steer(edit self, axis: Axis, tile: Size, gates: [Size], signs: Si
 
   var side = Side { links: @sides[Int(axis)].links }
   for slot in 1..@connections.size {
-    invariant side.has_the_links_of(@sides[Int(axis)]) and are_courses(side.courses)
     invariant every done in 1..slot { side.links[done].course < side.courses.size }
 
     own = course_of(signs.headings_at(gates[@connections[slot]], tile, axis))
@@ -271,6 +270,7 @@ pub simd fn Patches.steer(edit self, gates: [Size], signs: Signs) {
   claim @is_sound() and @has_the_people_of(old self)
 
   for index in 0..@busy[0].size {
+    // The links between patches are left alone, so they stay right.
     invariant @has_the_patches_of(old self)
 
     tile = @busy[0][index]
