@@ -16,7 +16,7 @@ test -s trial_map
 cmp trial_map opened_map
 
 # So they do with detours, which work out their signs on whichever cores are idle.
-python3 "$(dirname "$0")/terminal.py" 120 100 20 12 2 > plan
+python3 "$(dirname "$0")/terminal.py" 130 130 20 24 2 > plan
 "$PROGRAM" plan --detours --svg planned.svg > planned
 grep -q '^Jam at' planned
 for cores in 1 2 3; do
