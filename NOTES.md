@@ -1,5 +1,11 @@
 # Notes
 
+## Open question
+What should the report say of a door marked `open` if shutting it leaves passengers with no way to
+their gate? The plan with that door shut would be refused, so it has no figures. For now rule 4
+decides: I'm warned before the run, and that one trial isn't run. Its row says `cut off`, and it has
+no map. The rest of the report is as usual, and the exit code is 0.
+
 ## Rules that must always hold
 1. Nobody is lost or counted twice: everyone is waiting to enter, walking or at a gate.
 2. No cell ever holds more people than its capacity.
@@ -15,6 +21,10 @@
 10. Each figure that's given as "without detours" is what I'd get by running without the option.
 11. Detours trap nobody. However jams come and go, everyone gets to their gate if the run is long
     enough.
+12. Apart from the table and maps of doors shut, marking a door `open` gives the same report as
+    opening it with `--open`.
+13. The figures for shutting a door are what I'd get by deleting its `open` and running the plan with
+    that door shut.
 
 ## Other rules
 - A run lasts from the first wave until the last gate that anyone needs has closed. Whoever isn't at
@@ -37,7 +47,12 @@
   that would, alone, connect everyone.
 - Opposing streams share a gap's flow and trade places, and people in a packed cell give way a
   little, so that streams don't lock.
-- Each shut door is tried alone, on top of those that `--open` names.
+- Each shut door is tried alone, on top of those that are marked `open` or that `--open` names.
+- Each door that's marked `open` is tried shut, alone, even if `--open` names it too. A door that
+  only `--open` opens isn't. The rows and maps are in the plan's order, after those of doors opened.
+- If shutting a door would cut passengers off, there's a warning for each of their connections. These
+  count as warnings about unreachable gates, and a run that's refused has none. A door that only cuts
+  off a gate that nobody needs is tried as usual, with no warning.
 - "Walk" is the shortest way from the entrance's farthest cell. "All in by" is the minute by which
   less than half a person was still to come, or `-` if the run ended first.
 - A jam is a patch of neighboring cells that were each jammed at some time. It's named by its worst
