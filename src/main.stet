@@ -44,6 +44,7 @@ fn read_plan(file: Path) -> Plan {
 
 fn open_doors(edit hall: Plan, names: [Text]) {
   for name in Set.of(names) {
+    if hall.normally_open.any(each => each.name == name) { continue }
     door = hall.doors.find_where(each => each.name == name)
       else fail Failure.bad_input("the plan has no door named {name}")
     hall.open_door(door)

@@ -847,3 +847,29 @@ test "the picture is of people who take detours" with scenarios {
     expect read_file("round.svg")?.contains("M1 0H26v1H1z") == true
   })
 }
+
+test "a door that's marked open is open in the run, whether or not --open names it" with scenarios {
+  with_plan(detour, () => {
+    write_file("marked", detour.replace("at 2", "at 2 open"))
+    marked = run_command("marked")
+    expect marked.stdout.starts_with("From 10:00 to 10:01, 1.5 of 40 passengers miss their gate.")
+    expect marked == run_command("marked --open side")
+  })
+}
+
+test "any other word after a door's mark exits with 2" with scenarios {
+  text = """
+    gate Oslo at A closes 10:02
+    wave UA12 at a from 10:00 to 10:01 Oslo=30
+    door side at 1 ajar
+    floor
+    a...1...A
+    .........
+    """
+  with_plan(text, () => {
+    expect run_command("plan") == CommandResult {
+      exit_code: 2,
+      stderr: "hallflow: line 3: only `open` may follow a door's mark\n",
+    }
+  })
+}

@@ -22,7 +22,8 @@ pub data Plan {
   gates: List<Gate> = [],
   waves: List<Wave> = [],
   connections: List<Connection> = [],
-  doors: List<Door> = [],  // Only the shut ones, whose cells are wall.
+  doors: List<Door> = [],          // Only the shut ones, whose cells are wall.
+  normally_open: List<Door> = [],  // The doors that are marked `open`, whose cells are floor.
 }
 
 // A run lasts from the first wave until the last gate that any passenger needs has closed.

@@ -62,11 +62,12 @@ fn Reader.read_declaration(edit self, line: Str) {
       wave = Wave { name, place: @declare(mark, is_door: false), from, until }
       @plan.waves.push(wave)
     }
-    ["door", name, "at", mark] => {
+    ["door", name, "at", mark] | ["door", name, "at", mark, "open"] => {
       @reserve_name("door", name)
       door = Door { name, place: @declare(mark, is_door: true) }
-      @plan.doors.push(door)
+      if words.size == 4 { @plan.doors.push(door) } else { @plan.normally_open.push(door) }
     }
+    ["door", _, "at", _, ..] => fail @mistake("only `open` may follow a door's mark")
     ["gate", ..] => fail @mistake("expected `gate NAME at MARK closes HH:MM`")
     ["wave", ..] => fail @mistake("expected `wave NAME at MARK from HH:MM to HH:MM GATE=COUNT ...`")
     ["door", ..] => fail @mistake("expected `door NAME at MARK`")
@@ -155,6 +156,10 @@ fn Reader.read_floor(edit self, lines: [Str]) {
     if @plan.places[declared.place].cells.is_empty() {
       fail Mistake { line: declared.line, message: "{mark} isn't drawn on the floor" }
     }
+  }
+
+  for door in @plan.normally_open {
+    for cell in @plan.places[door.place].cells { @plan.floor.open_cell(cell) }
   }
 }
 

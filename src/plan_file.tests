@@ -37,6 +37,26 @@ test "spaces, shut doors and the end of a short row are wall" {
   expect List.filled_by(5, x => grid.is_open(x, 1)) == [false, false, true, false, true]
 }
 
+test "a door that's marked open is floor, and isn't among the shut ones" {
+  plan = parse(sample.replace("at é", "at é open  // Staffed all day."))
+  expect plan.doors == [] and plan.normally_open == [Door { name: "side", place: 2 }]
+  expect List.filled_by(5, x => plan.floor.is_open(x, 1)) == [false, false, true, true, true]
+}
+
+test "nothing but open may follow a door's mark" {
+  ending = each("ajar", "Open", "shut", "open open", "open now")
+  expect mistake_after("at é", "at é {ending}") == "4: only `open` may follow a door's mark"
+}
+
+test "a door that's marked open needs a name and a mark of its own, like any other" {
+  expect mistake_after("door side", "door side at 1 open\ndoor side")
+    == "5: there's already a door named side"
+  expect mistake_after("at é", "at A open")
+    == "4: a door needs a mark of its own, but line 2 uses A too"
+  expect mistake_after("door side", "door back at 1 open\ndoor side")
+    == "4: 1 isn't drawn on the floor"
+}
+
 test "a file saved on Windows reads the same" {
   expect parse("\u{feff}{sample.replace("\n", "\r\n")}\r\n\r\n") == parse(sample)
 }
