@@ -30,6 +30,12 @@ pub fn Floor.open_cell(edit self, cell: Cell) {
   @open[cell.y * @width + cell.x] = true
 }
 
+pub fn Floor.shut_cell(edit self, cell: Cell) {
+  require cell.x < @width, cell.y < @height
+
+  @open[cell.y * @width + cell.x] = false
+}
+
 // Everything beyond the grid counts as wall.
 pub spec fn Floor.is_floor(self, x: Int, y: Int) -> Bool {
   0 <= x < @width and 0 <= y < @height and @open.get(y * @width + x) == true

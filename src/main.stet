@@ -76,6 +76,16 @@ fn check_access(hall: Plan, routes: Routes) {
   fail Failure.unreachable("the run was not started")
 }
 
+// Warns of each connection that would be cut off if a normally open door were shut.
+fn check_shutting(hall: Plan) {
+  for index, door in hall.normally_open {
+    changed = study.shut(hall, index)
+    for message in route.stranded(changed, route.to_each_gate(changed)) {
+      complain("warning: with door {door.name} shut, {message}")
+    }
+  }
+}
+
 // A slip in the arguments mustn't replace the plan with its own picture.
 fn check_picture_file(options: Options) {
   file = options.svg else return
@@ -109,6 +119,7 @@ fn run(options: Options) {
   snapshot_times = options.at.map(word => snapshot_time(hall, word))
   routes = route.to_each_gate(hall)
   check_access(hall, routes)
+  check_shutting(hall)
   for message in hall.closed_gates() { complain("warning: {message}") }
   routing: Routing = if options.detours { :detours } else { :short_way }
   findings = study.of(hall, routes, snapshot_times, routing, cores.count())

@@ -873,3 +873,57 @@ test "any other word after a door's mark exits with 2" with scenarios {
     }
   })
 }
+
+// Everyone needs the lobby's door, and those for Rome the pier's too. Either lane will do, and the
+// shop only leads to a gate that nobody needs.
+const needed_doors = """
+  gate Oslo at A closes 10:02
+  gate Rome at B closes 10:02
+  gate idle at C closes 10:02
+  wave UA12 at a from 10:00 to 10:02 Oslo=40 Rome=40
+  door lobby at 1 open
+  door lane1 at 2 open
+  door pier at 3 open
+  door lane2 at 4 open
+  door shop at 5 open
+  floor
+  a1.2.A3B
+  ##.#.###
+  ##.4.5C#
+  """
+
+const needed_warnings = """
+  with door lobby shut, gate Oslo can't be reached by wave UA12, which enters at column 1, row 1
+  with door lobby shut, gate Rome can't be reached by wave UA12, which enters at column 1, row 1
+  with door pier shut, gate Rome can't be reached by wave UA12, which enters at column 1, row 1
+
+  """
+
+test "each connection that shutting a door would cut off gets one warning" with scenarios {
+  with_plan(needed_doors, () => {
+    result = run_command(each("plan", "plan --detours"))
+    expect result.exit_code == 0
+    expect result.stderr.replace("hallflow: warning: ", "") == needed_warnings
+  })
+}
+
+test "warnings about shutting a door come before those about closed gates" with scenarios {
+  with_plan(needed_doors.replace("A closes 10:02", "A closes 10:00"), () => {
+    expect run_command("plan").stderr.replace("hallflow: warning: ", "")
+      == "{needed_warnings}gate Oslo closes at 10:00, but wave UA12 only starts at 10:00\n"
+  })
+}
+
+test "a run that's refused has no warning about shutting a door" with scenarios {
+  with_plan(needed_doors.replace("at 3 open", "at 3"), () => {
+    expect run_command("plan") == CommandResult {
+      exit_code: 1,
+      stderr: """
+        hallflow: gate Rome can't be reached by wave UA12, which enters at column 1, row 1
+        hallflow: --open pier would let everyone through
+        hallflow: the run was not started
+
+        """,
+    }
+  })
+}

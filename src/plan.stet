@@ -63,3 +63,9 @@ pub fn Plan.open_door(edit self, door: Size) {
   for cell in @places[@doors[door].place].cells { @floor.open_cell(cell) }
   _ = @doors.remove(door)
 }
+
+// Turns a door that's normally open into wall.
+pub fn Plan.shut_door(edit self, door: Size) {
+  for cell in @places[@normally_open[door].place].cells { @floor.shut_cell(cell) }
+  @doors.push(@normally_open.remove(door))
+}

@@ -135,6 +135,12 @@ fn opened(hall: Plan, door: Size) -> Plan {
   changed
 }
 
+pub fn shut(hall: Plan, door: Size) -> Plan {
+  var changed = copy hall
+  changed.shut_door(door)
+  changed
+}
+
 // Returns the names of the doors that would each, alone, let every passenger reach their gate.
 pub fn doors_that_connect(hall: Plan) -> List<Text> {
   var names = List<Text>()
