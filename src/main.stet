@@ -34,7 +34,7 @@ Options is cli.Cli {
 type Failure = unreachable(Text) | bad_input(Text) | write_failed(Text)
 
 // No run starts unless every passenger has a way to their gate.
-claim before study.of(hall, _, _, _, _) { route.can_all_reach(hall) }
+claim before study.of(hall, _, _, _, _, _) { route.can_all_reach(hall) }
 claim never uses simulation.Simulation.new except [study.of]
 
 fn read_plan(file: Path) -> Plan {
@@ -76,14 +76,18 @@ fn check_access(hall: Plan, routes: Routes) {
   fail Failure.unreachable("the run was not started")
 }
 
-// Warns of each connection that would be cut off if a normally open door were shut.
-fn check_shutting(hall: Plan) {
+// Returns the normally open doors that can each be shut without cutting a connection off, and warns
+// of the rest.
+fn check_shutting(hall: Plan) -> List<Size> {
+  var doors = List<Size>()
   for index, door in hall.normally_open {
     changed = study.shut(hall, index)
-    for message in route.stranded(changed, route.to_each_gate(changed)) {
-      complain("warning: with door {door.name} shut, {message}")
-    }
+    messages = route.stranded(changed, route.to_each_gate(changed))
+    for message in messages { complain("warning: with door {door.name} shut, {message}") }
+    if messages.is_empty() { doors.push(index) }
   }
+
+  doors
 }
 
 // A slip in the arguments mustn't replace the plan with its own picture.
@@ -119,12 +123,12 @@ fn run(options: Options) {
   snapshot_times = options.at.map(word => snapshot_time(hall, word))
   routes = route.to_each_gate(hall)
   check_access(hall, routes)
-  check_shutting(hall)
+  doors_to_shut = check_shutting(hall)
   for message in hall.closed_gates() { complain("warning: {message}") }
   routing: Routing = if options.detours { :detours } else { :short_way }
-  findings = study.of(hall, routes, snapshot_times, routing, cores.count())
+  findings = study.of(hall, doors_to_shut, routes, snapshot_times, routing, cores.count())
   without_detours: Study? = if options.detours {
-    study.of(hall, routes, [], :short_way, cores.count())
+    study.of(hall, doors_to_shut, routes, [], :short_way, cores.count())
   } else {
     none
   }

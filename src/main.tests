@@ -927,3 +927,19 @@ test "a run that's refused has no warning about shutting a door" with scenarios 
     }
   })
 }
+
+test "each door that can be shut gets a map after the others, in the picture too" with scenarios {
+  with_plan(needed_doors.replace("at 5 open", "at 5"), () => {
+    output = run_command("plan --at 10:01 --svg maps.svg").stdout
+    titles: List<Text> = [
+      "Peak crowding",
+      "Crowding at 10:01",
+      "Peak crowding with door shop open",
+      "Peak crowding with door lane1 shut",
+      "Peak crowding with door lane2 shut",
+    ]
+    expect output.lines().filter(line => line.contains("rowding")).map(line => "{line}") == titles
+    svg = read_file("maps.svg") else panic("the picture is missing")
+    expect svg.split_text("\"bold\">").list()[1..].map(rest => "{rest.cut('<').0}") == titles
+  })
+}

@@ -26,7 +26,7 @@ pub fn text(
     jams(result.jams),
   ]
 
-  if not findings.trials.is_empty() { sections.push(doors(findings, without)) }
+  if not findings.opened.is_empty() { sections.push(doors(findings, without)) }
   for map in findings.maps(hall) {
     sections.push(text_map.draw(map.title, map.hall, map.densities, columns))
   }
@@ -133,7 +133,7 @@ fn doors(findings: Study, without: Study?) -> Text {
     ["(as planned)", people(base.missed()), "", person_minutes(base.jam_load())],
   ]
 
-  for trial in findings.trials {
+  for trial in findings.opened {
     missed = trial.result.missed()
     rows.push([
       trial.door_name,
@@ -144,7 +144,7 @@ fn doors(findings: Study, without: Study?) -> Text {
   }
 
   if without is some(other) {
-    in_trials = other.trials.map(trial => trial.result.missed())
+    in_trials = other.opened.map(trial => trial.result.missed())
     add_missed_without(edit rows, [other.base.missed()] + in_trials)
   }
 

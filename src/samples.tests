@@ -109,6 +109,15 @@ pub fn any_plan(edit rng: random.Rng, door_count: Size) -> Text {
   text
 }
 
+// Adds `open` to the lines of these doors, in a text from `any_plan`.
+pub fn marked_open(take text: Text, doors: [Size]) -> Text {
+  for door in doors {
+    text = text.replace("D{door} at {door}\n", "D{door} at {door} open\n")
+  }
+
+  text
+}
+
 // People in some of a plan's open cells, marked or not, often at the edge of a shade.
 pub fn any_densities(edit rng: random.Rng, hall: Plan) -> Densities {
   var walkers = Crowd(hall, route.to_each_gate(hall))

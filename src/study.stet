@@ -1,4 +1,5 @@
-// Runs a plan as it stands, and again with each of its shut doors opened in turn.
+// Runs a plan as it stands, and again with each of its shut doors opened in turn, and with its
+// normally open doors shut.
 import parallel
 import ./clock { Tick }
 import ./crowding { Densities }
@@ -8,12 +9,12 @@ import ./plan { Plan }
 import ./route { Routes }
 
 pub data Trial { door_name: Text, hall: Plan, result: Outcome }
-pub data Study { base: Outcome, trials: List<Trial> }
+pub data Study { base: Outcome, opened: List<Trial>, shut: List<Trial> }
 
 // Runs take turns on the cores, so that five runs on four cores don't take as long as eight.
 const ticks_in_a_turn = 160
 
-// Run 0 is the plan as it stands, and run 1 has its first door open.
+// Run 0 is the plan as it stands, and run 1 is the first trial.
 type Job { number: Size, run: Run?, ticks: Size }
 type Progress = paused(Size, Run) | finished(Size, Outcome)
 
@@ -53,7 +54,7 @@ fn Agenda.note(edit self, take progress: Progress) {
   }
 }
 
-// `halls` has the plan with each door open.
+// `halls` has the plan of each trial.
 fn Job.work(
   take self,
   hall: Plan,
@@ -75,9 +76,11 @@ fn Job.work(
   if run.is_over() { :finished(number, run.finish(own)) } else { :paused(number, run) }
 }
 
-// Each run is independent of the rest, so the result doesn't depend on `core_count`.
+// Each of `doors_to_shut` is a position in the plan's `normally_open`. Each run is independent of
+// the rest, so the result doesn't depend on `core_count`.
 pub fn of(
   hall: Plan,
+  doors_to_shut: [Size],
   routes: Routes,
   snapshot_times: [Tick],
   routing: Routing,
@@ -86,6 +89,7 @@ pub fn of(
   require core_count > 0
 
   var halls = List.filled_by(hall.doors.size, door => opened(hall, door))
+  for door in doors_to_shut { halls.push(shut(hall, door)) }
   var agenda = parallel.work_through(
     Agenda(halls.size + 1, core_count),
     at_once: core_count,
@@ -94,16 +98,18 @@ pub fn of(
     finish: (edit agenda, take progress) => agenda.note(progress),
   )
 
+  doors = hall.doors + doors_to_shut.map(door => hall.normally_open[door])
   var trials = List<Trial>()
-  for door, changed in take halls {
+  for at, changed in take halls {
     trials.push(Trial {
-      door_name: hall.doors[door].name,
+      door_name: doors[at].name,
       hall: changed,
-      result: agenda.take_outcome(door + 1),
+      result: agenda.take_outcome(at + 1),
     })
   }
 
-  Study { base: agenda.take_outcome(0), trials }
+  shut_trials = trials.split_off(hall.doors.size)
+  Study { base: agenda.take_outcome(0), opened: trials, shut: shut_trials }
 }
 
 fn Agenda.take_outcome(edit self, number: Size) -> Outcome {
@@ -112,7 +118,7 @@ fn Agenda.take_outcome(edit self, number: Size) -> Outcome {
 
 pub data CrowdingMap { title: Text, hall: read Plan, densities: read Densities }
 
-// The maps to show: the peak, each snapshot, and then the peak with each door open.
+// The maps to show: the peak, each snapshot, and then the peak of each trial.
 pub fn Study.maps(self, hall: Plan) -> List<CrowdingMap> {
   var maps: List<CrowdingMap> = [
     CrowdingMap { title: "Peak crowding", hall, densities: @base.peaks },
@@ -121,12 +127,14 @@ pub fn Study.maps(self, hall: Plan) -> List<CrowdingMap> {
     maps.push(CrowdingMap { title: "Crowding at {clock.text(time)}", hall, densities })
   }
 
-  for trial in @trials {
-    title = "Peak crowding with door {trial.door_name} open"
-    maps.push(CrowdingMap { title, hall: trial.hall, densities: trial.result.peaks })
-  }
-
+  for trial in @opened { maps.push(trial.map("open")) }
+  for trial in @shut { maps.push(trial.map("shut")) }
   maps
+}
+
+fn Trial.map(self, state: Str) -> CrowdingMap {
+  title = "Peak crowding with door {@door_name} {state}"
+  CrowdingMap { title, hall: @hall, densities: @result.peaks }
 }
 
 fn opened(hall: Plan, door: Size) -> Plan {

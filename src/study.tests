@@ -1,6 +1,6 @@
 import random
 import ./plan_file
-import ./samples { any_plan }
+import ./samples { any_plan, marked_open }
 
 // The run lasts for several turns, and each door changes it in its own way.
 const three_doors = """
@@ -20,10 +20,10 @@ const three_doors = """
 test "taking turns on any number of cores gives what each run gives alone" {
   hall = plan_file.parse(three_doors)
   times: List<Tick> = [602 * 80, 605 * 80]
-  findings = of(hall, route.to_each_gate(hall), times, :short_way, core_count: each(1..=4))
+  findings = of(hall, [], route.to_each_gate(hall), times, :short_way, core_count: each(1..=4))
   expect findings.base == run_alone(hall, times)
-  expect findings.trials.map(trial => trial.door_name) == ["one", "two", "three"]
-  for door, trial in findings.trials { expect trial.result == run_alone(opened(hall, door), []) }
+  expect findings.opened.map(trial => trial.door_name) == ["one", "two", "three"]
+  for door, trial in findings.opened { expect trial.result == run_alone(opened(hall, door), []) }
 }
 
 fn run_alone(hall: Plan, snapshot_times: [Tick], routing: Routing = :short_way) -> Outcome {
@@ -54,13 +54,39 @@ test "on any plan, a door's trial is the run of a plan that has floor there" (
   trace(text)
   hall = plan_file.parse(text)
   times: List<Tick> = [hall.period().0, hall.period().1]
-  findings = of(hall, route.to_each_gate(hall), times, routing, core_count)
+  findings = of(hall, [], route.to_each_gate(hall), times, routing, core_count)
   expect findings.base == run_alone(hall, times, routing)
-  expect findings.trials.size == doors
-  for door, trial in findings.trials {
+  expect findings.opened.size == doors and findings.shut.is_empty()
+  for door, trial in findings.opened {
     redrawn = without_door(text, door)
     expect trial.door_name == "D{door}" and trial.hall.floor == redrawn.floor
     expect trial.result == run_alone(redrawn, [], routing)
+  }
+}
+
+test "on any plan, each trial is the run of a plan in which only that door is changed" (
+  doors: DoorCount,
+  core_count: CoreCount,
+  routing: Routing,
+  seed: u64,
+) {
+  set_time_limit(120s)
+  var rng = random.new(seed)
+  all_shut = any_plan(edit rng, doors)
+  marked = List.filled_by(doors, door => Size(door)).filter(_ => rng.below(3) > 0)
+  text = marked_open(all_shut, marked)
+  trace(text)
+  hall = plan_file.parse(text)
+  to_shut = List.filled_by(marked.size, at => Size(at)).filter(_ => rng.below(4) > 0)
+  findings = of(hall, to_shut, route.to_each_gate(hall), [], routing, core_count)
+  expect findings.base == run_alone(hall, [], routing)
+  expect findings.opened.map(trial => trial.door_name) == hall.doors.map(door => door.name)
+  expect findings.shut.map(trial => trial.door_name) == to_shut.map(at => "D{marked[at]}")
+  for trial in findings.opened + findings.shut {
+    door = Size(trial.door_name[1..].to_int() else panic("a door's name has its number"))
+    then_open = if marked.has(door) { marked.filter(each => each != door) } else { marked + [door] }
+    edited = plan_file.parse(marked_open(all_shut, then_open))
+    expect trial.hall.floor == edited.floor and trial.result == run_alone(edited, [], routing)
   }
 }
 
