@@ -943,3 +943,399 @@ test "each door that can be shut gets a map after the others, in the picture too
     expect svg.split_text("\"bold\">").list()[1..].map(rest => "{rest.cut('<').0}") == titles
   })
 }
+
+test "a table and maps show what shutting each lane would cost" with scenarios {
+  text = """
+    gate Oslo at A closes 10:03
+    wave UA12 at a from 10:00 to 10:02 Oslo=280
+    door lane1 at 1 open
+    door lane2 at 2 open
+    floor
+    ..aaaaa..
+    .........
+    .........
+    .........
+    ###1#2###
+    .........
+    ..AAAAA..
+    """
+  with_plan(text, () => {
+    expect run_command("plan") == CommandResult {
+      stdout: """
+        From 10:00 to 10:03, 0 of 280 passengers miss their gate.
+        At the end, 0.000 are waiting to enter, 0.000 are walking and 280.000 are at a gate.
+
+        Wave  Gate  Walk  Closes  All in by  Passengers  Missed
+        UA12  Oslo   6 m  10:03   10:03             280       0
+
+        Jam at           From   Until  Area  Peak per m²  Person-minutes
+        column 6, row 4  10:00  10:03  2 m²          2.9             9.8
+
+        Door shut     Missed  Change  Person-minutes in jams
+        (as planned)       0                             9.8
+        lane1           45.1   +45.1                   193.8
+        lane2           45.1   +45.1                   195.3
+
+        Peak crowding
+          aaaaa
+          ·····
+           ·░░·
+           ·▒▒░
+        ###1#2###
+           · ░
+          AAAAA
+        People per m², at least:  · 0.1  ░ 1  ▒ 2  ▓ 3  █ 4
+
+        Peak crowding with door lane1 shut
+          ▓███▓▒
+          ▓█████░
+          ███████
+          ███▓███
+        ###1#2###
+             ░
+          AAAAA
+        People per m², at least:  · 0.1  ░ 1  ▒ 2  ▓ 3  █ 4
+
+        Peak crowding with door lane2 shut
+         ▒▓███▓
+        ░█████▓
+        ███████
+        ███▓███
+        ###1#2###
+           ░
+          AAAAA
+        People per m², at least:  · 0.1  ░ 1  ▒ 2  ▓ 3  █ 4
+
+        """,
+    }
+  })
+}
+
+test "the doors shut come after the doors opened, in the plan's order" with scenarios {
+  text = """
+    gate Oslo at A closes 10:02
+    gate Rome at B closes 10:04
+    wave UA12 at a from 10:00 to 10:02 Oslo=60 Rome=40
+    door west at 3 open  // Staffed all day.
+    door staff at 2
+    door east at 1 open
+    floor
+    aa......................
+    ........................
+    #3#########2##########1#
+    ........................
+    AA.........BB...........
+    """
+  with_plan(text, () => {
+    expect run_command("plan") == CommandResult {
+      stdout: """
+        From 10:00 to 10:04, 1.2 of 100 passengers miss their gate.
+        At the end, 0.000 are waiting to enter, 0.000 are walking and 100.000 are at a gate.
+
+        Wave  Gate  Walk  Closes  All in by  Passengers  Missed
+        UA12  Oslo   4 m  10:02   10:03              60     1.2
+        UA12  Rome  13 m  10:04   10:03              40       0
+
+        There are no jams.
+
+        Door opened   Missed  Change  Person-minutes in jams
+        (as planned)     1.2                               0
+        staff            1.2    <0.1                       0
+
+        Door shut     Missed  Change  Person-minutes in jams
+        (as planned)     1.2                               0
+        west            16.2   +15.0                       0
+        east             1.1    <0.1                       0
+
+        Peak crowding
+        aa
+        ··
+        #3#########2##########1#
+         ··········
+        AA        ·BB
+        People per m², at least:  · 0.1  ░ 1  ▒ 2  ▓ 3  █ 4
+
+        Peak crowding with door staff open
+        aa
+        ··
+        #3#########2##########1#
+         ·········
+        AA       ··BB
+        People per m², at least:  · 0.1  ░ 1  ▒ 2  ▓ 3  █ 4
+
+        Peak crowding with door west shut
+        aa····················
+            ···················
+        #3#########2##########1#
+          ·····················
+        AA·········BB·········
+        People per m², at least:  · 0.1  ░ 1  ▒ 2  ▓ 3  █ 4
+
+        Peak crowding with door east shut
+        aa
+        ··
+        #3#########2##########1#
+         ··········
+        AA        ·BB
+        People per m², at least:  · 0.1  ░ 1  ▒ 2  ▓ 3  █ 4
+
+        """,
+    }
+  })
+}
+
+test "a door that only --open opens isn't tried shut, but one that's also marked is"
+    with scenarios {
+  text = """
+    gate Oslo at A closes 10:02
+    wave UA12 at a from 10:00 to 10:02 Oslo=100
+    door west at 1 open
+    door staff at 2
+    floor
+    aa..................
+    ....................
+    #1################2#
+    ....................
+    AA..................
+    """
+  with_plan(text, () => {
+    expect run_command("plan --open staff --open west --at 10:01") == CommandResult {
+      stdout: """
+        From 10:00 to 10:02, 1.9 of 100 passengers miss their gate.
+        At the end, 0.000 are waiting to enter, 1.913 are walking and 98.087 are at a gate.
+
+        Wave  Gate  Walk  Closes  All in by  Passengers  Missed
+        UA12  Oslo   4 m  10:02   -                 100     1.9
+
+        There are no jams.
+
+        Door shut     Missed  Change  Person-minutes in jams
+        (as planned)     1.9                               0
+        west            21.9   +20.0                       0
+
+        Peak crowding
+        aa
+        ··
+        #1################2#
+         ·
+        AA
+        People per m², at least:  · 0.1  ░ 1  ▒ 2  ▓ 3  █ 4
+
+        Crowding at 10:01
+        aa
+        ··
+        #1################2#
+         ·
+        AA
+        People per m², at least:  · 0.1  ░ 1  ▒ 2  ▓ 3  █ 4
+
+        Peak crowding with door west shut
+        aa················
+            ···············
+        #1################2#
+          ·················
+        AA················
+        People per m², at least:  · 0.1  ░ 1  ▒ 2  ▓ 3  █ 4
+
+        """,
+    }
+  })
+}
+
+test "the change is negative where shutting a door helps" with scenarios {
+  text = """
+    gate Oslo at A closes 10:03
+    wave UA12 at a from 10:00 to 10:02 Oslo=340
+    door short at 1 open
+    floor
+    aaaa......
+    ..........
+    ..........
+    #1####....
+    ..........
+    AAAA......
+    """
+  with_plan(text, () => {
+    expect run_command("plan") == CommandResult {
+      stdout: """
+        From 10:00 to 10:03, 104.0 of 340 passengers miss their gate.
+        At the end, 54.088 are waiting to enter, 49.936 are walking and 235.976 are at a gate.
+
+        Wave  Gate  Walk  Closes  All in by  Passengers  Missed
+        UA12  Oslo   6 m  10:03   -                 340   104.0
+
+        Jam at           From   Until   Area  Peak per m²  Person-minutes
+        column 1, row 1  10:00  10:03  12 m²          4.5           129.1
+
+        Door shut     Missed  Change  Person-minutes in jams
+        (as planned)   104.0                           129.1
+        short              0  -104.0                    47.4
+
+        Peak crowding
+        ███▒
+        ▓██▓
+        ▓▓██
+        #1####
+         ░
+        AAAA
+        People per m², at least:  · 0.1  ░ 1  ▒ 2  ▓ 3  █ 4
+
+        Peak crowding with door short shut
+        aaaa···
+         ··░▒▒░░
+           ·▒▓▓▒░
+        #1####▓▓░·
+            ··▒▓▓·
+        AAAA░░▓██
+        People per m², at least:  · 0.1  ░ 1  ▒ 2  ▓ 3  █ 4
+
+        """,
+    }
+  })
+}
+
+test "with --detours, the table of doors shut has the figures without them too" with scenarios {
+  text = """
+    gate Oslo at A closes 10:02
+    wave UA12 at a from 10:00 to 10:02 Oslo=80
+    door near at 1 open
+    door staff at 2
+    floor
+    aa......................................
+    ........................................
+    #########1#########2##################..
+    ........................................
+    AA......................................
+    """
+  with_plan(text, () => {
+    expect run_command("--detours plan --columns 20") == CommandResult {
+      stdout: """
+        From 10:00 to 10:02, 8.3 of 80 passengers miss their gate.
+        Without detours, 8.3 would.
+        At the end, 0.000 are waiting to enter, 8.338 are walking and 71.662 are at a gate.
+
+        Wave  Gate  Walk  Closes  All in by  Passengers  Missed  Missed without detours
+        UA12  Oslo  18 m  10:02   -                  80     8.3                     8.3
+
+        There are no jams.
+
+        Door opened   Missed  Change  Person-minutes in jams  Missed without detours
+        (as planned)     8.3                               0                     8.3
+        staff            8.3    <0.1                       0                     8.3
+
+        Door shut     Missed  Change  Person-minutes in jams  Missed without detours
+        (as planned)     8.3                               0                     8.3
+        near            37.8   +29.4                       0                    37.8
+
+        Peak crowding, with 2 by 2 m to a character
+        a····
+        #···1####2#########
+        A···
+        People per m², at least:  · 0.1  ░ 1  ▒ 2  ▓ 3  █ 4
+
+        Peak crowding with door staff open, with 2 by 2 m to a character
+        a····
+        #···1####2#########
+        A···
+        People per m², at least:  · 0.1  ░ 1  ▒ 2  ▓ 3  █ 4
+
+        Peak crowding with door near shut, with 2 by 2 m to a character
+        a···················
+        #···1····2··········
+        A··················
+        People per m², at least:  · 0.1  ░ 1  ▒ 2  ▓ 3  █ 4
+
+        """,
+    }
+  })
+}
+
+test "a door may be named open, and shutting one may change nothing" with scenarios {
+  text = """
+    gate Oslo at A closes 10:02
+    wave UA12 at a from 10:00 to 10:01 Oslo=30
+    door open at 1
+    door shop at 2 open
+    floor
+    a...1...A
+    ....#....
+    .........
+    ####2####
+    ###...###
+    """
+  with_plan(text, () => {
+    expect run_command("plan") == CommandResult {
+      stdout: """
+        From 10:00 to 10:02, 0 of 30 passengers miss their gate.
+        At the end, 0.000 are waiting to enter, 0.000 are walking and 30.000 are at a gate.
+
+        Wave  Gate  Walk  Closes  All in by  Passengers  Missed
+        UA12  Oslo   9 m  10:02   10:02              30       0
+
+        There are no jams.
+
+        Door opened   Missed  Change  Person-minutes in jams
+        (as planned)       0                               0
+        open               0       0                       0
+
+        Door shut     Missed  Change  Person-minutes in jams
+        (as planned)       0                               0
+        shop               0       0                       0
+
+        Peak crowding
+        a·  1 ··A
+         ·· #···
+          ····
+        ####2####
+        ###   ###
+        People per m², at least:  · 0.1  ░ 1  ▒ 2  ▓ 3  █ 4
+
+        Peak crowding with door open open
+        a···1···A
+            #
+
+        ####2####
+        ###   ###
+        People per m², at least:  · 0.1  ░ 1  ▒ 2  ▓ 3  █ 4
+
+        Peak crowding with door shop shut
+        a·  1 ··A
+         ·· #···
+          ····
+        ####2####
+        ###   ###
+        People per m², at least:  · 0.1  ░ 1  ▒ 2  ▓ 3  █ 4
+
+        """,
+    }
+  })
+}
+
+test "a door that passengers can't do without has a row with no figures" with scenarios {
+  with_plan(needed_doors, () => {
+    expect run_command("plan --detours").stdout.contains("""
+      Door shut      Missed  Change  Person-minutes in jams  Missed without detours
+      (as planned)      2.6                               0                     2.6
+      lobby         cut off
+      lane1             3.5    +0.9                       0                     3.5
+      pier          cut off
+      lane2             2.6       0                       0                     2.6
+      shop              2.6       0                       0                     2.6
+      """)
+  })
+}
+
+test "the table of doors shut is there even if none can be" with scenarios {
+  with_plan("door only at 1 open\n{corridor.replace("a..", "a.1")}", () => {
+    expect run_command("plan").stdout.cut_text("There are no jams.\n\n").1 == """
+      Door shut      Missed  Change  Person-minutes in jams
+      (as planned)        0                               0
+      only          cut off
+
+      Peak crowding
+      a·1····A
+      People per m², at least:  · 0.1  ░ 1  ▒ 2  ▓ 3  █ 4
+
+      """
+  })
+}

@@ -3,7 +3,7 @@ import unicode
 import ./clock { Tick, ticks_per_minute }
 import ./crowding { Jam }
 import ./outcome { Outcome }
-import ./plan { Plan }
+import ./plan { Door, Plan }
 import ./route { Routes }
 import ./study { Study }
 import ./text_map { Columns }
@@ -26,7 +26,14 @@ pub fn text(
     jams(result.jams),
   ]
 
-  if not findings.opened.is_empty() { sections.push(doors(findings, without)) }
+  if not hall.doors.is_empty() {
+    sections.push(doors("Door opened", hall.doors, findings, without))
+  }
+
+  if not hall.normally_open.is_empty() {
+    sections.push(doors("Door shut", hall.normally_open, findings, without))
+  }
+
   for map in findings.maps(hall) {
     sections.push(text_map.draw(map.title, map.hall, map.densities, columns))
   }
@@ -126,26 +133,35 @@ fn change(before: Size, after: Size) -> Text {
   if size.starts_with("<") { size } else if after > before { "+{size}" } else { "-{size}" }
 }
 
-fn doors(findings: Study, without: Study?) -> Text {
+// A table with a row for each of these doors. One that has no trial would cut passengers off.
+fn doors(heading: Str, listed: [Door], findings: Study, without: Study?) -> Text {
   base = findings.base
   var rows: List<List<Text>> = [
-    ["Door opened", "Missed", "Change", "Person-minutes in jams"],
+    [heading, "Missed", "Change", "Person-minutes in jams"],
     ["(as planned)", people(base.missed()), "", person_minutes(base.jam_load())],
   ]
 
-  for trial in findings.opened {
+  if without is some(other) { add_missed_without(edit rows, [other.base.missed()]) }
+  for door in listed {
+    trial = findings.trial_of(door) else {
+      rows.push([door.name, "cut off"])
+      continue
+    }
+
     missed = trial.result.missed()
-    rows.push([
-      trial.door_name,
+    var row: List<Text> = [
+      door.name,
       people(missed),
       change(base.missed(), missed),
       person_minutes(trial.result.jam_load()),
-    ])
-  }
+    ]
 
-  if without is some(other) {
-    in_trials = other.opened.map(trial => trial.result.missed())
-    add_missed_without(edit rows, [other.base.missed()] + in_trials)
+    if without is some(other) {
+      same = other.trial_of(door) else panic("both studies try the same doors")
+      row.push(people(same.result.missed()))
+    }
+
+    rows.push(row)
   }
 
   unicode.format_table(rows, [:left, :right, :right, :right, :right])

@@ -5,7 +5,7 @@ import ./clock { Tick }
 import ./crowding { Densities }
 import ./detours { Routing }
 import ./outcome { Outcome, Run }
-import ./plan { Plan }
+import ./plan { Door, Plan }
 import ./route { Routes }
 
 pub data Trial { door_name: Text, hall: Plan, result: Outcome }
@@ -114,6 +114,11 @@ pub fn of(
 
 fn Agenda.take_outcome(edit self, number: Size) -> Outcome {
   @outcomes[number].take() else panic("every run has finished")
+}
+
+pub fn Study.trial_of(self, door: Door) -> read Trial? {
+  @opened.first_where(trial => trial.door_name == door.name)
+    else @shut.first_where(trial => trial.door_name == door.name)
 }
 
 pub data CrowdingMap { title: Text, hall: read Plan, densities: read Densities }
