@@ -1,7 +1,7 @@
 // These tests run the real main on a simulated machine.
 import random
 import server/scenarios { CommandResult, read_file, run_command, start_command, write_file }
-import ./samples { any_plan }
+import ./samples { any_plan, any_rooms, marked_open }
 
 const corridor = """
   gate B1 at A closes 10:05
@@ -1337,5 +1337,82 @@ test "the table of doors shut is there even if none can be" with scenarios {
       People per m², at least:  · 0.1  ░ 1  ▒ 2  ▓ 3  █ 4
 
       """
+  })
+}
+
+// A plan whose doors are each marked open, opened with --open, both or neither.
+type Doorways { all_shut: Text, marked: List<Size>, opened: List<Size>, options: Text }
+
+fn any_doorways(seed: u64) -> Doorways {
+  var rng = random.new(seed)
+  doors = List.filled_by(2 + rng.below(5), door => Size(door))
+  Doorways {
+    all_shut: any_rooms(edit rng, doors.size),
+    marked: doors.filter(_ => rng.below(3) > 0),
+    opened: doors.filter(_ => rng.below(3) == 0),
+    options: ["", " --detours", " --at 0:01"][rng.below(3)],
+  }
+}
+
+fn Doorways.run(self, marked: [Size], opened: [Size]) -> CommandResult {
+  write_file("plan", marked_open(@all_shut, marked))
+  run_command("plan{@options}{opened.map(door => " --open D{door}").join("")}")
+}
+
+fn is_about_shutting(section: Str) -> Bool {
+  section.starts_with("Door shut") or section.cut('\n').0.ends_with(" shut")
+}
+
+test "on any plan, marking doors open only adds to what --open gives" (seed: u64) with scenarios {
+  set_time_limit(120s)
+  given = any_doorways(seed)
+  with_plan("", () => {
+    marked = given.run(given.marked, given.opened)
+    opened = given.run([], given.marked + given.opened)
+    sections = marked.stdout.trim_end().split_text("\n\n")
+    expect marked.exit_code == opened.exit_code
+    expect sections.filter(each => not is_about_shutting(each)).join("\n\n")
+      == opened.stdout.trim_end()
+    expect marked.stderr.lines().filter(line => not line.contains("warning: with door"))
+      == opened.stderr.lines()
+  })
+}
+
+// The rest of the first row that begins with `start`.
+fn cells_after(output: Str, start: Str) -> List<Text> {
+  rest = output.cut_text("\n{start} ").1 else panic("there's no such row")
+  rest.cut('\n').0.words().map(word => "{word}")
+}
+
+test "on any plan, a door's row and map are those of a run with its open deleted" (seed: u64)
+    with scenarios {
+  set_time_limit(120s)
+  given = any_doorways(seed)
+  with_plan("", () => {
+    result = given.run(given.marked, given.opened)
+    if result.exit_code != 0 { return }
+    for door in given.marked {
+      alone = given.run(
+        given.marked.filter(each => each != door),
+        given.opened.filter(each => each != door),
+      )
+
+      row = cells_after(result.stdout, "D{door}")
+      warning = "hallflow: warning: with door D{door} shut, "
+      expect result.stderr.lines().filter_map(line => line.strip_prefix(warning))
+        == alone.stderr.lines()
+          .filter(line => line.starts_with("hallflow: gate "))
+          .map(line => line.trim_prefix("hallflow: "))
+      if alone.exit_code == 1 {
+        expect row == ["cut", "off"] and not result.stdout.contains("door D{door} shut")
+        continue
+      }
+
+      // The door is now shut, so this run has a table of doors opened, which begins with its
+      // totals.
+      expect [row[0]] + row[2..] == cells_after(alone.stdout, "(as planned)")
+      expect map_after(result.stdout, "with door D{door} shut\n")
+        == map_after(alone.stdout, "Peak crowding\n")
+    }
   })
 }

@@ -109,7 +109,35 @@ pub fn any_plan(edit rng: random.Rng, door_count: Size) -> Text {
   text
 }
 
-// Adds `open` to the lines of these doors, in a text from `any_plan`.
+// The text of a plan of three rooms, with up to six doors that are named as in `any_plan`. They're
+// in the two walls between the rooms, which may have no other gap.
+pub fn any_rooms(edit rng: random.Rng, door_count: Size) -> Text {
+  var text = "", walls: [List<Text>; 2] = [List.filled(7, "##"), List.filled(7, "##")]
+  for door in 0..door_count {
+    walls[rng.below(2)][door] = if rng.below(2) == 0 { "{door}#" } else { "{door}{door}" }
+    text.add("door D{door} at {door}\n")
+  }
+
+  for edit wall in walls {
+    if rng.below(3) == 0 { wall[6] = ".#" }
+    rng.shuffle(edit wall)
+  }
+
+  room = ".".repeat(11)
+  text + """
+    gate A at A closes 0:0{1 + rng.below(3)}
+    gate B at B closes 0:0{1 + rng.below(3)}
+    wave a at a from 0:00 to 0:0{rng.below(2)} A={1 + rng.below(150)} B={1 + rng.below(150)}
+    floor
+    aaa{room}
+    {walls[0].join("")}
+    {room}..A
+    {walls[1].join("")}
+    BB.{room}
+    """
+}
+
+// Adds `open` to the lines of these doors, in a text from `any_plan` or `any_rooms`.
 pub fn marked_open(take text: Text, doors: [Size]) -> Text {
   for door in doors {
     text = text.replace("D{door} at {door}\n", "D{door} at {door} open\n")
