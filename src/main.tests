@@ -1416,3 +1416,15 @@ test "on any plan, a door's row and map are those of a run with its open deleted
     }
   })
 }
+
+// With the closet shut, the tight connection still goes round by the side door.
+test "a trial with a door shut is of people who take detours" with scenarios {
+  with_plan("door closet at 2 open\n{two_places.replace("at 1", "at 1 open")}\n2", () => {
+    expect run_command("plan --detours").stdout.contains("""
+      Door shut     Missed  Change  Person-minutes in jams  Missed without detours
+      (as planned)       0                           598.1                    30.0
+      closet             0       0                   598.1                    30.0
+      side            30.0   +30.0                   662.0                    30.0
+      """)
+  })
+}
