@@ -32,6 +32,9 @@ pub fn Floor.open_cell(edit self, cell: Cell) {
 
 pub fn Floor.shut_cell(edit self, cell: Cell) {
   require cell.x < @width, cell.y < @height
+  claim every x: Int, y: Int {
+    @is_floor(x, y) == ((old self).is_floor(x, y) and not (x == cell.x and y == cell.y))
+  }
 
   @open[cell.y * @width + cell.x] = false
 }

@@ -33,9 +33,20 @@ Options is cli.Cli {
 // The ways that the command can fail. Each one holds the message for the user.
 type Failure = unreachable(Text) | bad_input(Text) | write_failed(Text)
 
-// No run starts unless every passenger has a way to their gate.
-claim before study.of(hall, _, _, _, _, _) { route.can_all_reach(hall) }
+// No run starts unless every passenger has a way to their gate. Nor does a trial with a door shut,
+// and none is left out for any other reason.
+claim before study.of(hall, doors_to_shut, _, _, _, _) {
+  route.can_all_reach(hall) and are_the_spare_doors(hall, doors_to_shut)
+}
+
 claim never uses simulation.Simulation.new except [study.of]
+
+// Whether these are just the normally open doors that everyone could do without.
+spec fn are_the_spare_doors(hall: Plan, doors: [Size]) -> Bool {
+  doors.all(door => door < hall.normally_open.size) and every door in 0..hall.normally_open.size {
+    doors.has(door) == route.can_all_reach(study.shut(hall, door))
+  }
+}
 
 fn read_plan(file: Path) -> Plan {
   text = io.read_text(file) catch e { fail Failure.bad_input("{e}") }
@@ -79,6 +90,8 @@ fn check_access(hall: Plan, routes: Routes) {
 // Returns the normally open doors that can each be shut without cutting a connection off, and warns
 // of the rest.
 fn check_shutting(hall: Plan) -> List<Size> {
+  claim are_the_spare_doors(hall, result)
+
   var doors = List<Size>()
   for index, door in hall.normally_open {
     changed = study.shut(hall, index)

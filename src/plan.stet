@@ -66,6 +66,28 @@ pub fn Plan.open_door(edit self, door: Size) {
 
 // Turns a door that's normally open into wall.
 pub fn Plan.shut_door(edit self, door: Size) {
-  for cell in @places[@normally_open[door].place].cells { @floor.shut_cell(cell) }
+  spec cells = (old @places)[(old @normally_open)[door].place].cells
+  claim every x: Int, y: Int {
+    @floor.is_floor(x, y)
+      == ((old @floor).is_floor(x, y) and not cells.any(cell => cell.x == x and cell.y == y))
+  }
+
+  claim identical(self, Plan {
+    ..old self,
+    floor: @floor,
+    doors: @doors,
+    normally_open: @normally_open,
+  })
+
+  for done, cell in @places[@normally_open[door].place].cells {
+    invariant every x: Int, y: Int {
+      @floor.is_floor(x, y)
+        == ((old @floor).is_floor(x, y)
+          and not cells[..done].any(each => each.x == x and each.y == y))
+    }
+
+    @floor.shut_cell(cell)
+  }
+
   @doors.push(@normally_open.remove(door))
 }
