@@ -15,7 +15,16 @@ sed -n '/^Peak crowding, /,/^People per/p' opened | tail -n +2 > opened_map
 test -s trial_map
 cmp trial_map opened_map
 
-# So they do with detours, which work out their signs on whichever cores are idle.
+# With D1 marked open, shutting it gives the map of the plan as it was, on any number of cores.
+sed 's/^door D1 .*/& open/' plan > marked
+"$PROGRAM" marked > tried
+STET_CORES=2 "$PROGRAM" marked | cmp - tried
+sed -n '/^Peak crowding with door D1 shut/,/^People per/p' tried | tail -n +2 > trial_map
+sed -n '/^Peak crowding, /,/^People per/p' planned | tail -n +2 > planned_map
+test -s trial_map
+cmp trial_map planned_map
+
+# The cores don't matter with detours either, which work out their signs on whichever are idle.
 python3 "$(dirname "$0")/terminal.py" 130 130 20 24 2 > plan
 "$PROGRAM" plan --detours --svg planned.svg > planned
 grep -q '^Jam at' planned

@@ -9,6 +9,17 @@ END
 "$PROGRAM" plan > report
 grep -q '^From 00:00 to 02:00, 0 of 1000 passengers miss' report
 
+# On that floor, the gate can do without the far door, but not the near one.
+python3 > plan <<'END'
+print("gate G at A closes 0:01\nwave W at a from 0:00 to 0:00 G=10")
+print("door near at 1 open\ndoor far at 2 open\nfloor")
+print("A1.a" + "." * 3996 + "\n##" + "." * 3998 + "\n" + ("." * 4000 + "\n") * 3997 + "2" * 4000)
+END
+"$PROGRAM" plan > report 2> warnings
+grep -q '^near  *cut off$' report
+grep -q '^far  *0  *0  *0$' report
+grep -q "with door near shut, gate G can't be reached" warnings
+
 # The gap passes one person in each of the 479,920 ticks but the first three.
 cat > plan <<'END'
 gate G at A closes 99:59
