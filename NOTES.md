@@ -23,8 +23,8 @@ no map. The rest of the report is as usual, and the exit code is 0.
     enough.
 12. Apart from the table and maps of doors shut, marking a door `open` gives the same report as
     opening it with `--open`.
-13. The figures for shutting a door are what I'd get by deleting its `open` and running the plan with
-    that door shut.
+13. The figures for shutting a door are what I'd get by deleting its `open` and running the plan
+    with that door shut.
 
 ## Other rules
 - A run lasts from the first wave until the last gate that anyone needs has closed. Whoever isn't at
@@ -50,9 +50,9 @@ no map. The rest of the report is as usual, and the exit code is 0.
 - Each shut door is tried alone, on top of those that are marked `open` or that `--open` names.
 - Each door that's marked `open` is tried shut, alone, even if `--open` names it too. A door that
   only `--open` opens isn't. The rows and maps are in the plan's order, after those of doors opened.
-- If shutting a door would cut passengers off, there's a warning for each of their connections. These
-  count as warnings about unreachable gates, and a run that's refused has none. A door that only cuts
-  off a gate that nobody needs is tried as usual, with no warning.
+- If shutting a door would cut passengers off, there's a warning for each of their connections.
+  These count as warnings about unreachable gates, and a run that's refused has none. A door that
+  only cuts off a gate that nobody needs is tried as usual, with no warning.
 - "Walk" is the shortest way from the entrance's farthest cell. "All in by" is the minute by which
   less than half a person was still to come, or `-` if the run ended first.
 - A jam is a patch of neighboring cells that were each jammed at some time. It's named by its worst
