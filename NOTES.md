@@ -1,11 +1,5 @@
 # Notes
 
-## Open question
-What should the report say of a door marked `open` if shutting it leaves passengers with no way to
-their gate? The plan with that door shut would be refused, so it has no figures. For now rule 4
-decides: I'm warned before the run, and that one trial isn't run. Its row says `cut off`, and it has
-no map. The rest of the report is as usual, and the exit code is 0.
-
 ## Rules that must always hold
 1. Nobody is lost or counted twice: everyone is waiting to enter, walking or at a gate.
 2. No cell ever holds more people than its capacity.
@@ -50,7 +44,8 @@ no map. The rest of the report is as usual, and the exit code is 0.
 - Each shut door is tried alone, on top of those that are marked `open` or that `--open` names.
 - Each door that's marked `open` is tried shut, alone, even if `--open` names it too. A door that
   only `--open` opens isn't. The rows and maps are in the plan's order, after those of doors opened.
-- If shutting a door would cut passengers off, there's a warning for each of their connections.
+- If shutting a door would cut passengers off, that one trial isn't run. Its row says `cut off`, it
+  has no map, and the exit code is still 0. There's a warning for each of their connections.
   These count as warnings about unreachable gates, and a run that's refused has none. A door that
   only cuts off a gate that nobody needs is tried as usual, with no warning.
 - "Walk" is the shortest way from the entrance's farthest cell. "All in by" is the minute by which

@@ -1428,3 +1428,39 @@ test "a trial with a door shut is of people who take detours" with scenarios {
       """)
   })
 }
+
+test "a door that would cut passengers off gets a warning, and no figures or map" with scenarios {
+  text = """
+    gate Oslo at A closes 10:03
+    gate Rome at B closes 10:03
+    wave UA12 at a from 10:00 to 10:02 Oslo=40 Rome=30
+    door pier at 1 open
+    floor
+    a....A..1....B
+    """
+  with_plan(text, () => {
+    expect run_command("plan") == CommandResult {
+      stdout: """
+        From 10:00 to 10:03, 0 of 70 passengers miss their gate.
+        At the end, 0.000 are waiting to enter, 0.000 are walking and 70.000 are at a gate.
+
+        Wave  Gate  Walk  Closes  All in by  Passengers  Missed
+        UA12  Oslo   5 m  10:03   10:03              40       0
+        UA12  Rome  13 m  10:03   10:03              30       0
+
+        There are no jams.
+
+        Door shut      Missed  Change  Person-minutes in jams
+        (as planned)        0                               0
+        pier          cut off
+
+        Peak crowding
+        a····A··1····B
+        People per m², at least:  · 0.1  ░ 1  ▒ 2  ▓ 3  █ 4
+
+        """,
+      stderr: "hallflow: warning: with door pier shut, gate Rome can't be reached by wave UA12, "
+        + "which enters at column 1, row 1\n",
+    }
+  })
+}
