@@ -1464,3 +1464,329 @@ test "a door that would cut passengers off gets a warning, and no figures or map
     }
   })
 }
+
+// In a straight passage, the figures don't depend on how people steer across open floor.
+test "in a passage, with --detours and no jam, both figures are the same" with scenarios {
+  text = """
+    gate Oslo at A closes 10:03
+    gate Rome at B closes 10:15
+    wave UA12 at a from 10:00 to 10:05 Oslo=120 Rome=90
+    door side at 1
+    floor
+    A.1.....a..........B......A
+    """
+  with_plan(text, () => {
+    expect run_command("--detours plan") == CommandResult {
+      stdout: """
+        From 10:00 to 10:15, 53.1 of 210 passengers miss their gate.
+        Without detours, 53.1 would.
+        At the end, 0.000 are waiting to enter, 0.000 are walking and 210.000 are at a gate.
+
+        Wave  Gate  Walk  Closes  All in by  Passengers  Missed  Missed without detours
+        UA12  Oslo  18 m  10:03   10:06             120    53.1                    53.1
+        UA12  Rome  11 m  10:15   10:06              90       0                       0
+
+        There are no jams.
+
+        Door opened   Missed  Change  Person-minutes in jams  Missed without detours
+        (as planned)    53.1                               0                    53.1
+        side            50.1    -3.0                       0                    50.1
+
+        Peak crowding
+        A 1     a··········B······A
+        People per m², at least:  · 0.1  ░ 1  ▒ 2  ▓ 3  █ 4
+
+        Peak crowding with door side open
+        A·1·····a··········B      A
+        People per m², at least:  · 0.1  ░ 1  ▒ 2  ▓ 3  █ 4
+
+        """,
+    }
+  })
+}
+
+test "in a passage, a table and maps show what shutting each lane would cost" with scenarios {
+  text = """
+    gate Oslo at A closes 10:03
+    wave UA12 at a from 10:00 to 10:02 Oslo=280
+    door lane1 at 1 open
+    door lane2 at 2 open
+    floor
+    A..1.aa.2..A
+    """
+  with_plan(text, () => {
+    expect run_command("plan") == CommandResult {
+      stdout: """
+        From 10:00 to 10:03, 0 of 280 passengers miss their gate.
+        At the end, 0.000 are waiting to enter, 0.000 are walking and 280.000 are at a gate.
+
+        Wave  Gate  Walk  Closes  All in by  Passengers  Missed
+        UA12  Oslo   5 m  10:03   10:03             280       0
+
+        There are no jams.
+
+        Door shut     Missed  Change  Person-minutes in jams
+        (as planned)       0                               0
+        lane1           44.1   +44.1                    17.6
+        lane2           44.1   +44.1                    17.6
+
+        Peak crowding
+        A··1·aa·2··A
+        People per m², at least:  · 0.1  ░ 1  ▒ 2  ▓ 3  █ 4
+
+        Peak crowding with door lane1 shut
+        A  1 ▓▒░2░░A
+        People per m², at least:  · 0.1  ░ 1  ▒ 2  ▓ 3  █ 4
+
+        Peak crowding with door lane2 shut
+        A░░1░▒▓ 2  A
+        People per m², at least:  · 0.1  ░ 1  ▒ 2  ▓ 3  █ 4
+
+        """,
+    }
+  })
+}
+
+test "in a passage, the doors shut come after the doors opened" with scenarios {
+  text = """
+    gate Oslo at A closes 10:02
+    gate Rome at B closes 10:04
+    wave UA12 at a from 10:00 to 10:02 Oslo=60 Rome=40
+    wave SQ26 at b from 10:00 to 10:02 Oslo=40
+    door west at 3 open  // Staffed all day.
+    door staff at 2
+    door east at 1 open
+    floor
+    BA.3..a...............1..AB
+    #
+    A.2.b.....................A
+    """
+  with_plan(text, () => {
+    expect run_command("plan") == CommandResult {
+      stdout: """
+        From 10:00 to 10:04, 6.8 of 140 passengers miss their gate.
+        At the end, 0.000 are waiting to enter, 0.000 are walking and 140.000 are at a gate.
+
+        Wave  Gate  Walk  Closes  All in by  Passengers  Missed
+        UA12  Oslo   5 m  10:02   10:03              60     1.5
+        UA12  Rome   6 m  10:04   10:03              40       0
+        SQ26  Oslo  22 m  10:02   10:03              40     5.3
+
+        There are no jams.
+
+        Door opened   Missed  Change  Person-minutes in jams
+        (as planned)     6.8                               0
+        staff            2.3    -4.5                       0
+
+        Door shut     Missed  Change  Person-minutes in jams
+        (as planned)     6.8                               0
+        west            12.0    +5.3                       0
+        east             6.8       0                       0
+
+        Peak crowding
+        BA·3··a               1  AB
+        ###########################
+        A 2 b·····················A
+        People per m², at least:  · 0.1  ░ 1  ▒ 2  ▓ 3  █ 4
+
+        Peak crowding with door staff open
+        BA·3··a               1  AB
+        ###########################
+        A·2·b                     A
+        People per m², at least:  · 0.1  ░ 1  ▒ 2  ▓ 3  █ 4
+
+        Peak crowding with door west shut
+        BA 3  a···············1··AB
+        ###########################
+        A 2 b·····················A
+        People per m², at least:  · 0.1  ░ 1  ▒ 2  ▓ 3  █ 4
+
+        Peak crowding with door east shut
+        BA·3··a               1  AB
+        ###########################
+        A 2 b·····················A
+        People per m², at least:  · 0.1  ░ 1  ▒ 2  ▓ 3  █ 4
+
+        """,
+    }
+  })
+}
+
+test "in a passage, a door that only --open opens isn't tried shut" with scenarios {
+  text = """
+    gate Oslo at A closes 10:02
+    wave UA12 at a from 10:00 to 10:02 Oslo=100
+    door west at 1 open
+    door staff at 2
+    floor
+    A..1.a..........2......A
+    """
+  with_plan(text, () => {
+    expect run_command("plan --open staff --open west --at 10:01") == CommandResult {
+      stdout: """
+        From 10:00 to 10:02, 2.5 of 100 passengers miss their gate.
+        At the end, 0.000 are waiting to enter, 2.500 are walking and 97.500 are at a gate.
+
+        Wave  Gate  Walk  Closes  All in by  Passengers  Missed
+        UA12  Oslo   5 m  10:02   -                 100     2.5
+
+        There are no jams.
+
+        Door shut     Missed  Change  Person-minutes in jams
+        (as planned)     2.5                               0
+        west            10.6    +8.1                       0
+
+        Peak crowding
+        A··1·a          2      A
+        People per m², at least:  · 0.1  ░ 1  ▒ 2  ▓ 3  █ 4
+
+        Crowding at 10:01
+        A··1·a          2      A
+        People per m², at least:  · 0.1  ░ 1  ▒ 2  ▓ 3  █ 4
+
+        Peak crowding with door west shut
+        A  1 a··········2······A
+        People per m², at least:  · 0.1  ░ 1  ▒ 2  ▓ 3  █ 4
+
+        """,
+    }
+  })
+}
+
+test "in a passage, the change is negative where shutting a door helps" with scenarios {
+  text = """
+    gate Oslo at A closes 10:03
+    gate Rome at B closes 10:03
+    wave UA12 at b from 10:00 to 10:02 Oslo=150
+    wave SQ26 at a from 10:00 to 10:02 Rome=150
+    door short at 1 open
+    floor
+    A1B.a.b..............A
+    """
+  with_plan(text, () => {
+    expect run_command("plan") == CommandResult {
+      stdout: """
+        From 10:00 to 10:03, 62.0 of 300 passengers miss their gate.
+        At the end, 50.850 are waiting to enter, 11.134 are walking and 238.016 are at a gate.
+
+        Wave  Gate  Walk  Closes  All in by  Passengers  Missed
+        UA12  Oslo   6 m  10:03   -                 150    48.9
+        SQ26  Rome   2 m  10:03   -                 150    13.1
+
+        Jam at           From   Until  Area  Peak per m²  Person-minutes
+        column 6, row 1  10:00  10:03  3 m²          3.3            26.9
+
+        Door shut     Missed  Change  Person-minutes in jams
+        (as planned)    62.0                            26.9
+        short              0   -62.0                       0
+
+        Peak crowding
+        A1B░▒▓▓              A
+        People per m², at least:  · 0.1  ░ 1  ▒ 2  ▓ 3  █ 4
+
+        Peak crowding with door short shut
+        A1B·a b··············A
+        People per m², at least:  · 0.1  ░ 1  ▒ 2  ▓ 3  █ 4
+
+        """,
+    }
+  })
+}
+
+test "in a passage, the table of doors shut has the figures without detours too" with scenarios {
+  text = """
+    gate Oslo at A closes 10:02
+    wave UA12 at a from 10:00 to 10:02 Oslo=80
+    wave SQ26 at b from 10:00 to 10:02 Oslo=40
+    door near at 1 open
+    door staff at 2
+    floor
+    A.1..a.................................A
+    #
+    A.2..b.............A
+    """
+  with_plan(text, () => {
+    expect run_command("--detours plan --columns 20") == CommandResult {
+      stdout: """
+        From 10:00 to 10:02, 5.3 of 120 passengers miss their gate.
+        Without detours, 5.3 would.
+        At the end, 0.000 are waiting to enter, 5.250 are walking and 114.750 are at a gate.
+
+        Wave  Gate  Walk  Closes  All in by  Passengers  Missed  Missed without detours
+        UA12  Oslo   5 m  10:02   -                  80     2.0                     2.0
+        SQ26  Oslo  14 m  10:02   -                  40     3.3                     3.3
+
+        There are no jams.
+
+        Door opened   Missed  Change  Person-minutes in jams  Missed without detours
+        (as planned)     5.3                               0                     5.3
+        staff            3.0    -2.3                       0                     3.0
+
+        Door shut     Missed  Change  Person-minutes in jams  Missed without detours
+        (as planned)     5.3                               0                     5.3
+        near            19.8   +14.5                       0                    19.8
+
+        Peak crowding, with 2 by 2 m to a character
+        A1a################A
+        A2b······A##########
+        People per m², at least:  · 0.1  ░ 1  ▒ 2  ▓ 3  █ 4
+
+        Peak crowding with door staff open, with 2 by 2 m to a character
+        A1a################A
+        A2b      A##########
+        People per m², at least:  · 0.1  ░ 1  ▒ 2  ▓ 3  █ 4
+
+        Peak crowding with door near shut, with 2 by 2 m to a character
+        A1a················A
+        A2b······A##########
+        People per m², at least:  · 0.1  ░ 1  ▒ 2  ▓ 3  █ 4
+
+        """,
+    }
+  })
+}
+
+test "in a passage, a door may be named open, and shutting one may change nothing" with scenarios {
+  text = """
+    gate Oslo at A closes 10:02
+    wave UA12 at a from 10:00 to 10:01 Oslo=30
+    door open at 1
+    door shop at 2 open
+    floor
+    A.1.a.......A.2..
+    """
+  with_plan(text, () => {
+    expect run_command("plan") == CommandResult {
+      stdout: """
+        From 10:00 to 10:02, 0 of 30 passengers miss their gate.
+        At the end, 0.000 are waiting to enter, 0.000 are walking and 30.000 are at a gate.
+
+        Wave  Gate  Walk  Closes  All in by  Passengers  Missed
+        UA12  Oslo   8 m  10:02   10:02              30       0
+
+        There are no jams.
+
+        Door opened   Missed  Change  Person-minutes in jams
+        (as planned)       0                               0
+        open               0       0                       0
+
+        Door shut     Missed  Change  Person-minutes in jams
+        (as planned)       0                               0
+        shop               0       0                       0
+
+        Peak crowding
+        A 1 a·······A 2
+        People per m², at least:  · 0.1  ░ 1  ▒ 2  ▓ 3  █ 4
+
+        Peak crowding with door open open
+        A·1·a       A 2
+        People per m², at least:  · 0.1  ░ 1  ▒ 2  ▓ 3  █ 4
+
+        Peak crowding with door shop shut
+        A 1 a·······A 2
+        People per m², at least:  · 0.1  ░ 1  ▒ 2  ▓ 3  █ 4
+
+        """,
+    }
+  })
+}
