@@ -1790,3 +1790,35 @@ test "in a passage, a door may be named open, and shutting one may change nothin
     }
   })
 }
+
+test "a wave that starts at 00:18 for 24:18 gets a warning, and the plan still runs"
+    with scenarios {
+  text = """
+    gate G at A closes 24:20
+    wave early at a from 23:50 to 23:50 G=20
+    wave late at a from 00:18 to 00:30 G=200
+    floor
+    a.....A
+    """
+  with_plan(text, () => {
+    expect run_command("plan") == CommandResult {
+      stdout: """
+        From 00:18 to 24:20, 0 of 220 passengers miss their gate.
+        At the end, 0.000 are waiting to enter, 0.000 are walking and 220.000 are at a gate.
+
+        Wave   Gate  Walk  Closes  All in by  Passengers  Missed
+        early  G      6 m  24:20   23:51              20       0
+        late   G      6 m  24:20   00:31             200       0
+
+        There are no jams.
+
+        Peak crowding
+        a░░░░░A
+        People per m², at least:  · 0.1  ░ 1  ▒ 2  ▓ 3  █ 4
+
+        """,
+      stderr: "hallflow: warning: wave late starts at 00:18, but gate G only closes at 24:20"
+        + "; write 00:10 as 24:10\n",
+    }
+  })
+}
