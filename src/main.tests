@@ -1822,3 +1822,44 @@ test "a wave that starts at 00:18 for 24:18 gets a warning, and the plan still r
     }
   })
 }
+
+fn time_text(minutes: Int) -> Text { "{(minutes / 60).zero_pad(2)}:{(minutes % 60).zero_pad(2)}" }
+
+// The times are often within a minute of 0, 12 or 20 hours apart.
+test "on any timetable, just the connections with doubtful times are warned of, in order" (
+  seed: u64,
+) with scenarios {
+  set_time_limit(120s)
+  var rng = random.new(seed), text = "door side at 1\n", closed = "", early = ""
+  closings = List.filled_by(3, _ => [0, 720, 1200][rng.below(3)] + rng.below(3))
+  for gate, closes in closings { text.add("gate G{gate} at A closes {time_text(closes)}\n") }
+  for wave in 0..3 {
+    starts = [0, 0, 720, 1200][rng.below(4)] + rng.below(3)
+    (from, hint) = (time_text(starts), "; write 00:10 as 24:10")
+    text.add("wave W{wave} at a from {from} to {time_text(starts + rng.below(3))}")
+    var gates = [0, 1, 2]
+    rng.shuffle(edit gates)
+    for gate in gates[rng.below(3)..] {
+      text.add(" G{gate}=1")
+      (spare, closes) = (closings[gate] - starts, time_text(closings[gate]))
+      if spare <= 0 {
+        closed.add("hallflow: warning: gate G{gate} closes at {closes}, but wave W{wave} only ")
+        closed.add("starts at {from}{if spare < -720 { hint } else { "" }}\n")
+      } else if spare > 1200 {
+        early.add("hallflow: warning: wave W{wave} starts at {from}, but gate G{gate} only ")
+        early.add("closes at {closes}{hint}\n")
+      }
+    }
+
+    text.add("\n")
+  }
+
+  with_plan("{text}floor\naA1", () => {
+    result = run_command("plan")
+    expect result.exit_code == 0 and result.stderr == closed + early
+    write_file("cut_off", "{text}floor\na1A")
+    for refused in ["cut_off", "plan --open none"] {
+      expect not run_command(refused).stderr.contains("warning")
+    }
+  })
+}
