@@ -19,6 +19,8 @@
     opening it with `--open`.
 13. The figures for shutting a door are what I'd get by deleting its `open` and running the plan
     with that door shut.
+14. I'm warned of every connection whose gate closes more than 20 hours after its wave starts, and
+    of no other wave as too early.
 
 ## Other rules
 - A run lasts from the first wave until the last gate that anyone needs has closed. Whoever isn't at
@@ -36,7 +38,8 @@
 - An unreachable gate stops the run if any passenger needs it. Otherwise it only gets a warning.
 - The warnings about closed gates come before the run, after those about unreachable gates, and in
   the order of the report's connections. Each comes once, however many doors are tried. A run that's
-  refused has none, and they change neither the report nor the exit code.
+  refused has none, and they change neither the report nor the exit code. The warnings about early
+  waves come next, and follow the same rules.
 - A wave is cut off from a gate if any one cell of its entrance is. The report then names each door
   that would, alone, connect everyone.
 - Opposing streams share a gap's flow and trade places, and people in a packed cell give way a

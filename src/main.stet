@@ -137,7 +137,7 @@ fn run(options: Options) {
   routes = route.to_each_gate(hall)
   check_access(hall, routes)
   doors_to_shut = check_shutting(hall)
-  for message in hall.closed_gates() { complain("warning: {message}") }
+  for message in hall.closed_gates() + hall.early_waves() { complain("warning: {message}") }
   routing: Routing = if options.detours { :detours } else { :short_way }
   findings = study.of(hall, doors_to_shut, routes, snapshot_times, routing, cores.count())
   without_detours: Study? = if options.detours {

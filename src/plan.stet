@@ -36,6 +36,8 @@ pub fn Plan.period(self) -> (Tick, Tick) {
   (start, end)
 }
 
+const midnight_hint = "; write 00:10 as 24:10"
+
 // A gate that closes longer than this before a wave starts was probably meant for the next day.
 const half_a_day = 12 * 60 * ticks_per_minute
 
@@ -48,10 +50,31 @@ pub fn Plan.closed_gates(self) -> List<Text> {
   for each in @connections {
     (gate, wave) = (@gates[each.gate], @waves[each.wave])
     if gate.closes > wave.from { continue }
-    hint = if wave.from - gate.closes > half_a_day { "; write 00:10 as 24:10" } else { "" }
+    hint = if wave.from - gate.closes > half_a_day { midnight_hint } else { "" }
     messages.push(
       "gate {gate.name} closes at {clock.text(gate.closes)}, "
         + "but wave {wave.name} only starts at {clock.text(wave.from)}{hint}"
+    )
+  }
+
+  messages
+}
+
+// A wave that starts longer than this before its gate closes was probably meant for the next day.
+const longest_layover = 20 * 60 * ticks_per_minute
+
+// Returns a message for each connection whose gate closes over 20 hours after its wave starts.
+pub fn Plan.early_waves(self) -> List<Text> {
+  claim result.size
+    == @connections.count(each => @gates[each.gate].closes - @waves[each.wave].from > 20 * 60 * 80)
+
+  var messages = List<Text>()
+  for each in @connections {
+    (gate, wave) = (@gates[each.gate], @waves[each.wave])
+    if gate.closes - wave.from <= longest_layover { continue }
+    messages.push(
+      "wave {wave.name} starts at {clock.text(wave.from)}, "
+        + "but gate {gate.name} only closes at {clock.text(gate.closes)}{midnight_hint}"
     )
   }
 
