@@ -1863,3 +1863,54 @@ test "on any timetable, just the connections with doubtful times are warned of, 
     }
   })
 }
+
+test "a queue of over 80 for each cell of an entrance gets a line" with scenarios {
+  text = """
+    gate G at A closes 10:05
+    wave over at d from 10:00 to 10:00 G=163
+    wave W at a from 10:00 to 10:01 G=1000
+    wave just at c from 10:00 to 10:00 G=162
+    wave one at b from 10:00 to 10:00 G=41
+    wave two at b from 10:00 to 10:00 G=41
+    floor
+    a.....A
+    #######
+    b.....A
+    #######
+    c..AA..c
+    #######
+    d..AA..d
+    """
+  with_plan(text, () => {
+    expect run_command("plan") == CommandResult {
+      stdout: """
+        From 10:00 to 10:05, 605.0 of 1407 passengers miss their gate.
+        At the end, 600.000 are waiting to enter, 5.000 are walking and 802.000 are at a gate.
+
+        Wave  Gate  Walk  Closes  All in by  Passengers  Missed
+        over  G      3 m  10:05   10:02             163       0
+        W     G      6 m  10:05   -                1000   605.0
+        just  G      3 m  10:05   10:02             162       0
+        one   G      6 m  10:05   10:02              41       0
+        two   G      6 m  10:05   10:02              41       0
+
+        There are no jams.
+
+        Up to 161.0 queue to enter at d.
+        Up to 920.0 queue to enter at a.
+        Up to 81.0 queue to enter at b.
+
+        Peak crowding
+        a░░░░░A#
+        ########
+        b░░░░░A#
+        ########
+        c░░AA░░c
+        ########
+        d░░AA░░d
+        People per m², at least:  · 0.1  ░ 1  ▒ 2  ▓ 3  █ 4
+
+        """,
+    }
+  })
+}
