@@ -1914,3 +1914,52 @@ test "a queue of over 80 for each cell of an entrance gets a line" with scenario
     }
   })
 }
+
+type Arrivals { mark: Size, from: Int, minutes: Int, passengers: Int }
+
+// The most who are left outside after a tick of a run that ends at 0:04, in thousandths. Each of
+// the entrance's cells lets in a person a tick.
+fn longest_queue(waves: [Arrivals], cells: Int) -> Int {
+  var let_in = 0, longest = 0
+  for tick in 1..=320 {
+    landed = waves.sum(wave => {
+      ticks = max(80 * wave.minutes, 1)
+      1000 * wave.passengers * (tick - 80 * wave.from).clamp(0, ticks) / ticks
+    })
+
+    let_in = min(landed, let_in + 1000 * cells)
+    longest = max(longest, landed - let_in)
+  }
+
+  longest
+}
+
+test "on any timetable, just the long queues get a line, in the order of their waves" (seed: u64)
+    with scenarios {
+  set_time_limit(120s)
+  var rng = random.new(seed), text = "gate G at A closes 0:04\n", grid = "", lines = ""
+  (marks, widths) = (["a", "b", "c"], List.filled_by(3, _ => 1 + rng.below(3)))
+  waves = List.filled_by(1 + rng.below(6), _ => {
+    mark = rng.below(3)
+    passengers = [81 * widths[mark] + rng.below(2), 1 + rng.below(500)][rng.below(2)]
+    Arrivals { mark, from: rng.below(5), minutes: rng.below(3), passengers }
+  })
+
+  for at, wave in waves {
+    text.add("wave W{at} at {marks[wave.mark]} from 0:0{wave.from} ")
+    text.add("to 0:0{wave.from + wave.minutes} G={wave.passengers}\n")
+  }
+
+  for mark in Set.of(waves.map(wave => wave.mark)) {
+    grid.insert(0, "{marks[mark]}..A\n\n".repeat(widths[mark]))
+    longest = longest_queue(waves.filter(wave => wave.mark == mark), widths[mark])
+    if longest <= 80_000 * widths[mark] { continue }
+    tenths = (longest + 50) / 100
+    lines.add("Up to {tenths / 10}.{tenths % 10} queue to enter at {marks[mark]}.\n")
+  }
+
+  with_plan("{text}floor\n{grid}", () => {
+    paragraph = if lines.is_empty() { "" } else { "{lines}\n" }
+    expect run_command("plan").stdout.contains("There are no jams.\n\n{paragraph}Peak crowding")
+  })
+}
