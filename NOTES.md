@@ -21,6 +21,8 @@
     with that door shut.
 14. I'm warned of every connection whose gate closes more than 20 hours after its wave starts, and
     of no other wave as too early.
+15. I'm told of the queue at an entrance exactly when, at the end of some tick of the main run, more
+    than 80 for each of its cells had landed there and were still outside.
 
 ## Other rules
 - A run lasts from the first wave until the last gate that anyone needs has closed. Whoever isn't at

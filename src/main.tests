@@ -28,6 +28,8 @@ test "the report says who misses their gate" with scenarios {
 
         There are no jams.
 
+        Up to 120.0 queue to enter at a.
+
         Peak crowding
         a░░░░░░A
         People per m², at least:  · 0.1  ░ 1  ▒ 2  ▓ 3  █ 4
@@ -297,6 +299,8 @@ test "each connection, jam and door has its own line, and the totals add them up
       column 3, row 6  10:01  10:04  15 m²          4.7           168.5
       column 3, row 2  10:00  10:03   9 m²          4.4            71.4
 
+      Up to 297.0 queue to enter at b.
+
       Door opened   Missed  Change  Person-minutes in jams
       (as planned)   113.2                           240.0
       upper           68.1   -45.0                   168.5
@@ -320,13 +324,13 @@ test "--open opens every cell of each door that it names" with scenarios {
   })
 }
 
-// The report, up to its jams, for flights that share one entrance of a meter. That lets in a person
+// The report, up to its map, for flights that share one entrance of a meter. That lets in a person
 // a tick, and each is at the gate 9 ticks later.
 fn report_of_queue(timetable: Str) -> Text {
   write_file("plan", "{timetable}\nfloor\na.........A\n")
   result = run_command("plan")
   expect result.exit_code == 0 and result.stderr == ""
-  result.stdout.cut_text("\n\nThere are no jams.").0
+  result.stdout.cut_text("\n\nPeak crowding").0
 }
 
 test "a later flight doesn't push in at the entrance" with scenarios {
@@ -344,6 +348,10 @@ test "a later flight doesn't push in at the entrance" with scenarios {
         Wave   Gate  Walk  Closes  All in by  Passengers  Missed
         early  G     10 m  10:03   10:03             160       0
         late   H     10 m  10:30   10:08             400       0
+
+        There are no jams.
+
+        Up to 479.0 queue to enter at a.
         """
   })
 }
@@ -366,6 +374,10 @@ test "a wave's line in the plan gives it no place in the queue" with scenarios {
         third   K     10 m  10:20   10:10             200       0
         second  H     10 m  10:06   10:07             240    69.0
         first   G     10 m  10:03   10:04             300    69.0
+
+        There are no jams.
+
+        Up to 500.0 queue to enter at a.
         """
   })
 }
@@ -384,6 +396,10 @@ test "waves whose times overlap are interleaved" with scenarios {
         Wave   Gate  Walk  Closes  All in by  Passengers  Missed
         long   G     10 m  10:05   -                 400    72.7
         short  G     10 m  10:05   -                 100    36.3
+
+        There are no jams.
+
+        Up to 180.0 queue to enter at a.
         """
   })
 }
@@ -403,6 +419,10 @@ test "the tail of a slow wave waits behind a busload that came before it" with s
         Wave  Gate  Walk  Closes  All in by  Passengers  Missed
         slow  G     10 m  10:07   10:09             160    69.0
         bus   H     10 m  10:12   10:07             400       0
+
+        There are no jams.
+
+        Up to 399.3 queue to enter at a.
         """
   })
 }
@@ -424,6 +444,10 @@ test "waves that came in the same tick share the room, ahead of a later one" wit
         small  G     10 m  10:03   10:04             120    27.6
         later  H     10 m  10:15   10:07             200       0
         big    G     10 m  10:03   10:04             180    41.4
+
+        There are no jams.
+
+        Up to 419.0 queue to enter at a.
         """
   })
 }
@@ -612,6 +636,10 @@ test "a door's trial is of people who take detours, beside the figure without" w
         Jam at            From   Until   Area  Peak per m²  Person-minutes
         column 32, row 1  10:00  10:10  23 m²          4.7           662.0
 
+        Up to 199.0 queue to enter at a.
+        Up to 399.0 queue to enter at b.
+        Up to 199.0 queue to enter at c.
+
         Door opened   Missed  Change  Person-minutes in jams  Missed without detours
         (as planned)    30.0                           662.0                    30.0
         side               0   -30.0                   598.1                    30.0
@@ -646,6 +674,10 @@ test "--open and --at are of people who take detours" with scenarios {
         Jam at            From   Until   Area  Peak per m²  Person-minutes
         column 40, row 1  10:00  10:10  18 m²          4.3           598.1
 
+        Up to 199.0 queue to enter at a.
+        Up to 399.0 queue to enter at b.
+        Up to 199.0 queue to enter at c.
+
         Peak crowding
         A░░░░░░░░░░1░░░░░░░░░░░░░░t    ██████████▓▓▓▓▓▓▓▒░BA
         People per m², at least:  · 0.1  ░ 1  ▒ 2  ▓ 3  █ 4
@@ -674,6 +706,10 @@ test "without --detours, nobody goes round and the report has no more figures" w
 
         Jam at            From   Until   Area  Peak per m²  Person-minutes
         column 32, row 1  10:00  10:10  23 m²          4.7           662.0
+
+        Up to 199.0 queue to enter at a.
+        Up to 399.0 queue to enter at b.
+        Up to 199.0 queue to enter at c.
 
         Door opened   Missed  Change  Person-minutes in jams
         (as planned)    30.0                           662.0
@@ -709,6 +745,10 @@ test "once the jam has cleared, people take the short way again" with scenarios 
 
         Jam at            From   Until   Area  Peak per m²  Person-minutes
         column 40, row 1  10:00  10:10  18 m²          4.3           598.1
+
+        Up to 199.0 queue to enter at a.
+        Up to 399.0 queue to enter at b.
+        Up to 199.0 queue to enter at c.
 
         Peak crowding
         A          1              t░░░░██████████▓▓▓▓▓▓▓▒░BA
@@ -748,6 +788,8 @@ test "nobody walks 600 m to save a short wait" with scenarios {
         Jam at             From   Until  Area  Peak per m²  Person-minutes
         column 627, row 1  10:00  10:02  7 m²          3.3            10.2
 
+        Up to 119.0 queue to enter at b.
+
         Peak crowding, with 10 by 10 m to a character
         A                                                            t▓
         People per m², at least:  · 0.1  ░ 1  ▒ 2  ▓ 3  █ 4
@@ -779,6 +821,8 @@ test "a passage with no other way gives the same figures, and a warning comes on
 
         Jam at            From   Until   Area  Peak per m²  Person-minutes
         column 12, row 1  10:01  10:03  10 m²          3.0            37.9
+
+        Up to 149.0 queue to enter at a.
 
         Peak crowding
         A░▒▒▒▒▒▒▒▒▒▒░B

@@ -13,7 +13,8 @@ pub data Outcome {
   tallies: List<Tally>,
   peaks: Densities,
   snapshots: List<(Tick, Densities)>,
-  jams: List<Jam>,  // The worst comes first.
+  jams: List<Jam>,                  // The worst comes first.
+  longest_queues: Map<Char, Size>,  // By the mark of each entrance.
 }
 
 // A run that's under way, and what has been seen of it so far.
@@ -55,6 +56,7 @@ pub fn Run.finish(take self, hall: Plan) -> Outcome {
     start: @simulation.start,
     end: @simulation.end,
     jams: @history.jams(hall.floor),
+    longest_queues: @simulation.longest_queues(),
     tallies: @simulation.tallies,
     peaks: @history.peaks,
     snapshots: @snapshots,

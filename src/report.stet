@@ -11,6 +11,9 @@ import ./walking { person }
 
 const most_jams_listed = 10
 
+// For each cell of an entrance, this is as many as it can let in in a minute.
+const short_queue = 80 * person
+
 // If the findings are of people who take detours, `without` has the same study of people who don't.
 pub fn text(
   hall: Plan,
@@ -25,6 +28,9 @@ pub fn text(
     connections(hall, routes, result, without),
     jams(result.jams),
   ]
+
+  queues = long_queues(hall, result)
+  if not queues.is_empty() { sections.push(queues) }
 
   if not hall.doors.is_empty() {
     sections.push(doors("Door opened", hall.doors, findings, without))
@@ -125,6 +131,19 @@ fn jams(all_jams: [Jam]) -> Text {
   } else {
     listed
   }
+}
+
+// A line for each entrance that had a long queue, in the order that the waves first name them.
+fn long_queues(hall: Plan, result: Outcome) -> Text {
+  var lines = ""
+  for place in Set.of(hall.waves.map(wave => wave.place)) {
+    entrance = hall.places[place]
+    longest = result.longest_queues[entrance.mark]
+    if longest <= short_queue * entrance.cells.size { continue }
+    lines.add("Up to {people(longest)} queue to enter at {entrance.mark}.\n")
+  }
+
+  lines
 }
 
 fn change(before: Size, after: Size) -> Text {

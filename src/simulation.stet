@@ -16,7 +16,12 @@ import ./walking { Dither, intake }
 const ticks_between_tidying = 48
 
 // A place where waves come in.
-type Entrance { cells: List<Cell>, queue: Queue }
+type Entrance {
+  mark: Char,
+  cells: List<Cell>,
+  queue: Queue,
+  longest: Size = 0,  // The most who have been left outside at the end of a tick.
+}
 
 // A wave, and which of the entrances it uses. Its lists have an item for each of its gates.
 type Flight {
@@ -76,7 +81,11 @@ pub fn Simulation.new(hall: Plan, routes: Routes, routing: Routing = :short_way)
 
   (start, end) = hall.period()
   Simulation {
-    entrances: places.map(place => Entrance { cells: hall.places[place].cells, queue: Queue() }),
+    entrances: places.map(place => Entrance {
+      mark: hall.places[place].mark,
+      cells: hall.places[place].cells,
+      queue: Queue(),
+    }),
     upcoming: List
       .filled_by(flights.size, index => Size(index))
       .sorted_by(index => -flights[index].landing.from),
@@ -91,6 +100,11 @@ pub fn Simulation.new(hall: Plan, routes: Routes, routing: Routing = :short_way)
 }
 
 pub fn Simulation.is_over(self) -> Bool { @now >= @end }
+
+// The longest queue so far at each mark where waves come in.
+pub fn Simulation.longest_queues(self) -> Map<Char, Size> {
+  Map.of(@entrances, entrance => (entrance.mark, entrance.longest))
+}
 
 // Lets people in, and then moves everyone across and down.
 pub fn Simulation.step(edit self) {
@@ -143,7 +157,7 @@ fn Simulation.look_at_jams(edit self) {
 // Each entrance's queue, divided evenly among its cells.
 fn Simulation.queuing_by_cell(self) -> Map<Cell, Size> {
   var queuing = Map<Cell, Size>()
-  for Entrance { cells, queue } in @entrances {
+  for Entrance { cells, queue, .. } in @entrances {
     people = queue.parties.sum(party => @flights[party.wave].queuing.sum())
     if people == 0 { continue }
     for cell in cells { queuing[cell] = people / cells.size }
@@ -262,5 +276,6 @@ fn Simulation.admit(edit self, entrance_index: Size) {
     queue_size -= amount
   }
 
+  entrance.longest = max(entrance.longest, queue_size)
   entrance.queue.tidy()
 }
