@@ -2007,3 +2007,59 @@ test "on any timetable, just the long queues get a line, in the order of their w
     expect run_command("plan").stdout.contains("There are no jams.\n\n{paragraph}Peak crowding")
   })
 }
+
+test "a crowd that walks along the wall of an empty hall doesn't jam" with scenarios {
+  text = """
+    gate G at A closes 10:06
+    wave W at a from 10:00 to 10:05 G=1500
+    floor
+    aaaaa
+    {"{".".repeat(40)}\n".repeat(30)}AAAAA
+    """
+  with_plan(text, () => {
+    expect run_command("plan --columns 1") == CommandResult {
+      stdout: """
+        From 10:00 to 10:06, 0 of 1500 passengers miss their gate.
+        At the end, 0.000 are waiting to enter, 0.000 are walking and 1500.000 are at a gate.
+
+        Wave  Gate  Walk  Closes  All in by  Passengers  Missed
+        W     G     31 m  10:06   10:06            1500       0
+
+        There are no jams.
+
+        Peak crowding, with 40 by 40 m to a character
+        a
+        People per m², at least:  · 0.1  ░ 1  ▒ 2  ▓ 3  █ 4
+
+        """,
+    }
+  })
+}
+
+test "nor does one that crosses the middle of the hall" with scenarios {
+  text = """
+    gate G at A closes 10:06
+    wave W at a from 10:00 to 10:05 G=3000
+    floor
+    ###############aaaaaaaaaa
+    {"{".".repeat(40)}\n".repeat(30)}###############AAAAAAAAAA
+    """
+  with_plan(text, () => {
+    expect run_command("plan --columns 1") == CommandResult {
+      stdout: """
+        From 10:00 to 10:06, 0 of 3000 passengers miss their gate.
+        At the end, 0.000 are waiting to enter, 0.000 are walking and 3000.000 are at a gate.
+
+        Wave  Gate  Walk  Closes  All in by  Passengers  Missed
+        W     G     31 m  10:06   10:06            3000       0
+
+        There are no jams.
+
+        Peak crowding, with 40 by 40 m to a character
+        a
+        People per m², at least:  · 0.1  ░ 1  ▒ 2  ▓ 3  █ 4
+
+        """,
+    }
+  })
+}
