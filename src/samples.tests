@@ -158,3 +158,15 @@ pub fn any_densities(edit rng: random.Rng, hall: Plan) -> Densities {
 
   Densities.of(walkers)
 }
+
+// The `floor` part of a plan, in any of the eight turns and mirror images of these rows.
+pub fn any_way_up(edit rng: random.Rng, rows: [Text]) -> Text {
+  width = rows.map(row => row.size).max() else panic("a floor has a row")
+  var grid = rows.map(row => row.pad_end(width, '#').char_list())
+  if rng.below(2) == 0 { grid.reverse() }
+  if rng.below(2) == 0 { grid = grid.map(row => row.reversed()) }
+  if rng.below(2) == 0 { grid = List.filled_by(width, x => grid.map(row => row[x])) }
+  "floor\n" + grid.map(row => row.map(symbol => "{symbol}").join("")).join("\n")
+}
+
+pub fn repeated(row: Str, count: Size) -> List<Text> { List.filled_by(count, _ => "{row}") }

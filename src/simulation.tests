@@ -1,6 +1,6 @@
 import random
 import ./plan_file
-import ./samples { any_plan }
+import ./samples { any_plan, repeated }
 import ./walking { capacity }
 
 // Runs a plan to its end, and expects the spec's rules to hold in every cell after every tick.
@@ -33,8 +33,6 @@ fn ticks_to_cross(passengers: Int, rows: [Text]) -> Int {
   header = "gate G at A closes 0:10\nwave W at a from 0:00 to 0:00 G={passengers}\nfloor\n"
   tallies_of(header + rows.join("\n"))[0].all_in else panic("some never arrived")
 }
-
-fn repeated(row: Str, count: Size) -> List<Text> { List.filled_by(count, _ => "{row}") }
 
 test "one person walks a cell in each tick, and 80 meters in a minute" {
   expect ticks_to_cross(1, ["a{".".repeat(79)}A"]) == 80

@@ -1,0 +1,62 @@
+// These tests check that a floor with room for a stream passes it.
+import random
+import ./plan_file
+import ./samples { any_way_up, repeated }
+
+fn outcome_of(text: Str) -> Outcome {
+  trace(text)
+  hall = plan_file.parse(text)
+  var run = Run(hall, route.to_each_gate(hall), [], :short_way)
+  run.advance(clock.last_tick)
+  run.finish(hall)
+}
+
+// A wave that lands at `a` for two minutes, and has until 0:10 to get to `A`.
+fn stream_of(each_minute: Int) -> Text {
+  "gate G at A closes 0:10\nwave W at a from 0:00 to 0:02 G={2 * each_minute}\n"
+}
+
+fn expect_free_flow(text: Str) {
+  result = outcome_of(text)
+  expect result.jams == [] and result.missed() == 0
+}
+
+type WayWidth = Int where 1 <= it <= 12
+type Length = Int where 1 <= it <= 50
+
+test "no empty floor beside a straight way jams 60 a minute for each meter" (
+  width: WayWidth,
+  length: Length,
+  seed: u64,
+) {
+  set_time_limit(120s)
+  var rng = random.new(seed)
+  (left, right) = ([0, 1, 2, rng.below(20)][rng.below(4)], rng.below(30))
+  floor = ".".repeat(left + width + right)
+
+  // The entrance, a line halfway and the gate are each in a wall or in the open.
+  lines = ["a", ".", "A"].map(mark => {
+    beside = ["#", "."][rng.below(2)]
+    beside.repeat(left) + mark.repeat(width) + beside.repeat(right)
+  })
+
+  rows = repeated(floor, rng.below(3))
+    + repeated(lines[0], 1 + rng.below(2))
+    + repeated(floor, length / 2)
+    + [lines[1]]
+    + repeated(floor, length / 2)
+    + [lines[2]]
+    + repeated(floor, rng.below(3))
+  expect_free_flow(stream_of(60 * width) + any_way_up(edit rng, rows))
+}
+
+test "people who are jostled off a long straight way don't jam at the gate's edge" {
+  set_time_limit(120s)
+  hall = "{".".repeat(32)}\n".repeat(500)
+  expect_free_flow("{stream_of(600)}floor\n{"a".repeat(10)}\n{hall}{"A".repeat(10)}")
+}
+
+test "a straight way stays clear though its gate has passengers from the side too" {
+  hall = "{".".repeat(39)}b\n".repeat(30)
+  expect_free_flow("{stream_of(300)}wave V at b from 0:00 to 0:04 G=20\nfloor\naaaaa\n{hall}AAAAA")
+}
