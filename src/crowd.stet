@@ -31,7 +31,7 @@ pub type Crowd {
   patches: Patches,
   fills: List<Block>,  // For each tile, the sum of its patches, plus `wall` in each wall.
   signs: Frozen<Signs>,
-  gates: List<Size>,  // For each connection.
+  streams: List<Size>,  // For each connection.
   pub readonly grid: ProofOnly<Floor>,
 
   // A sweep's working space.
@@ -80,7 +80,7 @@ pub fn Crowd.new(hall: Plan, routes: Routes) -> Crowd {
   Crowd {
     fills: tiling.fill((x, y) => if hall.floor.is_open(x, y) { 0 } else { wall }),
     signs: routes.signs,
-    gates: hall.connections.map(each => each.gate),
+    streams: routes.stream_of,
     grid: proof_only(hall.floor),
     patches: Patches(tiling),
   }
@@ -88,7 +88,7 @@ pub fn Crowd.new(hall: Plan, routes: Routes) -> Crowd {
 
 pub fn Crowd.tiling(self) -> read Tiling { @patches.tiling }
 
-pub fn Crowd.gate_of(self, connection: Size) -> Size { @gates[connection] }
+pub fn Crowd.stream_of(self, connection: Size) -> Size { @streams[connection] }
 
 // The tiles that may have people in them.
 pub fn Crowd.busy_tiles(self) -> [u32] { @patches.busy[0] }
@@ -134,7 +134,7 @@ pub simd fn Crowd.head_count(self) -> Size {
 
 // Counts each connection's people from the patches themselves. That takes about as long as a sweep.
 pub simd fn Crowd.census(self) -> List<Size> {
-  var counts = List.filled(@gates.size, Size(0))
+  var counts = List.filled(@streams.size, Size(0))
   for tile in @busy_tiles() {
     pile = @patches.piles[tile]
     for slot in 1..pile.people.size {
@@ -208,7 +208,7 @@ inline fn Crowd.slot_for(edit self, tile: Size, connection: Size) -> Size {
   if slot != 0 {
     slot
   } else {
-    @patches.create(tile, u32(connection), @gates[connection], @signs)
+    @patches.create(tile, u32(connection), @streams[connection], @signs)
   }
 }
 
@@ -231,7 +231,7 @@ pub fn Crowd.follow(edit self, signs: Frozen<Signs>) {
 
   @signs = signs
   @patches.drop_empty()
-  @patches.steer(@gates, @signs)
+  @patches.steer(@streams, @signs)
   proof patches.the_same_people_count_the_same(old @patches, @patches)
 }
 
@@ -272,7 +272,7 @@ simd fn Crowd.settle_strays(edit self) {
   claim @has_settled(old self, old @strays) and @strays == []
 
   // Signs are seldom in the cache, so this asks for all of them before it waits for any.
-  for each in @strays { @signs.prefetch(@gates[each.connection], each.tile) }
+  for each in @strays { @signs.prefetch(@streams[each.connection], each.tile) }
   for index in 0..@strays.size {
     invariant @has_settled(old self, @strays[..index])
 

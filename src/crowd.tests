@@ -1,7 +1,8 @@
 import random
 import ./distance { Field, SlowCell, Terrain }
 import ./floor { Floor }
-import ./plan { Connection, Gate, Place }
+import ./plan { Connection, Gate, Place, Wave }
+import ./route { Stream }
 import ./samples { any_building, any_of, any_slow_cells, open_cells }
 import ./signs { Signwriter }
 import ./steering { Headings }
@@ -10,19 +11,25 @@ import ./steering { Headings }
 type Model {
   hall: Plan,
   tiling: Tiling,
-  headings: List<[List<Headings>; 2]>,
+  streams: List<Stream>,
+  headings: Map<Size, [List<Headings>; 2]> = Map(),  // By gate.
   people: Map<(Int, Int), List<Int>>,
 }
 
-fn Model.new(hall: Plan) -> Model {
-  tiling = Tiling(hall.floor)
-  headings = hall.places.map(gate => {
-    steering.headings(tiling, Field(Terrain(hall.floor), gate.cells))
-  })
-
+// These plans have one wave, so a gate has at most one stream.
+fn Model.new(hall: Plan, streams: [Stream]) -> Model {
   nobody = List.filled(hall.connections.size, 0)
   people = Map.of(open_cells(hall.floor), cell => ((Int(cell.x), Int(cell.y)), nobody))
-  Model { hall, tiling, headings, people }
+  var model = Model { hall, tiling: Tiling(hall.floor), streams, people }
+  model.steer(Terrain(hall.floor))
+  model
+}
+
+fn Model.steer(edit self, terrain: Terrain) {
+  for stream in @streams {
+    field = Field(terrain, @hall.places[stream.gate].cells)
+    @headings[stream.gate] = steering.headings(@tiling, field)
+  }
 }
 
 fn Model.total(self, cell: (Int, Int)) -> Int { @people.get(cell)?.sum() else 5000 }
@@ -105,6 +112,7 @@ fn random_hall(edit rng: random.Rng, width: Size, height: Size, wall_percent: In
     hall.gates.push(Gate { name: "", place, closes: 0 })
   }
 
+  hall.waves.push(Wave { name: "", place: 0, from: 0, until: 0 })
   for gate in [0, 1, 2, 0, 1] {
     hall.connections.push(Connection { wave: 0, gate, passengers: 1 })
   }
@@ -154,6 +162,7 @@ fn busy_hall(edit rng: random.Rng, width: Size, height: Size, connection_count: 
     hall.gates.push(Gate { name: "", place, closes: 0 })
   }
 
+  hall.waves.push(Wave { name: "", place: 0, from: 0, until: 0 })
   for _ in 0..connection_count {
     hall.connections.push(Connection { wave: 0, gate: rng.below(8), passengers: 1 })
   }
@@ -228,7 +237,8 @@ test "it agrees when the signs keep changing under a crowd" (
 type Both { walkers: Crowd, model: Model }
 
 fn Both.new(hall: Plan) -> Both {
-  Both { walkers: Crowd(hall, route.to_each_gate(hall)), model: Model(hall) }
+  routes = route.to_each_gate(hall)
+  Both { walkers: Crowd(hall, routes), model: Model(hall, routes.streams) }
 }
 
 fn Both.add(edit self, cell: Cell, connection: Size, most: Int) {
@@ -238,11 +248,10 @@ fn Both.add(edit self, cell: Cell, connection: Size, most: Int) {
 }
 
 fn Both.follow(edit self, slow: [SlowCell]) {
-  terrain = Terrain(@model.hall.floor).slowed(slow)
-  var writer = Signwriter(@model.hall.gates.size)
-  for gate, place in @model.hall.places {
-    @model.headings[gate] = steering.headings(@model.tiling, Field(terrain, place.cells))
-    writer.add(@model.tiling, gate, place.cells, @model.headings[gate])
+  @model.steer(Terrain(@model.hall.floor).slowed(slow))
+  var writer = Signwriter()
+  for number, Stream { gate, .. } in @model.streams {
+    writer.add(@model.tiling, number, @model.hall.places[gate].cells, @model.headings[gate])
   }
 
   @walkers.follow(Frozen.of(writer.finish()))

@@ -1,4 +1,4 @@
-import ./plan { Connection, Gate, Place, Plan }
+import ./plan { Connection, Gate, Place, Plan, Wave }
 import ./route
 
 fn open_floor() -> Floor {
@@ -16,6 +16,7 @@ fn History.see(edit self, now: Tick, amounts: [(Size, u16)]) {
     floor: open_floor(),
     places: [Place { mark: 'A', cells: [Cell { x: 0, y: 0 }] }],
     gates: [Gate { name: "", place: 0, closes: 0 }],
+    waves: [Wave { name: "", place: 0, from: 0, until: 0 }],
     connections: [Connection { wave: 0, gate: 0, passengers: 1 }],
   }
 

@@ -2,8 +2,8 @@
 import parallel
 import ./distance { Field, Pace, SlowCell, Terrain, meter }
 import ./floor { Cell }
-import ./plan { Plan }
-import ./route { Routes, gates_at_once }
+import ./plan { Place, Plan }
+import ./route { Routes, Stream, gates_at_once }
 import ./signs { Signs, Signwriter }
 import ./steering
 import ./tiles { Tiling }
@@ -18,7 +18,8 @@ pub const ticks_between_looks = 20
 pub type Navigator {
   tiling: Tiling,
   terrain: Terrain,
-  gates: List<List<Cell>>,
+  places: List<Place>,
+  streams: List<Stream>,
   usual: Frozen<Signs>,
   last_paces: Map<Cell, Pace> = Map(),  // Of the cells that were jammed at the last look.
 }
@@ -27,7 +28,8 @@ pub fn Navigator.new(hall: Plan, routes: Routes) -> Navigator {
   Navigator {
     tiling: Tiling(hall.floor),
     terrain: Terrain(hall.floor),
-    gates: hall.gates.map(gate => hall.places[gate.place].cells),
+    places: hall.places,
+    streams: routes.streams,
     usual: routes.signs,
   }
 }
@@ -36,7 +38,7 @@ pub fn Navigator.new(hall: Plan, routes: Routes) -> Navigator {
 pub fn Navigator.look(
   edit self,
   take paces: Map<Cell, Pace>,
-  needed_gates: [Size],
+  needed_streams: [Size],
 ) -> Frozen<Signs>? {
   before = replace(edit @last_paces, paces)
   if @last_paces.is_empty() {
@@ -49,19 +51,21 @@ pub fn Navigator.look(
     SlowCell { cell, pace: Pace((Int(pace) + (before.get(cell) else meter)) / 2) }
   })
 
-  Frozen.of(@signs_around(slow, needed_gates))
+  Frozen.of(@signs_around(slow, needed_streams))
 }
 
-fn Navigator.signs_around(self, jams: [SlowCell], needed_gates: [Size]) -> Signs {
+fn Navigator.signs_around(self, jams: [SlowCell], needed_streams: [Size]) -> Signs {
   terrain = @terrain.slowed(jams)
-  var writer = Signwriter(@gates.size)
-  for batch in needed_gates.chunks(gates_at_once) {
+  var writer = Signwriter()
+  for batch in needed_streams.chunks(gates_at_once) {
     found = parallel.filled_by(batch.size, at => {
-      steering.headings(@tiling, Field(terrain, @gates[batch[at]]))
+      steering.headings(@tiling, Field(terrain, @gate_of(batch[at])))
     })
 
-    for at, gate in batch { writer.add(@tiling, gate, @gates[gate], found[at]) }
+    for at, stream in batch { writer.add(@tiling, stream, @gate_of(stream), found[at]) }
   }
 
   writer.finish()
 }
+
+fn Navigator.gate_of(self, stream: Size) -> [Cell] { @places[@streams[stream].gate].cells }

@@ -102,14 +102,14 @@ inline fn find_or_add(edit courses: List<Course>, own: Course) -> u32 {
 }
 
 // Replaces the courses along an axis with those that the signs give each patch.
-inline fn Pile.steer(edit self, axis: Axis, tile: Size, gates: [Size], signs: Signs) {
+inline fn Pile.steer(edit self, axis: Axis, tile: Size, streams: [Size], signs: Signs) {
   claim @has_the_patches_of(old self)
 
   var side = Side { links: @sides[Int(axis)].links }
   for slot in 1..@connections.size {
     invariant every done in 1..slot { side.links[done].course < side.courses.size }
 
-    own = course_of(signs.headings_at(gates[@connections[slot]], tile, axis))
+    own = course_of(signs.headings_at(streams[@connections[slot]], tile, axis))
     side.links[slot].course = find_or_add(edit side.courses, own)
   }
 
@@ -158,7 +158,7 @@ pub simd fn Patches.create(
   edit self,
   tile: Size,
   connection: u32,
-  gate: Size,
+  stream: Size,
   signs: Signs,
 ) -> Size {
   require tile > 0, connection != nobody
@@ -167,13 +167,13 @@ pub simd fn Patches.create(
   claim 0 < result == @slot(tile, connection)
 
   if @piles[tile].people.is_empty() { @open(tile) }
-  across = @piles[tile].position_of(:across, course_of(signs.headings_at(gate, tile, :across)))
-  down = @piles[tile].position_of(:down, course_of(signs.headings_at(gate, tile, :down)))
+  across = @piles[tile].position_of(:across, course_of(signs.headings_at(stream, tile, :across)))
+  down = @piles[tile].position_of(:down, course_of(signs.headings_at(stream, tile, :down)))
   prove @is_sound() and @has_the_people_of(old self) and @slot(tile, connection) == 0
   slot = @add(tile, connection, [across, down])
   @tallest = max(@tallest, slot + 1)
   for side in @piles[tile].sides { @most_courses = max(@most_courses, side.courses.size) }
-  exits = signs.exits_at(gate, tile)
+  exits = signs.exits_at(stream, tile)
   if exits != 0 {
     @at_gates.push(AtGate { tile: u32(tile), slot: u32(slot), connection, exits })
   }
@@ -264,8 +264,8 @@ inline fn Patches.relink_along(edit self, axis: Axis, tile: Size, slot: Size, to
   }
 }
 
-// Has every patch head as the signs say. `gates` has the gate of each connection.
-pub simd fn Patches.steer(edit self, gates: [Size], signs: Signs) {
+// Has every patch head as the signs say. `streams` has the stream of each connection.
+pub simd fn Patches.steer(edit self, streams: [Size], signs: Signs) {
   proved require @is_sound()
   claim @is_sound() and @has_the_people_of(old self)
 
@@ -274,8 +274,8 @@ pub simd fn Patches.steer(edit self, gates: [Size], signs: Signs) {
     invariant @has_the_patches_of(old self)
 
     tile = @busy[0][index]
-    @piles[tile].steer(:across, tile, gates, signs)
-    @piles[tile].steer(:down, tile, gates, signs)
+    @piles[tile].steer(:across, tile, streams, signs)
+    @piles[tile].steer(:down, tile, streams, signs)
     for side in @piles[tile].sides { @most_courses = max(@most_courses, side.courses.size) }
   }
 

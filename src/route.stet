@@ -10,8 +10,13 @@ import ./tiles { Tiling }
 // The walk from a place to a gate: from its farthest cell, or else a cell that has no way there.
 pub type Walk = meters(Int) | cut_off(Cell)
 
+// The passengers who follow the same signs. Its gate and entrances are among the plan's places.
+pub data Stream { gate: Size, entrances: List<Size> }
+
 pub data Routes {
   walks: List<List<Walk>>,  // By gate, and then by wave.
+  streams: List<Stream>,
+  stream_of: List<Size>,  // For each connection.
   signs: Frozen<Signs>,
 }
 
@@ -52,13 +57,15 @@ pub fn to_each_gate(hall: Plan) -> Routes {
   claim result.are_for(hall)
 
   (tiling, terrain) = (Tiling(hall.floor), Terrain(hall.floor))
-  needed = Set.of(hall.connections.map(each => each.gate))
-  var walks = List<List<Walk>>(), writer = Signwriter(hall.gates.size)
+  var entrances = hall.gates.map(_ => Set<Size>())
+  for each in hall.connections { entrances[each.gate].add(hall.waves[each.wave].place) }
+  var walks = List<List<Walk>>(), streams = List<Stream>(), writer = Signwriter()
+  var numbers = Map<(Size, Size), Size>()  // The stream for each gate and entrance.
   while walks.size < hall.gates.size {
     first = walks.size
     gates = hall.gates[first..].first_items(gates_at_once)
     found = parallel.filled_by(gates.size, at => {
-      Route(hall, tiling, terrain, gates[at], is_needed: needed.has(first + at))
+      Route(hall, tiling, terrain, gates[at], entrances[first + at].keys())
     })
 
     for at, way in found {
@@ -66,25 +73,30 @@ pub fn to_each_gate(hall: Plan) -> Routes {
       invariant every done, own in walks { are_walks_to(hall, hall.gates[done], own) }
 
       walks.push(way.walks)
-      if way.headings is some(headings) {
-        writer.add(tiling, first + at, hall.places[gates[at].place].cells, headings)
+      for (stream, headings) in way.streams {
+        for place in stream.entrances { numbers[(first + at, place)] = streams.size }
+        writer.add(tiling, streams.size, hall.places[stream.gate].cells, headings)
+        streams.push(stream)
       }
     }
   }
 
-  Routes { walks, signs: Frozen.of(writer.finish()) }
+  stream_of = hall.connections.map(each => numbers[(each.gate, hall.waves[each.wave].place)])
+  Routes { walks, streams, stream_of, signs: Frozen.of(writer.finish()) }
 }
 
 // The way to one gate, with a walk for each wave.
-type Route { walks: List<Walk>, headings: [List<Headings>; 2]? }
+type Route { walks: List<Walk>, streams: List<(Stream, [List<Headings>; 2])> }
 
-fn Route.new(hall: Plan, tiling: Tiling, terrain: Terrain, gate: Gate, is_needed: Bool) -> Route {
+fn Route.new(hall: Plan, tiling: Tiling, terrain: Terrain, gate: Gate, entrances: [Size]) -> Route {
   claim if terrain.grid == hall.floor { are_walks_to(hall, gate, result.walks) }
 
   field = Field(terrain, hall.places[gate.place].cells)
+  var streams = List<Stream>()
+  if not entrances.is_empty() { streams.push(Stream { gate: gate.place, entrances }) }
   Route {
     walks: hall.waves.map(wave => walk_from(hall.places[wave.place].cells, field)),
-    headings: if is_needed { steering.headings(tiling, field) } else { none },
+    streams: streams.map(stream => (stream, steering.headings(tiling, field))),
   }
 }
 

@@ -149,9 +149,9 @@ fn Simulation.look_at_jams(edit self) {
   claim @tallies == old @tallies and @crowd.has_the_people_of(old @crowd)
 
   paces = waits.paces(crowding.jammed_cells(@crowd), @queuing_by_cell())
-  needed_gates = @gates_needed_by(@now + ticks_between_looks)
+  needed_streams = @streams_needed_by(@now + ticks_between_looks)
   edit navigator = @navigator else return
-  if navigator.look(paces, needed_gates) is some(signs) { @crowd.follow(signs) }
+  if navigator.look(paces, needed_streams) is some(signs) { @crowd.follow(signs) }
 }
 
 // Each entrance's queue, divided evenly among its cells.
@@ -166,17 +166,19 @@ fn Simulation.queuing_by_cell(self) -> Map<Cell, Size> {
   queuing
 }
 
-// The gates of those who are on the floor, or may be by a time.
-fn Simulation.gates_needed_by(self, time: Int) -> List<Size> {
-  var gates = Set<Size>()
+// The streams of those who are on the floor, or may be by a time.
+fn Simulation.streams_needed_by(self, time: Int) -> List<Size> {
+  var streams = Set<Size>()
   for flight in @flights {
     if flight.landing.from >= time { continue }
     for index in flight.connections {
-      if @tallies[index].waiting + @tallies[index].walking > 0 { gates.add(@crowd.gate_of(index)) }
+      if @tallies[index].waiting + @tallies[index].walking > 0 {
+        streams.add(@crowd.stream_of(index))
+      }
     }
   }
 
-  gates.keys()
+  streams.keys()
 }
 
 // Returns how many are still on the floor.
