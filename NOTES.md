@@ -23,6 +23,7 @@
     of no other wave as too early.
 15. I'm told of the queue at an entrance exactly when, at the end of some tick of the main run, more
     than 80 for each of its cells had landed there and were still outside.
+16. Empty floor beside a straight way never jams a stream of up to 60 a minute per meter.
 
 ## Other rules
 - A run lasts from the first wave until the last gate that anyone needs has closed. Whoever isn't at

@@ -28,7 +28,7 @@ fn Model.new(hall: Plan, streams: [Stream]) -> Model {
 fn Model.steer(edit self, terrain: Terrain) {
   for stream in @streams {
     field = Field(terrain, @hall.places[stream.gate].cells)
-    @headings[stream.gate] = steering.headings(@tiling, field)
+    @headings[stream.gate] = stream.headings(@hall.places, @tiling, field)
   }
 }
 

@@ -5,7 +5,6 @@ import ./floor { Cell }
 import ./plan { Place, Plan }
 import ./route { Routes, Stream, gates_at_once }
 import ./signs { Signs, Signwriter }
-import ./steering
 import ./tiles { Tiling }
 
 // Which way people head.
@@ -59,7 +58,7 @@ fn Navigator.signs_around(self, jams: [SlowCell], needed_streams: [Size]) -> Sig
   var writer = Signwriter()
   for batch in needed_streams.chunks(gates_at_once) {
     found = parallel.filled_by(batch.size, at => {
-      steering.headings(@tiling, Field(terrain, @gate_of(batch[at])))
+      @streams[batch[at]].headings(@places, @tiling, Field(terrain, @gate_of(batch[at])))
     })
 
     for at, stream in batch { writer.add(@tiling, stream, @gate_of(stream), found[at]) }

@@ -1,8 +1,9 @@
 // The way to each gate, and which waves can take it.
 import parallel
+import ./aisles { Aisles }
 import ./distance { Field, Terrain, meter }
 import ./floor { Cell }
-import ./plan { Connection, Gate, Plan, Wave }
+import ./plan { Connection, Gate, Place, Plan, Wave }
 import ./signs { Signs, Signwriter }
 import ./steering { Headings }
 import ./tiles { Tiling }
@@ -10,8 +11,25 @@ import ./tiles { Tiling }
 // The walk from a place to a gate: from its farthest cell, or else a cell that has no way there.
 pub type Walk = meters(Int) | cut_off(Cell)
 
+// The kind of way from an entrance to a gate. On the same cells, people who have come straight have
+// to keep straight on, and those who have come round a corner have to fan out.
+pub type Passage = straight | winding
+
 // The passengers who follow the same signs. Its gate and entrances are among the plan's places.
-pub data Stream { gate: Size, entrances: List<Size> }
+pub data Stream { gate: Size, entrances: List<Size>, passage: Passage }
+
+// `field` has the distances to the stream's gate.
+pub fn Stream.headings(self, places: [Place], tiling: Tiling, field: Field) -> [List<Headings>; 2] {
+  cells = @entrances.flat_map(place => places[place].cells)
+  if @passage is :straight {
+    ahead = Aisles(tiling, field, places[@gate].cells)
+
+    // With detours, a jam may be in the way.
+    if ahead.serve(cells) { return steering.headings_along(tiling, field, ahead) }
+  }
+
+  steering.headings(tiling, field)
+}
 
 pub data Routes {
   walks: List<List<Walk>>,  // By gate, and then by wave.
@@ -92,12 +110,18 @@ fn Route.new(hall: Plan, tiling: Tiling, terrain: Terrain, gate: Gate, entrances
   claim if terrain.grid == hall.floor { are_walks_to(hall, gate, result.walks) }
 
   field = Field(terrain, hall.places[gate.place].cells)
-  var streams = List<Stream>()
-  if not entrances.is_empty() { streams.push(Stream { gate: gate.place, entrances }) }
+  ahead = Aisles(tiling, field, hall.places[gate.place].cells)
+  streams = entrances
+    .group_by(place => passage_from(hall.places[place].cells, ahead))
+    .map((passage, alike) => Stream { gate: gate.place, entrances: alike, passage })
   Route {
     walks: hall.waves.map(wave => walk_from(hall.places[wave.place].cells, field)),
-    streams: streams.map(stream => (stream, steering.headings(tiling, field))),
+    streams: streams.map(stream => (stream, stream.headings(hall.places, tiling, field))),
   }
+}
+
+fn passage_from(entrance: [Cell], ahead: Aisles) -> Passage {
+  if ahead.serve(entrance) { :straight } else { :winding }
 }
 
 // People may enter by any of an entrance's cells, so all of them need a way to the gate.

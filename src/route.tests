@@ -30,3 +30,15 @@ test "a wave is stranded if just one cell of its entrance is walled off" {
 }
 
 test "one open cell of a gate is enough" { expect stranded_on("A#aAb") == [] }
+
+fn passages_on(grid: Str) -> List<Passage> {
+  routes = to_each_gate(plan_file.parse(two_waves + grid))
+  routes.stream_of.map(stream => routes.streams[stream].passage)
+}
+
+test "a way is straight if all of its entrance faces the gate, and isn't end on to it" {
+  expect passages_on("aa.b\n....\nAA..") == [:straight, :winding]
+  expect passages_on("aabb\n....\nAAA.") == [:straight, :winding]
+  expect passages_on("aabb\n.#..\nAAAA") == [:winding, :straight]
+  expect passages_on("aa..A..b") == [:winding, :straight]
+}

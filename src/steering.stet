@@ -3,6 +3,10 @@
 // Every shortest path around a corner touches the corner. A crowd that followed them would pass in
 // nearly single file however wide the corridor, and the maps would show jams that aren't real. So
 // people follow a blurred copy of the field, whose paths stay side by side through a bend.
+//
+// Blurring also bends paths that were straight, and squeezes them together. So people whose gate
+// lies straight ahead of their entrance keep to its aisles instead.
+import ./aisles { Aisles }
 import ./distance { Field, meter }
 import ./tiles { Axis, Tiling, ahead, any_lane, behind, lanes }
 
@@ -12,6 +16,10 @@ const blur_passes = 256
 // Blurring can leave a hollow that would trap people. So they only follow it where a meter's walk
 // takes them at least this many meters nearer the gate, and elsewhere they take the shortest path.
 const least_progress = 0.25
+
+// A cell outside the aisles counts as this many meters farther from the gate. That turns back those
+// who are jostled out, who would otherwise all have to get in again at the gate's edge.
+const curb = 0.25
 
 pub const straight = 64
 
@@ -31,6 +39,19 @@ const no_way = u32.max_value()
 pub fn headings(tiling: Tiling, field: Field) -> [List<Headings>; 2] {
   distances = tiling.fill((x, y) => field.get(x, y) else no_way)
   steer(tiling, distances, blurred(tiling, distances))
+}
+
+// The same, for people who keep to the gate's aisles.
+pub fn headings_along(tiling: Tiling, field: Field, inside: Aisles) -> [List<Headings>; 2] {
+  distances = tiling.fill((x, y) => field.get(x, y) else no_way)
+  var levels = List.filled(distances.size, [F32(0); lanes])
+  for tile, own in distances {
+    for k in 0..lanes {
+      levels[tile][k] = F32(meters(own[k]) + if inside.has(tile, k) { 0.0 } else { curb })
+    }
+  }
+
+  steer(tiling, distances, levels)
 }
 
 // A number for the cells on each side of a tile's cells, along one axis.
