@@ -60,3 +60,59 @@ test "a straight way stays clear though its gate has passengers from the side to
   hall = "{".".repeat(39)}b\n".repeat(30)
   expect_free_flow("{stream_of(300)}wave V at b from 0:00 to 0:04 G=20\nfloor\naaaaa\n{hall}AAAAA")
 }
+
+// A corridor from `a` to `A`. Its arms are measured along the inside of its right angle.
+fn bend(width: Size, before: Size, after: Size) -> List<Text> {
+  inside = "#".repeat(before)
+  repeated("a" + ".".repeat(before + width - 1), width)
+    + repeated(inside + ".".repeat(width), after - 1)
+    + [inside + "A".repeat(width)]
+}
+
+type BendWidth = Int where 10 <= it <= 30
+type Arm = Int where 1 <= it <= 80
+
+test "any right-angled corridor of 10 to 30 m passes 400 a minute, whichever way up" (
+  width: BendWidth,
+  before: Arm,
+  after: Arm,
+  seed: u64,
+) {
+  set_time_limit(120s)
+  var rng = random.new(seed)
+  expect_free_flow(stream_of(400) + any_way_up(edit rng, bend(width, before, after)))
+}
+
+fn u_turn(width: Size) -> List<Text> {
+  arm = ".".repeat(40 + width)
+  repeated("a{arm}", width) + ["#".repeat(41) + ".".repeat(width)] + repeated("A{arm}", width)
+}
+
+test "so does one that turns back on itself" {
+  set_time_limit(120s)
+  expect_free_flow("{stream_of(400)}floor\n{u_turn(each(16, 30)).join("\n")}")
+}
+
+test "a strip of floor along the outside of a bend doesn't jam it" {
+  set_time_limit(120s)
+  var rows = bend(20, 70, 70)
+  for y in 0..10 { rows[y] = rows[y].replace("a", ".") }
+  rows[89] = "{rows[89][..80]}.........."
+  expect_free_flow("{stream_of(400)}floor\n{rows.join("\n")}")
+}
+
+// In tenths of a meter. With a tenth of a person landing in each tick, as many are on each meter.
+fn mean_walk(rows: [Text]) -> Int {
+  header = "gate G at A closes 0:05\nwave W at a from 0:00 to 0:05 G=40\nfloor\n"
+  outcome_of(header + rows.join("\n")).tallies[0].walking / 10
+}
+
+// The owner allows a fifth more than these figures, which a blur of 10 m gives.
+test "swinging wide costs a light crowd little" {
+  set_time_limit(120s)
+  expect 5 * mean_walk(bend(10, 70, 70)) <= 6 * 1426
+  expect 5 * mean_walk(bend(20, 70, 70)) <= 6 * 1411
+  expect 5 * mean_walk(bend(30, 70, 70)) <= 6 * 1421
+  expect 5 * mean_walk(bend(30, 20, 20)) <= 6 * 492
+  expect 5 * mean_walk(u_turn(16)) <= 6 * 863
+}
