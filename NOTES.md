@@ -1,5 +1,10 @@
 # Notes
 
+## Open question
+May a short walk round a wide bend be over a fifth longer than with a 10 m swing? The swing that
+keeps rule 17 adds up to a third, or 6 m, to a light crowd's mean walk of under 30 m from an entrance
+of 10 cells or more. For now rule 17 decides. No other walk has been found to grow by over a fifth.
+
 ## Rules that must always hold
 1. Nobody is lost or counted twice: everyone is waiting to enter, walking or at a gate.
 2. No cell ever holds more people than its capacity.
@@ -24,6 +29,8 @@
 15. I'm told of the queue at an entrance exactly when, at the end of some tick of the main run, more
     than 80 for each of its cells had landed there and were still outside.
 16. Empty floor beside a straight way never jams a stream of up to 60 a minute per meter.
+17. A right-angled corridor 10 to 30 m wide passes 400 a minute with no jam, whichever way up it's
+    drawn.
 
 ## Other rules
 - A run lasts from the first wave until the last gate that anyone needs has closed. Whoever isn't at

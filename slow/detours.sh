@@ -9,7 +9,7 @@ trap 'rm -r "$folder"' EXIT
 # The owner will wait two minutes for this.
 python3 "$(dirname "$0")/../test/hub.py" > "$folder/plan"
 timeout 120 "$PROGRAM" "$folder/plan" --detours > "$folder/report" 2> /dev/null
-grep -q '^Without detours, 1866.4 would' "$folder/report"
+grep -q '^Without detours, 1866.9 would' "$folder/report"
 grep -q ' 9470.000 are at a gate' "$folder/report"
 
 # The entrance is jammed throughout, so the whole floor gets new signs at every look.

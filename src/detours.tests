@@ -36,7 +36,7 @@ fn tenths_missed(gaps: [Int], wave_ends: Str, gate_closes: Str) -> (Int, Int) {
 test "with one gap, detours change little" {
   set_time_limit(120s)
   (today, with_detours) = tenths_missed([4], "10:04", "10:08")
-  expect today == 2922 and (with_detours - today).abs() <= 150
+  expect today == 2923 and (with_detours - today).abs() <= 150
 }
 
 test "a second gap 20 m away takes its share" {
@@ -54,7 +54,7 @@ test "a wide gap that's farther takes most of the crowd" {
 test "a crowd spreads over eight lanes" {
   set_time_limit(120s)
   (today, with_detours) = tenths_missed([3, 6, 9, 12, 15, 18, 21, 24], "10:00", "10:04")
-  expect today == 3365 and with_detours < 100
+  expect today == 3353 and with_detours < 100
 }
 
 // The most people who are ever in a cell, with detours.

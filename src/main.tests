@@ -1213,7 +1213,7 @@ test "the change is negative where shutting a door helps" with scenarios {
 
         Door shut     Missed  Change  Person-minutes in jams
         (as planned)   104.0                           129.1
-        short              0  -104.0                    47.4
+        short              0  -104.0                    47.9
 
         Peak crowding
         ███▒
@@ -1227,10 +1227,10 @@ test "the change is negative where shutting a door helps" with scenarios {
         Peak crowding with door short shut
         aaaa···
          ··░▒▒░░
-           ·▒▓▓▒░
+           ·▓▓▓▒░
         #1####▓▓░·
             ··▒▓▓·
-        AAAA░░▓██
+        AAAA░░▒█▓
         People per m², at least:  · 0.1  ░ 1  ▒ 2  ▓ 3  █ 4
 
         """,
@@ -1254,21 +1254,21 @@ test "with --detours, the table of doors shut has the figures without them too" 
   with_plan(text, () => {
     expect run_command("--detours plan --columns 20") == CommandResult {
       stdout: """
-        From 10:00 to 10:02, 8.3 of 80 passengers miss their gate.
-        Without detours, 8.3 would.
-        At the end, 0.000 are waiting to enter, 8.338 are walking and 71.662 are at a gate.
+        From 10:00 to 10:02, 8.4 of 80 passengers miss their gate.
+        Without detours, 8.4 would.
+        At the end, 0.000 are waiting to enter, 8.366 are walking and 71.634 are at a gate.
 
         Wave  Gate  Walk  Closes  All in by  Passengers  Missed  Missed without detours
-        UA12  Oslo  18 m  10:02   -                  80     8.3                     8.3
+        UA12  Oslo  18 m  10:02   -                  80     8.4                     8.4
 
         There are no jams.
 
         Door opened   Missed  Change  Person-minutes in jams  Missed without detours
-        (as planned)     8.3                               0                     8.3
+        (as planned)     8.4                               0                     8.4
         staff            8.3    <0.1                       0                     8.3
 
         Door shut     Missed  Change  Person-minutes in jams  Missed without detours
-        (as planned)     8.3                               0                     8.3
+        (as planned)     8.4                               0                     8.4
         near            37.8   +29.4                       0                    37.8
 
         Peak crowding, with 2 by 2 m to a character

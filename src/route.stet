@@ -1,8 +1,9 @@
 // The way to each gate, and which waves can take it.
+import arrays
 import parallel
 import ./aisles { Aisles }
 import ./distance { Field, Terrain, meter }
-import ./floor { Cell }
+import ./floor { Cell, neighbors }
 import ./plan { Connection, Gate, Place, Plan, Wave }
 import ./signs { Signs, Signwriter }
 import ./steering { Headings }
@@ -13,22 +14,29 @@ pub type Walk = meters(Int) | cut_off(Cell)
 
 // The kind of way from an entrance to a gate. On the same cells, people who have come straight have
 // to keep straight on, and those who have come round a corner have to fan out.
-pub type Passage = straight | winding
+pub type Approach = straight | wide | narrow
+
+// A wide way has at least this many meters between its walls, all along.
+const wide_way = 10
+
+// On a shorter walk than this, people from a narrow entrance would lose too much by swinging wide.
+const long_walk = 25 * meter
 
 // The passengers who follow the same signs. Its gate and entrances are among the plan's places.
-pub data Stream { gate: Size, entrances: List<Size>, passage: Passage }
+pub data Stream { gate: Size, entrances: List<Size>, approach: Approach }
 
 // `field` has the distances to the stream's gate.
 pub fn Stream.headings(self, places: [Place], tiling: Tiling, field: Field) -> [List<Headings>; 2] {
   cells = @entrances.flat_map(place => places[place].cells)
-  if @passage is :straight {
-    ahead = Aisles(tiling, field, places[@gate].cells)
-
-    // With detours, a jam may be in the way.
-    if ahead.serve(cells) { return steering.headings_along(tiling, field, ahead) }
+  match @approach {
+    :wide => steering.wide_headings(tiling, field, cells)
+    :narrow => steering.headings(tiling, field)
+    :straight => {
+      ahead = Aisles(tiling, field, places[@gate].cells)
+      if ahead.serve(cells) { return steering.headings_along(tiling, field, ahead) }
+      steering.headings(tiling, field)  // With detours, a jam may be in the way.
+    }
   }
-
-  steering.headings(tiling, field)
 }
 
 pub data Routes {
@@ -112,16 +120,49 @@ fn Route.new(hall: Plan, tiling: Tiling, terrain: Terrain, gate: Gate, entrances
   field = Field(terrain, hall.places[gate.place].cells)
   ahead = Aisles(tiling, field, hall.places[gate.place].cells)
   streams = entrances
-    .group_by(place => passage_from(hall.places[place].cells, ahead))
-    .map((passage, alike) => Stream { gate: gate.place, entrances: alike, passage })
+    .group_by(place => approach_from(hall.places[place].cells, field, ahead))
+    .map((approach, alike) => Stream { gate: gate.place, entrances: alike, approach })
   Route {
     walks: hall.waves.map(wave => walk_from(hall.places[wave.place].cells, field)),
     streams: streams.map(stream => (stream, stream.headings(hall.places, tiling, field))),
   }
 }
 
-fn passage_from(entrance: [Cell], ahead: Aisles) -> Passage {
-  if ahead.serve(entrance) { :straight } else { :winding }
+fn approach_from(entrance: [Cell], field: Field, ahead: Aisles) -> Approach {
+  if ahead.serve(entrance) { :straight } else if is_wide(entrance, field) { :wide } else { :narrow }
+}
+
+// Follows the way from an entrance's farthest cell. The entrance and the gate may be narrow.
+fn is_wide(entrance: [Cell], field: Field) -> Bool {
+  start = entrance.max_by(cell => field.get(cell.x, cell.y) else u32.max_value())
+    else panic("an entrance has a cell")
+  length = field.get(start.x, start.y) else return false
+  if entrance.size < wide_way and length < long_walk { return false }
+
+  own = Set.of(entrance)
+  var x = Int(start.x), y = Int(start.y)
+  while field.get(x, y) is some(distance) and distance > 0 {
+    if not own.has(Cell { x, y }) and not has_room(field, x, y) { return false }
+    around = neighbors(x, y)
+    (x, y) = around.min_by(next => field.get(next.0, next.1) else distance)
+      else panic("a cell has neighbors")
+  }
+
+  true
+}
+
+// Whether a cell's row and its column both have a wide way's width of floor around it.
+fn has_room(field: Field, x: Int, y: Int) -> Bool {
+  [left, right, above, below] = arrays.map(neighbors(0, 0), ((across, down)) => {
+    var steps = 1
+    while steps < wide_way and field.get(x + steps * across, y + steps * down) is not none {
+      steps += 1
+    }
+
+    steps - 1
+  })
+
+  min(left + right, above + below) + 1 >= wide_way
 }
 
 // People may enter by any of an entrance's cells, so all of them need a way to the gate.

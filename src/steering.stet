@@ -8,14 +8,22 @@
 // lies straight ahead of their entrance keep to its aisles instead.
 import ./aisles { Aisles }
 import ./distance { Field, meter }
+import ./floor { Cell, neighbors }
 import ./tiles { Axis, Tiling, ahead, any_lane, behind, lanes }
 
-// This blurs over about 10 m, so corridors up to that wide keep most of their capacity at a corner.
-const blur_passes = 256
+// A round of n passes blurs as much as n (n + 1) / 3 plain means would.
+const blur_rounds = 4
+
+// These blur over about 10 m and 25 m. The second lets a crowd use most of a 30 m corridor at a
+// corner, but would spread one that's bound for a narrow gap over the gaps beside it too.
+const narrow_passes = 13
+const wide_passes = 33
 
 // Blurring can leave a hollow that would trap people. So they only follow it where a meter's walk
 // takes them at least this many meters nearer the gate, and elsewhere they take the shortest path.
-const least_progress = 0.25
+// A wide swing round the end of a wall gains little.
+const narrow_progress = 0.25
+const wide_progress = 0.125
 
 // A cell outside the aisles counts as this many meters farther from the gate. That turns back those
 // who are jostled out, who would otherwise all have to get in again at the gate's edge.
@@ -38,7 +46,14 @@ const no_way = u32.max_value()
 // Returns a list of tiles for each axis. At the gate, and where there's no way to it, both are 0.
 pub fn headings(tiling: Tiling, field: Field) -> [List<Headings>; 2] {
   distances = tiling.fill((x, y) => field.get(x, y) else no_way)
-  steer(tiling, distances, blurred(tiling, distances))
+  steer(tiling, distances, blurred(tiling, distances, narrow_passes, []), narrow_progress)
+}
+
+// The same, for people who have a wide way from these entrances.
+pub fn wide_headings(tiling: Tiling, field: Field, entrances: [Cell]) -> [List<Headings>; 2] {
+  distances = tiling.fill((x, y) => field.get(x, y) else no_way)
+  levels = blurred(tiling, distances, wide_passes, inflows(tiling, field, entrances))
+  steer(tiling, distances, levels, wide_progress)
 }
 
 // The same, for people who keep to the gate's aisles.
@@ -51,7 +66,7 @@ pub fn headings_along(tiling: Tiling, field: Field, inside: Aisles) -> [List<Hea
     }
   }
 
-  steer(tiling, distances, levels)
+  steer(tiling, distances, levels, narrow_progress)
 }
 
 // A number for the cells on each side of a tile's cells, along one axis.
@@ -73,9 +88,42 @@ inline fn is_on_the_way(distance: u32) -> Bool { (distance != 0) & (distance != 
 
 inline fn meters(distance: u32) -> F64 { F64(distance) / F64(meter) }
 
-// Each pass makes a cell the mean of itself and its four neighbors, where a wall counts as the cell
-// itself again. So nothing leaks through a wall. Walls and the gate hold 0.
-simd fn blurred(tiling: Tiling, distances: [Distances]) -> List<Levels> {
+// How many meters higher than an entrance's cell the walls behind it count, together.
+type Inflow { tile: Size, lane: Size, rise: F32 }
+
+// Blurring levels a field off toward a wall, so that paths run along it. But people come in through
+// the wall behind an entrance, and would all slide to one end of it. So there the slope goes on.
+fn inflows(tiling: Tiling, field: Field, entrances: [Cell]) -> List<Inflow> {
+  var found = List<Inflow>()
+  for cell in entrances {
+    here = field.get(cell.x, cell.y) else continue
+    var rise = 0
+    for (across, down) in neighbors(0, 0) {
+      if field.get(cell.x - across, cell.y - down) is not none { continue }
+      next = field.get(cell.x + across, cell.y + down) else continue
+      if next < here { rise += here - next }
+    }
+
+    (tile, lane) = tiling.locate(cell)
+    if rise > 0 {
+      found.push(Inflow { tile, lane, rise: F32(rise) / F32(meter) })
+    }
+  }
+
+  found
+}
+
+// Each pass takes the mean of a cell and its four neighbors, where a wall counts as the cell itself
+// again. So nothing leaks through a wall. Walls and the gate hold 0.
+//
+// A cell then goes past that mean, from where it was a pass earlier, so that the blur spreads at a
+// steady speed. This is known as a fast semi-iterative scheme.
+simd fn blurred(
+  tiling: Tiling,
+  distances: [Distances],
+  passes: Size,
+  entering: [Inflow],
+) -> List<Levels> {
   var levels = List.filled(distances.size, [F32(0); lanes])
   var own_weights = List.filled(distances.size, [u8(0); lanes])
   for tile, own in distances {
@@ -98,31 +146,41 @@ simd fn blurred(tiling: Tiling, distances: [Distances]) -> List<Levels> {
     (own_weights[tile], levels[tile]) = (weights, start)
   }
 
-  var next = copy levels
-  for _ in 0..blur_passes {
-    blur(tiling, levels, own_weights, edit next)
-    swap(edit levels, edit next)
+  for _ in 0..blur_rounds {
+    var earlier = copy levels
+    for pass in 0..passes {
+      stride = F32(4 * pass + 2) / F32(2 * pass + 3)
+      blur(tiling, levels, own_weights, stride, edit earlier)
+      for Inflow { tile, lane, rise } in entering { earlier[tile][lane] += stride * rise * 0.2 }
+      swap(edit levels, edit earlier)
+    }
   }
 
   levels
 }
 
-// A cell whose own weight is 0 stays at 0.
-simd fn blur(tiling: Tiling, levels: [Levels], own_weights: [[u8; lanes]], edit out: [Levels]) {
+// Moves `out` by `stride` times the way to the means. A cell whose own weight is 0 stays at 0.
+simd fn blur(
+  tiling: Tiling,
+  levels: [Levels],
+  own_weights: [[u8; lanes]],
+  stride: F32,
+  edit out: [Levels],
+) {
   require own_weights.size == levels.size, out.size == levels.size
 
   for tile in 1..levels.size {
     (across, down) = (sides(tiling, levels, :across, tile), sides(tiling, levels, :down, tile))
-    own = levels[tile]
-    var weights = [i32(0); lanes], means = [F32(0); lanes]
+    (own, earlier) = (levels[tile], out[tile])
+    var weights = [i32(0); lanes], moved = [F32(0); lanes]
     for k in 0..lanes { weights[k] = i32(own_weights[tile][k]) }
     for k in 0..lanes {
       around = (across.back[k] + across.forward[k]) + (down.back[k] + down.forward[k])
       mean = (around + F32(weights[k]) * own[k]) * 0.2
-      means[k] = if weights[k] == 0 { 0.0 } else { mean }
+      moved[k] = if weights[k] == 0 { 0.0 } else { earlier[k] + stride * (mean - earlier[k]) }
     }
 
-    out[tile] = means
+    out[tile] = moved
   }
 }
 
@@ -161,7 +219,12 @@ inline fn blurred_drops(own: Levels, around: Sides<F32>, ways: Sides<u32>, k: Si
   Drops(F64(own[k]), F64(around.back[k]), F64(around.forward[k]), ways, k)
 }
 
-simd fn steer(tiling: Tiling, distances: [Distances], levels: [Levels]) -> [List<Headings>; 2] {
+simd fn steer(
+  tiling: Tiling,
+  distances: [Distances],
+  levels: [Levels],
+  least_progress: F64,
+) -> [List<Headings>; 2] {
   var all_across = List.filled(distances.size, [i8(0); lanes]), all_down = copy all_across
   for tile, own in distances {
     ways_across = sides(tiling, distances, :across, tile)

@@ -3,9 +3,11 @@ import ./distance { Terrain }
 import ./floor { Cell, Floor, neighbors }
 import ./samples { any_building, any_of, any_slow_cells, open_cells }
 
-// The plain version, which works a cell at a time on the whole grid.
-fn plain_headings(grid: Floor, field: Field) -> [List<Headings>; 2] {
-  smooth = Blurred(grid, field)
+// The plain version, which works a cell at a time on the whole grid. If it's given entrances, the
+// way from them is wide.
+fn plain_headings(grid: Floor, field: Field, entrances: [Cell] = []) -> [List<Headings>; 2] {
+  (passes, least_progress) = if entrances.is_empty() { (13, 0.25) } else { (33, 0.125) }
+  smooth = Blurred(grid, field, passes, entrances)
   tiling = Tiling(grid)
   var across = List.filled(tiling.count(), [i8(0); lanes]), down = copy across
   for y in 0..grid.height {
@@ -14,6 +16,7 @@ fn plain_headings(grid: Floor, field: Field) -> [List<Headings>; 2] {
       direction = choose(
         smooth: Slopes(field, x, y, (at_x, at_y) => smooth.get(at_x, at_y)),
         exact: Slopes(field, x, y, (at_x, at_y) => plain_meters(field, at_x, at_y)),
+        least_progress: least_progress,
       )
 
       (tile, lane) = tiling.locate(Cell { x, y })
@@ -40,7 +43,7 @@ fn heading(part: F64) -> i8 {
 
 type Direction { across: F64, down: F64 }
 
-fn choose(smooth: Slopes, exact: Slopes) -> Direction {
+fn choose(smooth: Slopes, exact: Slopes, least_progress: F64) -> Direction {
   if smooth.steepest() is some(wide) and exact.progress(wide) >= least_progress { return wide }
   exact.steepest() else panic("every cell on the way has a neighbor that's nearer the gate")
 }
@@ -89,7 +92,7 @@ fn Blurred.get(self, x: Int, y: Int) -> F64 { F64(@levels[(y + 1) * @stride + x 
 
 // Each pass makes a cell the mean of itself and its four neighbors, where a wall counts as the cell
 // itself again. So nothing leaks through a wall.
-fn Blurred.new(grid: Floor, field: Field) -> Blurred {
+fn Blurred.new(grid: Floor, field: Field, passes: Size, entrances: [Cell]) -> Blurred {
   stride = grid.width + 2
   var levels = List.filled(stride * (grid.height + 2), F32(0))
   var own_weights = List.filled(levels.size, u8(0))
@@ -103,13 +106,33 @@ fn Blurred.new(grid: Floor, field: Field) -> Blurred {
     }
   }
 
-  var next = copy levels
-  for _ in 0..blur_passes {
-    plain_blur(levels, own_weights, stride, edit next)
-    swap(edit levels, edit next)
+  var means = copy levels
+  for _ in 0..blur_rounds {
+    var next = copy levels
+    for pass in 0..passes {
+      reach = F32(4 * pass + 2) / F32(2 * pass + 3)
+      plain_blur(levels, own_weights, stride, edit means)
+      for at, mean in means { next[at] += reach * (mean - next[at]) }
+      for cell in entrances {
+        next[(cell.y + 1) * stride + cell.x + 1] += reach * rise_behind(grid, field, cell) * 0.2
+      }
+
+      swap(edit levels, edit next)
+    }
   }
 
   Blurred { stride, levels }
+}
+
+// A wall beside an entrance is as much higher than it as the opposite cell is lower.
+fn rise_behind(grid: Floor, field: Field, cell: Cell) -> F32 {
+  var rise = 0.0
+  for (x, y) in neighbors(cell.x, cell.y) {
+    if field.get(x, y) is none or grid.is_open(2 * cell.x - x, 2 * cell.y - y) { continue }
+    rise += max(plain_meters(field, cell.x, cell.y) - plain_meters(field, x, y), 0.0)
+  }
+
+  F32(rise)
 }
 
 // A cell whose own weight is 0 stays at 0.
@@ -173,7 +196,22 @@ test "every heading leads nearer the gate, and none leads into a wall" (
   }
 
   field = Field(Terrain(grid), [gate])
-  [across, down] = headings(Tiling(grid), field)
+  tiling = Tiling(grid)
+
+  // A quarter of a meter is 64, and an eighth is 32, less up to 4 for rounding.
+  expect_progress(grid, field, headings(tiling, field), 60)
+  expect_progress(grid, field, headings_along(tiling, field, Aisles(tiling, field, [gate])), 60)
+  expect_progress(
+    grid,
+    field,
+    wide_headings(tiling, field, [any_of(edit rng, open_cells(grid))]),
+    28,
+  )
+}
+
+fn expect_progress(grid: Floor, field: Field, found: [List<Headings>; 2], least: Int) {
+  [across, down] = found
+  (width, height) = (grid.width, grid.height)
   for y in 0..height {
     for x in 0..width {
       here = field.get(x, y) else continue
@@ -183,7 +221,7 @@ test "every heading leads nearer the gate, and none leads into a wall" (
       beside = field.get(x + dx.sign(), y) else panic("({x}, {y}) heads across into a wall")
       below = field.get(x, y + dy.sign()) else panic("({x}, {y}) heads up or down into a wall")
       gain = dx.abs() * (Int(here) - Int(beside)) + dy.abs() * (Int(here) - Int(below))
-      expect gain >= 60 * 64  // A quarter of a meter is 64, less up to 4 for rounding.
+      expect gain >= least * 64
     }
   }
 }
@@ -221,6 +259,9 @@ test "the vector version agrees with the plain one where whole tiles are wall" (
   grid = any_building(edit rng, 2 * width, height)
   field = Field(Terrain(grid), [any_of(edit rng, open_cells(grid))])
   expect headings(Tiling(grid), field) == plain_headings(grid, field)
+  entrances =
+    open_cells(grid).filter(_ => rng.below(20) == 0) + [any_of(edit rng, open_cells(grid))]
+  expect wide_headings(Tiling(grid), field, entrances) == plain_headings(grid, field, entrances)
 }
 
 test "where cells are slow, it agrees too, and everyone with a way has a heading" (

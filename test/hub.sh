@@ -7,6 +7,6 @@ set -eu
 python3 "$(dirname "$0")/hub.py" > plan
 "$PROGRAM" plan --svg maps.svg > report
 sha256sum --check --quiet <<'END'
-3d7376bf7e45a9679f25a2bfb05aef03ab85364a6eef82810ed97066c9cd2214  report
-459eeb9b8d6af91fa4e014b823b2e9e1171ec496e9da1df268c7d3b75755cbd1  maps.svg
+d515f1f3da458ec7ac39defe32bb608f3a095bb1ab7c3ff170364f75b8aa8054  report
+2d0514b9509b5bac924b9fa1650d36e70b3e4676b326375af7e702b32f0f0c77  maps.svg
 END
