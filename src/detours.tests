@@ -2,7 +2,7 @@ import random
 import ./crowding { Densities }
 import ./outcome { Run }
 import ./plan_file
-import ./samples { any_plan }
+import ./samples { any_plan, repeated }
 import ./simulation { Simulation }
 import ./tally { Tally }
 import ./clock
@@ -215,4 +215,31 @@ test "however jams come and go on a ring, everyone gets to their gate" (seed: u6
     expect not run.is_over()
     run.step()
   }
+}
+
+// Those from `a` to `A` and those from `b` to `B` meet at a gap of one meter. `B` has a second
+// place 250 m away.
+fn hall_with_a_far_gate() -> List<Text> {
+  half = repeated(".".repeat(30), 15)
+  ["aaaaaaBB"] + half + ["###."] + half + ["AAAAAAbb", "#######.", "#######{".".repeat(250)}B"]
+}
+
+// Here the way round is a second gap.
+fn hall_with_a_far_gap() -> List<Text> {
+  half = repeated(".".repeat(144), 15)
+  ["aaaaaaBB"] + half + ["###.{"#".repeat(135)}."] + half + ["AAAAAAbb"]
+}
+
+test "nobody walks 250 m, or to a gap 140 m along, to avoid a queue that they'd go against" {
+  set_time_limit(120s)
+  text = """
+    gate G at A closes 10:08
+    gate H at B closes 10:08
+    wave W at a from 10:00 to 10:04 G=1500
+    wave V at b from 10:06 to 10:06 H=20
+    floor
+    {each(hall_with_a_far_gate(), hall_with_a_far_gap()).join("\n")}
+    """
+  expect tallies_of(text, :detours)[1].missed() < 1000
+  expect tallies_of(text, :short_way)[1].missed() < 100
 }

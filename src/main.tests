@@ -2116,3 +2116,44 @@ test "nor does one of 20 m that turns the other way, with --detours" with scenar
     }
   })
 }
+
+test "people who go against a queue don't take a long way round it" with scenarios {
+  text = """
+    gate G at A closes 10:15
+    gate H at B closes 10:05
+    door far at 1
+    wave big at a from 10:00 to 10:00 G=200
+    wave train at c from 10:00 to 10:00 G=200
+    wave bus at d from 10:00 to 10:00 G=400
+    wave V at b from 10:03 to 10:03 H=10
+    floor
+    B...a.......c.......d...A...b...1{".".repeat(266)}B
+    """
+  with_plan(text, () => {
+    expect run_command("plan --detours --open far --columns 75") == CommandResult {
+      stdout: """
+        From 10:00 to 10:15, 0 of 810 passengers miss their gate.
+        Without detours, 0 would.
+        At the end, 0.000 are waiting to enter, 0.000 are walking and 810.000 are at a gate.
+
+        Wave   Gate  Walk  Closes  All in by  Passengers  Missed  Missed without detours
+        big    G     20 m  10:15   10:11             200       0                       0
+        train  G     12 m  10:15   10:10             200       0                       0
+        bus    G      4 m  10:15   10:09             400       0                       0
+        V      H     28 m  10:05   10:04              10       0                       0
+
+        Jam at            From   Until   Area  Peak per m²  Person-minutes
+        column 12, row 1  10:00  10:10  22 m²          5.0           581.6
+
+        Up to 199.0 queue to enter at a.
+        Up to 199.0 queue to enter at c.
+        Up to 399.0 queue to enter at d.
+
+        Peak crowding, with 4 by 4 m to a character
+        B█████▒b1                                                                 B
+        People per m², at least:  · 0.1  ░ 1  ▒ 2  ▓ 3  █ 4
+
+        """,
+    }
+  })
+}
