@@ -2,7 +2,7 @@ import random
 import ./crowding { Densities }
 import ./outcome { Run }
 import ./plan_file
-import ./samples { any_plan, repeated }
+import ./samples { any_plan, any_way_up, repeated }
 import ./simulation { Simulation }
 import ./tally { Tally }
 import ./clock
@@ -242,4 +242,54 @@ test "nobody walks 250 m, or to a gap 140 m along, to avoid a queue that they'd 
     """
   expect tallies_of(text, :detours)[1].missed() < 1000
   expect tallies_of(text, :short_way)[1].missed() < 100
+}
+
+test "in any hall, a few who go against a queue make a gate that they'd miss by going round" (
+  seed: u64,
+) {
+  set_time_limit(120s)
+  var rng = random.new(seed)
+  (lands, half) = (2 + rng.below(3), repeated(".".repeat(8 + rng.below(23)), 4 + rng.below(12)))
+  rows = ["aaaaaaBB"]
+    + half
+    + ["#".repeat(rng.below(6)) + ".".repeat(1 + rng.below(2))]
+    + half
+    + ["AAAAAAbb", "#######.", "#######{".".repeat(200)}B"]
+  text = """
+    gate G at A closes 0:01
+    gate H at B closes 0:0{lands + 2}
+    wave W at a from 0:00 to 0:0{rng.below(4)} G=1500
+    wave V at b from 0:0{lands} to 0:0{lands} H={1 + rng.below(20)}
+    {any_way_up(edit rng, rows)}
+    """
+  trace(text)
+  expect tallies_of(text, :detours)[1].missed() < 1000
+}
+
+// The queue is for A. Wave V has two minutes, which is enough for a way round of 100 m but not 200.
+test "in any passage, people go through a queue that faces them, and round one that doesn't" (
+  seed: u64,
+  is_facing: Bool,
+) {
+  set_time_limit(120s)
+  var rng = random.new(seed)
+  queue = ["a", "c", "d"].map(mark => mark + ".".repeat(4 + rng.below(6))).join("")
+  row = if is_facing {
+    "B..{queue}A..b{".".repeat(200)}B"
+  } else {
+    "B{".".repeat(100)}b....{queue}A..B"
+  }
+
+  text = """
+    gate G at A closes 0:01
+    gate H at B closes 0:04
+    wave V at b from 0:02 to 0:02 H={1 + rng.below(20)}
+    wave one at a from 0:00 to 0:00 G={200 + rng.below(200)}
+    wave two at c from 0:00 to 0:00 G={200 + rng.below(200)}
+    wave three at d from 0:00 to 0:00 G={300 + rng.below(200)}
+    {any_way_up(edit rng, [row])}
+    """
+  trace(text)
+  expect tallies_of(text, :detours)[0].missed() == 0
+  expect (tallies_of(text, :short_way)[0].missed() == 0) == is_facing
 }
