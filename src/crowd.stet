@@ -99,6 +99,21 @@ pub fn Crowd.fill_at(self, cell: Cell) -> u16 {
   @fills[tile][lane]
 }
 
+// How many people of each stream are in an open cell.
+pub fn Crowd.streams_at(self, cell: Cell) -> Map<Size, Int> {
+  (tile, lane) = @tiling().locate(cell)
+  pile = @patches.piles[tile]
+  var amounts = Map<Size, Int>()
+  for slot in 1..pile.people.size {
+    amount = pile.people[slot][lane]
+    if amount > 0 {
+      amounts.get_or_insert(@streams[pile.connections[slot]], 0) += amount
+    }
+  }
+
+  amounts
+}
+
 // How many people are in each cell of a tile.
 pub inline fn Crowd.people_in(self, tile: Size) -> Block {
   claim every k: Lane { result[k] == @fills[tile][k] % wall }

@@ -17,6 +17,10 @@ pub type Signs {
   by_stream: List<ToGate> = [],
 }
 
+pub fn Signs.cover(self, stream: Size) -> Bool {
+  stream < @by_stream.size and not @by_stream[stream].by_tile.is_empty()
+}
+
 pub inline fn Signs.headings_at(self, stream: Size, tile: Size, axis: Axis) -> Headings {
   @headings[@by_stream[stream].by_tile[tile][Int(axis)]]
 }

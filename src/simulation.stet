@@ -151,7 +151,7 @@ fn Simulation.look_at_jams(edit self) {
   paces = waits.paces(crowding.jammed_cells(@crowd), @queuing_by_cell())
   needed_streams = @streams_needed_by(@now + ticks_between_looks)
   edit navigator = @navigator else return
-  if navigator.look(paces, needed_streams) is some(signs) { @crowd.follow(signs) }
+  if navigator.look(@crowd, paces, needed_streams) is some(signs) { @crowd.follow(signs) }
 }
 
 // Each entrance's queue, divided evenly among its cells.

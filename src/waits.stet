@@ -30,6 +30,18 @@ pub fn paces(fills: Map<Cell, u16>, queuing: Map<Cell, Size>) -> Map<Cell, Pace>
   found
 }
 
+// People who meet head on trade places, which takes no room. So for someone whom `oncoming` of a
+// cell's people are heading against, it takes about as long as the rest take to be traded. That's
+// doubled, as a crowd would otherwise count on a channel that only has room for a few.
+pub fn pace_against(pace: Pace, fill: Int, oncoming: Int) -> Pace {
+  claim result <= pace
+  claim if oncoming == 0 { result == pace }
+
+  if oncoming == 0 { return pace }
+  traded = min(oncoming, max_flow / 2)
+  Pace((2 * (fill - oncoming) * meter / traded).clamp(meter, pace))
+}
+
 // In a steady jam, a cell passes on what it takes in, which is a quarter of its free room in each
 // tick. This is how long its people then take to be replaced.
 fn steady_pace(fill: u16) -> Pace {

@@ -24,3 +24,9 @@ test "a packed jam is a short wait if it has few people, and a long one if more 
 test "a jam's cells are evened out with their neighbors, and not across a wall or open floor" {
   expect ticks_in_a_row([4000, 2500, 0, 2500], queuing_at_first: 900_000) == [10, 10, 4]
 }
+
+test "going against a packed cell is quick, and slower the fewer there are to trade with" {
+  expect [5000, 4000, 1000, 250, 0].map(
+    oncoming => Int(pace_against(slowest_pace, 5000, oncoming)) / meter
+  ) == [1, 4, 16, 38, 128]
+}
