@@ -1903,7 +1903,7 @@ test "on any timetable, just the connections with doubtful times are warned of, 
     expect result.exit_code == 0 and result.stderr == closed + early
     write_file("cut_off", "{text}floor\na1A")
     for refused in ["cut_off", "plan --open none"] {
-      expect not run_command(refused).stderr.contains("warning")
+      expect not run_command(refused).stderr.contains("starts at")
     }
   })
 }
