@@ -74,7 +74,8 @@ of 10 cells or more. For now rule 17 decides. No other walk has been found to gr
 - With `--detours`, everyone heads the way that would get them to their gate soonest, counting the
   wait in every jam on the floor, whoever is in it, and knowing nothing of waves to come. That goes
   for people who are queuing, and for those whose gate has closed. Any of a gate's places will do.
-- Those who'd go against a queue count on trading places with it, so it's only a short wait for them.
+- Those who'd go against a queue count on trading places with it, so it's only a short wait for them,
+  unless there are so many of them that they have a queue of their own.
 - They take a change in the jams into account within 15 seconds, and nobody goes a long way round to
   save a short wait. Within 15 seconds of the last jam clearing, they head as without the option.
 - Detours only change which way people head. Every figure and map is then of people who take them,

@@ -1,12 +1,13 @@
 // The quickest way to each gate, counting the wait in the jams as they stand.
 import parallel
 import ./crowd { Crowd }
+import ./crowding { jammed }
 import ./distance { Field, Pace, SlowCell, Terrain, meter }
 import ./floor { Cell }
 import ./plan { Place, Plan }
 import ./route { Routes, Stream, gates_at_once }
 import ./signs { Signs, Signwriter }
-import ./steering { Headings, straight }
+import ./steering { Headings }
 import ./tiles { Tiling }
 import ./waits
 
@@ -38,25 +39,27 @@ pub fn Navigator.new(hall: Plan, routes: Routes) -> Navigator {
   }
 }
 
-// Which way people head in a cell, across and down, out of `straight`.
+// Which way people head in a cell, across and down.
 type Direction = (Int, Int)
 
-// A jammed cell, its pace for those who have to wait in it, and how many in it head each way.
-type JammedCell { cell: Cell, pace: Pace, people: List<(Direction, Int)> }
+// The people of one stream in one cell.
+type Group { stream: Size, amount: Int, direction: Direction }
 
-fn JammedCell.pace_toward(self, way: Direction) -> Pace {
-  var fill = 0, facing = 0, head_on = 0
-  for (other, amount) in @people {
-    opposition = -(way.0 * other.0 + way.1 * other.1)
-    fill += amount
-    if opposition <= 0 { continue }
-    facing += amount
-    head_on += amount * opposition  // Someone who comes at an angle counts in part.
-  }
+// The pace is for those who have to wait in the cell.
+type JammedCell { cell: Cell, pace: Pace, groups: List<Group> }
 
-  // A few who come through a queue the other way don't shorten the wait in it.
-  if 2 * facing <= fill { return @pace }
-  waits.pace_against(@pace, fill, head_on / (straight * straight))
+// Whether most of its people are heading against this direction.
+fn JammedCell.faces(self, way: Direction) -> Bool {
+  lead = @groups.sum(each => {
+    if way.0 * each.direction.0 + way.1 * each.direction.1 < 0 { each.amount } else { -each.amount }
+  })
+
+  lead > 0
+}
+
+// How many of a stream are in it, if they'd jam it by themselves.
+fn JammedCell.queue_of(self, stream: Size) -> Int {
+  @groups.sum(each => if each.stream == stream and each.amount >= jammed { each.amount } else { 0 })
 }
 
 // Returns the signs to follow until the next look, or none if the usual ones are up and can stay.
@@ -78,7 +81,9 @@ pub fn Navigator.look(
     JammedCell {
       cell,
       pace: Pace((Int(pace) + (before.get(cell) else meter)) / 2),
-      people: walkers.streams_at(cell).map((stream, amount) => (@direction(stream, cell), amount)),
+      groups: walkers.streams_at(cell).map((stream, amount) => {
+        Group { stream, amount, direction: @direction(stream, cell) }
+      }),
     }
   })
 
@@ -104,9 +109,11 @@ fn Navigator.signs_around(self, jams: [JammedCell], needed_streams: [Size]) -> S
 }
 
 fn Navigator.headings_around(self, jams: [JammedCell], stream: Size) -> [List<Headings>; 2] {
-  slow = jams.map(jam => SlowCell {
-    cell: jam.cell,
-    pace: jam.pace_toward(@direction(stream, jam.cell)),
+  own_queue = jams.sum(jam => jam.queue_of(stream))
+  slow = jams.map(jam => {
+    is_against = jam.faces(@direction(stream, jam.cell))
+    pace = if is_against { waits.pace_against(jam.pace, own_queue) } else { jam.pace }
+    SlowCell { cell: jam.cell, pace }
   })
 
   field = Field(@terrain.slowed(slow), @gate_of(stream))

@@ -293,3 +293,29 @@ test "in any passage, people go through a queue that faces them, and round one t
   expect tallies_of(text, :detours)[0].missed() == 0
   expect (tallies_of(text, :short_way)[0].missed() == 0) == is_facing
 }
+
+test "most who go against a packed queue are through it within a minute" {
+  set_time_limit(120s)
+  text = """
+    gate G at A closes 10:07
+    gate H at B closes 10:07
+    wave W at a from 10:00 to 10:04 G=1500
+    wave V at b from 10:06 to 10:06 H=20
+    floor
+    {hall_with_a_far_gate()[..33].join("\n")}
+    """
+  expect tallies_of(text, :detours)[1].on_time >= 14_900
+  expect tallies_of(text, :short_way)[1].on_time >= 19_900
+}
+
+test "crowds that queue on both sides of a gap still go round" {
+  set_time_limit(120s)
+  text = """
+    gate G at A closes 10:09
+    gate H at a closes 10:09
+    wave W at a from 10:00 to 10:04 G=900
+    wave V at A from 10:00 to 10:04 H=900
+    {divided_hall([4, 99, 100, 101, 102, 103, 104], width: 104)}
+    """
+  expect tallies_of(text, :detours).sum(each => each.missed()) < 10_000
+}

@@ -2,7 +2,7 @@
 import ./crowding { jammed }
 import ./distance { Pace, meter, slowest_pace }
 import ./floor { Cell }
-import ./walking { capacity, max_flow }
+import ./walking { capacity, max_flow, person }
 
 // A jam is stagnant in places and has thin channels that flow. Left as they are, those would make
 // it look much quicker than it is for most of its people. This evens them out over about 2 m.
@@ -30,16 +30,21 @@ pub fn paces(fills: Map<Cell, u16>, queuing: Map<Cell, Size>) -> Map<Cell, Pace>
   found
 }
 
-// People who meet head on trade places, which takes no room. So for someone whom `oncoming` of a
-// cell's people are heading against, it takes about as long as the rest take to be traded. That's
-// doubled, as a crowd would otherwise count on a channel that only has room for a few.
-pub fn pace_against(pace: Pace, fill: Int, oncoming: Int) -> Pace {
-  claim result <= pace
-  claim if oncoming == 0 { result == pace }
+// People who meet head on trade places, which takes no room. So a few go against a queue at about
+// walking speed, which is this many times as fast as it moves with 4 in a cell.
+const trading_gain = 16
 
-  if oncoming == 0 { return pace }
-  traded = min(oncoming, max_flow / 2)
-  Pace((2 * (fill - oncoming) * meter / traded).clamp(meter, pace))
+// Trading passes half a person a tick. It's no help to those with this many in a queue of their
+// own.
+const too_many_to_trade = 160 * person
+
+// A jammed cell's pace for those who go against it. It stays in proportion to the queue's own, so
+// that they keep to where the queue flows, and has people to trade with.
+pub fn pace_against(pace: Pace, own_queue: Int) -> Pace {
+  claim result <= pace
+
+  held_up = Int(pace) * min(own_queue, too_many_to_trade) / too_many_to_trade
+  Pace(max(max(Int(pace) / trading_gain, held_up), meter))
 }
 
 // In a steady jam, a cell passes on what it takes in, which is a quarter of its free room in each

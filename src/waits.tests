@@ -25,8 +25,8 @@ test "a jam's cells are evened out with their neighbors, and not across a wall o
   expect ticks_in_a_row([4000, 2500, 0, 2500], queuing_at_first: 900_000) == [10, 10, 4]
 }
 
-test "going against a packed cell is quick, and slower the fewer there are to trade with" {
-  expect [5000, 4000, 1000, 250, 0].map(
-    oncoming => Int(pace_against(slowest_pace, 5000, oncoming)) / meter
-  ) == [1, 4, 16, 38, 128]
+test "going against a jam is quick, but less so for those who have a queue of their own" {
+  expect [0, 10, 80, 160, 900].map(own => Int(pace_against(slowest_pace, own * person)) / meter)
+    == [8, 8, 64, 128, 128]
+  expect pace_against(3 * meter, 0) == meter
 }
