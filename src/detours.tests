@@ -244,9 +244,7 @@ test "nobody walks 250 m, or to a gap 140 m along, to avoid a queue that they'd 
   expect tallies_of(text, :short_way)[1].missed() < 100
 }
 
-test "in any hall, a few who go against a queue make a gate that they'd miss by going round" (
-  seed: u64,
-) {
+test "in any hall, a few who go against a queue don't set off on a long way round" (seed: u64) {
   set_time_limit(120s)
   var rng = random.new(seed)
   (lands, half) = (2 + rng.below(3), repeated(".".repeat(8 + rng.below(23)), 4 + rng.below(12)))
@@ -254,8 +252,9 @@ test "in any hall, a few who go against a queue make a gate that they'd miss by 
     + half
     + ["#".repeat(rng.below(6)) + ".".repeat(1 + rng.below(2))]
     + half
-    + ["AAAAAAbb", "#######.", "#######{".".repeat(200)}B"]
+    + ["AAAAAAbb", "#######.", "#######{".".repeat(60)}F{".".repeat(139)}B"]
   text = """
+    gate milestone at F closes 0:01
     gate G at A closes 0:01
     gate H at B closes 0:0{lands + 2}
     wave W at a from 0:00 to 0:0{rng.below(4)} G=1500
@@ -263,7 +262,8 @@ test "in any hall, a few who go against a queue make a gate that they'd miss by 
     {any_way_up(edit rng, rows)}
     """
   trace(text)
-  expect tallies_of(text, :detours)[1].missed() < 1000
+  hall = plan_file.parse(text)
+  expect peak_at(text, hall.places[hall.gates[0].place].cells[0]) == 0
 }
 
 // The queue is for A. Wave V has two minutes, which is enough for a way round of 100 m but not 200.

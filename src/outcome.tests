@@ -4,7 +4,6 @@ import ./plan_file
 import ./samples { any_way_up, repeated }
 
 fn outcome_of(text: Str) -> Outcome {
-  trace(text)
   hall = plan_file.parse(text)
   var run = Run(hall, route.to_each_gate(hall), [], :short_way)
   run.advance(clock.last_tick)
@@ -47,7 +46,9 @@ test "no empty floor beside a straight way jams 60 a minute for each meter" (
     + repeated(floor, length / 2)
     + [lines[2]]
     + repeated(floor, rng.below(3))
-  expect_free_flow(stream_of(60 * width) + any_way_up(edit rng, rows))
+  text = stream_of(60 * width) + any_way_up(edit rng, rows)
+  trace(text)
+  expect_free_flow(text)
 }
 
 test "people who are jostled off a long straight way don't jam at the gate's edge" {
