@@ -1,5 +1,4 @@
 // The way to each gate, and which waves can take it.
-import arrays
 import parallel
 import ./aisles { Aisles }
 import ./distance { Field, Terrain, meter }
@@ -153,16 +152,18 @@ fn is_wide(entrance: [Cell], field: Field) -> Bool {
 
 // Whether a cell's row and its column both have a wide way's width of floor around it.
 fn has_room(field: Field, x: Int, y: Int) -> Bool {
-  [left, right, above, below] = arrays.map(neighbors(0, 0), ((across, down)) => {
-    var steps = 1
-    while steps < wide_way and field.get(x + steps * across, y + steps * down) is not none {
-      steps += 1
-    }
+  across = open_run(field, x, y, -1, 0) + 1 + open_run(field, x, y, 1, 0)
+  down = open_run(field, x, y, 0, -1) + 1 + open_run(field, x, y, 0, 1)
+  min(across, down) >= wide_way
+}
 
-    steps - 1
-  })
+// How many open cells follow a cell in one direction, counting no farther than `wide_way`.
+fn open_run(field: Field, x: Int, y: Int, across: Int, down: Int) -> Int {
+  for steps in 1..=wide_way {
+    if field.get(x + steps * across, y + steps * down) is none { return steps - 1 }
+  }
 
-  min(left + right, above + below) + 1 >= wide_way
+  wide_way
 }
 
 // People may enter by any of an entrance's cells, so all of them need a way to the gate.
