@@ -28,7 +28,8 @@ of 10 cells or more. For now rule 17 decides. No other walk has been found to gr
     of no other wave as too early.
 15. I'm told of the queue at an entrance exactly when, at the end of some tick of the main run, more
     than 80 for each of its cells had landed there and were still outside.
-16. Empty floor beside a straight way never jams a stream of up to 60 a minute per meter.
+16. Empty floor beside a straight way never jams a stream of up to 60 a minute per meter. A
+    way is straight if its gate faces all of its entrance, along a row or a column.
 17. A right-angled corridor 10 to 30 m wide passes 400 a minute with no jam, whichever way up it's
     drawn.
 
@@ -74,8 +75,8 @@ of 10 cells or more. For now rule 17 decides. No other walk has been found to gr
 - With `--detours`, everyone heads the way that would get them to their gate soonest, counting the
   wait in every jam on the floor, whoever is in it, and knowing nothing of waves to come. That goes
   for people who are queuing, and for those whose gate has closed. Any of a gate's places will do.
-- Those who'd go against a queue count on trading places with it, so it's only a short wait for them,
-  unless there are so many of them that they have a queue of their own.
+- Those who'd go against a queue count on trading places with it, so it's only a short wait for
+  them, unless they're so many that they have a queue of their own.
 - They take a change in the jams into account within 15 seconds, and nobody goes a long way round to
   save a short wait. Within 15 seconds of the last jam clearing, they head as without the option.
 - Detours only change which way people head. Every figure and map is then of people who take them,

@@ -1,5 +1,7 @@
 # Reviews
 
+The three bugs below have since been fixed, as have the first review's items 3 and 4.
+
 ## 2027-01-07, of bc3a0b7
 One bug was found.
 
