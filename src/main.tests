@@ -3,17 +3,59 @@ import random
 import server/scenarios { CommandResult, read_file, run_command, start_command, write_file }
 import ./samples { any_plan, any_rooms, marked_open }
 
-const corridor = """
+// Runs a test's commands on a machine that has this text in the file "plan".
+pub fn with_plan(text: Str, scene: fn()) {
+  scenarios.run(main, autostart: false, files: [("plan", text)], scene)
+}
+
+// The line under every printed map.
+pub const legend = "People per m², at least:  · 0.1  ░ 1  ▒ 2  ▓ 3  █ 4"
+
+pub fn map_after(output: Str, title: Str) -> Text {
+  rest = output.cut_text(title).1 else panic("there's no such map")
+  rest.cut_text("People per").0
+}
+
+pub const corridor = """
   gate B1 at A closes 10:05
   wave UA12 at a from 10:00 to 10:01 B1=20
   floor
   a......A
   """
 
-// Runs a test's commands on a machine that has this text in the file "plan".
-fn with_plan(text: Str, scene: fn()) {
-  scenarios.run(main, autostart: false, files: [("plan", text)], scene)
-}
+// The long way takes 41 of the wave's 80 ticks, and the side door 4. The closet leads nowhere.
+pub const side_door = """
+  gate B1 at A closes 10:01
+  wave UA12 at a from 10:00 to 10:01 B1=40
+  door closet at 1
+  door side at 2
+  floor
+  a...................
+  2####1#############.
+  .#.......##########.
+  .##################.
+  A...................
+  """
+
+// Each flight has a gap of one meter, which passes a person a tick once the first have crossed the
+// floor. So 155 of the early flight are in by 10:02, and about 232 of the late one by 10:04.
+pub const two_flights = """
+  gate G2 at B closes 10:04
+  gate G1 at A closes 10:02
+  wave late at b from 10:01 to 10:01 G2=300
+  wave early at a from 10:00 to 10:00 G1=200
+  door upper at 1
+  door lower at 2
+  floor
+  a..1..A
+  a.....A
+  a..1..A
+  #######
+  b...2...##
+  b........B
+  ....2...##
+  b...2...##
+  """
 
 // The corridor passes 80 people a minute, and the walk takes the first 6 ticks of the 160.
 test "the report says who misses their gate" with scenarios {
@@ -32,7 +74,7 @@ test "the report says who misses their gate" with scenarios {
 
         Peak crowding
         a░░░░░░A
-        People per m², at least:  · 0.1  ░ 1  ▒ 2  ▓ 3  █ 4
+        {legend}
 
         """,
     }
@@ -119,22 +161,8 @@ test "an unreachable gate that nobody needs is only a warning" with scenarios {
   })
 }
 
-// The long way takes 41 of the wave's 80 ticks, and the side door 4. The closet leads nowhere.
-const detour = """
-  gate B1 at A closes 10:01
-  wave UA12 at a from 10:00 to 10:01 B1=40
-  door closet at 1
-  door side at 2
-  floor
-  a...................
-  2####1#############.
-  .#.......##########.
-  .##################.
-  A...................
-  """
-
 test "each door is tried alone, and gives what a run with it open gives" with scenarios {
-  with_plan(detour, () => {
+  with_plan(side_door, () => {
     planned = run_command("plan").stdout
     expect planned.contains("""
       Door opened   Missed  Change  Person-minutes in jams
@@ -151,13 +179,8 @@ test "each door is tried alone, and gives what a run with it open gives" with sc
   })
 }
 
-fn map_after(output: Str, title: Str) -> Text {
-  rest = output.cut_text(title).1 else panic("there's no such map")
-  rest.cut_text("People per").0
-}
-
 test "if a door would connect an unreachable gate, the report names it" with scenarios {
-  with_plan(detour.replace("A..", "A.#"), () => {
+  with_plan(side_door.replace("A..", "A.#"), () => {
     expect run_command("plan") == CommandResult {
       exit_code: 1,
       stderr: """
@@ -173,7 +196,7 @@ test "if a door would connect an unreachable gate, the report names it" with sce
 }
 
 test "--svg draws each map, with names and marks escaped" with scenarios {
-  with_plan(detour.replace("closet", "<b>&").replace("a.", "&.").replace("at a", "at &"), () => {
+  with_plan(side_door.replace("closet", "<b>&").replace("a.", "&.").replace("at a", "at &"), () => {
     expect run_command("plan --svg maps.svg") == run_command("plan")
     svg = read_file("maps.svg") else panic("the picture is missing")
     expect svg.count(">Peak crowding") == 3
@@ -264,26 +287,6 @@ test "the picture has no character that XML forbids" with scenarios {
     expect svg.char_list().count(c => c is '\u{fffe}' | '\u{ffff}') == 0
   })
 }
-
-// Each flight has a gap of one meter, which passes a person a tick once the first have crossed the
-// floor. So 155 of the early flight are in by 10:02, and about 232 of the late one by 10:04.
-const two_flights = """
-  gate G2 at B closes 10:04
-  gate G1 at A closes 10:02
-  wave late at b from 10:01 to 10:01 G2=300
-  wave early at a from 10:00 to 10:00 G1=200
-  door upper at 1
-  door lower at 2
-  floor
-  a..1..A
-  a.....A
-  a..1..A
-  #######
-  b...2...##
-  b........B
-  ....2...##
-  b...2...##
-  """
 
 test "each connection, jam and door has its own line, and the totals add them up" with scenarios {
   with_plan(two_flights, () => {
@@ -474,7 +477,7 @@ test "a gate that closes at 00:10 for 24:10 gets a warning, and the plan still r
 
         Peak crowding
         a         A
-        People per m², at least:  · 0.1  ░ 1  ▒ 2  ▓ 3  █ 4
+        {legend}
 
         """,
       stderr: "hallflow: warning: gate Oslo closes at 00:10, but wave UA12 only starts at 23:50"
@@ -506,7 +509,7 @@ test "a gate that closes as its wave starts gets a warning, and the wave's other
 
         Peak crowding
         a·········A
-        People per m², at least:  · 0.1  ░ 1  ▒ 2  ▓ 3  █ 4
+        {legend}
 
         """,
       stderr: "hallflow: warning: gate Oslo closes at 10:05, but wave UA12 only starts at 10:05\n",
@@ -530,7 +533,7 @@ const closed_gates = """
   12
   """
 
-test "closed gates are listed once each, in the report's order, after the other warnings"
+test "closed gates are listed once each, in the report's order, after unreachable ones"
     with scenarios {
   with_plan(closed_gates, () => {
     result = run_command("plan")
@@ -591,7 +594,7 @@ test "with --detours and no jam, both figures are the same" with scenarios {
            ···· 1······A
              ···#····
               ····
-        People per m², at least:  · 0.1  ░ 1  ▒ 2  ▓ 3  █ 4
+        {legend}
 
         Peak crowding with door side open
         a·····  # ·····B
@@ -599,7 +602,7 @@ test "with --detours and no jam, both figures are the same" with scenarios {
             ····1·    ·A
                 #
 
-        People per m², at least:  · 0.1  ░ 1  ▒ 2  ▓ 3  █ 4
+        {legend}
 
         """,
     }
@@ -646,11 +649,11 @@ test "a door's trial is of people who take detours, beside the figure without" w
 
         Peak crowding
         A          1              ███████████████▓▓▓▓▓▓▓▒░BA
-        People per m², at least:  · 0.1  ░ 1  ▒ 2  ▓ 3  █ 4
+        {legend}
 
         Peak crowding with door side open
         A░░░░░░░░░░1░░░░░░░░░░░░░░t    ██████████▓▓▓▓▓▓▓▒░BA
-        People per m², at least:  · 0.1  ░ 1  ▒ 2  ▓ 3  █ 4
+        {legend}
 
         """,
     }
@@ -680,11 +683,11 @@ test "--open and --at are of people who take detours" with scenarios {
 
         Peak crowding
         A░░░░░░░░░░1░░░░░░░░░░░░░░t    ██████████▓▓▓▓▓▓▓▒░BA
-        People per m², at least:  · 0.1  ░ 1  ▒ 2  ▓ 3  █ 4
+        {legend}
 
         Crowding at 10:04
         A          1              t    ██████████▓▓▓▓▓▓▓▒░BA
-        People per m², at least:  · 0.1  ░ 1  ▒ 2  ▓ 3  █ 4
+        {legend}
 
         """,
     }
@@ -717,11 +720,11 @@ test "without --detours, nobody goes round and the report has no more figures" w
 
         Peak crowding
         A          1              ███████████████▓▓▓▓▓▓▓▒░BA
-        People per m², at least:  · 0.1  ░ 1  ▒ 2  ▓ 3  █ 4
+        {legend}
 
         Peak crowding with door side open
         A          1              ███████████████▓▓▓▓▓▓▓▒░BA
-        People per m², at least:  · 0.1  ░ 1  ▒ 2  ▓ 3  █ 4
+        {legend}
 
         """,
     }
@@ -752,11 +755,11 @@ test "once the jam has cleared, people take the short way again" with scenarios 
 
         Peak crowding
         A          1              t░░░░██████████▓▓▓▓▓▓▓▒░BA
-        People per m², at least:  · 0.1  ░ 1  ▒ 2  ▓ 3  █ 4
+        {legend}
 
         Crowding at 10:14
         A          1              t    a        c       b BA
-        People per m², at least:  · 0.1  ░ 1  ▒ 2  ▓ 3  █ 4
+        {legend}
 
         """,
     }
@@ -792,7 +795,7 @@ test "nobody walks 600 m to save a short wait" with scenarios {
 
         Peak crowding, with 10 by 10 m to a character
         A                                                            t▓
-        People per m², at least:  · 0.1  ░ 1  ▒ 2  ▓ 3  █ 4
+        {legend}
 
         """,
     }
@@ -826,7 +829,7 @@ test "a passage with no other way gives the same figures, and a warning comes on
 
         Peak crowding
         A░▒▒▒▒▒▒▒▒▒▒░B
-        People per m², at least:  · 0.1  ░ 1  ▒ 2  ▓ 3  █ 4
+        {legend}
 
         """,
       stderr: "hallflow: warning: gate G closes at 10:01, but wave west only starts at 10:01\n",
@@ -893,8 +896,8 @@ test "the picture is of people who take detours" with scenarios {
 }
 
 test "a door that's marked open is open in the run, whether or not --open names it" with scenarios {
-  with_plan(detour, () => {
-    write_file("marked", detour.replace("at 2", "at 2 open"))
+  with_plan(side_door, () => {
+    write_file("marked", side_door.replace("at 2", "at 2 open"))
     marked = run_command("marked")
     expect marked.stdout.starts_with("From 10:00 to 10:01, 1.5 of 40 passengers miss their gate.")
     expect marked == run_command("marked --open side")
@@ -1028,7 +1031,7 @@ test "a table and maps show what shutting each lane would cost" with scenarios {
         ###1#2###
            · ░
           AAAAA
-        People per m², at least:  · 0.1  ░ 1  ▒ 2  ▓ 3  █ 4
+        {legend}
 
         Peak crowding with door lane1 shut
           ▓███▓▒
@@ -1038,7 +1041,7 @@ test "a table and maps show what shutting each lane would cost" with scenarios {
         ###1#2###
              ░
           AAAAA
-        People per m², at least:  · 0.1  ░ 1  ▒ 2  ▓ 3  █ 4
+        {legend}
 
         Peak crowding with door lane2 shut
          ▒▓███▓
@@ -1048,7 +1051,7 @@ test "a table and maps show what shutting each lane would cost" with scenarios {
         ###1#2###
            ░
           AAAAA
-        People per m², at least:  · 0.1  ░ 1  ▒ 2  ▓ 3  █ 4
+        {legend}
 
         """,
     }
@@ -1097,7 +1100,7 @@ test "the doors shut come after the doors opened, in the plan's order" with scen
         #3#########2##########1#
          ··········
         AA        ·BB
-        People per m², at least:  · 0.1  ░ 1  ▒ 2  ▓ 3  █ 4
+        {legend}
 
         Peak crowding with door staff open
         aa
@@ -1105,7 +1108,7 @@ test "the doors shut come after the doors opened, in the plan's order" with scen
         #3#########2##########1#
          ·········
         AA       ··BB
-        People per m², at least:  · 0.1  ░ 1  ▒ 2  ▓ 3  █ 4
+        {legend}
 
         Peak crowding with door west shut
         aa····················
@@ -1113,7 +1116,7 @@ test "the doors shut come after the doors opened, in the plan's order" with scen
         #3#########2##########1#
           ·····················
         AA·········BB·········
-        People per m², at least:  · 0.1  ░ 1  ▒ 2  ▓ 3  █ 4
+        {legend}
 
         Peak crowding with door east shut
         aa
@@ -1121,7 +1124,7 @@ test "the doors shut come after the doors opened, in the plan's order" with scen
         #3#########2##########1#
          ··········
         AA        ·BB
-        People per m², at least:  · 0.1  ░ 1  ▒ 2  ▓ 3  █ 4
+        {legend}
 
         """,
     }
@@ -1163,7 +1166,7 @@ test "a door that only --open opens isn't tried shut, but one that's also marked
         #1################2#
          ·
         AA
-        People per m², at least:  · 0.1  ░ 1  ▒ 2  ▓ 3  █ 4
+        {legend}
 
         Crowding at 10:01
         aa
@@ -1171,7 +1174,7 @@ test "a door that only --open opens isn't tried shut, but one that's also marked
         #1################2#
          ·
         AA
-        People per m², at least:  · 0.1  ░ 1  ▒ 2  ▓ 3  █ 4
+        {legend}
 
         Peak crowding with door west shut
         aa················
@@ -1179,7 +1182,7 @@ test "a door that only --open opens isn't tried shut, but one that's also marked
         #1################2#
           ·················
         AA················
-        People per m², at least:  · 0.1  ░ 1  ▒ 2  ▓ 3  █ 4
+        {legend}
 
         """,
     }
@@ -1222,7 +1225,7 @@ test "the change is negative where shutting a door helps" with scenarios {
         #1####
          ░
         AAAA
-        People per m², at least:  · 0.1  ░ 1  ▒ 2  ▓ 3  █ 4
+        {legend}
 
         Peak crowding with door short shut
         aaaa···
@@ -1231,7 +1234,7 @@ test "the change is negative where shutting a door helps" with scenarios {
         #1####▓▓░·
             ··▒▓▓·
         AAAA░░▒█▓
-        People per m², at least:  · 0.1  ░ 1  ▒ 2  ▓ 3  █ 4
+        {legend}
 
         """,
     }
@@ -1275,19 +1278,19 @@ test "with --detours, the table of doors shut has the figures without them too" 
         a····
         #···1####2#########
         A···
-        People per m², at least:  · 0.1  ░ 1  ▒ 2  ▓ 3  █ 4
+        {legend}
 
         Peak crowding with door staff open, with 2 by 2 m to a character
         a····
         #···1####2#########
         A···
-        People per m², at least:  · 0.1  ░ 1  ▒ 2  ▓ 3  █ 4
+        {legend}
 
         Peak crowding with door near shut, with 2 by 2 m to a character
         a···················
         #···1····2··········
         A··················
-        People per m², at least:  · 0.1  ░ 1  ▒ 2  ▓ 3  █ 4
+        {legend}
 
         """,
     }
@@ -1332,7 +1335,7 @@ test "a door may be named open, and shutting one may change nothing" with scenar
           ····
         ####2####
         ###   ###
-        People per m², at least:  · 0.1  ░ 1  ▒ 2  ▓ 3  █ 4
+        {legend}
 
         Peak crowding with door open open
         a···1···A
@@ -1340,7 +1343,7 @@ test "a door may be named open, and shutting one may change nothing" with scenar
 
         ####2####
         ###   ###
-        People per m², at least:  · 0.1  ░ 1  ▒ 2  ▓ 3  █ 4
+        {legend}
 
         Peak crowding with door shop shut
         a·  1 ··A
@@ -1348,7 +1351,7 @@ test "a door may be named open, and shutting one may change nothing" with scenar
           ····
         ####2####
         ###   ###
-        People per m², at least:  · 0.1  ░ 1  ▒ 2  ▓ 3  █ 4
+        {legend}
 
         """,
     }
@@ -1378,7 +1381,7 @@ test "the table of doors shut is there even if none can be" with scenarios {
 
       Peak crowding
       a·1····A
-      People per m², at least:  · 0.1  ░ 1  ▒ 2  ▓ 3  █ 4
+      {legend}
 
       """
   })
@@ -1500,7 +1503,7 @@ test "a door that would cut passengers off gets a warning, and no figures or map
 
         Peak crowding
         a····A··1····B
-        People per m², at least:  · 0.1  ░ 1  ▒ 2  ▓ 3  █ 4
+        {legend}
 
         """,
       stderr: "hallflow: warning: with door pier shut, gate Rome can't be reached by wave UA12, "
@@ -1538,11 +1541,11 @@ test "in a passage, with --detours and no jam, both figures are the same" with s
 
         Peak crowding
         A 1     a··········B······A
-        People per m², at least:  · 0.1  ░ 1  ▒ 2  ▓ 3  █ 4
+        {legend}
 
         Peak crowding with door side open
         A·1·····a··········B      A
-        People per m², at least:  · 0.1  ░ 1  ▒ 2  ▓ 3  █ 4
+        {legend}
 
         """,
     }
@@ -1576,15 +1579,15 @@ test "in a passage, a table and maps show what shutting each lane would cost" wi
 
         Peak crowding
         A··1·aa·2··A
-        People per m², at least:  · 0.1  ░ 1  ▒ 2  ▓ 3  █ 4
+        {legend}
 
         Peak crowding with door lane1 shut
         A  1 ▓▒░2░░A
-        People per m², at least:  · 0.1  ░ 1  ▒ 2  ▓ 3  █ 4
+        {legend}
 
         Peak crowding with door lane2 shut
         A░░1░▒▓ 2  A
-        People per m², at least:  · 0.1  ░ 1  ▒ 2  ▓ 3  █ 4
+        {legend}
 
         """,
     }
@@ -1631,25 +1634,25 @@ test "in a passage, the doors shut come after the doors opened" with scenarios {
         BA·3··a               1  AB
         ###########################
         A 2 b·····················A
-        People per m², at least:  · 0.1  ░ 1  ▒ 2  ▓ 3  █ 4
+        {legend}
 
         Peak crowding with door staff open
         BA·3··a               1  AB
         ###########################
         A·2·b                     A
-        People per m², at least:  · 0.1  ░ 1  ▒ 2  ▓ 3  █ 4
+        {legend}
 
         Peak crowding with door west shut
         BA 3  a···············1··AB
         ###########################
         A 2 b·····················A
-        People per m², at least:  · 0.1  ░ 1  ▒ 2  ▓ 3  █ 4
+        {legend}
 
         Peak crowding with door east shut
         BA·3··a               1  AB
         ###########################
         A 2 b·····················A
-        People per m², at least:  · 0.1  ░ 1  ▒ 2  ▓ 3  █ 4
+        {legend}
 
         """,
     }
@@ -1682,15 +1685,15 @@ test "in a passage, a door that only --open opens isn't tried shut" with scenari
 
         Peak crowding
         A··1·a          2      A
-        People per m², at least:  · 0.1  ░ 1  ▒ 2  ▓ 3  █ 4
+        {legend}
 
         Crowding at 10:01
         A··1·a          2      A
-        People per m², at least:  · 0.1  ░ 1  ▒ 2  ▓ 3  █ 4
+        {legend}
 
         Peak crowding with door west shut
         A  1 a··········2······A
-        People per m², at least:  · 0.1  ░ 1  ▒ 2  ▓ 3  █ 4
+        {legend}
 
         """,
     }
@@ -1726,11 +1729,11 @@ test "in a passage, the change is negative where shutting a door helps" with sce
 
         Peak crowding
         A1B░▒▓▓              A
-        People per m², at least:  · 0.1  ░ 1  ▒ 2  ▓ 3  █ 4
+        {legend}
 
         Peak crowding with door short shut
         A1B·a b··············A
-        People per m², at least:  · 0.1  ░ 1  ▒ 2  ▓ 3  █ 4
+        {legend}
 
         """,
     }
@@ -1773,17 +1776,17 @@ test "in a passage, the table of doors shut has the figures without detours too"
         Peak crowding, with 2 by 2 m to a character
         A1a################A
         A2b······A##########
-        People per m², at least:  · 0.1  ░ 1  ▒ 2  ▓ 3  █ 4
+        {legend}
 
         Peak crowding with door staff open, with 2 by 2 m to a character
         A1a################A
         A2b      A##########
-        People per m², at least:  · 0.1  ░ 1  ▒ 2  ▓ 3  █ 4
+        {legend}
 
         Peak crowding with door near shut, with 2 by 2 m to a character
         A1a················A
         A2b······A##########
-        People per m², at least:  · 0.1  ░ 1  ▒ 2  ▓ 3  █ 4
+        {legend}
 
         """,
     }
@@ -1820,15 +1823,15 @@ test "in a passage, a door may be named open, and shutting one may change nothin
 
         Peak crowding
         A 1 a·······A 2
-        People per m², at least:  · 0.1  ░ 1  ▒ 2  ▓ 3  █ 4
+        {legend}
 
         Peak crowding with door open open
         A·1·a       A 2
-        People per m², at least:  · 0.1  ░ 1  ▒ 2  ▓ 3  █ 4
+        {legend}
 
         Peak crowding with door shop shut
         A 1 a·······A 2
-        People per m², at least:  · 0.1  ░ 1  ▒ 2  ▓ 3  █ 4
+        {legend}
 
         """,
     }
@@ -1858,7 +1861,7 @@ test "a wave that starts at 00:18 for 24:18 gets a warning, and the plan still r
 
         Peak crowding
         a░░░░░A
-        People per m², at least:  · 0.1  ░ 1  ▒ 2  ▓ 3  █ 4
+        {legend}
 
         """,
       stderr: "hallflow: warning: wave late starts at 00:18, but gate G only closes at 24:20"
@@ -1952,7 +1955,7 @@ test "a queue of over 80 for each cell of an entrance gets a line" with scenario
         c░░AA░░c
         ########
         d░░AA░░d
-        People per m², at least:  · 0.1  ░ 1  ▒ 2  ▓ 3  █ 4
+        {legend}
 
         """,
     }
@@ -2029,14 +2032,14 @@ test "a crowd that walks along the wall of an empty hall doesn't jam" with scena
 
         Peak crowding, with 40 by 40 m to a character
         a
-        People per m², at least:  · 0.1  ░ 1  ▒ 2  ▓ 3  █ 4
+        {legend}
 
         """,
     }
   })
 }
 
-test "nor does one that crosses the middle of the hall" with scenarios {
+test "a crowd that crosses the middle of an empty hall doesn't jam" with scenarios {
   text = """
     gate G at A closes 10:06
     wave W at a from 10:00 to 10:05 G=3000
@@ -2057,7 +2060,7 @@ test "nor does one that crosses the middle of the hall" with scenarios {
 
         Peak crowding, with 40 by 40 m to a character
         a
-        People per m², at least:  · 0.1  ░ 1  ▒ 2  ▓ 3  █ 4
+        {legend}
 
         """,
     }
@@ -2084,14 +2087,14 @@ test "a bend 30 m wide doesn't jam" with scenarios {
 
         Peak crowding, with 72 by 72 m to a character
         a
-        People per m², at least:  · 0.1  ░ 1  ▒ 2  ▓ 3  █ 4
+        {legend}
 
         """,
     }
   })
 }
 
-test "nor does one of 20 m that turns the other way, with --detours" with scenarios {
+test "a bend 20 m wide that's entered from below doesn't jam, with --detours" with scenarios {
   text = through_a_bend
     + "{".".repeat(64)}A\n".repeat(20)
     + "{".".repeat(20)}\n".repeat(44)
@@ -2110,7 +2113,7 @@ test "nor does one of 20 m that turns the other way, with --detours" with scenar
 
         Peak crowding, with 65 by 65 m to a character
         a
-        People per m², at least:  · 0.1  ░ 1  ▒ 2  ▓ 3  █ 4
+        {legend}
 
         """,
     }
@@ -2151,7 +2154,7 @@ test "people who go against a queue don't take a long way round it" with scenari
 
         Peak crowding, with 4 by 4 m to a character
         B█████▒b1                                                                 B
-        People per m², at least:  · 0.1  ░ 1  ▒ 2  ▓ 3  █ 4
+        {legend}
 
         """,
     }
