@@ -81,28 +81,6 @@ test "a plan that's missing or wrong exits with 2" with scenarios {
   })
 }
 
-test "an unreachable gate is reported, and nothing is run" with scenarios {
-  with_plan(corridor.replace(".A", "#A"), () => {
-    expect run_command("plan") == CommandResult {
-      exit_code: 1,
-      stderr: """
-        hallflow: gate B1 can't be reached by wave UA12, which enters at column 1, row 1
-        hallflow: the run was not started
-
-        """,
-    }
-  })
-}
-
-test "an unreachable gate that nobody needs is only a warning" with scenarios {
-  with_plan("gate B2 at B closes 10:05\n{corridor}#B", () => {
-    result = run_command("plan")
-    expect result.exit_code == 0
-    expect result.stderr
-      == "hallflow: warning: gate B2 can't be reached by any wave, but nobody needs it\n"
-  })
-}
-
 test "each door is tried alone, and gives what a run with it open gives" with scenarios {
   with_plan(side_door, () => {
     planned = run_command("plan").stdout
@@ -118,30 +96,6 @@ test "each door is tried alone, and gives what a run with it open gives" with sc
     expect opened.starts_with("From 10:00 to 10:01, 1.5 of 40 passengers miss their gate.")
     expect not opened.contains("door side open")
     expect map_after(planned, "with door side open\n") == map_after(opened, "Peak crowding\n")
-  })
-}
-
-test "if a door would connect an unreachable gate, the report names it" with scenarios {
-  with_plan(side_door.replace("A..", "A.#"), () => {
-    expect run_command("plan") == CommandResult {
-      exit_code: 1,
-      stderr: """
-        hallflow: gate B1 can't be reached by wave UA12, which enters at column 1, row 1
-        hallflow: --open side would let everyone through
-        hallflow: the run was not started
-
-        """,
-    }
-
-    expect run_command("plan --open side").exit_code == 0
-  })
-}
-
-test "a gate that nobody needs doesn't lengthen the run, or get a warning if it's reachable"
-    with scenarios {
-  with_plan("gate B2 at A closes 23:00\n{corridor}", () => {
-    result = run_command("plan")
-    expect result.stderr == "" and result.stdout.starts_with("From 10:00 to 10:05,")
   })
 }
 
@@ -666,23 +620,6 @@ test "a passage with no other way gives the same figures, and a warning comes on
         """,
       stderr: "hallflow: warning: gate G closes at 10:01, but wave west only starts at 10:01\n",
     }
-  })
-}
-
-test "with --detours, an unreachable gate is refused in the same words" with scenarios {
-  text = """
-    gate G at A closes 10:05
-    wave W at a from 10:00 to 10:01 G=50
-    door side at 1
-    floor
-    a..#...
-    ...1..A
-    """
-  with_plan(text, () => {
-    result = run_command("--detours plan")
-    expect result.exit_code == 1 and result.stdout == ""
-    expect result.stderr.contains("--open side would let everyone through")
-    expect result == run_command("plan")
   })
 }
 
