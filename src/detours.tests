@@ -1,24 +1,11 @@
 import random
 import ./crowding { Densities }
-import ./outcome { Run }
-import ./plan_file
+import ./plan_file { parse }
+import ./runs { outcome_of, started }
 import ./samples { any_plan, any_way_up, repeated }
 import ./simulation { Simulation }
-import ./tally { Tally }
-import ./clock
 
-fn run_of(text: Str, routing: Routing) -> Simulation {
-  hall = plan_file.parse(text)
-  Simulation(hall, route.to_each_gate(hall), routing)
-}
-
-fn tallies_of(text: Str, routing: Routing) -> List<Tally> {
-  var run = run_of(text, routing)
-  while not run.is_over() { run.step() }
-  run.tallies
-}
-
-// The ticket's hall, which a wall divides. Its gaps are by column, counting from 1.
+// A hall with a wall across it, halfway from `a` to `A`. The gaps are by column, counting from 1.
 fn divided_hall(gaps: [Int], width: Size = 30) -> Text {
   half = "{".".repeat(width)}\n".repeat(15)
   wall = List.filled_by(width, x => if gaps.has(x + 1) { "." } else { "#" }).join("")
@@ -29,40 +16,37 @@ fn divided_hall(gaps: [Int], width: Size = 30) -> Text {
 fn tenths_missed(gaps: [Int], wave_ends: Str, gate_closes: Str) -> (Int, Int) {
   text = "gate G at A closes {gate_closes}\nwave W at a from 10:00 to {wave_ends} G=900\n"
     + divided_hall(gaps)
-  tenths = Routing.all.map(routing => (tallies_of(text, routing)[0].missed() + 50) / 100)
+  tenths = Routing.all.map(routing => (outcome_of(parse(text), routing).missed() + 50) / 100)
   (tenths[0], tenths[1])
 }
 
 test "with one gap, detours change little" {
   set_time_limit(120s)
-  (today, with_detours) = tenths_missed([4], "10:04", "10:08")
-  expect today == 2923 and (with_detours - today).abs() <= 150
+  (without, with_detours) = tenths_missed([4], "10:04", "10:08")
+  expect without == 2923 and (with_detours - without).abs() <= 150
 }
 
 test "a second gap 20 m away takes its share" {
   set_time_limit(120s)
-  (today, with_detours) = tenths_missed([4, 24], "10:04", "10:08")
-  expect today == 2920 and with_detours < 100
+  (without, with_detours) = tenths_missed([4, 24], "10:04", "10:08")
+  expect without == 2920 and with_detours < 100
 }
 
 test "a wide gap that's farther takes most of the crowd" {
   set_time_limit(120s)
-  (today, with_detours) = tenths_missed([4, 25, 26, 27, 28, 29, 30], "10:04", "10:06")
-  expect today == 4520 and with_detours < 100
+  (without, with_detours) = tenths_missed([4, 25, 26, 27, 28, 29, 30], "10:04", "10:06")
+  expect without == 4520 and with_detours < 100
 }
 
 test "a crowd spreads over eight lanes" {
   set_time_limit(120s)
-  (today, with_detours) = tenths_missed([3, 6, 9, 12, 15, 18, 21, 24], "10:00", "10:04")
-  expect today == 3353 and with_detours < 100
+  (without, with_detours) = tenths_missed([3, 6, 9, 12, 15, 18, 21, 24], "10:00", "10:04")
+  expect without == 3353 and with_detours < 100
 }
 
-// The most people who are ever in a cell, with detours.
-fn peak_at(text: Str, cell: Cell) -> Int {
-  hall = plan_file.parse(text)
-  var run = Run(hall, route.to_each_gate(hall), [], :detours)
-  run.advance(clock.last_tick)
-  result = run.finish(hall)
+// The most people who are ever in a cell of a way round, in a plan that has to have a jam to avoid.
+fn peak_on_detour(text: Str, cell: Cell) -> Int {
+  result = outcome_of(parse(text), :detours)
   expect not result.jams.is_empty()
   result.peaks.at(cell)
 }
@@ -71,15 +55,15 @@ test "a gap 100 m away isn't used to save a short wait, but is to save a long on
   set_time_limit(120s)
   (gate, far_gap) = ("gate G at A closes 10:08", Cell { x: 103, y: 16 })
   hall = divided_hall([4, 104], width: 104)
-  expect peak_at("{gate}\nwave W at a from 10:00 to 10:01 G=150\n{hall}", far_gap) == 0
-  expect peak_at("{gate}\nwave W at a from 10:00 to 10:04 G=900\n{hall}", far_gap) >= 500
+  expect peak_on_detour("{gate}\nwave W at a from 10:00 to 10:01 G=150\n{hall}", far_gap) == 0
+  expect peak_on_detour("{gate}\nwave W at a from 10:00 to 10:04 G=900\n{hall}", far_gap) >= 500
 }
 
 // The entrance is packed at once, but its 100 people are all through in 100 ticks.
 test "a packed jam of a few people isn't taken for a long wait" {
   text = "gate G at A closes 0:05\nwave W at a from 0:00 to 0:00 G=100\nfloor\n"
     + "A{".".repeat(200)}{"a".repeat(20)}.A"
-  expect peak_at(text, Cell { x: 190, y: 0 }) == 0
+  expect peak_on_detour(text, Cell { x: 190, y: 0 }) == 0
 }
 
 // Wave `steady` enters at column 31, and its gate is 14 m to the right or 30 m to the left. From
@@ -97,7 +81,7 @@ fn fork(gate_closes: Str, walkers: Int) -> Text {
 }
 
 test "people turn within 15 seconds of a jam, and back once it has cleared, even if they're late" {
-  var run = run_of(fork(gate_closes: each("0:08", "0:00"), walkers: 64), :detours)
+  var run = started(parse(fork(gate_closes: each("0:08", "0:00"), walkers: 64)), :detours)
   var jammed_at = List<Int>(), going_left_at = List<Int>()
   while not run.is_over() {
     run.step()
@@ -124,11 +108,11 @@ test "people who are queuing leave for a quicker way" {
     {"#".repeat(100)}tttt
     A{".".repeat(99)}tttt.aa.bBA
     """
-  var run = run_of(text, :detours)
+  var run = started(parse(text), :detours)
   for _ in 0..80 { run.step() }
   expect run.tallies[0].waiting == 0 and run.crowd.fill_at(Cell { x: 90, y: 2 }) == 0
-  expect tallies_of(text, :short_way)[0].missed() > 20_000
-  expect tallies_of(text, :detours)[0].missed() < 10_000
+  expect outcome_of(parse(text), :short_way).tallies[0].missed() > 20_000
+  expect outcome_of(parse(text), :detours).tallies[0].missed() < 10_000
 }
 
 fn are_alike(one: Simulation, other: Simulation) -> Bool {
@@ -140,7 +124,7 @@ test "on any plan, everyone moves as without detours until the first jam forms" 
   var rng = random.new(seed)
   text = any_plan(edit rng, door_count: 0)
   trace(text)
-  var plain = run_of(text, :short_way), run = run_of(text, :detours)
+  var plain = started(parse(text), :short_way), run = started(parse(text), :detours)
   while not plain.is_over() and crowding.jammed_cells(plain.crowd).is_empty() {
     plain.step()
     run.step()
@@ -162,7 +146,7 @@ test "on any timetable, a straight passage with no other way gives the same figu
   text.add("gate A at A closes 0:03\ngate B at B closes 0:05\nfloor\n")
   text.add(cells.join(["", "\n"][rng.below(2)]))
   trace(text)
-  var plain = run_of(text, :short_way), run = run_of(text, :detours)
+  var plain = started(parse(text), :short_way), run = started(parse(text), :detours)
   while not plain.is_over() {
     plain.step()
     run.step()
@@ -210,7 +194,7 @@ test "however jams come and go on a ring, everyone gets to their gate" (seed: u6
   var rng = random.new(seed)
   text = any_ring(edit rng)
   trace(text)
-  var run = run_of(text, :detours)
+  var run = started(parse(text), :detours)
   while run.tallies.any(each => each.missed() > 0) {
     expect not run.is_over()
     run.step()
@@ -240,8 +224,8 @@ test "nobody walks 250 m, or to a gap 140 m along, to avoid a queue that they'd 
     floor
     {each(hall_with_a_far_gate(), hall_with_a_far_gap()).join("\n")}
     """
-  expect tallies_of(text, :detours)[1].missed() < 1000
-  expect tallies_of(text, :short_way)[1].missed() < 100
+  expect outcome_of(parse(text), :detours).tallies[1].missed() < 1000
+  expect outcome_of(parse(text), :short_way).tallies[1].missed() < 100
 }
 
 test "in any hall, a few who go against a queue don't set off on a long way round" (seed: u64) {
@@ -263,7 +247,7 @@ test "in any hall, a few who go against a queue don't set off on a long way roun
     """
   trace(text)
   hall = plan_file.parse(text)
-  expect peak_at(text, hall.places[hall.gates[0].place].cells[0]) == 0
+  expect peak_on_detour(text, hall.places[hall.gates[0].place].cells[0]) == 0
 }
 
 // The queue is for A. Wave V has two minutes, which is enough for a way round of 100 m but not 200.
@@ -290,8 +274,8 @@ test "in any passage, people go through a queue that faces them, and round one t
     {any_way_up(edit rng, [row])}
     """
   trace(text)
-  expect tallies_of(text, :detours)[0].missed() == 0
-  expect (tallies_of(text, :short_way)[0].missed() == 0) == is_facing
+  expect outcome_of(parse(text), :detours).tallies[0].missed() == 0
+  expect (outcome_of(parse(text), :short_way).tallies[0].missed() == 0) == is_facing
 }
 
 test "most who go against a packed queue are through it within a minute" {
@@ -304,8 +288,8 @@ test "most who go against a packed queue are through it within a minute" {
     floor
     {hall_with_a_far_gate()[..33].join("\n")}
     """
-  expect tallies_of(text, :detours)[1].on_time >= 14_900
-  expect tallies_of(text, :short_way)[1].on_time >= 19_900
+  expect outcome_of(parse(text), :detours).tallies[1].on_time >= 14_900
+  expect outcome_of(parse(text), :short_way).tallies[1].on_time >= 19_900
 }
 
 test "crowds that queue on both sides of a gap still go round" {
@@ -317,5 +301,5 @@ test "crowds that queue on both sides of a gap still go round" {
     wave V at A from 10:00 to 10:04 H=900
     {divided_hall([4, 99, 100, 101, 102, 103, 104], width: 104)}
     """
-  expect tallies_of(text, :detours).sum(each => each.missed()) < 10_000
+  expect outcome_of(parse(text), :detours).missed() < 10_000
 }

@@ -1,13 +1,13 @@
 import random
 import ./plan_file
+import ./runs { started }
 import ./samples { any_plan, repeated }
 import ./walking { capacity }
 
 // Runs a plan to its end, and expects the spec's rules to hold in every cell after every tick.
-fn tallies_of(text: Str, routing: Routing = :short_way) -> List<Tally> {
+fn checked_tallies(text: Str, routing: Routing = :short_way) -> List<Tally> {
   hall = plan_file.parse(text)
-  routes = route.to_each_gate(hall)
-  var run = Simulation(hall, routes, routing)
+  var run = started(hall, routing)
   while not run.is_over() {
     run.step()
     var on_floor = 0
@@ -31,7 +31,7 @@ fn tallies_of(text: Str, routing: Routing = :short_way) -> List<Tally> {
 // The tick by which a wave that lands all at once at 0:00 has gone from `a` to `A`.
 fn ticks_to_cross(passengers: Int, rows: [Text]) -> Int {
   header = "gate G at A closes 0:10\nwave W at a from 0:00 to 0:00 G={passengers}\nfloor\n"
-  tallies_of(header + rows.join("\n"))[0].all_in else panic("some never arrived")
+  checked_tallies(header + rows.join("\n"))[0].all_in else panic("some never arrived")
 }
 
 test "one person walks a cell in each tick, and 80 meters in a minute" {
@@ -78,7 +78,7 @@ test "swinging wide at two corners costs a lone walker under a tenth of the shor
 }
 
 test "two streams get past each other in a corridor of one cell" {
-  tallies = tallies_of("""
+  tallies = checked_tallies("""
     gate east at b closes 0:06
     gate west at a closes 0:06
     wave one at a from 0:00 to 0:00 east=200
@@ -103,13 +103,14 @@ test "four streams get through a packed crossing" {
     text.add("wave {from} at {from} from 0:00 to 0:00 {to}={100 * width}\n")
   }
 
-  expect tallies_of("{text}floor\n{rows.join("\n")}").map(each => each.missed()) == [0, 0, 0, 0]
+  expect checked_tallies("{text}floor\n{rows.join("\n")}").map(each => each.missed())
+    == [0, 0, 0, 0]
 }
 
 // A random floor on which the streams once locked for good, each blocking the next around a pillar.
 test "streams that pass a pillar on opposite sides don't lock" {
   set_time_limit(120s)
-  tallies = tallies_of("""
+  tallies = checked_tallies("""
     gate a at a closes 0:40
     gate c at c closes 0:40
     gate d at d closes 0:40
@@ -130,7 +131,7 @@ test "streams that pass a pillar on opposite sides don't lock" {
 }
 
 test "of two waves for one gate, only the late one misses it" {
-  [early, late, other] = tallies_of("""
+  [early, late, other] = checked_tallies("""
     gate near at A closes 0:03
     gate far at B closes 0:06
     wave early at a from 0:00 to 0:01 near=10
@@ -149,12 +150,14 @@ test "of two waves for one gate, only the late one misses it" {
 }
 
 test "a wave that lands after its gate has closed is left waiting" {
-  tallies = tallies_of("gate G at A closes 9:00\nwave W at a from 9:30 to 9:40 G=5\nfloor\na.A")
+  tallies =
+    checked_tallies("gate G at A closes 9:00\nwave W at a from 9:30 to 9:40 G=5\nfloor\na.A")
   expect tallies[0].waiting == 5000 and tallies[0].missed() == 5000
 }
 
 test "a wave may enter at its own gate" {
-  tallies = tallies_of("gate G at A closes 0:02\nwave W at A from 0:00 to 0:01 G=50\nfloor\n.A.")
+  tallies =
+    checked_tallies("gate G at A closes 0:02\nwave W at A from 0:00 to 0:01 G=50\nfloor\n.A.")
   expect tallies[0].on_time == 50_000
 }
 
@@ -188,7 +191,7 @@ test "on any floor, those who can reach their gate do, and the others never do" 
   hall = plan_file.parse(text)
   routes = route.to_each_gate(hall)
   can_reach = hall.connections.map(each => routes.walks[each.gate][each.wave] is :meters(_))
-  for index, counts in tallies_of(text, each(Routing.all)) {
+  for index, counts in checked_tallies(text, each(Routing.all)) {
     if can_reach.all(can => can) { expect counts.missed() == 0 }
     if not can_reach[index] { expect counts.on_time + counts.late == 0 }
   }
@@ -240,7 +243,7 @@ test "on any timetable, people queue at their own entrance and walk to their own
   trace(text)
   hall = plan_file.parse(text)
   wing_of = hall.connections.map(each => Int(hall.gates[each.gate].name[0]) - 65)
-  var run = Simulation(hall, route.to_each_gate(hall))
+  var run = started(hall)
   expect hall.waves.all(wave => run.start <= wave.from)
   expect hall.connections.all(each => hall.gates[each.gate].closes <= run.end)
 
@@ -318,7 +321,7 @@ fn expect_in_proportion(shares: [Int], queues: [Int], cell_count: Size) {
 fn expect_first_come_first_served(text: Str, routing: Routing = :short_way) {
   trace(text)
   hall = plan_file.parse(text)
-  var run = Simulation(hall, route.to_each_gate(hall), routing)
+  var run = started(hall, routing)
   var lines = hall.places.map(place => Line { cells: place.cells })
   var queues = hall.waves.map(_ => List<Int>())
   for each in hall.connections { queues[each.wave].push(0) }
@@ -408,7 +411,7 @@ test "waves that came in the same tick stay in proportion, at a wide entrance ov
     wave some at a from 0:00 to 0:00 G=10001
     """
   hall = plan_file.parse("{header}\nfloor\n{"aA\n".repeat(60)}")
-  var run = Simulation(hall, route.to_each_gate(hall))
+  var run = started(hall)
   while not run.is_over() {
     run.step()
     for counts in run.tallies {

@@ -1,5 +1,6 @@
 import random
 import ./plan_file
+import ./runs { outcome_of }
 import ./samples { any_plan, marked_open }
 
 // The run lasts for several turns, and each door changes it in its own way.
@@ -21,15 +22,9 @@ test "taking turns on any number of cores gives what each run gives alone" {
   hall = plan_file.parse(three_doors)
   times: List<Tick> = [602 * 80, 605 * 80]
   findings = of(hall, [], route.to_each_gate(hall), times, :short_way, core_count: each(1..=4))
-  expect findings.base == run_alone(hall, times)
+  expect findings.base == outcome_of(hall, :short_way, times)
   expect findings.opened.map(trial => trial.door_name) == ["one", "two", "three"]
-  for door, trial in findings.opened { expect trial.result == run_alone(opened(hall, door), []) }
-}
-
-fn run_alone(hall: Plan, snapshot_times: [Tick], routing: Routing = :short_way) -> Outcome {
-  var run = Run(hall, route.to_each_gate(hall), snapshot_times, routing)
-  while not run.is_over() { run.advance(1) }
-  run.finish(hall)
+  for door, trial in findings.opened { expect trial.result == outcome_of(opened(hall, door)) }
 }
 
 // What a planner would get by redrawing the plan, with floor in place of a door.
@@ -55,12 +50,12 @@ test "on any plan, a door's trial is the run of a plan that has floor there" (
   hall = plan_file.parse(text)
   times: List<Tick> = [hall.period().0, hall.period().1]
   findings = of(hall, [], route.to_each_gate(hall), times, routing, core_count)
-  expect findings.base == run_alone(hall, times, routing)
+  expect findings.base == outcome_of(hall, routing, times)
   expect findings.opened.size == doors and findings.shut.is_empty()
   for door, trial in findings.opened {
     redrawn = without_door(text, door)
     expect trial.door_name == "D{door}" and trial.hall.floor == redrawn.floor
-    expect trial.result == run_alone(redrawn, [], routing)
+    expect trial.result == outcome_of(redrawn, routing)
   }
 }
 
@@ -79,14 +74,14 @@ test "on any plan, each trial is the run of a plan in which only that door is ch
   hall = plan_file.parse(text)
   to_shut = List.filled_by(marked.size, at => Size(at)).filter(_ => rng.below(4) > 0)
   findings = of(hall, to_shut, route.to_each_gate(hall), [], routing, core_count)
-  expect findings.base == run_alone(hall, [], routing)
+  expect findings.base == outcome_of(hall, routing)
   expect findings.opened.map(trial => trial.door_name) == hall.doors.map(door => door.name)
   expect findings.shut.map(trial => trial.door_name) == to_shut.map(at => "D{marked[at]}")
   for trial in findings.opened + findings.shut {
     door = Size(trial.door_name[1..].to_int() else panic("a door's name has its number"))
     then_open = if marked.has(door) { marked.filter(each => each != door) } else { marked + [door] }
     edited = plan_file.parse(marked_open(all_shut, then_open))
-    expect trial.hall.floor == edited.floor and trial.result == run_alone(edited, [], routing)
+    expect trial.hall.floor == edited.floor and trial.result == outcome_of(edited, routing)
   }
 }
 
@@ -113,8 +108,8 @@ test "runs that take turns at the same time may end their turns in any order" (
     agenda.note(job.work(hall, halls, routes, times, routing))
   }
 
-  expect agenda.unfinished == 0 and agenda.take_outcome(0) == run_alone(hall, times, routing)
+  expect agenda.unfinished == 0 and agenda.take_outcome(0) == outcome_of(hall, routing, times)
   for door in 0..doors {
-    expect agenda.take_outcome(door + 1) == run_alone(without_door(text, door), [], routing)
+    expect agenda.take_outcome(door + 1) == outcome_of(without_door(text, door), routing)
   }
 }

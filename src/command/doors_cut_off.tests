@@ -92,6 +92,76 @@ test "a door that passengers can't do without has a row with no figures" with sc
   })
 }
 
+test "among doors of every kind, each row and map is of its own door" with scenarios {
+  text = """
+    gate G at A closes 10:02
+    gate H at B closes 10:02
+    wave W at a from 10:00 to 10:02 G=80
+    wave V at b from 10:00 to 10:02 H=40
+    door store at 5
+    door near at 1 open
+    door pier at 2 open
+    door staff at 3
+    door far at 4 open
+    floor
+    A.1.a......4.....A5
+    #
+    B.3.b...2......B
+    """
+  with_plan(text, () => {
+    expect run_command("plan --detours --open store") == CommandResult {
+      stdout: """
+        From 10:00 to 10:02, 4.0 of 120 passengers miss their gate.
+        Without detours, 4.0 would.
+        At the end, 0.000 are waiting to enter, 4.000 are walking and 116.000 are at a gate.
+
+        Wave  Gate  Walk  Closes  All in by  Passengers  Missed  Missed without detours
+        W     G      4 m  10:02   -                  80     1.5                     1.5
+        V     H     11 m  10:02   -                  40     2.5                     2.5
+
+        There are no jams.
+
+        Door opened   Missed  Change  Person-minutes in jams  Missed without detours
+        (as planned)     4.0                               0                     4.0
+        staff            2.3    -1.8                       0                     2.3
+
+        Door shut      Missed  Change  Person-minutes in jams  Missed without detours
+        (as planned)      4.0                               0                     4.0
+        near              8.5    +4.5                       0                     8.5
+        pier          cut off
+        far               4.0       0                       0                     4.0
+
+        Peak crowding
+        A·1·a      4     A5
+        ###################
+        B 3 b···2······B###
+        {legend}
+
+        Peak crowding with door staff open
+        A·1·a      4     A5
+        ###################
+        B·3·b   2      B###
+        {legend}
+
+        Peak crowding with door near shut
+        A 1 a······4·····A5
+        ###################
+        B 3 b···2······B###
+        {legend}
+
+        Peak crowding with door far shut
+        A·1·a      4     A5
+        ###################
+        B 3 b···2······B###
+        {legend}
+
+        """,
+      stderr: "hallflow: warning: with door pier shut, gate H can't be reached by wave V, "
+        + "which enters at column 5, row 3\n",
+    }
+  })
+}
+
 test "each door that can be shut gets a map after the others, in the picture too" with scenarios {
   with_plan(needed_doors.replace("at 5 open", "at 5"), () => {
     output = run_command("plan --at 10:01 --svg maps.svg").stdout

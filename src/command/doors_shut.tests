@@ -1,4 +1,4 @@
-// The table and maps of doors shut. Each case is tried on an open floor and in a straight passage,
+// The table and maps of doors shut. They're tried on open floors, and in straight passages,
 // where the figures don't depend on how people steer.
 import server/scenarios { CommandResult, run_command }
 import ../main { legend, with_plan }
@@ -105,6 +105,42 @@ test "in a passage, a table and maps show what shutting each lane would cost" wi
 
         Peak crowding with door lane2 shut
         A░░1░▒▓ 2  A
+        {legend}
+
+        """,
+    }
+  })
+}
+
+test "in a passage, shutting one of two ways out of an entrance jams it" with scenarios {
+  text = """
+    gate G at A closes 10:04
+    wave W at a from 10:00 to 10:03 G=480
+    door lane at 1 open
+    floor
+    A..1.aa....A
+    """
+  with_plan(text, () => {
+    expect run_command("plan") == CommandResult {
+      stdout: """
+        From 10:00 to 10:04, 0 of 480 passengers miss their gate.
+        At the end, 0.000 are waiting to enter, 0.000 are walking and 480.000 are at a gate.
+
+        Wave  Gate  Walk  Closes  All in by  Passengers  Missed
+        W     G      5 m  10:04   10:04             480       0
+
+        There are no jams.
+
+        Door shut     Missed  Change  Person-minutes in jams
+        (as planned)       0                               0
+        lane           164.0  +164.0                    23.6
+
+        Peak crowding
+        A░░1░aa░░░░A
+        {legend}
+
+        Peak crowding with door lane shut
+        A  1 ▓▒░░░░A
         {legend}
 
         """,

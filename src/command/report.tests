@@ -70,10 +70,78 @@ test "the report says where people jam" with scenarios {
   })
 }
 
+test "jams in one place at different times are listed as one" with scenarios {
+  text = """
+    gate G at A closes 10:30
+    wave early at a from 10:00 to 10:00 G=150
+    wave late at a from 10:20 to 10:20 G=150
+    floor
+    aa...A
+    """
+  with_plan(text, () => {
+    expect run_command("plan") == CommandResult {
+      stdout: """
+        From 10:00 to 10:30, 0 of 300 passengers miss their gate.
+        At the end, 0.000 are waiting to enter, 0.000 are walking and 300.000 are at a gate.
+
+        Wave   Gate  Walk  Closes  All in by  Passengers  Missed
+        early  G      5 m  10:30   10:02             150       0
+        late   G      5 m  10:30   10:22             150       0
+
+        Jam at           From   Until  Area  Peak per m²  Person-minutes
+        column 1, row 1  10:00  10:22  2 m²          3.3            21.0
+
+        Peak crowding
+        ▓▒░░░A
+        {legend}
+
+        """,
+    }
+  })
+}
+
 test "beyond ten jams, the rest are counted" with scenarios {
   rooms = "a...####\na......A\na...####\n########\n".repeat(12)
   with_plan(corridor.replace("=20", "=2400").replace("a......A", rooms), () => {
     output = run_command("plan").stdout
     expect output.count("\ncolumn ") == 10 and output.contains("\nand 2 smaller jams\n")
+  })
+}
+
+test "of eleven jams that are alike, ten are listed and one is counted" with scenarios {
+  text = """
+    gate G at A closes 10:03
+    wave W at a from 10:00 to 10:00 G=1100
+    floor
+    {"aa.A\n#\n".repeat(10)}aa.A
+    """
+  with_plan(text, () => {
+    expect run_command("plan") == CommandResult {
+      stdout: """
+        From 10:00 to 10:03, 0 of 1100 passengers miss their gate.
+        At the end, 0.000 are waiting to enter, 0.000 are walking and 1100.000 are at a gate.
+
+        Wave  Gate  Walk  Closes  All in by  Passengers  Missed
+        W     G      3 m  10:03   10:02            1100       0
+
+        Jam at            From   Until  Area  Peak per m²  Person-minutes
+        column 1, row 17  10:00  10:02  2 m²          3.3             6.8
+        column 1, row 19  10:00  10:02  2 m²          3.3             6.8
+        column 1, row 21  10:00  10:02  2 m²          3.3             6.8
+        column 1, row 15  10:00  10:02  2 m²          3.3             6.8
+        column 1, row 13  10:00  10:02  2 m²          3.3             6.8
+        column 1, row 11  10:00  10:02  2 m²          3.3             6.8
+        column 1, row 9   10:00  10:02  2 m²          3.3             6.8
+        column 1, row 7   10:00  10:02  2 m²          3.3             6.8
+        column 1, row 5   10:00  10:02  2 m²          3.3             6.8
+        column 1, row 3   10:00  10:02  2 m²          3.3             6.8
+        and 1 smaller jam
+
+        Peak crowding
+        {"▓▒░A\n####\n".repeat(10)}▓▒░A
+        {legend}
+
+        """,
+    }
   })
 }

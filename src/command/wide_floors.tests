@@ -110,3 +110,81 @@ test "a bend 20 m wide that's entered from below doesn't jam, with --detours" wi
     }
   })
 }
+
+test "people with a straight, a wide and a narrow way to one gate each keep to their own"
+    with scenarios {
+  text = """
+    gate G at A closes 10:02
+    wave straight at a from 10:00 to 10:02 G=60
+    wave wide at b from 10:00 to 10:02 G=100
+    wave narrow at c from 10:00 to 10:02 G=50
+    floor
+    aaa.......................bbb.
+    ..............................
+    ..............................
+    ..............................
+    ..............................
+    ..............................
+    ..............................
+    ..............................
+    ..............................
+    ..............................
+    ..............................
+    ..............................
+    ..............................
+    ..............................
+    ..............................
+    ..............................
+    ..............................
+    ..............c...............
+    ..............................
+    ..............................
+    ..............................
+    ..............................
+    ..............................
+    AAA...........................
+    """
+  with_plan(text, () => {
+    expect run_command("plan") == CommandResult {
+      stdout: """
+        From 10:00 to 10:02, 34.6 of 210 passengers miss their gate.
+        At the end, 0.000 are waiting to enter, 34.577 are walking and 175.423 are at a gate.
+
+        Wave      Gate  Walk  Closes  All in by  Passengers  Missed
+        straight  G     23 m  10:02   -                  60     8.3
+        wide      G     35 m  10:02   -                 100    22.5
+        narrow    G     14 m  10:02   -                  50     3.8
+
+        There are no jams.
+
+        Peak crowding
+        aaa                     ··bbb
+        ···                     ······
+        ···                     ·    ·
+        ···
+        ···
+        ···
+        ···
+        ···
+        ···
+        ···
+        ···
+        ···
+        ···
+        ···
+        ···
+        ···
+        ···
+        ···         ··c
+        ···      ·····
+        ·····  ······
+        ···········
+        ·········
+        ·······
+        AAA··
+        {legend}
+
+        """,
+    }
+  })
+}

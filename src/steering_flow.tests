@@ -1,22 +1,17 @@
-// These tests check that a floor with room for a stream passes it.
+// These tests run whole plans, to check that steering gets a crowd across a floor that has room for
+// it.
 import random
-import ./plan_file
+import ./plan_file { parse }
+import ./runs { outcome_of }
 import ./samples { any_way_up, repeated }
 
-fn outcome_of(text: Str) -> Outcome {
-  hall = plan_file.parse(text)
-  var run = Run(hall, route.to_each_gate(hall), [], :short_way)
-  run.advance(clock.last_tick)
-  run.finish(hall)
-}
-
 // A wave that lands at `a` for two minutes, and has until 0:10 to get to `A`.
-fn stream_of(each_minute: Int) -> Text {
+fn steady_wave(each_minute: Int) -> Text {
   "gate G at A closes 0:10\nwave W at a from 0:00 to 0:02 G={2 * each_minute}\n"
 }
 
 fn expect_free_flow(text: Str) {
-  result = outcome_of(text)
+  result = outcome_of(parse(text))
   expect result.jams == [] and result.missed() == 0
 }
 
@@ -46,7 +41,7 @@ test "no empty floor beside a straight way jams 60 a minute for each meter" (
     + repeated(floor, length / 2)
     + [lines[2]]
     + repeated(floor, rng.below(3))
-  text = stream_of(60 * width) + any_way_up(edit rng, rows)
+  text = steady_wave(60 * width) + any_way_up(edit rng, rows)
   trace(text)
   expect_free_flow(text)
 }
@@ -54,12 +49,14 @@ test "no empty floor beside a straight way jams 60 a minute for each meter" (
 test "people who are jostled off a long straight way don't jam at the gate's edge" {
   set_time_limit(120s)
   hall = "{".".repeat(32)}\n".repeat(500)
-  expect_free_flow("{stream_of(600)}floor\n{"a".repeat(10)}\n{hall}{"A".repeat(10)}")
+  expect_free_flow("{steady_wave(600)}floor\n{"a".repeat(10)}\n{hall}{"A".repeat(10)}")
 }
 
 test "a straight way stays clear though its gate has passengers from the side too" {
   hall = "{".".repeat(39)}b\n".repeat(30)
-  expect_free_flow("{stream_of(300)}wave V at b from 0:00 to 0:04 G=20\nfloor\naaaaa\n{hall}AAAAA")
+  expect_free_flow(
+    "{steady_wave(300)}wave V at b from 0:00 to 0:04 G=20\nfloor\naaaaa\n{hall}AAAAA"
+  )
 }
 
 // A corridor from `a` to `A`. Its arms are measured along the inside of its right angle.
@@ -81,7 +78,7 @@ test "any right-angled corridor of 10 to 30 m passes 400 a minute, whichever way
 ) {
   set_time_limit(120s)
   var rng = random.new(seed)
-  expect_free_flow(stream_of(400) + any_way_up(edit rng, bend(width, before, after)))
+  expect_free_flow(steady_wave(400) + any_way_up(edit rng, bend(width, before, after)))
 }
 
 fn u_turn(width: Size) -> List<Text> {
@@ -89,9 +86,9 @@ fn u_turn(width: Size) -> List<Text> {
   repeated("a{arm}", width) + ["#".repeat(41) + ".".repeat(width)] + repeated("A{arm}", width)
 }
 
-test "so does one that turns back on itself" {
+test "a wide corridor that turns back on itself passes 400 a minute" {
   set_time_limit(120s)
-  expect_free_flow("{stream_of(400)}floor\n{u_turn(each(16, 30)).join("\n")}")
+  expect_free_flow("{steady_wave(400)}floor\n{u_turn(each(16, 30)).join("\n")}")
 }
 
 test "a strip of floor along the outside of a bend doesn't jam it" {
@@ -99,13 +96,13 @@ test "a strip of floor along the outside of a bend doesn't jam it" {
   var rows = bend(20, 70, 70)
   for y in 0..10 { rows[y] = rows[y].replace("a", ".") }
   rows[89] = "{rows[89][..80]}.........."
-  expect_free_flow("{stream_of(400)}floor\n{rows.join("\n")}")
+  expect_free_flow("{steady_wave(400)}floor\n{rows.join("\n")}")
 }
 
 // In tenths of a meter. With a tenth of a person landing in each tick, as many are on each meter.
 fn mean_walk(rows: [Text]) -> Int {
   header = "gate G at A closes 0:05\nwave W at a from 0:00 to 0:05 G=40\nfloor\n"
-  outcome_of(header + rows.join("\n")).tallies[0].walking / 10
+  outcome_of(parse(header + rows.join("\n"))).tallies[0].walking / 10
 }
 
 // The owner allows a fifth more than these figures, which a blur of 10 m gives.
