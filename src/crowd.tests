@@ -1,9 +1,8 @@
 import random
 import ./distance { Field, SlowCell, Terrain }
-import ./floor { Floor }
 import ./plan { Connection, Gate, Place, Wave }
 import ./route { Stream }
-import ./samples { any_building, any_of, any_slow_cells, open_cells }
+import ./samples { any_building, any_cells, any_of, any_slow_cells, open_cells, scattered_walls }
 import ./signs { Signwriter }
 import ./steering { Headings }
 
@@ -98,16 +97,12 @@ fn Crowd.people_at(self, cell: Cell, connection_count: Size) -> List<Int> {
 
 // A floor with scattered walls, three gates and five connections.
 fn random_hall(edit rng: random.Rng, width: Size, height: Size, wall_percent: Int) -> Plan {
-  var hall = Plan { floor: Floor(width, height) }
-  for y in 0..height {
-    for x in 0..width {
-      if rng.below(100) >= wall_percent { hall.floor.open_cell(Cell { x, y }) }
-    }
+  cells = any_cells(edit rng, width, height, count: 3)
+  var hall = Plan {
+    floor: scattered_walls(edit rng, width, height, wall_percent, kept_open: cells),
   }
 
-  for place in 0..3 {
-    cell = Cell { x: rng.below(width), y: rng.below(height) }
-    hall.floor.open_cell(cell)
+  for place, cell in cells {
     hall.places.push(Place { mark: 'A', cells: [cell] })
     hall.gates.push(Gate { name: "", place, closes: 0 })
   }
@@ -190,7 +185,7 @@ fn check_busy_hall(edit rng: random.Rng, hall: Plan, most_of_each: Int, sweeps: 
   both
 }
 
-test "it agrees for dozens of connections, where whole tiles are wall" (
+test "the two sweeps agree for dozens of connections, where whole tiles are wall" (
   width: Side,
   height: Side,
   density: Density,
@@ -203,7 +198,7 @@ test "it agrees for dozens of connections, where whole tiles are wall" (
 }
 
 // These are past the sizes at which the sweep's working space grows, or its batches end.
-test "it agrees on tall piles, with many courses, in several batches of tiles" {
+test "the two sweeps agree on tall piles, with many courses, in several batches of tiles" {
   set_time_limit(120s)
   var rng = random.new(7), hall = busy_hall(edit rng, 48, 28, connection_count: 90)
   for y in 0..28 {
@@ -217,7 +212,7 @@ test "it agrees on tall piles, with many courses, in several batches of tiles" {
   expect walkers.busy_tiles().size > batch_size
 }
 
-test "it agrees when the signs keep changing under a crowd" (
+test "the two sweeps agree when the signs keep changing under a crowd" (
   width: Side,
   height: Side,
   density: Density,

@@ -1,5 +1,7 @@
 import random
-import ./samples { any_building, any_of, any_slow_cells, flooded, open_cells }
+import ./samples {
+  any_building, any_cells, any_of, any_slow_cells, flooded, open_cells, scattered_walls,
+}
 
 fn drawn(rows: [Str]) -> Floor {
   var grid = Floor(rows[0].size, rows.size)
@@ -70,15 +72,10 @@ test "the sweeps agree with the plain version" (
   walls: WallPercent,
   seed: u64,
 ) {
-  var rng = random.new(seed), grid = Floor(width, height)
-  gate = List.filled_by(1 + rng.below(3), _ => Cell { x: rng.below(width), y: rng.below(height) })
-  for y in 0..height {
-    for x in 0..width {
-      if rng.below(100) >= walls or gate.has(Cell { x, y }) { grid.open_cell(Cell { x, y }) }
-    }
-  }
-
-  check_field(grid, gate)
+  var rng = random.new(seed)
+  gate_size = 1 + rng.below(3)
+  gate = any_cells(edit rng, width, height, gate_size)
+  check_field(scattered_walls(edit rng, width, height, walls, kept_open: gate), gate)
 }
 
 type LongSide = Int where 1 <= it <= 70  // Up to five stretches.

@@ -7,6 +7,30 @@ import ./floor { Cell, Floor, neighbors }
 import ./plan { Plan }
 import ./route
 
+// A floor on which each cell has this chance of being wall, unless it's one of `kept_open`.
+pub fn scattered_walls(
+  edit rng: random.Rng,
+  width: Size,
+  height: Size,
+  wall_percent: Int,
+  kept_open: [Cell],
+) -> Floor {
+  var grid = Floor(width, height)
+  for y in 0..height {
+    for x in 0..width {
+      if rng.below(100) >= wall_percent { grid.open_cell(Cell { x, y }) }
+    }
+  }
+
+  for cell in kept_open { grid.open_cell(cell) }
+  grid
+}
+
+// Cells from anywhere on a grid, which needn't all differ.
+pub fn any_cells(edit rng: random.Rng, width: Size, height: Size, count: Size) -> List<Cell> {
+  List.filled_by(count, _ => Cell { x: rng.below(width), y: rng.below(height) })
+}
+
 // A floor with walls that are long or thick enough to cover whole tiles and stretches. It may have
 // parts that are cut off, or that only touch at a corner.
 pub fn any_building(edit rng: random.Rng, width: Size, height: Size) -> Floor {

@@ -1,7 +1,7 @@
 import random
 import ./distance { Terrain }
 import ./floor { Cell, Floor, neighbors }
-import ./samples { any_building, any_of, any_slow_cells, open_cells }
+import ./samples { any_building, any_cells, any_of, any_slow_cells, open_cells, scattered_walls }
 
 // The plain version, which works a cell at a time on the whole grid. If it's given entrances, the
 // way from them is wide.
@@ -186,21 +186,15 @@ test "every heading leads nearer the gate, and none leads into a wall" (
   walls: WallPercent,
   seed: u64,
 ) {
-  var rng = random.new(seed), grid = Floor(width, height)
-  gate = Cell { x: rng.below(width), y: rng.below(height) }
-  grid.open_cell(gate)
-  for y in 0..height {
-    for x in 0..width {
-      if rng.below(100) >= walls { grid.open_cell(Cell { x, y }) }
-    }
-  }
-
-  field = Field(Terrain(grid), [gate])
+  var rng = random.new(seed)
+  gate = any_cells(edit rng, width, height, count: 1)
+  grid = scattered_walls(edit rng, width, height, walls, kept_open: gate)
+  field = Field(Terrain(grid), gate)
   tiling = Tiling(grid)
 
   // A quarter of a meter is 64, and an eighth is 32, less up to 4 for rounding.
   expect_progress(grid, field, headings(tiling, field), 60)
-  expect_progress(grid, field, headings_along(tiling, field, Aisles(tiling, field, [gate])), 60)
+  expect_progress(grid, field, headings_along(tiling, field, Aisles(tiling, field, gate)), 60)
   expect_progress(
     grid,
     field,
@@ -233,16 +227,15 @@ test "the vector version agrees with the plain one in every cell" (
   seed: u64,
 ) {
   set_time_limit(120s)
-  var rng = random.new(seed), grid = Floor(width, height)
-  gate = List.filled_by(1 + rng.below(3), _ => Cell { x: rng.below(width), y: rng.below(height) })
+  var rng = random.new(seed)
+  gate_size = 1 + rng.below(3)
+  gate = any_cells(edit rng, width, height, gate_size)
+  var grid = scattered_walls(edit rng, width, height, walls, kept_open: gate)
   (shop_x, shop_y) = (rng.below(width), rng.below(height))
-  for y in 0..height {
-    for x in 0..width {
-      is_in_shop = 0 <= x - shop_x < 16 and 0 <= y - shop_y < 8  // This can cover a whole tile.
-      if (rng.below(100) >= walls and not is_in_shop) or gate.has(Cell { x, y }) {
-        grid.open_cell(Cell { x, y })
-      }
-    }
+  for cell in open_cells(grid) {
+    // A shop can cover a whole tile.
+    is_in_shop = 0 <= cell.x - shop_x < 16 and 0 <= cell.y - shop_y < 8
+    if is_in_shop and not gate.has(cell) { grid.shut_cell(cell) }
   }
 
   field = Field(Terrain(grid), gate)
@@ -264,7 +257,7 @@ test "the vector version agrees with the plain one where whole tiles are wall" (
   expect wide_headings(Tiling(grid), field, entrances) == plain_headings(grid, field, entrances)
 }
 
-test "where cells are slow, it agrees too, and everyone with a way has a heading" (
+test "where cells are slow, the two versions agree, and everyone with a way has a heading" (
   width: Side,
   height: Side,
   seed: u64,
