@@ -4,14 +4,14 @@ import ./plan { Connection, Gate, Place, Wave }
 import ./route { Stream }
 import ./samples { any_building, any_cells, any_of, any_slow_cells, open_cells, scattered_walls }
 import ./signs { Signwriter }
-import ./steering { Headings }
+import ./steering { HeadingMap }
 
 // The plain version: one number for each cell and connection, in ordinary integer arithmetic.
 type Model {
   hall: Plan,
   tiling: Tiling,
   streams: List<Stream>,
-  headings: Map<Size, [List<Headings>; 2]> = Map(),  // By gate.
+  headings: Map<Size, HeadingMap> = Map(),  // By gate.
   people: Map<(Int, Int), List<Int>>,
 }
 

@@ -7,7 +7,7 @@ import ./floor { Cell }
 import ./plan { Place, Plan }
 import ./route { Routes, Stream, gates_at_once }
 import ./signs { Signs, Signwriter }
-import ./steering { Headings }
+import ./steering { HeadingMap }
 import ./tiles { Tiling }
 import ./waits
 
@@ -108,7 +108,7 @@ fn Navigator.signs_around(self, jams: [JammedCell], needed_streams: [Size]) -> S
   writer.finish()
 }
 
-fn Navigator.headings_around(self, jams: [JammedCell], stream: Size) -> [List<Headings>; 2] {
+fn Navigator.headings_around(self, jams: [JammedCell], stream: Size) -> HeadingMap {
   own_queue = jams.sum(jam => jam.queue_of(stream))
   slow = jams.map(jam => {
     is_against = jam.faces(@direction(stream, jam.cell))

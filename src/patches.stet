@@ -3,7 +3,7 @@
 part proofs/patches
 
 import ./signs { Signs }
-import ./steering { Headings, straight }
+import ./steering { Headings, unit_length }
 import ./tiles { Axis, Block, Lane, Tiling, any_lane, has_anyone, lanes, zeros }
 import ./walking { whole }
 
@@ -16,7 +16,7 @@ pub type Course = [i16; lanes]
 
 inline fn course_of(headings: Headings) -> Course {
   var course = [i16(0); lanes]
-  for k in 0..lanes { course[k] = i16(headings[k]) * (whole / straight) }
+  for k in 0..lanes { course[k] = i16(headings[k]) * (whole / unit_length) }
   course
 }
 

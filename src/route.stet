@@ -5,7 +5,7 @@ import ./distance { Field, Terrain, meter }
 import ./floor { Cell, neighbors }
 import ./plan { Connection, Gate, Place, Plan, Wave }
 import ./signs { Signs, Signwriter }
-import ./steering { Headings }
+import ./steering { HeadingMap }
 import ./tiles { Tiling }
 
 // The walk from a place to a gate: from its farthest cell, or else a cell that has no way there.
@@ -25,7 +25,7 @@ const long_walk = 25 * meter
 pub data Stream { gate: Size, entrances: List<Size>, approach: Approach }
 
 // `field` has the distances to the stream's gate.
-pub fn Stream.headings(self, places: [Place], tiling: Tiling, field: Field) -> [List<Headings>; 2] {
+pub fn Stream.headings(self, places: [Place], tiling: Tiling, field: Field) -> HeadingMap {
   cells = @entrances.flat_map(place => places[place].cells)
   match @approach {
     :wide => steering.wide_headings(tiling, field, cells)
@@ -111,7 +111,7 @@ pub fn to_each_gate(hall: Plan) -> Routes {
 }
 
 // The way to one gate, with a walk for each wave.
-type Route { walks: List<Walk>, streams: List<(Stream, [List<Headings>; 2])> }
+type Route { walks: List<Walk>, streams: List<(Stream, HeadingMap)> }
 
 fn Route.new(hall: Plan, tiling: Tiling, terrain: Terrain, gate: Gate, entrances: [Size]) -> Route {
   claim if terrain.grid == hall.floor { are_walks_to(hall, gate, result.walks) }

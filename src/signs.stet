@@ -1,6 +1,6 @@
 // What each tile tells each stream of passengers: which way to head, and where to leave the floor.
 import ./floor { Cell }
-import ./steering { Headings }
+import ./steering { HeadingMap, Headings }
 import ./tiles { Axis, Tiling }
 
 // For each axis, a position in `Signs.headings`.
@@ -41,14 +41,7 @@ pub type Signwriter { signs: Signs, positions: Map<Headings, u32> }
 
 pub fn Signwriter.new() -> Signwriter { Signwriter { signs: Signs {}, positions: Map() } }
 
-// `headings` are by axis, and then by tile.
-pub fn Signwriter.add(
-  edit self,
-  tiling: Tiling,
-  stream: Size,
-  gate: [Cell],
-  headings: [List<Headings>; 2],
-) {
+pub fn Signwriter.add(edit self, tiling: Tiling, stream: Size, gate: [Cell], headings: HeadingMap) {
   by_tile = List.filled_by(tiling.count(), tile => {
     [@position_of(headings[0][tile]), @position_of(headings[1][tile])]
   })

@@ -29,11 +29,16 @@ const wide_progress = 0.125
 // who are jostled out, who would otherwise all have to get in again at the gate's edge.
 const curb = 0.25
 
-pub const straight = 64
+// The length of a direction, in the whole numbers that headings are kept in.
+pub const unit_length = 64
 
 // For each cell of a tile, the part of its direction that lies along one axis. It runs from
-// `-straight`, which is straight back, to `straight`, which is straight forward.
+// `-unit_length`, which is directly back, to `unit_length`, which is directly forward.
 pub type Headings = [i8; lanes]
+
+// The headings of a whole floor, by axis and then by tile. At the gate, and where there's no way to
+// it, both parts are 0.
+pub type HeadingMap = [List<Headings>; 2]
 
 // A field in meters, for each cell of a tile.
 type Levels = [F32; lanes]
@@ -43,21 +48,21 @@ type Distances = [u32; lanes]
 
 const no_way = u32.max_value()
 
-// Returns a list of tiles for each axis. At the gate, and where there's no way to it, both are 0.
-pub fn headings(tiling: Tiling, field: Field) -> [List<Headings>; 2] {
+// The headings for people who have a narrow way.
+pub fn headings(tiling: Tiling, field: Field) -> HeadingMap {
   distances = tiling.fill((x, y) => field.get(x, y) else no_way)
   steer(tiling, distances, blurred(tiling, distances, narrow_passes, []), narrow_progress)
 }
 
 // The same, for people who have a wide way from these entrances.
-pub fn wide_headings(tiling: Tiling, field: Field, entrances: [Cell]) -> [List<Headings>; 2] {
+pub fn wide_headings(tiling: Tiling, field: Field, entrances: [Cell]) -> HeadingMap {
   distances = tiling.fill((x, y) => field.get(x, y) else no_way)
   levels = blurred(tiling, distances, wide_passes, inflows(tiling, field, entrances))
   steer(tiling, distances, levels, wide_progress)
 }
 
 // The same, for people who keep to the gate's aisles.
-pub fn headings_along(tiling: Tiling, field: Field, inside: Aisles) -> [List<Headings>; 2] {
+pub fn headings_along(tiling: Tiling, field: Field, inside: Aisles) -> HeadingMap {
   distances = tiling.fill((x, y) => field.get(x, y) else no_way)
   var levels = List.filled(distances.size, [F32(0); lanes])
   for tile, own in distances {
@@ -215,16 +220,18 @@ inline fn exact_drops(own: Distances, ways: Sides<u32>, k: Size) -> Drops {
   Drops(meters(own[k]), meters(ways.back[k]), meters(ways.forward[k]), ways, k)
 }
 
-inline fn blurred_drops(own: Levels, around: Sides<F32>, ways: Sides<u32>, k: Size) -> Drops {
+inline fn level_drops(own: Levels, around: Sides<F32>, ways: Sides<u32>, k: Size) -> Drops {
   Drops(F64(own[k]), F64(around.back[k]), F64(around.forward[k]), ways, k)
 }
 
+// People prefer the steepest way down `levels`, and take the shortest path where that gains too
+// little.
 simd fn steer(
   tiling: Tiling,
   distances: [Distances],
   levels: [Levels],
   least_progress: F64,
-) -> [List<Headings>; 2] {
+) -> HeadingMap {
   var all_across = List.filled(distances.size, [i8(0); lanes]), all_down = copy all_across
   for tile, own in distances {
     ways_across = sides(tiling, distances, :across, tile)
@@ -233,15 +240,13 @@ simd fn steer(
     level = levels[tile]
     var right = [0.0; lanes], below = [0.0; lanes], progress = [0.0; lanes]
     for k in 0..lanes {
-      (wide_right, wide_below) = steepest(
-        blurred_drops(level, across, ways_across, k),
-        blurred_drops(level, down, ways_down, k),
-      )
+      (preferred_right, preferred_below) =
+        steepest(level_drops(level, across, ways_across, k), level_drops(level, down, ways_down, k))
 
-      gain = exact_drops(own, ways_across, k).progress(wide_right)
-        + exact_drops(own, ways_down, k).progress(wide_below)
-      right[k] = if is_on_the_way(own[k]) { wide_right } else { 0.0 }
-      below[k] = if is_on_the_way(own[k]) { wide_below } else { 0.0 }
+      gain = exact_drops(own, ways_across, k).progress(preferred_right)
+        + exact_drops(own, ways_down, k).progress(preferred_below)
+      right[k] = if is_on_the_way(own[k]) { preferred_right } else { 0.0 }
+      below[k] = if is_on_the_way(own[k]) { preferred_below } else { 0.0 }
       progress[k] = if is_on_the_way(own[k]) { gain } else { least_progress }
     }
 
@@ -264,10 +269,15 @@ simd fn steer(
 
 inline fn rounded(parts: [F64; lanes]) -> Headings {
   var scaled = parts, out = [i8(0); lanes]
-  for k in 0..lanes { scaled[k] = (parts[k] * F64(straight)).round() }
-  if any_lane(k => not (scaled[k].abs() <= F64(straight))) { panic("a direction has unit length") }
+  for k in 0..lanes { scaled[k] = (parts[k] * F64(unit_length)).round() }
+  if any_lane(k => not (scaled[k].abs() <= F64(unit_length))) {
+    panic("a direction has unit length")
+  }
 
   // This is the only conversion that vectors have. The test above leaves it nothing to clamp.
-  for k in 0..lanes { out[k] = i8(scaled[k].to_int_clamped(-straight, straight)) }
+  for k in 0..lanes {
+    out[k] = i8(scaled[k].to_int_clamped(-unit_length, unit_length))
+  }
+
   out
 }

@@ -5,7 +5,7 @@ import ./samples { any_building, any_cells, any_of, any_slow_cells, open_cells, 
 
 // The plain version, which works a cell at a time on the whole grid. If it's given entrances, the
 // way from them is wide.
-fn plain_headings(grid: Floor, field: Field, entrances: [Cell] = []) -> [List<Headings>; 2] {
+fn plain_headings(grid: Floor, field: Field, entrances: [Cell] = []) -> HeadingMap {
   (passes, least_progress) = if entrances.is_empty() { (13, 0.25) } else { (33, 0.125) }
   smooth = Blurred(grid, field, passes, entrances)
   tiling = Tiling(grid)
@@ -36,7 +36,7 @@ fn plain_meters(field: Field, x: Int, y: Int) -> F64 {
 
 fn heading(part: F64) -> i8 {
   i8(
-    (part * F64(straight)).round().to_int(-straight, straight)
+    (part * F64(unit_length)).round().to_int(-unit_length, unit_length)
       else panic("a direction has unit length")
   )
 }
@@ -44,7 +44,10 @@ fn heading(part: F64) -> i8 {
 type Direction { across: F64, down: F64 }
 
 fn choose(smooth: Slopes, exact: Slopes, least_progress: F64) -> Direction {
-  if smooth.steepest() is some(wide) and exact.progress(wide) >= least_progress { return wide }
+  if smooth.steepest() is some(preferred) and exact.progress(preferred) >= least_progress {
+    return preferred
+  }
+
   exact.steepest() else panic("every cell on the way has a neighbor that's nearer the gate")
 }
 
@@ -203,7 +206,7 @@ test "every heading leads nearer the gate, and none leads into a wall" (
   )
 }
 
-fn expect_progress(grid: Floor, field: Field, found: [List<Headings>; 2], least: Int) {
+fn expect_progress(grid: Floor, field: Field, found: HeadingMap, least: Int) {
   [across, down] = found
   (width, height) = (grid.width, grid.height)
   for y in 0..height {
