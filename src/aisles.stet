@@ -26,6 +26,12 @@ pub fn Aisles.new(tiling: Tiling, field: Field, gate: [Cell]) -> Aisles {
   Aisles { tiling, field, by_tile }
 }
 
+// Returns the gate's aisles, if they serve this entrance.
+pub fn serving(tiling: Tiling, field: Field, entrance: [Cell], gate: [Cell]) -> Aisles? {
+  found = Aisles(tiling, field, gate)
+  if found.serve(entrance) { found } else { none }
+}
+
 pub inline fn Aisles.has(self, tile: Size, lane: Lane) -> Bool { (@by_tile[tile] >> lane) & 1 == 1 }
 
 // Whether everyone who enters by these cells can walk straight to the gate, side by side.

@@ -5,15 +5,11 @@ import ./distance { Field, Terrain, meter }
 import ./floor { Cell, neighbors }
 import ./plan { Connection, Gate, Place, Plan, Wave }
 import ./signs { Signs, Signwriter }
-import ./steering { HeadingMap }
+import ./steering { Approach, HeadingMap }
 import ./tiles { Tiling }
 
 // The walk from a place to a gate: from its farthest cell, or else a cell that has no way there.
 pub type Walk = meters(Int) | cut_off(Cell)
-
-// The kind of way from an entrance to a gate. On the same cells, people who have come straight have
-// to keep straight on, and those who have come round a corner have to fan out.
-pub type Approach = straight | wide | narrow
 
 // A wide way has at least this many meters between its walls, all along.
 const wide_way = 10
@@ -27,15 +23,7 @@ pub data Stream { gate: Size, entrances: List<Size>, approach: Approach }
 // `field` has the distances to the stream's gate.
 pub fn Stream.headings(self, places: [Place], tiling: Tiling, field: Field) -> HeadingMap {
   cells = @entrances.flat_map(place => places[place].cells)
-  match @approach {
-    :wide => steering.wide_headings(tiling, field, cells)
-    :narrow => steering.headings(tiling, field)
-    :straight => {
-      ahead = Aisles(tiling, field, places[@gate].cells)
-      if ahead.serve(cells) { return steering.headings_along(tiling, field, ahead) }
-      steering.headings(tiling, field)  // With detours, a jam may be in the way.
-    }
-  }
+  steering.headings(tiling, field, @approach, cells, places[@gate].cells)
 }
 
 pub data Routes {

@@ -14,20 +14,25 @@ import ./tiles { Axis, Tiling, ahead, any_lane, behind, lanes }
 // A round of n passes blurs as much as n (n + 1) / 3 plain means would.
 const blur_rounds = 4
 
-// These blur over about 10 m and 25 m. The second lets a crowd use most of a 30 m corridor at a
-// corner, but would spread one that's bound for a narrow gap over the gaps beside it too.
-const narrow_passes = 13
-const wide_passes = 33
-
+// The kind of way from an entrance to a gate. On the same cells, people who have come straight have
+// to keep straight on, and those who have come round a corner have to fan out.
+//
+// With a `curb`, people keep to the gate's aisles, and a cell outside them counts as that many
+// meters farther from the gate. That turns back those who are jostled out, who would otherwise all
+// have to get in again at the gate's edge. They only follow a blur if a jam blocks their aisles.
+//
+// 13 `passes` blur over about 10 m, and 33 over about 25 m. The second lets a crowd use most of a
+// 30 m corridor at a corner, but would spread one that's bound for a narrow gap over the gaps
+// beside it too. It also needs the entrances' `inflows`.
+//
 // Blurring can leave a hollow that would trap people. So they only follow it where a meter's walk
-// takes them at least this many meters nearer the gate, and elsewhere they take the shortest path.
-// A wide swing round the end of a wall gains little.
-const narrow_progress = 0.25
-const wide_progress = 0.125
-
-// A cell outside the aisles counts as this many meters farther from the gate. That turns back those
-// who are jostled out, who would otherwise all have to get in again at the gate's edge.
-const curb = 0.25
+// takes them `least_progress` meters nearer the gate. A wide swing round the end of a wall gains
+// little.
+pub table Approach | curb: F64? | passes: Size | has_inflows: Bool | least_progress: F64 {
+  straight         | 0.25       | 13           | false             | 0.25
+  wide             | none       | 33           | true              | 0.125
+  narrow           | none       | 13           | false             | 0.25
+}
 
 // The length of a direction, in the whole numbers that headings are kept in.
 pub const unit_length = 64
@@ -48,22 +53,28 @@ type Distances = [u32; lanes]
 
 const no_way = u32.max_value()
 
-// The headings for people who have a narrow way.
-pub fn headings(tiling: Tiling, field: Field) -> HeadingMap {
+// The headings for people who come in by `entrances`. `field` has the distances to `gate`.
+pub fn headings(
+  tiling: Tiling,
+  field: Field,
+  approach: Approach,
+  entrances: [Cell],
+  gate: [Cell],
+) -> HeadingMap {
   distances = tiling.fill((x, y) => field.get(x, y) else no_way)
-  steer(tiling, distances, blurred(tiling, distances, narrow_passes, []), narrow_progress)
+  levels = if approach.curb is some(curb)
+      and aisles.serving(tiling, field, entrances, gate) is some(inside) {
+    curbed(distances, inside, curb)
+  } else {
+    entering = if approach.has_inflows { inflows(tiling, field, entrances) } else { [] }
+    blurred(tiling, distances, approach.passes, entering)
+  }
+
+  steer(tiling, distances, levels, approach.least_progress)
 }
 
-// The same, for people who have a wide way from these entrances.
-pub fn wide_headings(tiling: Tiling, field: Field, entrances: [Cell]) -> HeadingMap {
-  distances = tiling.fill((x, y) => field.get(x, y) else no_way)
-  levels = blurred(tiling, distances, wide_passes, inflows(tiling, field, entrances))
-  steer(tiling, distances, levels, wide_progress)
-}
-
-// The same, for people who keep to the gate's aisles.
-pub fn headings_along(tiling: Tiling, field: Field, inside: Aisles) -> HeadingMap {
-  distances = tiling.fill((x, y) => field.get(x, y) else no_way)
+// The field in meters, raised by `curb` outside the aisles.
+fn curbed(distances: [Distances], inside: Aisles, curb: F64) -> List<Levels> {
   var levels = List.filled(distances.size, [F32(0); lanes])
   for tile, own in distances {
     for k in 0..lanes {
@@ -71,7 +82,7 @@ pub fn headings_along(tiling: Tiling, field: Field, inside: Aisles) -> HeadingMa
     }
   }
 
-  steer(tiling, distances, levels, narrow_progress)
+  levels
 }
 
 // A number for the cells on each side of a tile's cells, along one axis.

@@ -1,5 +1,5 @@
 import random
-import ./distance { Terrain }
+import ./distance { SlowCell, Terrain }
 import ./floor { Cell, Floor, neighbors }
 import ./samples { any_building, any_cells, any_of, any_slow_cells, open_cells, scattered_walls }
 
@@ -149,6 +149,11 @@ fn plain_blur(levels: [F32], own_weights: [u8], stride: Size, edit out: [F32]) {
   }
 }
 
+// These don't depend on where people come in.
+fn narrow_headings(grid: Floor, field: Field, gate: [Cell]) -> HeadingMap {
+  headings(Tiling(grid), field, :narrow, [], gate)
+}
+
 // The heading at a cell, on a floor whose gate is drawn as A.
 fn heading_on(rows: [Str], x: Size, y: Size) -> (Int, Int) {
   var grid = Floor(rows[0].size, rows.size), gate = List<Cell>()
@@ -160,7 +165,7 @@ fn heading_on(rows: [Str], x: Size, y: Size) -> (Int, Int) {
   }
 
   (tile, lane) = Tiling(grid).locate(Cell { x, y })
-  [across, down] = headings(Tiling(grid), Field(Terrain(grid), gate))
+  [across, down] = narrow_headings(grid, Field(Terrain(grid), gate), gate)
   (Int(across[tile][lane]), Int(down[tile][lane]))
 }
 
@@ -180,6 +185,17 @@ test "halfway between two equal ways, people take one and don't stand still" {
   expect heading_on([".....", ".###.", "..A.."], 2, 0) == (64, 0)
 }
 
+test "people with a straight way keep to it, but head as on a narrow one if a jam blocks it" {
+  var grid = Floor(9, 9)
+  for at in 0..81 { grid.open_cell(Cell { x: at % 9, y: at / 9 }) }
+  (entrance, gate) = ([Cell { x: 1, y: 0 }], [Cell { x: 1, y: 8 }])
+  is_blocked = each(false, true)
+  jam = SlowCell { cell: Cell { x: if is_blocked { 1 } else { 7 }, y: 4 }, pace: 10 * meter }
+  field = Field(Terrain(grid).slowed([jam]), gate)
+  found = headings(Tiling(grid), field, :straight, entrance, gate)
+  expect (found == plain_headings(grid, field)) == is_blocked
+}
+
 type Side = Int where 1 <= it <= 30
 type WallPercent = Int where 0 <= it <= 40
 
@@ -194,16 +210,14 @@ test "every heading leads nearer the gate, and none leads into a wall" (
   grid = scattered_walls(edit rng, width, height, walls, kept_open: gate)
   field = Field(Terrain(grid), gate)
   tiling = Tiling(grid)
+  entrance = [any_of(edit rng, open_cells(grid))]
 
   // A quarter of a meter is 64, and an eighth is 32, less up to 4 for rounding.
-  expect_progress(grid, field, headings(tiling, field), 60)
-  expect_progress(grid, field, headings_along(tiling, field, Aisles(tiling, field, gate)), 60)
-  expect_progress(
-    grid,
-    field,
-    wide_headings(tiling, field, [any_of(edit rng, open_cells(grid))]),
-    28,
-  )
+  expect_progress(grid, field, headings(tiling, field, :narrow, entrance, gate), 60)
+  expect_progress(grid, field, headings(tiling, field, :wide, entrance, gate), 28)
+
+  // The aisles always serve the gate's own cell.
+  expect_progress(grid, field, headings(tiling, field, :straight, gate, gate), 60)
 }
 
 fn expect_progress(grid: Floor, field: Field, found: HeadingMap, least: Int) {
@@ -242,7 +256,7 @@ test "the vector version agrees with the plain one in every cell" (
   }
 
   field = Field(Terrain(grid), gate)
-  expect headings(Tiling(grid), field) == plain_headings(grid, field)
+  expect narrow_headings(grid, field, gate) == plain_headings(grid, field)
 }
 
 test "the vector version agrees with the plain one where whole tiles are wall" (
@@ -253,11 +267,13 @@ test "the vector version agrees with the plain one where whole tiles are wall" (
   set_time_limit(120s)
   var rng = random.new(seed)
   grid = any_building(edit rng, 2 * width, height)
-  field = Field(Terrain(grid), [any_of(edit rng, open_cells(grid))])
-  expect headings(Tiling(grid), field) == plain_headings(grid, field)
+  gate = [any_of(edit rng, open_cells(grid))]
+  field = Field(Terrain(grid), gate)
+  expect narrow_headings(grid, field, gate) == plain_headings(grid, field)
   entrances =
     open_cells(grid).filter(_ => rng.below(20) == 0) + [any_of(edit rng, open_cells(grid))]
-  expect wide_headings(Tiling(grid), field, entrances) == plain_headings(grid, field, entrances)
+  expect headings(Tiling(grid), field, :wide, entrances, gate)
+    == plain_headings(grid, field, entrances)
 }
 
 test "where cells are slow, the two versions agree, and everyone with a way has a heading" (
@@ -269,8 +285,9 @@ test "where cells are slow, the two versions agree, and everyone with a way has 
   var rng = random.new(seed)
   grid = any_building(edit rng, width, height)
   terrain = Terrain(grid).slowed(any_slow_cells(edit rng, grid))
-  field = Field(terrain, [any_of(edit rng, open_cells(grid))])
-  found = headings(Tiling(grid), field)
+  gate = [any_of(edit rng, open_cells(grid))]
+  field = Field(terrain, gate)
+  found = narrow_headings(grid, field, gate)
   expect found == plain_headings(grid, field)
   for cell in open_cells(grid) {
     (tile, lane) = Tiling(grid).locate(cell)
