@@ -237,7 +237,7 @@ pub fn Crowd.tidy(edit self) {
   proof patches.the_same_people_count_the_same(old @patches, @patches)
 }
 
-// From now on, everyone heads as these signs say. Nobody moves. The signs needn't cover a gate
+// From now on, everyone heads as these signs say. Nobody moves. The signs needn't cover a stream
 // while none of its passengers are on the floor.
 pub fn Crowd.follow(edit self, signs: Frozen<Signs>) {
   proved require @is_sound()

@@ -11,24 +11,29 @@ type Model {
   hall: Plan,
   tiling: Tiling,
   streams: List<Stream>,
-  headings: Map<Size, HeadingMap> = Map(),  // By gate.
+  stream_of: List<Size>,            // For each connection.
+  headings: List<HeadingMap> = [],  // For each stream.
   people: Map<(Int, Int), List<Int>>,
 }
 
-// These plans have one wave, so a gate has at most one stream.
 fn Model.new(hall: Plan, streams: [Stream]) -> Model {
   nobody = List.filled(hall.connections.size, 0)
   people = Map.of(open_cells(hall.floor), cell => ((Int(cell.x), Int(cell.y)), nobody))
-  var model = Model { hall, tiling: Tiling(hall.floor), streams, people }
+  stream_of: List<Size> = hall.connections.map(each => {
+    (from, to) = (hall.waves[each.wave].place, hall.gates[each.gate].place)
+    streams.find_where(stream => stream.gate_place == to and stream.entrance_places.has(from))
+      else panic("every connection has a stream")
+  })
+
+  var model = Model { hall, tiling: Tiling(hall.floor), streams, stream_of, people }
   model.steer(Terrain(hall.floor))
   model
 }
 
 fn Model.steer(edit self, terrain: Terrain) {
-  for stream in @streams {
-    field = Field(terrain, @hall.places[stream.gate].cells)
-    @headings[stream.gate] = stream.headings(@hall.places, @tiling, field)
-  }
+  @headings = @streams.map(stream => {
+    stream.headings(@hall.places, @tiling, Field(terrain, @hall.places[stream.gate_place].cells))
+  })
 }
 
 fn Model.total(self, cell: (Int, Int)) -> Int { @people.get(cell)?.sum() else 5000 }
@@ -46,7 +51,7 @@ fn Model.wants(
   push = (2 * (@total(from) - @total(to))).clamp(0, 8192)
   give_way = max(8 * (@total(from) - 4872), 0)
   List.filled_by(@hall.connections.size, index => {
-    heading = @headings[@hall.connections[index].gate][Int(axis)][tile][lane]
+    heading = @headings[@stream_of[index]][Int(axis)][tile][lane]
     share = (sign * 256 * Int(heading) + push).clamp(give_way, 16384 - give_way)
     (@people[from][index] * share + if sign > 0 { dither } else { 16383 - dither }) / 16384
   })
@@ -95,21 +100,26 @@ fn Crowd.people_at(self, cell: Cell, connection_count: Size) -> List<Int> {
   people
 }
 
+// A plan with no connections yet. It has a gate at each of these places, and a wave at the first
+// two. No gate has the number of its own place, so a mix-up of the two would show.
+fn hall_with(grid: Floor, places: [List<Cell>]) -> Plan {
+  Plan {
+    floor: grid,
+    places: places.map(cells => Place { mark: 'A', cells }),
+    gates: List.filled_by(places.size, gate => {
+      Gate { name: "", place: (gate + 1) % places.size, closes: 0 }
+    }),
+    waves: List.filled_by(2, place => Wave { name: "", place, from: 0, until: 0 }),
+  }
+}
+
 // A floor with scattered walls, three gates and five connections.
 fn random_hall(edit rng: random.Rng, width: Size, height: Size, wall_percent: Int) -> Plan {
   cells = any_cells(edit rng, width, height, count: 3)
-  var hall = Plan {
-    floor: scattered_walls(edit rng, width, height, wall_percent, kept_open: cells),
-  }
-
-  for place, cell in cells {
-    hall.places.push(Place { mark: 'A', cells: [cell] })
-    hall.gates.push(Gate { name: "", place, closes: 0 })
-  }
-
-  hall.waves.push(Wave { name: "", place: 0, from: 0, until: 0 })
-  for gate in [0, 1, 2, 0, 1] {
-    hall.connections.push(Connection { wave: 0, gate, passengers: 1 })
+  grid = scattered_walls(edit rng, width, height, wall_percent, kept_open: cells)
+  var hall = hall_with(grid, cells.map(cell => List.filled(1, cell)))
+  for (wave, gate) in [(0, 0), (0, 1), (0, 2), (1, 0), (1, 1)] {
+    hall.connections.push(Connection { wave, gate, passengers: 1 })
   }
 
   hall
@@ -149,17 +159,12 @@ test "the vector sweep agrees with the plain version in every cell" (
 
 // A building with this many connections, to eight gates that each have a few cells.
 fn busy_hall(edit rng: random.Rng, width: Size, height: Size, connection_count: Size) -> Plan {
-  var hall = Plan { floor: any_building(edit rng, width, height) }
-  cells = open_cells(hall.floor)
-  for place in 0..8 {
-    own = List.filled_by(1 + rng.below(3), _ => any_of(edit rng, cells))
-    hall.places.push(Place { mark: 'A', cells: own })
-    hall.gates.push(Gate { name: "", place, closes: 0 })
-  }
-
-  hall.waves.push(Wave { name: "", place: 0, from: 0, until: 0 })
-  for _ in 0..connection_count {
-    hall.connections.push(Connection { wave: 0, gate: rng.below(8), passengers: 1 })
+  grid = any_building(edit rng, width, height)
+  cells = open_cells(grid)
+  places = List.filled_by(8, _ => List.filled_by(1 + rng.below(3), _ => any_of(edit rng, cells)))
+  var hall = hall_with(grid, places)
+  for index in 0..connection_count {
+    hall.connections.push(Connection { wave: index % 2, gate: rng.below(8), passengers: 1 })
   }
 
   hall
@@ -245,8 +250,9 @@ fn Both.add(edit self, cell: Cell, connection: Size, most: Int) {
 fn Both.follow(edit self, slow: [SlowCell]) {
   @model.steer(Terrain(@model.hall.floor).slowed(slow))
   var writer = Signwriter()
-  for number, Stream { gate, .. } in @model.streams {
-    writer.add(@model.tiling, number, @model.hall.places[gate].cells, @model.headings[gate])
+  for number, stream in @model.streams {
+    gate = @model.hall.places[stream.gate_place].cells
+    writer.add(@model.tiling, number, gate, @model.headings[number])
   }
 
   @walkers.follow(Frozen.of(writer.finish()))

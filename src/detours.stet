@@ -1,11 +1,11 @@
-// The quickest way to each gate, counting the wait in the jams as they stand.
+// Each stream's quickest way to its gate, counting the wait in the jams as they stand.
 import parallel
 import ./crowd { Crowd }
 import ./crowding { jammed }
 import ./distance { Field, Pace, SlowCell, Terrain, meter }
 import ./floor { Cell }
 import ./plan { Place, Plan }
-import ./route { Routes, Stream, gates_at_once }
+import ./route { Routes, Stream, fields_at_once }
 import ./signs { Signs, Signwriter }
 import ./steering { HeadingMap }
 import ./tiles { Tiling }
@@ -100,9 +100,9 @@ fn Navigator.direction(self, stream: Size, cell: Cell) -> Direction {
 
 fn Navigator.signs_around(self, jams: [JammedCell], needed_streams: [Size]) -> Signs {
   var writer = Signwriter()
-  for batch in needed_streams.chunks(gates_at_once) {
+  for batch in needed_streams.chunks(fields_at_once) {
     found = parallel.filled_by(batch.size, at => @headings_around(jams, batch[at]))
-    for at, stream in batch { writer.add(@tiling, stream, @gate_of(stream), found[at]) }
+    for at, stream in batch { writer.add(@tiling, stream, @gate_cells(stream), found[at]) }
   }
 
   writer.finish()
@@ -116,8 +116,8 @@ fn Navigator.headings_around(self, jams: [JammedCell], stream: Size) -> HeadingM
     SlowCell { cell: jam.cell, pace }
   })
 
-  field = Field(@terrain.slowed(slow), @gate_of(stream))
+  field = Field(@terrain.slowed(slow), @gate_cells(stream))
   @streams[stream].headings(@places, @tiling, field)
 }
 
-fn Navigator.gate_of(self, stream: Size) -> [Cell] { @places[@streams[stream].gate].cells }
+fn Navigator.gate_cells(self, stream: Size) -> [Cell] { @places[@streams[stream].gate_place].cells }

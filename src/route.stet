@@ -17,13 +17,14 @@ const wide_way = 10
 // On a shorter walk than this, people from a narrow entrance would lose too much by swinging wide.
 const long_walk = 25 * meter
 
-// The passengers who follow the same signs. Its gate and entrances are among the plan's places.
-pub data Stream { gate: Size, entrances: List<Size>, approach: Approach }
+// The passengers who follow the same signs, because they have one kind of way to one gate. A gate
+// has up to three streams. Each place is a position in the plan's `places`.
+pub data Stream { gate_place: Size, entrance_places: List<Size>, approach: Approach }
 
 // `field` has the distances to the stream's gate.
 pub fn Stream.headings(self, places: [Place], tiling: Tiling, field: Field) -> HeadingMap {
-  cells = @entrances.flat_map(place => places[place].cells)
-  steering.headings(tiling, field, @approach, cells, places[@gate].cells)
+  entrances = @entrance_places.flat_map(place => places[place].cells)
+  steering.headings(tiling, field, @approach, entrances, places[@gate_place].cells)
 }
 
 pub data Routes {
@@ -33,8 +34,8 @@ pub data Routes {
   signs: Frozen<Signs>,
 }
 
-// The gates are worked on side by side, this many at a time.
-pub const gates_at_once = 8
+// Distance fields are worked out side by side, this many at a time.
+pub const fields_at_once = 8
 
 // Whether every cell of a wave's entrance has a way to a gate.
 pub spec fn can_reach(hall: Plan, wave: Wave, gate: Gate) -> Bool {
@@ -76,7 +77,7 @@ pub fn to_each_gate(hall: Plan) -> Routes {
   var numbers = Map<(Size, Size), Size>()  // The stream for each gate and entrance.
   while walks.size < hall.gates.size {
     first = walks.size
-    gates = hall.gates[first..].first_items(gates_at_once)
+    gates = hall.gates[first..].first_items(fields_at_once)
     found = parallel.filled_by(gates.size, at => {
       Route(hall, tiling, terrain, gates[at], entrances[first + at].keys())
     })
@@ -87,8 +88,8 @@ pub fn to_each_gate(hall: Plan) -> Routes {
 
       walks.push(way.walks)
       for (stream, headings) in way.streams {
-        for place in stream.entrances { numbers[(first + at, place)] = streams.size }
-        writer.add(tiling, streams.size, hall.places[stream.gate].cells, headings)
+        for place in stream.entrance_places { numbers[(first + at, place)] = streams.size }
+        writer.add(tiling, streams.size, hall.places[stream.gate_place].cells, headings)
         streams.push(stream)
       }
     }
@@ -108,7 +109,7 @@ fn Route.new(hall: Plan, tiling: Tiling, terrain: Terrain, gate: Gate, entrances
   ahead = Aisles(tiling, field, hall.places[gate.place].cells)
   streams = entrances
     .group_by(place => approach_from(hall.places[place].cells, field, ahead))
-    .map((approach, alike) => Stream { gate: gate.place, entrances: alike, approach })
+    .map((approach, alike) => Stream { gate_place: gate.place, entrance_places: alike, approach })
   Route {
     walks: hall.waves.map(wave => walk_from(hall.places[wave.place].cells, field)),
     streams: streams.map(stream => (stream, stream.headings(hall.places, tiling, field))),

@@ -10,11 +10,11 @@ type Sign = [u32; 2]
 type Exit { tile: u32, lanes: u32 }
 
 // Both lists are empty for a stream that has no signs.
-type ToGate { by_tile: List<Sign> = [], exits: List<Exit> = [] }
+type StreamSigns { by_tile: List<Sign> = [], exits: List<Exit> = [] }
 
 pub type Signs {
   headings: List<Headings> = [],  // Most gates lie the same way from a tile, and share an item.
-  by_stream: List<ToGate> = [],
+  by_stream: List<StreamSigns> = [],
 }
 
 pub fn Signs.cover(self, stream: Size) -> Bool {
@@ -25,7 +25,7 @@ pub inline fn Signs.headings_at(self, stream: Size, tile: Size, axis: Axis) -> H
   @headings[@by_stream[stream].by_tile[tile][Int(axis)]]
 }
 
-// Returns a bit for each lane of a tile that's a cell of the gate.
+// Returns a bit for each lane of a tile that's a cell of the stream's gate.
 pub inline fn Signs.exits_at(self, stream: Size, tile: Size) -> u32 {
   exits = @by_stream[stream].exits[..]
   nearest = exits.get(exits.partition_point(each => each.tile < tile)) else return 0
@@ -53,8 +53,8 @@ pub fn Signwriter.add(edit self, tiling: Tiling, stream: Size, gate: [Cell], hea
   }
 
   exits = lanes_by_tile.map((tile, lanes) => Exit { tile, lanes }).sorted_by(each => each.tile)
-  if stream >= @signs.by_stream.size { @signs.by_stream.grow_to(stream + 1, ToGate {}) }
-  @signs.by_stream[stream] = ToGate { by_tile, exits }
+  if stream >= @signs.by_stream.size { @signs.by_stream.grow_to(stream + 1, StreamSigns {}) }
+  @signs.by_stream[stream] = StreamSigns { by_tile, exits }
 }
 
 fn Signwriter.position_of(edit self, headings: Headings) -> u32 {
