@@ -1,10 +1,10 @@
 import random
 import ./distance { Field, SlowCell, Terrain }
 import ./plan { Connection, Gate, Place, Wave }
-import ./route { Stream }
 import ./samples { any_building, any_cells, any_of, any_slow_cells, open_cells, scattered_walls }
 import ./signs { Signwriter }
 import ./steering { HeadingMap }
+import ./stream { Stream }
 
 // The plain version: one number for each cell and connection, in ordinary integer arithmetic.
 type Model {

@@ -5,9 +5,10 @@ import ./crowding { jammed }
 import ./distance { Field, Pace, SlowCell, Terrain, meter }
 import ./floor { Cell }
 import ./plan { Place, Plan }
-import ./route { Routes, Stream, fields_at_once }
+import ./route { Routes, fields_at_once }
 import ./signs { Signs, Signwriter }
 import ./steering { HeadingMap }
+import ./stream { Stream }
 import ./tiles { Tiling }
 import ./waits
 
