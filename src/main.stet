@@ -10,8 +10,9 @@ import ./detours { Routing }
 import ./picture
 import ./plan { Plan }
 import ./plan_file
+import ./reach { Walks }
 import ./report
-import ./route { Routes }
+import ./route
 import ./simulation
 import ./study { CrowdingMap, Study }
 import ./text_map { Columns }
@@ -36,7 +37,7 @@ type Failure = unreachable(Text) | bad_input(Text) | write_failed(Text)
 // No run starts unless every passenger has a way to their gate. Nor does a trial with a door shut,
 // and none is left out for any other reason.
 claim before study.of(hall, doors_to_shut, _, _, _, _) {
-  route.can_all_reach(hall) and are_the_spare_doors(hall, doors_to_shut)
+  reach.can_all_reach(hall) and are_the_spare_doors(hall, doors_to_shut)
 }
 
 claim never uses simulation.Simulation.new except [study.of]
@@ -44,7 +45,7 @@ claim never uses simulation.Simulation.new except [study.of]
 // Whether these are just the normally open doors that everyone could do without.
 spec fn are_the_spare_doors(hall: Plan, doors: [Size]) -> Bool {
   doors.all(door => door < hall.normally_open.size) and every door in 0..hall.normally_open.size {
-    doors.has(door) == route.can_all_reach(study.shut(hall, door))
+    doors.has(door) == reach.can_all_reach(study.shut(hall, door))
   }
 }
 
@@ -71,13 +72,13 @@ fn snapshot_time(hall: Plan, word: Str) -> Tick {
   )
 }
 
-fn check_access(hall: Plan, routes: Routes) {
-  proved require routes.are_for(hall)
-  claim succeeds == route.can_all_reach(hall)
+fn check_access(hall: Plan, walks: Walks) {
+  proved require reach.are_walks_of(hall, walks)
+  claim succeeds == reach.can_all_reach(hall)
   claim if fails { fails :unreachable(_) }
 
-  for message in route.unused_and_unreachable(hall, routes) { complain("warning: {message}") }
-  messages = route.stranded(hall, routes)
+  for message in reach.unused_and_unreachable(hall, walks) { complain("warning: {message}") }
+  messages = reach.stranded(hall, walks)
   if messages.is_empty() { return }
   for message in messages { complain(message) }
   for name in study.doors_that_connect(hall) {
@@ -95,7 +96,7 @@ fn check_shutting(hall: Plan) -> List<Size> {
   var doors = List<Size>()
   for index, door in hall.normally_open {
     changed = study.shut(hall, index)
-    messages = route.stranded(changed, route.to_each_gate(changed))
+    messages = reach.stranded(changed, route.to_each_gate(changed).walks)
     for message in messages { complain("warning: with door {door.name} shut, {message}") }
     if messages.is_empty() { doors.push(index) }
   }
@@ -135,7 +136,7 @@ fn run(options: Options) {
   open_doors(edit hall, options.open)
   snapshot_times = options.at.map(word => snapshot_time(hall, word))
   routes = route.to_each_gate(hall)
-  check_access(hall, routes)
+  check_access(hall, routes.walks)
   doors_to_shut = check_shutting(hall)
   for message in hall.closed_gates() + hall.early_waves() { complain("warning: {message}") }
   routing: Routing = if options.detours { :detours } else { :short_way }

@@ -6,6 +6,7 @@ import ./crowding { Densities }
 import ./detours { Routing }
 import ./outcome { Outcome, Run }
 import ./plan { Door, Plan }
+import ./reach
 import ./route { Routes }
 
 pub data Trial { door_name: Text, hall: Plan, result: Outcome }
@@ -159,7 +160,9 @@ pub fn doors_that_connect(hall: Plan) -> List<Text> {
   var names = List<Text>()
   for index, door in hall.doors {
     changed = opened(hall, index)
-    if route.stranded(changed, route.to_each_gate(changed)).is_empty() { names.push(door.name) }
+    if reach.stranded(changed, route.to_each_gate(changed).walks).is_empty() {
+      names.push(door.name)
+    }
   }
 
   names

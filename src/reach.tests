@@ -1,4 +1,5 @@
 import ./plan_file
+import ./route
 
 const two_waves = """
   gate B1 at A closes 10:05
@@ -10,12 +11,12 @@ const two_waves = """
 
 fn stranded_on(grid: Str) -> List<Text> {
   hall = plan_file.parse(two_waves + grid)
-  stranded(hall, to_each_gate(hall))
+  stranded(hall, route.to_each_gate(hall).walks)
 }
 
 test "a wave's walk is measured from its farthest cell" {
   hall = plan_file.parse(two_waves + "aa....A..b")
-  expect to_each_gate(hall).walks[0] == [:meters(6), :meters(3)]
+  expect route.to_each_gate(hall).walks[0] == [:meters(6), :meters(3)]
   expect stranded_on("aa....A..b") == []
 }
 
