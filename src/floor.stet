@@ -26,6 +26,9 @@ pub fn Floor.new(width: Size, height: Size) -> Floor {
 
 pub fn Floor.open_cell(edit self, cell: Cell) {
   require cell.x < @width, cell.y < @height
+  claim every x: Int, y: Int {
+    @is_floor(x, y) == ((old self).is_floor(x, y) or (x == cell.x and y == cell.y))
+  }
 
   @open[cell.y * @width + cell.x] = true
 }

@@ -36,16 +36,17 @@ type Failure = unreachable(Text) | bad_input(Text) | write_failed(Text)
 
 // No run starts unless every passenger has a way to their gate. Nor does a trial with a door shut,
 // and none is left out for any other reason.
-claim before study.of(hall, doors_to_shut, _, _, _, _) {
-  reach.can_all_reach(hall) and are_the_spare_doors(hall, doors_to_shut)
+claim before study.of(hall, doors_to_try, _, _, _, _) {
+  reach.can_all_reach(hall) and are_the_doors_to_try(hall, doors_to_try)
 }
 
 claim never uses simulation.Simulation.new except [study.of]
 
-// Whether these are just the normally open doors that everyone could do without.
-spec fn are_the_spare_doors(hall: Plan, doors: [Size]) -> Bool {
-  doors.all(door => door < hall.normally_open.size) and every door in 0..hall.normally_open.size {
-    doors.has(door) == reach.can_all_reach(study.shut(hall, door))
+// Whether these are just the shut doors, and the open ones that everyone could do without.
+spec fn are_the_doors_to_try(hall: Plan, doors: [Size]) -> Bool {
+  doors.all(door => door < hall.doors.size) and every door in 0..hall.doors.size {
+    doors.has(door)
+      == (not hall.doors[door].is_open or reach.can_all_reach(hall.with_door_switched(door)))
   }
 }
 
@@ -54,12 +55,12 @@ fn read_plan(file: Path) -> Plan {
   plan_file.parse(text) catch e { fail Failure.bad_input("line {e.line}: {e.message}") }
 }
 
+// A door that only --open opens becomes ordinary floor, so that it isn't tried shut.
 fn open_doors(edit hall: Plan, names: [Text]) {
   for name in Set.of(names) {
-    if hall.normally_open.any(each => each.name == name) { continue }
     door = hall.doors.find_where(each => each.name == name)
       else fail Failure.bad_input("the plan has no door named {name}")
-    hall.open_door(door)
+    if not hall.doors[door].is_open { hall.remove_door(door) }
   }
 }
 
@@ -81,27 +82,36 @@ fn check_access(hall: Plan, walks: Walks) {
   messages = reach.stranded(hall, walks)
   if messages.is_empty() { return }
   for message in messages { complain(message) }
-  for name in study.doors_that_connect(hall) {
-    complain("--open {name} would let everyone through")
+  for index, door in hall.doors {
+    if not door.is_open and stranded_if_switched(hall, index).is_empty() {
+      complain("--open {door.name} would let everyone through")
+    }
   }
 
   fail Failure.unreachable("the run was not started")
 }
 
-// Returns the normally open doors that can each be shut without cutting a connection off, and warns
-// of the rest.
-fn check_shutting(hall: Plan) -> List<Size> {
-  claim are_the_spare_doors(hall, result)
+// Returns the doors that can be tried, and warns of those whose shutting would cut a connection
+// off.
+fn check_doors(hall: Plan) -> List<Size> {
+  claim are_the_doors_to_try(hall, result)
 
   var doors = List<Size>()
-  for index, door in hall.normally_open {
-    changed = study.shut(hall, index)
-    messages = reach.stranded(changed, route.to_each_gate(changed).walks)
+  for index, door in hall.doors {
+    messages = if door.is_open { stranded_if_switched(hall, index) } else { [] }
     for message in messages { complain("warning: with door {door.name} shut, {message}") }
     if messages.is_empty() { doors.push(index) }
   }
 
   doors
+}
+
+// Returns a message for each connection that would have no way to its gate with this door switched.
+fn stranded_if_switched(hall: Plan, door: Size) -> List<Text> {
+  claim result.is_empty() == reach.can_all_reach(hall.with_door_switched(door))
+
+  changed = hall.with_door_switched(door)
+  reach.stranded(changed, route.to_each_gate(changed).walks)
 }
 
 // A slip in the arguments mustn't replace the plan with its own picture.
@@ -137,12 +147,12 @@ fn run(options: Options) {
   snapshot_times = options.at.map(word => snapshot_time(hall, word))
   routes = route.to_each_gate(hall)
   check_access(hall, routes.walks)
-  doors_to_shut = check_shutting(hall)
+  doors_to_try = check_doors(hall)
   for message in hall.closed_gates() + hall.early_waves() { complain("warning: {message}") }
   routing: Routing = if options.detours { :detours } else { :short_way }
-  findings = study.of(hall, doors_to_shut, routes, snapshot_times, routing, cores.count())
+  findings = study.of(hall, doors_to_try, routes, snapshot_times, routing, cores.count())
   without_detours: Study? = if options.detours {
-    study.of(hall, doors_to_shut, routes, [], :short_way, cores.count())
+    study.of(hall, doors_to_try, routes, [], :short_way, cores.count())
   } else {
     none
   }

@@ -11,7 +11,9 @@ pub data Place { mark: Char, cells: List<Cell> }
 // Each `place`, `wave` and `gate` is a position in the Plan's list of those.
 pub data Gate { name: Text, place: Size, closes: Tick }
 pub data Wave { name: Text, place: Size, from: Tick, until: Tick } where from <= until
-pub data Door { name: Text, place: Size }
+
+// A door's cells are floor while it's open, and otherwise wall.
+pub data Door { name: Text, place: Size, is_open: Bool }
 
 // The passengers of one wave who are bound for one gate.
 pub data Connection { wave: Size, gate: Size, passengers: Passengers }
@@ -22,8 +24,7 @@ pub data Plan {
   gates: List<Gate> = [],
   waves: List<Wave> = [],
   connections: List<Connection> = [],
-  doors: List<Door> = [],          // Only the shut ones, whose cells are wall.
-  normally_open: List<Door> = [],  // The doors that are marked `open`, whose cells are floor.
+  doors: List<Door> = [],
 }
 
 // A run lasts from the first wave until the last gate that any passenger needs has closed.
@@ -81,36 +82,41 @@ pub fn Plan.early_waves(self) -> List<Text> {
   messages
 }
 
-// Turns a shut door into ordinary floor.
-pub fn Plan.open_door(edit self, door: Size) {
+// Turns a door into ordinary floor.
+pub fn Plan.remove_door(edit self, door: Size) {
   for cell in @places[@doors[door].place].cells { @floor.open_cell(cell) }
   _ = @doors.remove(door)
 }
 
-// Turns a door that's normally open into wall.
-pub fn Plan.shut_door(edit self, door: Size) {
-  spec cells = (old @places)[(old @normally_open)[door].place].cells
+// Returns the plan with one door shut if it's open, or opened if it's shut.
+pub fn Plan.with_door_switched(self, door: Size) -> Plan {
+  spec cells = @places[@doors[door].place].cells
   claim every x: Int, y: Int {
-    @floor.is_floor(x, y)
-      == ((old @floor).is_floor(x, y) and not cells.any(cell => cell.x == x and cell.y == y))
+    result.floor.is_floor(x, y)
+      == if cells.any(cell => cell.x == x and cell.y == y) {
+        not @doors[door].is_open
+      } else {
+        @floor.is_floor(x, y)
+      }
   }
 
-  claim identical(self, Plan {
-    ..old self,
-    floor: @floor,
-    doors: @doors,
-    normally_open: @normally_open,
-  })
+  claim identical(result, Plan { ..self, floor: result.floor, doors: result.doors })
 
-  for done, cell in @places[@normally_open[door].place].cells {
+  var changed = copy self
+  opens = not @doors[door].is_open
+  for done, cell in @places[@doors[door].place].cells {
     invariant every x: Int, y: Int {
-      @floor.is_floor(x, y)
-        == ((old @floor).is_floor(x, y)
-          and not cells[..done].any(each => each.x == x and each.y == y))
+      changed.floor.is_floor(x, y)
+        == if cells[..done].any(each => each.x == x and each.y == y) {
+          opens
+        } else {
+          @floor.is_floor(x, y)
+        }
     }
 
-    @floor.shut_cell(cell)
+    if opens { changed.floor.open_cell(cell) } else { changed.floor.shut_cell(cell) }
   }
 
-  @doors.push(@normally_open.remove(door))
+  changed.doors[door].is_open = opens
+  changed
 }

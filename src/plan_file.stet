@@ -64,8 +64,8 @@ fn Reader.read_declaration(edit self, line: Str) {
     }
     ["door", name, "at", mark] | ["door", name, "at", mark, "open"] => {
       @reserve_name("door", name)
-      door = Door { name, place: @declare(mark, is_door: true) }
-      if words.size == 4 { @plan.doors.push(door) } else { @plan.normally_open.push(door) }
+      door = Door { name, place: @declare(mark, is_door: true), is_open: words.size == 5 }
+      @plan.doors.push(door)
     }
     ["door", _, "at", _, ..] => fail @mistake("only `open` may follow a door's mark")
     ["gate", ..] => fail @mistake("expected `gate NAME at MARK closes HH:MM`")
@@ -158,7 +158,8 @@ fn Reader.read_floor(edit self, lines: [Str]) {
     }
   }
 
-  for door in @plan.normally_open {
+  for door in @plan.doors {
+    if not door.is_open { continue }
     for cell in @plan.places[door.place].cells { @plan.floor.open_cell(cell) }
   }
 }

@@ -26,7 +26,7 @@ test "a plan's declarations are read" {
     Connection { wave: 0, gate: 1, passengers: 40 },
     Connection { wave: 0, gate: 0, passengers: 25 },
   ]
-  expect plan.doors == [Door { name: "side", place: 2 }]
+  expect plan.doors == [Door { name: "side", place: 2, is_open: false }]
   expect plan.places[0].cells == [Cell { x: 1, y: 0 }, Cell { x: 2, y: 0 }]
 }
 
@@ -37,9 +37,9 @@ test "spaces, shut doors and the end of a short row are wall" {
   expect List.filled_by(5, x => grid.is_open(x, 1)) == [false, false, true, false, true]
 }
 
-test "a door that's marked open is floor, and isn't among the shut ones" {
+test "a door that's marked open is read as open, and is floor" {
   plan = parse(sample.replace("at é", "at é open  // Staffed all day."))
-  expect plan.doors == [] and plan.normally_open == [Door { name: "side", place: 2 }]
+  expect plan.doors == [Door { name: "side", place: 2, is_open: true }]
   expect List.filled_by(5, x => plan.floor.is_open(x, 1)) == [false, false, true, true, true]
 }
 

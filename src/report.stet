@@ -3,9 +3,9 @@ import unicode
 import ./clock { Tick, ticks_per_minute }
 import ./crowding { Jam }
 import ./outcome { Outcome }
-import ./plan { Door, Plan }
+import ./plan { Plan }
 import ./route { Routes }
-import ./study { Study }
+import ./study { Action, Study }
 import ./text_map { Columns }
 import ./walking { person }
 
@@ -32,12 +32,8 @@ pub fn text(
   queues = long_queues(hall, result)
   if not queues.is_empty() { sections.push(queues) }
 
-  if not hall.doors.is_empty() {
-    sections.push(doors("Door opened", hall.doors, findings, without))
-  }
-
-  if not hall.normally_open.is_empty() {
-    sections.push(doors("Door shut", hall.normally_open, findings, without))
+  for action in Action.all {
+    if doors(action, findings, without) is some(section) { sections.push(section) }
   }
 
   for map in findings.maps(hall) {
@@ -98,12 +94,14 @@ fn connections(hall: Plan, routes: Routes, result: Outcome, without: Study?) -> 
   unicode.format_table(rows, [:left, :left, :right, :left, :left, :right, :right, :right])
 }
 
-// Adds a last column to a table, which has an amount for each row below its heading.
-fn add_missed_without(edit rows: [List<Text>], amounts: [Size]) {
+// Adds a last column to a table, with an amount or none for each row below its heading.
+fn add_missed_without(edit rows: [List<Text>], amounts: [Size?]) {
   require amounts.size == rows.size - 1
 
   rows[0].push("Missed without detours")
-  for at, amount in amounts { rows[at + 1].push(people(amount)) }
+  for at, amount in amounts {
+    if amount is some(missed) { rows[at + 1].push(people(missed)) }
+  }
 }
 
 fn person_minutes(load: Size) -> Text { people(load.ceil_div(ticks_per_minute)) }
@@ -152,35 +150,32 @@ fn change(before: Size, after: Size) -> Text {
   if size.starts_with("<") { size } else if after > before { "+{size}" } else { "-{size}" }
 }
 
-// A table with a row for each of these doors. One that has no trial would cut passengers off.
-fn doors(heading: Str, listed: [Door], findings: Study, without: Study?) -> Text {
+// The table of the doors opened or of those shut, or none if there are no such doors.
+fn doors(action: Action, findings: Study, without: Study?) -> Text? {
+  trials = findings.trials_of(action)
+  if trials.is_empty() { return none }
+
   base = findings.base
   var rows: List<List<Text>> = [
-    [heading, "Missed", "Change", "Person-minutes in jams"],
+    ["Door {action.name}", "Missed", "Change", "Person-minutes in jams"],
     ["(as planned)", people(base.missed()), "", person_minutes(base.jam_load())],
   ]
 
-  if without is some(other) { add_missed_without(edit rows, [other.base.missed()]) }
-  for door in listed {
-    trial = findings.trial_of(door) else {
-      rows.push([door.name, "cut off"])
-      continue
-    }
+  for trial in trials {
+    rows.push(match trial.effect {
+      :cut_off => [trial.door_name, "cut off"]
+      :ran(_, result) => [
+        trial.door_name,
+        people(result.missed()),
+        change(base.missed(), result.missed()),
+        person_minutes(result.jam_load()),
+      ]
+    })
+  }
 
-    missed = trial.result.missed()
-    var row: List<Text> = [
-      door.name,
-      people(missed),
-      change(base.missed(), missed),
-      person_minutes(trial.result.jam_load()),
-    ]
-
-    if without is some(other) {
-      same = other.trial_of(door) else panic("both studies try the same doors")
-      row.push(people(same.result.missed()))
-    }
-
-    rows.push(row)
+  if without is some(other) {
+    as_planned: List<Size?> = [other.base.missed()]
+    add_missed_without(edit rows, as_planned + other.trials_of(action).map(trial => trial.missed()))
   }
 
   unicode.format_table(rows, [:left, :right, :right, :right, :right])

@@ -1,21 +1,30 @@
-// Runs a plan as it stands, and again with each of its shut doors opened in turn, and with its
-// normally open doors shut.
+// Runs a plan as it stands, and again with each of its doors switched in turn.
 import parallel
 import ./clock { Tick }
 import ./crowding { Densities }
 import ./detours { Routing }
 import ./outcome { Outcome, Run }
-import ./plan { Door, Plan }
-import ./reach
+import ./plan { Plan }
 import ./route { Routes }
 
-pub data Trial { door_name: Text, hall: Plan, result: Outcome }
-pub data Study { base: Outcome, opened: List<Trial>, shut: List<Trial> }
+// What a trial does to its door. The tables and maps come in this order.
+pub table Action | leaves_door: Str {
+  opened         | "open"
+  shut           | "shut"
+}
+
+// A trial isn't run if it would cut passengers off.
+pub type Effect = ran(hall: Plan, result: Outcome) | cut_off
+
+pub data Trial { door_name: Text, action: Action, effect: Effect }
+
+// There's a trial for each of the plan's doors, in the same order.
+pub data Study { base: Outcome, trials: List<Trial> }
 
 // Runs take turns on the cores, so that five runs on four cores don't take as long as eight.
 const ticks_in_a_turn = 160
 
-// Run 0 is the plan as it stands, and run 1 is the first trial.
+// Run 0 is the plan as it stands, and run 1 is of the first door to try.
 type Job { number: Size, run: Run?, ticks: Size }
 type Progress = paused(Size, Run) | finished(Size, Outcome)
 
@@ -55,7 +64,7 @@ fn Agenda.note(edit self, take progress: Progress) {
   }
 }
 
-// `halls` has the plan of each trial.
+// `halls` has a plan for each door to try.
 fn Job.work(
   take self,
   hall: Plan,
@@ -77,11 +86,12 @@ fn Job.work(
   if run.is_over() { :finished(number, run.finish(own)) } else { :paused(number, run) }
 }
 
-// Each of `doors_to_shut` is a position in the plan's `normally_open`. Each run is independent of
-// the rest, so the result doesn't depend on `core_count`.
+// `doors_to_try` are positions in the plan's `doors`, and leave out just those that would cut
+// passengers off. Each run is independent of the rest, so the result doesn't depend on
+// `core_count`.
 pub fn of(
   hall: Plan,
-  doors_to_shut: [Size],
+  doors_to_try: [Size],
   routes: Routes,
   snapshot_times: [Tick],
   routing: Routing,
@@ -89,8 +99,7 @@ pub fn of(
 ) -> Study {
   require core_count > 0
 
-  var halls = List.filled_by(hall.doors.size, door => opened(hall, door))
-  for door in doors_to_shut { halls.push(shut(hall, door)) }
+  halls = doors_to_try.map(door => hall.with_door_switched(door))
   var agenda = parallel.work_through(
     Agenda(halls.size + 1, core_count),
     at_once: core_count,
@@ -99,27 +108,36 @@ pub fn of(
     finish: (edit agenda, take progress) => agenda.note(progress),
   )
 
-  doors = hall.doors + doors_to_shut.map(door => hall.normally_open[door])
-  var trials = List<Trial>()
+  var trials = hall.doors.map(door => {
+    Trial {
+      door_name: door.name,
+      action: if door.is_open { :shut } else { :opened },
+      effect: :cut_off,
+    }
+  })
+
   for at, changed in take halls {
-    trials.push(Trial {
-      door_name: doors[at].name,
-      hall: changed,
-      result: agenda.take_outcome(at + 1),
-    })
+    trials[doors_to_try[at]].effect = :ran(changed, agenda.take_outcome(at + 1))
   }
 
-  shut_trials = trials.split_off(hall.doors.size)
-  Study { base: agenda.take_outcome(0), opened: trials, shut: shut_trials }
+  Study { base: agenda.take_outcome(0), trials }
 }
 
 fn Agenda.take_outcome(edit self, number: Size) -> Outcome {
   @outcomes[number].take() else panic("every run has finished")
 }
 
-pub fn Study.trial_of(self, door: Door) -> read Trial? {
-  @opened.first_where(trial => trial.door_name == door.name)
-    else @shut.first_where(trial => trial.door_name == door.name)
+pub fn Study.trials_of(self, action: Action) -> List<read Trial> {
+  var alike = List<read Trial>()
+  for trial in @trials {
+    if trial.action == action { alike.push(trial) }
+  }
+
+  alike
+}
+
+pub fn Trial.missed(self) -> Size? {
+  if @effect is :ran(_, result) { result.missed() } else { none }
 }
 
 pub data CrowdingMap { title: Text, hall: read Plan, densities: read Densities }
@@ -133,37 +151,13 @@ pub fn Study.maps(self, hall: Plan) -> List<CrowdingMap> {
     maps.push(CrowdingMap { title: "Crowding at {clock.text(time)}", hall, densities })
   }
 
-  for trial in @opened { maps.push(trial.map("open")) }
-  for trial in @shut { maps.push(trial.map("shut")) }
-  maps
-}
-
-fn Trial.map(self, state: Str) -> CrowdingMap {
-  title = "Peak crowding with door {@door_name} {state}"
-  CrowdingMap { title, hall: @hall, densities: @result.peaks }
-}
-
-fn opened(hall: Plan, door: Size) -> Plan {
-  var changed = copy hall
-  changed.open_door(door)
-  changed
-}
-
-pub fn shut(hall: Plan, door: Size) -> Plan {
-  var changed = copy hall
-  changed.shut_door(door)
-  changed
-}
-
-// Returns the names of the doors that would each, alone, let every passenger reach their gate.
-pub fn doors_that_connect(hall: Plan) -> List<Text> {
-  var names = List<Text>()
-  for index, door in hall.doors {
-    changed = opened(hall, index)
-    if reach.stranded(changed, route.to_each_gate(changed).walks).is_empty() {
-      names.push(door.name)
+  for action in Action.all {
+    for trial in @trials_of(action) {
+      :ran(changed, result) = trial.effect else continue
+      title = "Peak crowding with door {trial.door_name} {action.leaves_door}"
+      maps.push(CrowdingMap { title, hall: changed, densities: result.peaks })
     }
   }
 
-  names
+  maps
 }

@@ -18,13 +18,24 @@ const three_doors = """
   A..........
   """
 
+fn all_doors(count: Size) -> List<Size> { List.filled_by(count, door => Size(door)) }
+
+// Expects that a trial was run on this plan's floor, and came to what a run of this plan does.
+fn expect_run_of(trial: Trial, expected: Plan, routing: Routing) {
+  :ran(hall, result) = trial.effect else panic("door {trial.door_name} wasn't tried")
+  expect hall.floor == expected.floor and result == outcome_of(expected, routing)
+}
+
 test "taking turns on any number of cores gives what each run gives alone" {
   hall = plan_file.parse(three_doors)
   times: List<Tick> = [602 * 80, 605 * 80]
-  findings = of(hall, [], route.to_each_gate(hall), times, :short_way, core_count: each(1..=4))
+  findings =
+    of(hall, all_doors(3), route.to_each_gate(hall), times, :short_way, core_count: each(1..=4))
   expect findings.base == outcome_of(hall, :short_way, times)
-  expect findings.opened.map(trial => trial.door_name) == ["one", "two", "three"]
-  for door, trial in findings.opened { expect trial.result == outcome_of(opened(hall, door)) }
+  expect findings.trials.map(trial => trial.door_name) == ["one", "two", "three"]
+  for door, trial in findings.trials {
+    expect_run_of(trial, hall.with_door_switched(door), :short_way)
+  }
 }
 
 // What a planner would get by redrawing the plan, with floor in place of a door.
@@ -49,13 +60,12 @@ test "on any plan, a door's trial is the run of a plan that has floor there" (
   trace(text)
   hall = plan_file.parse(text)
   times: List<Tick> = [hall.period().0, hall.period().1]
-  findings = of(hall, [], route.to_each_gate(hall), times, routing, core_count)
+  findings = of(hall, all_doors(doors), route.to_each_gate(hall), times, routing, core_count)
   expect findings.base == outcome_of(hall, routing, times)
-  expect findings.opened.size == doors and findings.shut.is_empty()
-  for door, trial in findings.opened {
-    redrawn = without_door(text, door)
-    expect trial.door_name == "D{door}" and trial.hall.floor == redrawn.floor
-    expect trial.result == outcome_of(redrawn, routing)
+  expect findings.trials.size == doors
+  for door, trial in findings.trials {
+    expect trial.door_name == "D{door}" and trial.action == :opened
+    expect_run_of(trial, without_door(text, door), routing)
   }
 }
 
@@ -68,20 +78,22 @@ test "on any plan, each trial is the run of a plan in which only that door is ch
   set_time_limit(120s)
   var rng = random.new(seed)
   all_shut = any_plan(edit rng, doors)
-  marked = List.filled_by(doors, door => Size(door)).filter(_ => rng.below(3) > 0)
+  marked = all_doors(doors).filter(_ => rng.below(3) > 0)
   text = marked_open(all_shut, marked)
   trace(text)
   hall = plan_file.parse(text)
-  to_shut = List.filled_by(marked.size, at => Size(at)).filter(_ => rng.below(4) > 0)
-  findings = of(hall, to_shut, route.to_each_gate(hall), [], routing, core_count)
-  expect findings.base == outcome_of(hall, routing)
-  expect findings.opened.map(trial => trial.door_name) == hall.doors.map(door => door.name)
-  expect findings.shut.map(trial => trial.door_name) == to_shut.map(at => "D{marked[at]}")
-  for trial in findings.opened + findings.shut {
-    door = Size(trial.door_name[1..].to_int() else panic("a door's name has its number"))
+  to_try = all_doors(doors).filter(door => not marked.has(door) or rng.below(4) > 0)
+  findings = of(hall, to_try, route.to_each_gate(hall), [], routing, core_count)
+  expect findings.base == outcome_of(hall, routing) and findings.trials.size == doors
+  for door, trial in findings.trials {
+    expect trial.door_name == "D{door}" and (trial.action is :shut) == marked.has(door)
+    if not to_try.has(door) {
+      expect trial.effect is :cut_off
+      continue
+    }
+
     then_open = if marked.has(door) { marked.filter(each => each != door) } else { marked + [door] }
-    edited = plan_file.parse(marked_open(all_shut, then_open))
-    expect trial.hall.floor == edited.floor and trial.result == outcome_of(edited, routing)
+    expect_run_of(trial, plan_file.parse(marked_open(all_shut, then_open)), routing)
   }
 }
 
@@ -98,7 +110,8 @@ test "runs that take turns at the same time may end their turns in any order" (
   text = any_plan(edit rng, doors)
   trace(text)
   hall = plan_file.parse(text)
-  (halls, routes) = (List.filled_by(doors, door => opened(hall, door)), route.to_each_gate(hall))
+  halls = List.filled_by(doors, door => hall.with_door_switched(door))
+  routes = route.to_each_gate(hall)
   times: List<Tick> = [hall.period().1]
   var agenda = Agenda(doors + 1, core_count), under_way = List<Job>()
   loop {
