@@ -21,6 +21,10 @@ const batch_size = 16
 // Patches are prefetched this many slots ahead.
 const patches_ahead = 6
 
+// A patch's links take 12 bytes, so this is the first slot whose links begin in their list's second
+// cache line of 64.
+const slot_in_second_line = 6
+
 // Those of one patch who step each way. Tiles take turns to use the two items of `forward`, so the
 // other has the steps of the tile before.
 type Steps { forward: [Block; 2] = [zeros, zeros], back: Block = zeros }
@@ -187,5 +191,5 @@ inline fn Crowd.prefetch_patches(self, axis: Axis, position: Size) {
   pile = @patches.piles[tile]
   for slot in 0..patches_ahead { pile.people.prefetch(slot) }
   pile.sides[Int(axis)].links.prefetch(0)
-  pile.sides[Int(axis)].links.prefetch(6)
+  pile.sides[Int(axis)].links.prefetch(slot_in_second_line)
 }

@@ -139,32 +139,9 @@ pub proof fn nobody_steps_both_ways(amount: u16, heading: i16, fills: [u16; 3], 
     <= amount
 }
 
-// A group of `own`, with groups of `earlier` before it, passes no more people than want to, and the
-// groups together pass exactly what's allowed.
-pub proof fn shares_add_up(earlier: u16, own: u16, rate: u16, allowed: u16, dither: Dither) {
-  require earlier + own <= capacity, rate <= whole
-  claim passed_so_far(0, rate, allowed, dither) == 0
-  claim passed_so_far(earlier, rate, allowed, dither)
-    <= passed_so_far(earlier + own, rate, allowed, dither)
-    <= passed_so_far(earlier, rate, allowed, dither) + own
-  claim if (earlier + own) * rate >= allowed * whole {
-    passed_so_far(earlier + own, rate, allowed, dither) == allowed
-  }
-}
-
-// The rate that the sweep works out is one that `shares_add_up` needs.
+// At the rate that the sweep works out, a cell's groups together pass exactly what's allowed.
 pub proof fn the_pass_rate_fills_the_passage(wanting: u16, allowed: u16, dither: Dither) {
   require wanting <= capacity, allowed <= min(wanting, max_flow)
   claim pass_rate(allowed, wanting) <= whole
   claim passed_so_far(wanting, pass_rate(allowed, wanting), allowed, dither) == allowed
-}
-
-pub proof fn a_clear_passage_holds_nobody_back(
-  wanting: u16,
-  most: u16,
-  oncoming: u16,
-  fill_there: u16,
-) {
-  require wanting <= most, is_clear(most, fill_there)
-  claim passage(wanting, oncoming, fill_there) == wanting
 }

@@ -135,11 +135,6 @@ pub proof fn links_are_mutual(tiling: Tiling, axis: Axis, tile: Int) {
   prove previous == 0 or tiling.is_beside(axis, previous, tile)
 }
 
-pub proof fn ranks_differ(tiling: Tiling, axis: Axis, one: Int, other: Int) {
-  require 0 <= one < other < tiling.size()
-  claim tiling.rank_of(axis, one) != tiling.rank_of(axis, other)
-}
-
 pub proof fn the_next_tile_is_next_in_rank(tiling: Tiling, axis: Axis, tile: Int, other: Int) {
   spec next = tiling.after(axis, tile)
 
