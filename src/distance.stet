@@ -170,8 +170,6 @@ pub fn Field.new(terrain: Terrain, gate: [Cell]) -> Field {
   var rows = Lines(terrain.rows, proof_only(across))
   var columns = Lines(terrain.columns, proof_only(across.turned()))
   for done, cell in gate {
-    invariant rows.is_sound() and columns.is_sound() and rows.mirrors(columns)
-
     if not terrain.rows.is_open(cell.y, cell.x) { panic("a gate's cells are open") }
     proof the_gate_has_a_way(terrain.grid, gate, done)
     rows.shorten(cell.y, cell.x, 0)

@@ -231,7 +231,6 @@ fn insert_by_rank(edit busy: List<u32>, tiling: Tiling, axis: Axis, tile: Size) 
   at = busy.partition_point(other => tiling.rank(axis, other) < rank)
   prove at == 0 or tiling.rank_of(axis, busy[at - 1]) < rank
   prove at == busy.size or tiling.rank_of(axis, busy[at]) > rank
-  prove every i in 0..at { tiling.rank_of(axis, busy[i]) < rank }
   busy.insert(at, u32(tile))
 }
 

@@ -89,12 +89,10 @@ inline fn Crowd.sweep_tiles(
   while first < count {
     // The tiles up to the last have moved, and the rest are as they were at the start.
     invariant start.is_under_way(@patches, @fills, @steps, @strays, last)
-    invariant first <= count and last.tile == start.busy_at(first - 1)
 
     size = min(batch_size, count - first)
     @look_ahead(axis, first, size, edit outlooks, proof_only(last), start)
     for index in 0..size {
-      invariant start.is_under_way(@patches, @fills, @steps, @strays, last)
       invariant last.tile == start.busy_at(first + index - 1)
 
       @prefetch_courses(axis, first + index + batch_size)

@@ -119,6 +119,7 @@ pub proof fn no_cell_overfills(fills: [u16; 3], forward: [u16; 3], backward: [u1
     <= capacity
 }
 
+// No proof needs this or the next. They check `passage` itself, which the sweep's claims rely on.
 pub proof fn nobody_enters_a_wall(wanting: u16) {
   claim passage(wanting, 0, capacity) == 0 and passage(wanting, 0, wall) == 0
 }

@@ -47,7 +47,6 @@ proof fn a_cell_stays_within_capacity(start: Start, tile: Int, k: Lane) {
   what_passing_is(start, :forward, tile, k, start.oncoming(:forward, tile, k))
   if start.fill(tile, k) == wall {
     wishes_add_up(start, :back, tile, k)
-    walking.nobody_enters_a_wall(start.oncoming(:forward, tile, k))
   } else {
     walking.no_cell_overfills(
       [start.there(:back, tile, k), start.fill(tile, k), start.there(:forward, tile, k)],

@@ -188,7 +188,6 @@ proof fn wishes_add_up(start: Start, way: Way, tile: Int, k: Lane) {
   claim start.wish(way, tile, 0, k) == 0
 
   patches_add_up(start, tile, k)
-  a_patch_wishes_within_its_size(start, tile, 0, k)
   prove every slot in 0..height {
     start.wish(way, tile, slot, k) <= start.people(tile, slot, k)
   }
@@ -227,7 +226,6 @@ proof fn what_an_outlook_tells(start: Start, way: Way, tile: Int, k: Lane) {
   }
 
   wishes_add_up(start, way, tile, k)
-  patches_add_up(start, tile, k)
   if start.is_still(way, tile, k) {
     prove every slot in 0..start.patches.height(tile) { start.wish(way, tile, slot, k) == 0 } by {
       prove slot == 0 or start.link(tile, slot).course < start.courses(tile).size by {

@@ -168,10 +168,6 @@ proof fn how_tiles_rank(start: Start, tile: Int, other: Int) {
   tiling = start.patches.tiling
   tiles.links_are_mutual(tiling, start.axis, tile)
 
-  if next != 0 {
-    tiles.the_next_tile_is_next_in_rank(tiling, start.axis, tile, max(other, 1))
-  }
-
   if previous != 0 {
     tiles.the_next_tile_is_next_in_rank(tiling, start.axis, previous, max(other, 1))
   }
@@ -186,13 +182,8 @@ proof fn a_sweep_begins(start: Start, steps: [Steps], last: Last) {
   claim start.is_under_way(start.patches, start.fills, steps, [], last)
     and start.has_layout(start.patches)
 
-  it_starts_sound(start)
   an_empty_tile_is_fair(start, 0)
-  prove every tile: Int { not start.is_busy(tile) or start.rank(tile) >= 0 } by {
-    if start.is_busy(tile) { how_tiles_rank(start, tile, tile) }
-  }
 
-  prove start.has_moved_to(start.patches, start.fills, last.ledger, 0)
   prove every tile: Int, connection: Int, k: Lane {
     start.due(last.ledger, tile, connection, k) == start.patches.amount(tile, connection, k)
   } by {
@@ -219,7 +210,6 @@ proof fn the_busy_are_in_order(start: Start, position: Int, later: Int) {
     not start.is_busy(tile) or start.rank(tile) <= start.rank(last)
   }
 
-  tiles.numbers_fit_in_32_bits(start.patches.tiling)
   prove start.patches.lists_the_busy(start.axis)
 }
 
@@ -550,12 +540,6 @@ proof fn fills_follow_a_move(
     moved_people_add_up(move, made.patches.blocks_in(move.tile), k)
   }
 
-  prove start.is_fill(closed.patches, move.tile, fill)
-  prove every k: Lane {
-    closed.patches.total(move.last, k)
-      == made.patches.total(move.last, k) - made.patches.blocks_in(move.last)[0][k]
-  }
-
   prove start.is_fill(before.patches, move.last, last_fill)
   prove start.is_fill(closed.patches, move.last, block_at(closed.fills, move.last))
 }
@@ -722,7 +706,6 @@ proof fn a_sweep_ends(start: Start, last: Last, before: Crowd, fills: [Block], s
   )
   claim start.is_swept(before.patches, fills, strays, last.ledger)
 
-  unfold start.is_under_way(before.patches, before.fills, before.steps, before.strays, last)
   the_layout_is_still_sound(start, before.patches)
   prove every tile: Int { start.is_fair(last.ledger.of(tile), tile) } by {
     if not start.is_busy(tile) { an_empty_tile_is_fair(start, tile) }

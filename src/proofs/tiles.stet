@@ -121,8 +121,6 @@ spec fn Tiling.is_linked(self, axis: Axis) -> Bool {
   }
 }
 
-pub proof fn numbers_fit_in_32_bits(tiling: Tiling) { claim tiling.size() <= 1 << 32 }
-
 pub proof fn links_are_mutual(tiling: Tiling, axis: Axis, tile: Int) {
   spec next = tiling.after(axis, tile)
   spec previous = tiling.before(axis, tile)
@@ -154,6 +152,7 @@ pub proof fn a_step_is_one_cell(tiling: Tiling, axis: Axis, tile: Int, k: Lane) 
       == if axis is :across { (x + 1, y) } else { (x, y + 1) }
 }
 
+// No proof needs this. It shows that what's proved of a lane's people is true of a whole cell's.
 pub proof fn no_cell_has_two_lanes(tiling: Tiling, tile: Int, k: Lane, other: Int, j: Lane) {
   require 0 < tile < tiling.size(), 0 < other < tiling.size()
   claim if tiling.position(tile, k) == tiling.position(other, j) { tile == other and k == j }
