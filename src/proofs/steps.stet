@@ -228,12 +228,7 @@ proof fn what_an_outlook_tells(start: Start, way: Way, tile: Int, k: Lane) {
   wishes_add_up(start, way, tile, k)
   if start.is_still(way, tile, k) {
     prove every slot in 0..start.patches.height(tile) { start.wish(way, tile, slot, k) == 0 } by {
-      prove slot == 0 or start.link(tile, slot).course < start.courses(tile).size by {
-        cases start.axis
-      }
-
-      prove start.people(tile, slot, k) == 0
-        or start.urge(way, tile, start.link(tile, slot).course, k) == 0
+      prove slot == 0 or start.link(tile, slot).course < start.courses(tile).size
     }
   }
 }

@@ -186,8 +186,6 @@ proof fn a_sweep_begins(start: Start, steps: [Steps], last: Last) {
 
   prove every tile: Int, connection: Int, k: Lane {
     start.due(last.ledger, tile, connection, k) == start.patches.amount(tile, connection, k)
-  } by {
-    unfold start.due(last.ledger, tile, connection, k)
   }
 }
 
