@@ -48,7 +48,7 @@
 - A door that `--open` names is open in the trials of the other doors. If it's also marked `open`,
   it's still tried shut.
 - A door that only cuts off a gate that nobody needs is tried shut, with no warning.
-- The doors opened come before the doors shut, and the rows and maps of each are in the plan's order.
+- The doors opened come before the doors shut. The rows and maps of each are in the plan's order.
 
 ### Detours
 - People count the wait in a jam whoever is in it, and know nothing of waves to come. Those who are
